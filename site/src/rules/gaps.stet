@@ -1,0 +1,48 @@
+// Finds the gaps in the rings, from each lane's density.
+import ./lanes { Km, Lane, inner_edge, lane_count }
+
+// A lane is thin once it has less than this percentage of the starting disk's density.
+pub const thin_percent = 50
+
+// The lanes from `first` up to `end`, which isn't one of them.
+pub data Gap { first: Lane, end: Lane } where first < end
+
+pub fn Gap.inner(self) -> Km { inner_edge(@first) }
+pub fn Gap.outer(self) -> Km { inner_edge(@end) }
+
+// A gap is a run of thin lanes with ice on both sides. So the empty space inside and outside the
+// rings isn't one.
+spec fn is_gap(gap: Gap, densities: [Int]) -> Bool {
+  gap.first > 0
+    and gap.end < densities.size
+    and densities[gap.first - 1] >= 50
+    and densities[gap.end] >= 50
+    and every lane in gap.first..gap.end { densities[lane] < 50 }
+}
+
+// Returns the gaps from the planet outward.
+pub fn find(densities: [Int]) -> List<Gap> {
+  require densities.size <= lane_count
+  claim every gap in result { is_gap(gap, densities) }
+
+  var found = List<Gap>(), after_ice = 0
+  for lane, density in densities {
+    invariant every gap in found { is_gap(gap, densities) }
+    invariant 0 <= after_ice <= lane and (after_ice == 0 or densities[after_ice - 1] >= 50)
+    invariant every thin in after_ice..lane { densities[thin] < 50 }
+
+    if density < thin_percent { continue }
+    if 0 < after_ice < lane { found.push(Gap { first: after_ice, end: lane }) }
+    after_ice = lane + 1
+  }
+
+  found
+}
+
+fn Gap.distance_to(self, km: Km) -> Int { max(0, max(@inner() - km, km - @outer())) }
+
+// The gap that a touch at `km` means. A finger is wider than many gaps, so it may miss by `slack`.
+pub fn touched(gaps: [Gap], km: Km, slack: Int) -> Gap? {
+  nearest = try gaps.min_by(gap => gap.distance_to(km))
+  if nearest.distance_to(km) <= slack { nearest } else { none }
+}
