@@ -17,7 +17,7 @@ const sharing: F32 = 0.035
 const rounding: F32 = 0.018
 const jostling: F32 = 0.00013
 
-const starting_density = F32(ice_count) / (tau / 2 * (disk_outer.powi(2) - disk_inner.powi(2)))
+pub const starting_density = F32(ice_count) / (tau / 2 * (disk_outer.powi(2) - disk_inner.powi(2)))
 
 // A GPU can only add up whole numbers from many threads, so speeds are counted in small steps. Even
 // with every chunk in one cell, their sum fits.

@@ -1,0 +1,33 @@
+import test_tabs { css, open_tab, wait }
+import ./visitor { color_at, is_dark, is_golden, is_icy, look, open_show }
+
+with test_tabs
+
+test "the first screen has a planet in a disk of ice, lit from the top left" {
+  set_time_limit(2m)
+  tab = open_show()
+  expect is_golden(color_at(tab, -0.6, -0.3))
+  expect color_at(tab, 0.6, 0.4).r < 70
+
+  expect is_dark(color_at(tab, 0.0, 1.25)) and is_dark(color_at(tab, -3.2, 0.0))
+  for radius in [1.5, 2.0, 2.5, 2.9] {
+    expect is_icy(color_at(tab, -radius, 0.0)) and is_icy(color_at(tab, 0.0, -radius))
+  }
+
+  // The planet's shadow falls across the far side.
+  expect color_at(tab, 1.5, 1.0).b < color_at(tab, -1.5, -1.0).b - 50
+}
+
+test "a browser without WebGPU is told so" {
+  tab = open_tab("/")
+  expect tab.is_visible("This page needs a browser that has WebGPU.")
+}
+
+test "the rings come back after the GPU is lost" {
+  set_time_limit(2m)
+  tab = open_show()
+  tab.lose_gpu(1s)
+  wait(2500ms)
+  look(tab)
+  expect is_icy(color_at(tab, -2.0, 0.0))
+}

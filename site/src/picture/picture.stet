@@ -1,0 +1,56 @@
+// Puts the picture together, from the stars at the back to the planet in front.
+import browser
+import graphics { Frame, Texture }
+import math
+import shading { Vec2, black, direction, sqrt, transparent }
+import ../world { World }
+import ./camera { Camera }
+import ./planet
+import ./rings
+import ./sky
+
+pub fn draw(canvas: HTMLCanvasElement, world: World, camera: Camera) {
+  var frame = Frame.new(canvas)
+  window = camera.window()
+  pixel_size = window.size.y / F32(frame.height)
+  ice = frame.render_to_texture(frame.width, frame.height, transparent, (edit pass) => {
+    pass.camera = window
+    rings.draw(edit pass, world.ice, pixel_size)
+  })
+
+  // The dust stands for all that's too fine to draw, and fills the holes between the chunks.
+  dust = blurred(edit frame, ice, camera.size, 3)
+  haze = blurred(edit frame, dust, camera.size, 10)
+  spin = F32((world.time * 0.05).floor_mod(math.tau))
+  frame.render_to_screen(black, (edit pass) => {
+    pass.camera = window
+    pass.fill(pixel => {
+      at = pixel.position_2d()
+      stars = sky.color_at(pixel.uv * camera.size)
+      ice_here = ice.sample(pixel.uv).mix(dust.sample(pixel.uv), 0.35)
+      lit = rings.over(stars, ice_here, haze.sample(pixel.uv), sky.sunlight_at(at))
+      planet.over(lit, at, spin, pixel_size)
+    })
+  })
+}
+
+const blur_samples = 12
+
+// Turning by this much each time spreads samples evenly around a point.
+const golden_angle: F32 = 2.39996
+
+// A small, soft copy of a texture. Its `size` and the blur's `radius` are in CSS pixels.
+fn blurred(edit frame: Frame, texture: Texture, size: Vec2, radius: F32) -> Texture {
+  (width, height) = ((size.x / 3).to_int_clamped(1, 2048), (size.y / 3).to_int_clamped(1, 2048))
+  frame.render_to_texture(width, height, transparent, (edit pass) => {
+    pass.fill_with_alpha(:replace, pixel => {
+      var sum = transparent
+      for k in 0..blur_samples {
+        distance = radius * sqrt((F32(k) + 0.5) / F32(blur_samples))
+        sum += texture.sample(pixel.uv + direction(F32(k) * golden_angle) * distance / size)
+      }
+
+      sum / F32(blur_samples)
+    })
+  })
+}

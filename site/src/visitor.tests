@@ -1,0 +1,34 @@
+// What a visitor does and sees, for the page's tests. Places are in planet radii from its center.
+import test_tabs { BrowserTab, TestColor, css, open_blank_tab, wait }
+
+// The test's GPU draws slowly, so the tab draws only while `look` asks it to.
+pub fn open_show(width: Int = 1000, height: Int = 700) -> BrowserTab {
+  tab = open_blank_tab()
+  tab.add_gpu()
+  tab.resize(width, height)
+  tab.set_frame_rate(20)
+  tab.visit("/")
+  look(tab)
+  tab
+}
+
+pub fn look(tab: BrowserTab) {
+  tab.set_gpu_drawing(true)
+  wait(100ms)
+  tab.set_gpu_drawing(false)
+}
+
+pub fn pixel_of(tab: BrowserTab, x: F64, y: F64) -> (F64, F64) {
+  box = tab.bounding_box(css("#rings"))
+  scale = min(box.width, box.height) / 7.4
+  (box.width / 2.0 + x * scale, box.height / 2.0 + y * scale)
+}
+
+pub fn color_at(tab: BrowserTab, x: F64, y: F64) -> TestColor {
+  (left, top) = pixel_of(tab, x, y)
+  tab.color_at(css("#rings"), left, top)
+}
+
+pub fn is_dark(color: TestColor) -> Bool { max(color.r, max(color.g, color.b)) < 60 }
+pub fn is_icy(color: TestColor) -> Bool { color.b > 110 and color.b > color.r }
+pub fn is_golden(color: TestColor) -> Bool { color.r > 140 and color.r > color.b + 30 }
