@@ -1,12 +1,46 @@
 // The planet's ice and moons, and the passing of time.
+import math { tau }
+import ./motion/body { Body }
 import ./motion/ice { Ice }
+import ./motion/orbits
+import ./rules/moon { Moon }
+import ./rules/names { MoonName }
 
 // Longer steps would let a chunk jump through a small moon.
 const longest_step = 0.125
 
-pub type World { pub readonly ice: Ice, pub readonly time: F64 = 0.0 }
+// The `lifted` moon is in the visitor's hand. It keeps its ice, but pulls on nothing.
+pub type World {
+  pub readonly ice: Ice,
+  pub readonly moons: List<Moon> = [],
+  pub readonly time: F64 = 0.0,
+  pub lifted: MoonName? = none,
+}
 
-pub fn World.new() -> World { World { ice: Ice.smooth_disk() } }
+pub fn World.new(moons: [Moon] = []) -> World {
+  var world = World { ice: Ice.smooth_disk() }
+  for moon in moons { world.put(moon) }
+  world
+}
+
+pub fn World.bodies(self) -> List<Body> {
+  @moons.filter(moon => moon.name != @lifted).map(moon => Body.of(moon))
+}
+
+// Adds a moon, or changes the one that has its name.
+pub fn World.put(edit self, moon: Moon) {
+  if @moons.find_where(other => other.name == moon.name) is some(index) {
+    @moons[index] = moon
+  } else {
+    @moons.push(moon)
+  }
+}
+
+// Removes a moon, and spills the ice that it had gathered back into the rings.
+pub fn World.shatter(edit self, name: MoonName) {
+  index = @moons.find_where(moon => moon.name == name) else return
+  @ice.spill(Body.of(@moons.remove(index)))
+}
 
 pub fn World.advance(edit self, time: F64) {
   steps = (time / longest_step).ceil().to_int_clamped()
@@ -14,6 +48,15 @@ pub fn World.advance(edit self, time: F64) {
 }
 
 fn World.step(edit self, time: F64) {
-  @ice.step([], F32(time))
+  @turn_moons(time / 2.0)
+  @ice.step(@bodies(), F32(time))
+  @turn_moons(time / 2.0)
   @time += time
+}
+
+fn World.turn_moons(edit self, time: F64) {
+  for edit moon in @moons {
+    moon.angle =
+      (moon.angle + F64(orbits.turn_rate(orbits.radii(moon.orbit))) * time).floor_mod(tau)
+  }
 }

@@ -8,10 +8,12 @@ import ./body { Body }
 import ./orbits { disk_inner, disk_outer }
 
 const escape_radius: F32 = 7
+const burst_speed: F32 = 0.03
 
 pub type Fate = orbiting | on_moon(MoonName) | fallen | escaped
 
-pub data Chunk { at: Vec2, velocity: Vec2, fate: Fate = :orbiting }
+// `stain` is the last moon that the chunk was spilled from.
+pub data Chunk { at: Vec2, velocity: Vec2, fate: Fate = :orbiting, stain: MoonName? = none }
 
 pub fn Chunk.circling(at: Vec2) -> Chunk { Chunk { at, velocity: orbits.circular_velocity(at) } }
 
@@ -22,6 +24,15 @@ pub fn starting_radius(number: Size) -> F32 {
 
 pub fn Chunk.in_disk(number: Size) -> Chunk {
   Chunk.circling(direction(random(number) * tau) * starting_radius(number))
+}
+
+pub fn Chunk.spilled_from(moon: Body, number: Size) -> Chunk {
+  burst = direction(random(number + ice_count) * tau) * sqrt(random(number + 3 * ice_count))
+  Chunk {
+    at: moon.at + burst * moon.radius,
+    velocity: orbits.circular_velocity(moon.at) + burst * burst_speed,
+    stain: moon.name,
+  }
 }
 
 // This is a leapfrog step, which doesn't let orbits drift. It needs the moons where they are

@@ -43,6 +43,12 @@ fn Ice.gather_crowds(edit self) {
   )
 }
 
+pub fn Ice.spill(edit self, moon: Body) {
+  @chunks.each((number, edit chunk) => {
+    if chunk.fate == :on_moon(moon.name) { chunk = Chunk.spilled_from(moon, number) }
+  })
+}
+
 // Where each chunk is, for a Census to count.
 pub fn Ice.roll_call(self) -> gpu.Buffer<Code> {
   claim result.size == ice_count
