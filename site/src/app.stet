@@ -1,12 +1,22 @@
 // The page's layout.
+import ./page/controls { Experiments, Speeds }
 import ./page/show
 import ./page/stage { Stage }
 
 view Page() {
-  <main>
+  <main class="dark">
     <Stage/>
-    if show.has_gpu == false {
-      <p role="alert">"This page needs a browser that has WebGPU."</p>
-    }
+    <header>
+      <h1>"Shepherds of the Rings"</h1>
+      if show.has_gpu == false {
+        <p role="alert">"This page needs a browser that has WebGPU."</p>
+      } else {
+        <p>{show.hint}</p>
+      }
+    </header>
+    <aside>
+      <Speeds/>
+      <Experiments/>
+    </aside>
   </main>
 }

@@ -1,7 +1,18 @@
 // The state of the show: the world, and the clock that runs it.
 import gpu
+import ../scenes { Scene }
 import ../world { World }
 
+// At the slowest pace, the middle of the disk goes round in about eight seconds.
+pub table Speed | title: Str | time_per_second: F64 {
+  paused        | "Pause"    | 0.0
+  slow          | "1×"       | 2.5
+  fast          | "4×"       | 10.0
+  fastest       | "16×"      | 40.0
+}
+
+pub var speed = Speed.slow
+pub var hint: Text = scenes.hint(:smooth)
 pub var has_gpu: Bool? = none
 
 // The ice lives on the GPU, so there's a world only while there's one of those.
@@ -12,7 +23,7 @@ task find_gpu {
   loop {
     @has_gpu = await gpu.start()
     if @has_gpu == true {
-      @world = World()
+      start(:smooth)
       await gpu.lost()
       (@has_gpu, @world) = (none, none)
     }
@@ -21,9 +32,20 @@ task find_gpu {
   }
 }
 
-// The middle of the disk goes round in about eight seconds.
-const time_per_second = 2.5
+pub fn start(scene: Scene) {
+  if @has_gpu != true { return }
+  @world = World(scene.moons())
+  @hint = scenes.hint(scene)
+  @speed = best_speed(scene)
+}
+
+table best_speed(scene: Scene) -> Speed {
+  :smooth or :gap or :giant           => :slow
+  :shepherds or :resonance or :family => :fast
+}
+
+pub fn set_speed(chosen: Speed) { @speed = chosen }
 
 pub fn pass(seconds: F64) {
-  if edit @world is some(world) { world.advance(seconds * time_per_second) }
+  if edit @world is some(world) { world.advance(seconds * @speed.time_per_second) }
 }

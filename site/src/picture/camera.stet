@@ -11,6 +11,8 @@ pub fn Camera.fitted(size: Vec2) -> Camera {
   Camera { size, planet: size / 2, scale: max(min(size.x, size.y), 1) / (2 * reach) }
 }
 
+pub fn Camera.pixel_of(self, at: Vec2) -> Vec2 { @planet + at * @scale }
+
 pub fn Camera.window(self) -> Camera2d {
   Camera2d { top_left: @planet / -@scale, size: @size / @scale }
 }

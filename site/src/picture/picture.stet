@@ -5,6 +5,7 @@ import math
 import shading { Vec2, black, direction, sqrt, transparent }
 import ../world { World }
 import ./camera { Camera }
+import ./moons
 import ./planet
 import ./rings
 import ./sky
@@ -31,6 +32,8 @@ pub fn draw(canvas: HTMLCanvasElement, world: World, camera: Camera) {
       lit = rings.over(stars, ice_here, haze.sample(pixel.uv), sky.sunlight_at(at))
       planet.over(lit, at, spin, pixel_size)
     })
+
+    moons.draw(edit pass, world.bodies(), camera, pixel_size)
   })
 }
 

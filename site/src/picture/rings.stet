@@ -62,16 +62,18 @@ fn color_of(chunk: Chunk, number: Size) -> Rgb {
   home = starting_radius(number)
   threads = noise(vec2(home * 9, 0.5)) * 0.5 + noise(vec2(home * 37, 3.5)) * 0.5
   calm = rgb(0.14, 0.2, 0.62)
-    .mix(rgb(0.24, 0.58, 0.9), smoothstep(1.4, 1.95, home))
-    .mix(rgb(0.72, 0.86, 1), smoothstep(1.9, 2.45, home))
-    .mix(rgb(0.42, 0.38, 0.88), smoothstep(2.5, 3.05, home))
+    .mix(rgb(0.17, 0.52, 0.95), smoothstep(1.4, 1.95, home))
+    .mix(rgb(0.62, 0.9, 1.15), smoothstep(1.9, 2.45, home))
+    .mix(rgb(0.36, 0.33, 0.95), smoothstep(2.5, 3.05, home))
   stirred = orbits.eccentricity(chunk.at, chunk.velocity)
-  hot = rgb(1.25, 0.74, 0.28).mix(rgb(1.4, 0.3, 0.16), smoothstep(0.04, 0.22, stirred))
-  (calm * (0.6 + 0.8 * threads)).mix(hot, smoothstep(0.005, 0.04, stirred))
+  hot = rgb(1.45, 0.8, 0.28).mix(rgb(1.4, 0.3, 0.16), smoothstep(0.02, 0.2, stirred))
+  (calm * (0.6 + 0.8 * threads)).mix(hot, smoothstep(0.003, 0.022, stirred))
 }
 
 // Draws the ice that `draw` added up over `behind`. `haze` is a blurred copy of it.
 pub fn over(behind: Rgb, ice: Rgba, haze: Rgba, sunlight: F32) -> Rgb {
-  shine = ice.rgb() * (0.46 / (1 + 0.3 * ice.a)) + haze.rgb() * (0.05 / (1 + 0.1 * haze.a))
+  // Thin ice is dimmed so that gaps look dark, and thick ice levels off before it loses its color.
+  contrast = (0.5 + 0.5 * smoothstep(0.2, 1, ice.a)) / (1 + 0.3 * ice.a)
+  shine = ice.rgb() * (0.48 * contrast) + haze.rgb() * (0.05 / (1 + 0.1 * haze.a))
   behind * exp(-2 * ice.a) + shine * rgb(0.1, 0.11, 0.17).mix(rgb(1, 1, 1), sunlight)
 }

@@ -1,0 +1,33 @@
+import test_tabs { css, wait }
+import ../visitor { color_at, is_golden, is_icy, look, open_show, pixel_of }
+
+with test_tabs
+
+test "an experiment's moon is drawn and named where it is, and kicked ice glows" {
+  set_time_limit(2m)
+  tab = open_show()
+  tab.click("A giant")
+  tab.click("Pause")
+  wait(1s)
+  look(tab)
+  expect tab.texts(css(".name-tag")) == ["Tethys"]
+  expect tab.has_text(css("header"), "Tethys swallows ice")
+
+  // Tethys starts 2.6 radii out, at an angle of 3.5, and is pink.
+  moon = color_at(tab, -2.48, -0.95)
+  expect moon.r > 170 and moon.b > 170 and moon.g < moon.r - 30
+  (x, y) = pixel_of(tab, -2.435, -0.912)
+  tag = tab.bounding_box(css(".name-tag"))
+  expect (tag.x + tag.width / 2.0).is_near(x, 1.0) and y < tag.y < y + 30.0
+
+  tab.click("16×")
+  wait(300ms)
+  tab.click("Pause")
+  look(tab)
+  around = List.filled_by(12, k => color_at(tab, F64(k).cos() * 1.7, F64(k).sin() * 1.7))
+  expect around.count(is_golden) >= 3
+
+  tab.click("Smooth disk")
+  look(tab)
+  expect tab.count(css(".name-tag")) == 0 and is_icy(color_at(tab, -2.48, -0.95))
+}
