@@ -76,6 +76,20 @@ button[aria-pressed="true"] { background: #34508f; color: white; }
 .experiments { display: grid; grid-template-columns: repeat(3, 1fr); gap: 0.3rem; }
 .experiments button { padding-inline: 0; font-size: 0.78rem; }
 
+.ledger { margin-top: auto; }
+.ledger dl { display: block; margin: 0; }
+.ledger dt, .ledger dd { margin: 0; font-weight: normal; }
+
+.ledger dl > div {
+  display: flex;
+  justify-content: space-between;
+  padding: 0.15rem 0;
+  background: linear-gradient(90deg, #4f7ddc, #aee3ff) no-repeat left bottom / 0 0;
+  box-shadow: 0 1px var(--line);
+}
+
+.ledger .total * { color: var(--gold); }
+
 /* On a phone, everything is in one column that scrolls. */
 @media (max-width: 860px), (max-height: 480px) {
   main { grid-template: "title" auto "stage" min(100vw, 75dvh) "strip" auto "panel" auto / minmax(0, 1fr); height: auto; }

@@ -1,5 +1,6 @@
 // The page's layout.
 import ./page/controls { Experiments, Speeds }
+import ./page/ledger { Ledger }
 import ./page/show
 import ./page/stage { Stage }
 
@@ -17,6 +18,7 @@ view Page() {
     <aside>
       <Speeds/>
       <Experiments/>
+      <Ledger/>
     </aside>
   </main>
 }

@@ -11,6 +11,7 @@ pub table Speed | title: Str | time_per_second: F64 {
   fastest       | "16×"      | 40.0
 }
 
+pub var disks_started = 0
 pub var speed = Speed.slow
 pub var hint: Text = scenes.hint(:smooth)
 pub var has_gpu: Bool? = none
@@ -35,6 +36,7 @@ task find_gpu {
 pub fn start(scene: Scene) {
   if @has_gpu != true { return }
   @world = World(scene.moons())
+  @disks_started += 1
   @hint = scenes.hint(scene)
   @speed = best_speed(scene)
 }
