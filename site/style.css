@@ -76,9 +76,20 @@ button[aria-pressed="true"] { background: #34508f; color: white; }
 .experiments { display: grid; grid-template-columns: repeat(3, 1fr); gap: 0.3rem; }
 .experiments button { padding-inline: 0; font-size: 0.78rem; }
 
+.strip { grid-area: strip; background: var(--panel); border-top: 1px solid var(--line); }
+.caption { display: flex; align-items: center; gap: 0 1.25rem; height: 2.9rem; padding: 0 1rem; }
+.caption h2 { flex: none; margin: 0; }
+.record { position: relative; height: clamp(5.5rem, 15dvh, 11rem); overflow: hidden; }
+.scale { position: relative; height: 1.35rem; }
+.record span, .scale span { position: absolute; font-size: 0.7rem; white-space: nowrap; color: var(--faint); pointer-events: none; }
+.scale span { translate: -50%; padding-top: 4px; background: linear-gradient(var(--faint) 0 0) no-repeat top / 1px 4px; }
+.now { right: 0.5rem; top: 36%; }
+.lately { right: 0.5rem; top: 68%; translate: 0 -50%; }
+.long-ago { right: 0.5rem; bottom: 0; }
+
 .ledger { margin-top: auto; }
 .ledger dl { display: block; margin: 0; }
-.ledger dt, .ledger dd { margin: 0; font-weight: normal; }
+.ledger dt, .ledger dd { margin: 0; font: inherit; }
 
 .ledger dl > div {
   display: flex;

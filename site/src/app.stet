@@ -3,6 +3,7 @@ import ./page/controls { Experiments, Speeds }
 import ./page/ledger { Ledger }
 import ./page/show
 import ./page/stage { Stage }
+import ./page/strip { Strip }
 
 view Page() {
   <main class="dark">
@@ -15,6 +16,7 @@ view Page() {
         <p>{show.hint}</p>
       }
     </header>
+    <Strip/>
     <aside>
       <Speeds/>
       <Experiments/>

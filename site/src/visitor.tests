@@ -32,3 +32,14 @@ pub fn color_at(tab: BrowserTab, x: F64, y: F64) -> TestColor {
 pub fn is_dark(color: TestColor) -> Bool { max(color.r, max(color.g, color.b)) < 60 }
 pub fn is_icy(color: TestColor) -> Bool { color.b > 110 and color.b > color.r }
 pub fn is_golden(color: TestColor) -> Bool { color.r > 140 and color.r > color.b + 30 }
+
+// `down` runs from 0 at the top of the strip to 1 at its bottom.
+pub fn strip_pixel(tab: BrowserTab, km: Int, down: F64) -> (F64, F64) {
+  box = tab.bounding_box(css("#record"))
+  (box.width * F64(km - 60_000) / 168_000.0, box.height * down)
+}
+
+pub fn strip_color(tab: BrowserTab, km: Int, down: F64) -> TestColor {
+  (left, top) = strip_pixel(tab, km, down)
+  tab.color_at(css("#record"), left, top)
+}

@@ -1,19 +1,27 @@
-// Counts the ice a few times a second.
+// Counts the ice a few times a second, and keeps the record of its density.
+import ../picture/record { Record }
 import ../rules/census { Census }
 import ./show
 
 const counts_per_second = 4
 
 pub var census: Census? = none
+pub var record: Record? = none
 
 // Starting over stops a count that's under way, so one disk's figures never show for the next.
 task keep_counting {
   run while show.has_gpu == true
   restart on show.disks_started
 
+  @record = Record()
   loop {
     codes = show.world?.ice.roll_call() else return
-    @census = Census.of(await codes.read())
+    note(Census.of(await codes.read()))
     await sleep(1s / counts_per_second)
   }
+}
+
+fn note(counted: Census) {
+  if edit @record is some(record) { record.add(counted.densities(), show.speed != :paused) }
+  @census = counted
 }

@@ -1,0 +1,71 @@
+// The record of the rings' density, and the strip that shows it. Distance from the planet runs
+// across. At the top is a graph of the present, and the past sinks away below it.
+import browser
+import graphics { Frame, Grid }
+import shading { Rgb, black, exp, floor, fract, mix, modulo, rgb, smoothstep }
+import ../rules/lanes { lane_count }
+
+// At four counts a second, this is two minutes.
+const row_count = 480
+
+// The share of the strip's height that the graph has.
+const graph_height: F32 = 0.36
+
+// The rows are used in rotation, and the starting disk's density is 1.
+pub type Record { rows: Grid<F32>, newest: Size = 0 }
+
+pub fn Record.new() -> Record { Record { rows: Grid.filled(lane_count, row_count, F32(0)) } }
+
+// If no time has passed, the densities replace the newest row, so a pause leaves no mark.
+pub fn Record.add(edit self, percentages: [Int], has_time_passed: Bool) {
+  if has_time_passed { @newest = (@newest + 1) % row_count }
+  densities = percentages.map(percent => F32(percent) / 100)
+  newest = @newest
+  @rows.update((lane, row, edit density) => {
+    if row == newest { density = densities[lane] }
+  })
+}
+
+pub fn Record.draw(self, canvas: HTMLCanvasElement) {
+  frame = Frame.new(canvas)
+  graph_pixels = F32(frame.height) * graph_height
+  frame.render_to_screen(black, (edit pass) => pass.fill(pixel => {
+    if pixel.uv.y < graph_height {
+      @graph_at(pixel.uv.x, 1 - pixel.uv.y / graph_height, graph_pixels)
+    } else {
+      @past_at(pixel.uv.x, (pixel.uv.y - graph_height) / (1 - graph_height))
+    }
+  }))
+}
+
+// The graph levels off, so that it has room for a herded band as well as for a shallow dip.
+fn Record.graph_at(self, across: F32, height: F32, graph_pixels: F32) -> Rgb {
+  density = @density_at(across, 0)
+  above = (height - density / (density + 1.4)) * graph_pixels
+  body = shade(density) * (0.25 + 0.6 * exp(min(above, 0) / 7))
+  line = rgb(0.6, 0.75, 0.9) * (exp(-above * above) * smoothstep(-0.05, 0.2, density))
+  shade(0).mix(body, smoothstep(0.5, -0.5, above)) + line
+}
+
+// Recent seconds get more room than old ones, so that a change shows at once.
+fn Record.past_at(self, across: F32, depth: F32) -> Rgb {
+  age = depth * depth * F32(row_count - 3)
+  sum = @density_at(across, age) + @density_at(across, age + 1) + @density_at(across, age + 2)
+  shade(sum / 3) * (1 - 0.45 * depth)
+}
+
+// `across` runs from 0 to 1, and `age` is in rows.
+fn Record.density_at(self, across: F32, age: F32) -> F32 {
+  row = modulo(F32(@newest) - floor(age) + 0.5, F32(row_count)).to_int_clamped(0, row_count - 1)
+  lane = across * F32(lane_count) - 0.5
+  left = floor(lane).to_int_clamped(-1, lane_count)
+  mix(@rows.at(left, row), @rows.at(left + 1, row), fract(lane))
+}
+
+fn shade(density: F32) -> Rgb {
+  rgb(0.001, 0.0018, 0.005)
+    .mix(rgb(0.02, 0.025, 0.16), smoothstep(0, 0.6, density))
+    .mix(rgb(0.06, 0.27, 0.58), smoothstep(0.45, 1.15, density))
+    .mix(rgb(0.6, 0.87, 1), smoothstep(1, 2.4, density))
+    .mix(rgb(1, 0.72, 0.32), smoothstep(2.4, 5, density))
+}
