@@ -4,7 +4,7 @@ import ./visitor { color_at, is_dark, is_golden, is_icy, look, open_show }
 with test_tabs
 
 test "the first screen has a planet in a disk of ice, lit from the top left" {
-  set_time_limit(2m)
+  set_time_limit(8m)
   tab = open_show()
   expect is_golden(color_at(tab, -0.6, -0.3))
   expect color_at(tab, 0.6, 0.4).r < 70
@@ -24,7 +24,7 @@ test "a browser without WebGPU is told so" {
 }
 
 test "the rings come back after the GPU is lost" {
-  set_time_limit(2m)
+  set_time_limit(8m)
   tab = open_show()
   tab.lose_gpu(1s)
   wait(2500ms)

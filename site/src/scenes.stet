@@ -14,7 +14,7 @@ pub table hint(scene: Scene) -> Str {
   :smooth    => "A hundred thousand chunks of ice, and nothing to disturb them. Drag a moon in."
   :gap       => "Ice that passes Pan is kicked aside, and ripples gold until collisions calm it."
   :shepherds => "Each moon pushes the ice away, so what lies between them is pressed into a thread."
-  :resonance => "Distant ice that makes one lap to Janus's two is always tugged at the same spot."
+  :resonance => "Ice that makes one lap to Janus's two is always tugged at the same spot, until a gap opens."
   :family    => "Five small moons, and a few minutes to carve a set of rings."
   :giant     => "Tethys swallows ice, drops it into the planet and flings it out to space."
 }
@@ -27,7 +27,7 @@ pub fn Scene.moons(self) -> List<Moon> {
       Moon { name: :prometheus, orbit: 119_000, mass: 70, angle: 3.5 },
       Moon { name: :pandora, orbit: 149_000, mass: 70, angle: 5.0 },
     ]
-    :resonance => [Moon { name: :janus, orbit: 78_000, mass: 1000, angle: 3.5 }]
+    :resonance => [Moon { name: :janus, orbit: 75_000, mass: 1500, angle: 3.5 }]
     :family => [
       Moon { name: :pan, orbit: 95_000, mass: 3, angle: 3.5 },
       Moon { name: :daphnis, orbit: 113_000, mass: 8, angle: 5.5 },

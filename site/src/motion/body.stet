@@ -29,11 +29,11 @@ pub fn Body.pull_at(self, at: Vec2) -> Vec2 {
 // Ice that shares a moon's orbit never meets it, and real rings take ages to lose that ice. This
 // gentle push along its path hurries it aside, so that a gap clears while a visitor watches.
 pub fn Body.nudge_at(self, at: Vec2, velocity: Vec2) -> Vec2 {
-  reach = 2.2 * @hill_radius
+  reach = 3.2 * @hill_radius
   spin = at.cross(velocity)
   offset = (spin * spin - @orbit) / reach
   if offset.abs() >= 1 { return Vec2.zero() }
 
-  strength = 0.6 * @hill_radius * reach / (@orbit * @orbit * @orbit * sqrt(@orbit))
+  strength = 0.85 * @hill_radius * reach / (@orbit * @orbit * @orbit * sqrt(@orbit))
   velocity * (strength * offset * (1 - offset * offset))
 }

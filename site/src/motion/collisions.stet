@@ -13,9 +13,9 @@ pub const cell_count = bands * sectors
 
 // These are the rates in ice that's as crowded as the starting disk. Sharing evens out neighbors'
 // speeds, rounding turns ovals back into circles, and jostling slowly spreads a band.
-const sharing: F32 = 0.035
-const rounding: F32 = 0.018
-const jostling: F32 = 0.00013
+const sharing: F32 = 0.045
+const rounding: F32 = 0.007
+const jostling: F32 = 0.0001
 
 pub const starting_density = F32(ice_count) / (tau / 2 * (disk_outer.powi(2) - disk_inner.powi(2)))
 

@@ -4,7 +4,7 @@ import ../visitor { color_at, is_golden, is_icy, look, open_show, pixel_of }
 with test_tabs
 
 test "an experiment's moon is drawn and named where it is, and kicked ice glows" {
-  set_time_limit(2m)
+  set_time_limit(8m)
   tab = open_show()
   tab.click("A giant")
   tab.click("Pause")

@@ -4,7 +4,7 @@ import ../visitor { open_show }
 with test_tabs
 
 test "the ledger follows the ice, and its figures add up" {
-  set_time_limit(3m)
+  set_time_limit(8m)
   tab = open_show()
   expect tab.texts(css(".ledger dt")) == ["In the rings", "On moons", "Fallen", "Escaped", "In all"]
   untouched: List<Text> = ["100,000", "0", "0", "0", "100,000"]

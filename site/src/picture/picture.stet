@@ -2,7 +2,7 @@
 import browser
 import graphics { Frame, Texture }
 import math
-import shading { Vec2, black, direction, sqrt, transparent }
+import shading { Vec2, black, direction, ln, sqrt, transparent }
 import ../world { World }
 import ./camera { Camera }
 import ./moons
@@ -20,8 +20,8 @@ pub fn draw(canvas: HTMLCanvasElement, world: World, camera: Camera) {
   })
 
   // The dust stands for all that's too fine to draw, and fills the holes between the chunks.
-  dust = blurred(edit frame, ice, camera.size, 3)
-  haze = blurred(edit frame, dust, camera.size, 10)
+  dust = blurred(edit frame, ice, camera.size, 2)
+  haze = blurred(edit frame, dust, camera.size, 7)
   spin = F32((world.time * 0.05).floor_mod(math.tau))
   frame.render_to_screen(black, (edit pass) => {
     pass.camera = window
@@ -44,13 +44,16 @@ const golden_angle: F32 = 2.39996
 
 // A small, soft copy of a texture. Its `size` and the blur's `radius` are in CSS pixels.
 fn blurred(edit frame: Frame, texture: Texture, size: Vec2, radius: F32) -> Texture {
-  (width, height) = ((size.x / 3).to_int_clamped(1, 2048), (size.y / 3).to_int_clamped(1, 2048))
+  (width, height) = ((size.x / 2).to_int_clamped(1, 2048), (size.y / 2).to_int_clamped(1, 2048))
   frame.render_to_texture(width, height, transparent, (edit pass) => {
     pass.fill_with_alpha(:replace, pixel => {
       var sum = transparent
       for k in 0..blur_samples {
-        distance = radius * sqrt((F32(k) + 0.5) / F32(blur_samples))
-        sum += texture.sample(pixel.uv + direction(F32(k) * golden_angle) * distance / size)
+        distance = radius * sqrt(-ln((F32(k) + 0.5) / F32(blur_samples)))
+        ice = texture.sample(pixel.uv + direction(F32(k) * golden_angle) * distance / size)
+
+        // Without this limit, a thread of very dense ice would swell into a fat, blocky band.
+        sum += ice / max(ice.a / 2.5, 1)
       }
 
       sum / F32(blur_samples)

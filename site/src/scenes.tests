@@ -1,0 +1,36 @@
+// Each experiment is run on the whole disk, to see that it does what its hint says.
+import ./rules/census { Census }
+import ./rules/credit
+import ./rules/gaps
+import ./world { World }
+
+fn densities_after(scene: Scene, time: F64) -> List<Int> {
+  var world = World(scene.moons())
+  world.advance(time)
+  Census.of(world.ice.roll_call().items()).densities()
+}
+
+fn credit_at(km: Int, densities: [Int], scene: Scene) -> Text? {
+  gap = try gaps.touched(gaps.find(densities), km, 0)
+  found = try credit.explain(gap, scene.moons())
+  "{found.moon.title} {found.ratio.ice}:{found.ratio.moon}"
+}
+
+test "two shepherds each clear a gap, and herd a dense band between them" {
+  set_time_limit(8m)
+  densities = densities_after(:shepherds, 130.0)
+  expect credit_at(119_000, densities, :shepherds) == "Prometheus 1:1"
+  expect credit_at(149_000, densities, :shepherds) == "Pandora 1:1"
+
+  // These lanes run from 130,000 to 138,000 km.
+  expect densities[140..156].any(density => density > 300)
+}
+
+test "a distant moon opens a gap where the ice keeps time with it" {
+  set_time_limit(8m)
+  densities = densities_after(:resonance, 190.0)
+  expect credit_at(118_000, densities, :resonance) == "Janus 1:2"
+
+  // From 140,000 to 150,000 km there's no small ratio, and the disk stays smooth.
+  expect densities[160..180].all(density => 80 < density < 120)
+}
