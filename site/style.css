@@ -70,6 +70,20 @@ h2 {
   color: var(--faint);
 }
 
+.tray { display: grid; grid-template-columns: repeat(3, 1fr); gap: 0.3rem; }
+.tray button { display: grid; grid-template: 2.5rem auto / 1fr; gap: 0; place-items: center; height: auto; padding: 0.4rem; cursor: grab; touch-action: none; }
+
+.ball {
+  aspect-ratio: 1;
+  border-radius: 52% 48% 46% 54%;
+  background: radial-gradient(circle at 30% 30%, #fff3dc, #d9a765 40%, #3b2c2c 85%);
+  box-shadow: 0 0 12px #ffc57a50;
+}
+
+.ball-little { width: 0.9rem; }
+.ball-middling { width: 1.4rem; }
+.ball-large { width: 2.1rem; }
+
 .segmented { display: flex; width: 100%; }
 .segmented button { flex: 1; }
 button[aria-pressed="true"] { background: #34508f; color: white; }

@@ -4,6 +4,7 @@ import ./page/ledger { Ledger }
 import ./page/show
 import ./page/stage { Stage }
 import ./page/strip { Strip }
+import ./page/tray { Tray }
 
 view Page() {
   <main class="dark">
@@ -18,6 +19,7 @@ view Page() {
     </header>
     <Strip/>
     <aside>
+      <Tray/>
       <Speeds/>
       <Experiments/>
       <Ledger/>

@@ -6,6 +6,7 @@ with test_tabs
 test "the first screen has a planet in a disk of ice, lit from the top left" {
   set_time_limit(8m)
   tab = open_show()
+  look(tab)
   expect is_golden(color_at(tab, -0.6, -0.3))
   expect color_at(tab, 0.6, 0.4).r < 70
 

@@ -8,7 +8,8 @@ pub fn open_show(width: Int = 1000, height: Int = 700) -> BrowserTab {
   tab.resize(width, height)
   tab.set_frame_rate(20)
   tab.visit("/")
-  look(tab)
+  tab.set_gpu_drawing(false)
+  wait(100ms)
   tab
 }
 
@@ -42,4 +43,14 @@ pub fn strip_pixel(tab: BrowserTab, km: Int, down: F64) -> (F64, F64) {
 pub fn strip_color(tab: BrowserTab, km: Int, down: F64) -> TestColor {
   (left, top) = strip_pixel(tab, km, down)
   tab.color_at(css("#record"), left, top)
+}
+
+pub fn point_at(tab: BrowserTab, x: F64, y: F64) {
+  (left, top) = pixel_of(tab, x, y)
+  tab.point_at(css("#rings"), left, top)
+}
+
+pub fn pick_up(tab: BrowserTab, button: Str) {
+  tab.point_at(button, 30.0, 30.0)
+  tab.pointer_down()
 }

@@ -3,7 +3,7 @@ import math { tau }
 import ./motion/body { Body }
 import ./motion/ice { Ice }
 import ./motion/orbits
-import ./rules/moon { Moon }
+import ./rules/moon { Mass, Moon, Orbit }
 import ./rules/names { MoonName }
 
 // Longer steps would let a chunk jump through a small moon.
@@ -25,6 +25,19 @@ pub fn World.new(moons: [Moon] = []) -> World {
 
 pub fn World.bodies(self) -> List<Body> {
   @moons.filter(moon => moon.name != @lifted).map(moon => Body.of(moon))
+}
+
+const spare_orbits: [Orbit; _] = [
+  132_000, 102_000, 162_000, 117_000, 147_000, 200_000, 90_000, 175_000,
+]
+
+// A moon that isn't in orbit yet, placed where there's room. It's none once every name is taken.
+pub fn World.spare_moon(self, mass: Mass) -> Moon? {
+  name = try MoonName.all.first_where(free => @moons.all(moon => moon.name != free))
+
+  // The spare orbits are too far apart for one moon to block two, so there's one for each name.
+  orbit = try spare_orbits.first_where(km => @moons.all(moon => (moon.orbit - km).abs() >= 6000))
+  Moon { name, orbit, mass, angle: 3.5 + F64(Int(name)) }
 }
 
 // Adds a moon, or changes the one that has its name.

@@ -48,3 +48,10 @@ test "a giant sends ice every way, and what has left the rings stays out" {
 
   expect last.on_moons() > 0 and last.fallen > 0 and last.escaped > 0
 }
+
+test "spare moons have names and orbits of their own, until there are eight" {
+  var world = World()
+  while world.spare_moon(20) is some(moon) { world.put(moon) }
+  expect world.moons.size == 8
+  expect Set.of(world.moons.map(moon => moon.orbit)).size == 8
+}

@@ -1,5 +1,7 @@
 // The state of the show: the world, and the clock that runs it.
 import gpu
+import ../rules/moon { Mass, Moon }
+import ../rules/names { MoonName, max_moons }
 import ../scenes { Scene }
 import ../world { World }
 
@@ -18,6 +20,9 @@ pub var has_gpu: Bool? = none
 
 // The ice lives on the GPU, so there's a world only while there's one of those.
 pub var world: World? = none
+
+pub live moons: List<Moon> = @world?.moons else []
+pub live is_full = @moons.size == max_moons
 
 // A browser may take its GPU away, as after a long sleep, and then have none for a while.
 task find_gpu {
@@ -50,4 +55,18 @@ pub fn set_speed(chosen: Speed) { @speed = chosen }
 
 pub fn pass(seconds: F64) {
   if edit @world is some(world) { world.advance(seconds * @speed.time_per_second) }
+}
+
+pub fn spare_moon(mass: Mass) -> Moon? { (try @world).spare_moon(mass) }
+
+pub fn put(moon: Moon) {
+  if @moons.is_empty() {
+    @hint = "Kicked ice glows gold until collisions calm it. Give it a few laps."
+  }
+
+  if edit @world is some(world) { world.put(moon) }
+}
+
+pub fn lift(name: MoonName?) {
+  if edit @world is some(world) { world.lifted = name }
 }

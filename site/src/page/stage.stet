@@ -1,16 +1,37 @@
 // The canvas that shows the planet and its rings.
 import browser
 import graphics
-import shading { vec2 }
+import shading { Vec2 }
 import ../motion/body { Body }
-import ../picture/camera { Camera }
+import ../picture/guides { Guide }
 import ../picture/moons
 import ../picture/picture
+import ../rules/moon { Moon }
+import ./hand
 import ./show
+import ./viewpoint
+
+// Moons are small and keep moving, so a press this many pixels away still catches one.
+const grab_reach: F32 = 16
 
 var screen: HTMLCanvasElement? = none
-var size = vec2(1, 1)
-live camera = Camera.fitted(@size)
+
+live bodies = visible_bodies()
+
+fn visible_bodies() -> List<Body> {
+  var all = show.world?.bodies() else []
+  if hand.carried is some(moon) {
+    all.retain(other => other.name != moon.name)
+    all.push(Body.of(moon))
+  }
+
+  all
+}
+
+fn marks() -> List<Guide> {
+  moon = hand.carried else return []
+  guides.resonances_of(moon) + [guides.orbit_of(moon)]
+}
 
 task play {
   run while show.has_gpu == true and @screen is some(canvas)
@@ -19,14 +40,26 @@ task play {
   loop {
     now = await Window.next_frame()
 
-    // A hidden tab gets no frames, and a slow GPU mustn't fall further behind, so the gap is
-    // limited.
+    // The gap is limited, since a hidden tab gets no frames and a slow GPU can't catch up.
     show.pass(min(now - last_frame, 50.0) / 1000.0)
     last_frame = now
     graphics.resize_to_display(canvas)
-    @size = vec2(F32(canvas.client_width), F32(canvas.client_height))
-    if show.world is some(world) { picture.draw(canvas, world, @camera) }
+    viewpoint.resize(canvas.client_width, canvas.client_height)
+    if show.world is some(world) {
+      picture.draw(canvas, viewpoint.camera, world, @bodies, marks())
+    }
   }
+}
+
+fn pixels_from(moon: Moon, at: Vec2) -> F32 {
+  (body, camera) = (Body.of(moon), viewpoint.camera)
+  ((body.at - at).length() - moons.drawn_radius(body, camera)) * camera.scale
+}
+
+fn press(event: PointerEvent) {
+  at = viewpoint.place_under(event) else return
+  nearest = show.moons.min_by(moon => pixels_from(moon, at))
+  if nearest is some(moon) and pixels_from(moon, at) < grab_reach { hand.grab(moon, event) }
 }
 
 pub view Stage() {
@@ -36,16 +69,19 @@ pub view Stage() {
       role="img"
       aria-label="A planet and its rings of ice, seen from above."
       on.mount={@screen = element}
+      on.pointerdown={press(event)}
+      on.pointermove={hand.move(event)}
+      on.pointerup={hand.release(event)}
+      on.pointercancel={hand.cancel(event)}
     ></canvas>
-    if show.world is some(world) {
-      for moon in world.bodies() key moon.name { <NameTag moon={moon}/> }
-    }
+    for moon in @bodies key moon.name { <NameTag moon={moon}/> }
   </div>
 }
 
 view NameTag(moon: Body) {
-  center = @camera.pixel_of(moon.at)
-  top = center.y + moons.drawn_radius(moon, @camera) * @camera.scale
+  camera = viewpoint.camera
+  center = camera.pixel_of(moon.at)
+  top = center.y + moons.drawn_radius(moon, camera) * camera.scale
 
   <span class="name-tag" style.left="{F64(center.x)}px" style.top="{F64(top)}px">
     {moon.name.title}

@@ -6,6 +6,7 @@ with test_tabs
 test "the strip shows the density now, and remembers how it was" {
   set_time_limit(8m)
   tab = open_show()
+  look(tab)
   (high_on_graph, low_on_graph, just_now, at_the_start) = (0.1, 0.25, 0.375, 0.477)
   expect not is_dark(strip_color(tab, 86_000, low_on_graph))
   expect is_dark(strip_color(tab, 86_000, high_on_graph))

@@ -13,6 +13,8 @@ pub fn Camera.fitted(size: Vec2) -> Camera {
 
 pub fn Camera.pixel_of(self, at: Vec2) -> Vec2 { @planet + at * @scale }
 
+pub fn Camera.place_of(self, pixel: Vec2) -> Vec2 { (pixel - @planet) / @scale }
+
 pub fn Camera.window(self) -> Camera2d {
   Camera2d { top_left: @planet / -@scale, size: @size / @scale }
 }

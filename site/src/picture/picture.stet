@@ -3,14 +3,22 @@ import browser
 import graphics { Frame, Texture }
 import math
 import shading { Vec2, black, direction, ln, sqrt, transparent }
+import ../motion/body { Body }
 import ../world { World }
 import ./camera { Camera }
+import ./guides { Guide }
 import ./moons
 import ./planet
 import ./rings
 import ./sky
 
-pub fn draw(canvas: HTMLCanvasElement, world: World, camera: Camera) {
+pub fn draw(
+  canvas: HTMLCanvasElement,
+  camera: Camera,
+  world: World,
+  bodies: [Body],
+  marks: [Guide],
+) {
   var frame = Frame.new(canvas)
   window = camera.window()
   pixel_size = window.size.y / F32(frame.height)
@@ -33,7 +41,8 @@ pub fn draw(canvas: HTMLCanvasElement, world: World, camera: Camera) {
       planet.over(lit, at, spin, pixel_size)
     })
 
-    moons.draw(edit pass, world.bodies(), camera, pixel_size)
+    guides.draw(edit pass, marks, 1 / camera.scale)
+    moons.draw(edit pass, bodies, camera, pixel_size)
   })
 }
 

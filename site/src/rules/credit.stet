@@ -110,3 +110,11 @@ pub fn explain(gap: Gap, moons: [Moon]) -> Credit? {
 
   none
 }
+
+// The ratios that are worth marking for a visitor, each with its distance from the planet.
+pub fn main_resonances(orbit: Orbit) -> List<(Ratio, Km)> {
+  ratios[1..5].filter_map(ratio => {
+    km = F64(orbit) * (F64(ratio.moon) / F64(ratio.ice)).pow(2.0 / 3.0)
+    (ratio, try Km.of(km.round().to_int_clamped()))
+  })
+}

@@ -32,3 +32,8 @@ test "of two moons in one gap, the heavier is credited" {
   expect verdict(133_500, 134_000, [pan, heavier]) == some((MoonName.atlas, 1, 1))
   expect verdict(133_500, 134_000, [heavier, pan]) == some((MoonName.atlas, 1, 1))
 }
+
+test "the main resonances are marked where they fall among the lanes" {
+  marks = main_resonances(185_539).map(((ratio, km)) => (ratio.ice, ratio.moon, km))
+  expect marks == [(2, 1, 116_882), (3, 2, 141_593)]
+}

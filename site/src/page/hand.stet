@@ -1,0 +1,57 @@
+// The moon that the visitor is dragging, from the tray or from its orbit.
+import shading { Vec2 }
+import ../motion/orbits
+import ../rules/moon { Moon, farthest_orbit_km, nearest_orbit_km }
+import ./show
+import ./viewpoint
+
+// A press that moves fewer pixels than this is a tap.
+const slack = 5.0
+
+data Grip { moon: Moon, pointer: Int, start_x: F64, start_y: F64 }
+
+var grip: Grip? = none
+
+// Whether the latest press became a drag.
+pub var has_dragged = false
+
+// The moon as it would be if it were let go now.
+pub var carried: Moon? = none
+
+pub fn is_gripping(event: PointerEvent) -> Bool { @grip?.pointer == event.id }
+
+// A second finger can't take a moon while the first has one.
+pub fn grab(moon: Moon, event: PointerEvent) {
+  if event.button != 0 or (@grip is not none and not is_gripping(event)) { return }
+  @grip = Grip { moon, pointer: event.id, start_x: event.client_x, start_y: event.client_y }
+  @has_dragged = false
+}
+
+pub fn move(event: PointerEvent) {
+  held = @grip else return
+  if held.pointer != event.id { return }
+  if (event.client_x - held.start_x).hypot(event.client_y - held.start_y) > slack {
+    @has_dragged = true
+  }
+
+  if not @has_dragged { return }
+  show.lift(held.moon.name)
+  @carried = viewpoint.place_under(event).map(at => moved_to(held.moon, at))
+}
+
+fn moved_to(moon: Moon, at: Vec2) -> Moon {
+  orbit = orbits.kilometers(at.length()).clamp(nearest_orbit_km, farthest_orbit_km)
+  Moon { ..moon, orbit: orbit / 100 * 100, angle: at.y.atan2(at.x) }
+}
+
+// A moon that's let go outside the picture goes back to where it came from.
+pub fn release(event: PointerEvent) {
+  if is_gripping(event) and @carried is some(moon) { show.put(moon) }
+  cancel(event)
+}
+
+pub fn cancel(event: PointerEvent) {
+  if not is_gripping(event) { return }
+  (@grip, @carried) = (none, none)
+  show.lift(none)
+}

@@ -1,0 +1,43 @@
+import test_tabs { css, wait }
+import ../visitor { color_at, is_dark, is_golden, is_icy, look, open_show, pick_up, point_at }
+
+with test_tabs
+
+test "a moon is dragged from the tray into orbit, and then to another" {
+  set_time_limit(8m)
+  tab = open_show()
+  tab.click("Pause")
+  pick_up(tab, "Large moon")
+  point_at(tab, 0.0, -3.4)
+  look(tab)
+
+  // Pan is golden, and so is the circle that shows where it would go.
+  expect is_golden(color_at(tab, -0.05, -3.44)) and is_golden(color_at(tab, -3.4, 0.0))
+  tab.pointer_up()
+  expect tab.texts(css(".name-tag")) == ["Pan"]
+
+  tab.pointer_down()
+  point_at(tab, -2.0, 1.0)
+  tab.pointer_up()
+  look(tab)
+  expect tab.texts(css(".name-tag")) == ["Pan"]
+  expect is_golden(color_at(tab, -2.05, 0.96)) and is_icy(color_at(tab, -2.0, -1.0))
+  expect is_dark(color_at(tab, -0.05, -3.44)) and is_dark(color_at(tab, -3.4, 0.0))
+}
+
+test "a moon that's let go outside the picture isn't added" {
+  set_time_limit(8m)
+  tab = open_show()
+  pick_up(tab, "Small moon")
+  point_at(tab, 2.0, 0.0)
+  tab.point_at(css(".ledger"), 10.0, 10.0)
+  tab.pointer_up()
+  expect tab.count(css(".name-tag")) == 0
+
+  // A key or a tap adds one without dragging, until there are eight.
+  tab.press_in("Small moon", "enter")
+  for _ in 0..7 { tab.click("Medium moon") }
+  wait(100ms)
+  expect tab.count(css(".name-tag")) == 8
+  expect tab.is_disabled("Large moon") and tab.is_visible("All eight moons are in orbit")
+}

@@ -1,0 +1,42 @@
+// The tray of new moons.
+import ../rules/moon { Mass }
+import ./hand
+import ./show
+
+table Kind | title: Str | mass: Mass {
+  little   | "Small"    | 20
+  middling | "Medium"   | 150
+  large    | "Large"    | 1500
+}
+
+pub view Tray() {
+  <section>
+    <h2>
+      if show.is_full { "All eight moons are in orbit" } else { "Drag a moon into orbit" }
+    </h2>
+    <div class="tray">
+      for kind in Kind.all { <NewMoon kind={kind}/> }
+    </div>
+  </section>
+}
+
+view NewMoon(kind: Kind) {
+  // A tap or a key adds the moon where there's room. A drag also ends in a click, which doesn't.
+  fn add_unless_dragged(event: PointerEvent) {
+    if hand.has_dragged and event.click_count > 0 { return }
+    if show.spare_moon(kind.mass) is some(moon) { show.put(moon) }
+  }
+
+  <button
+    aria-label="{kind.title} moon"
+    disabled={show.is_full}
+    on.pointerdown={if show.spare_moon(kind.mass) is some(moon) { hand.grab(moon, event) }}
+    on.pointermove={hand.move(event)}
+    on.pointerup={hand.release(event)}
+    on.pointercancel={hand.cancel(event)}
+    on.click={add_unless_dragged(event)}
+  >
+    <span class="ball ball-{kind.name}"></span>
+    {kind.title}
+  </button>
+}
