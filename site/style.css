@@ -84,6 +84,16 @@ h2 {
 .ball-middling { width: 1.4rem; }
 .ball-large { width: 2.1rem; }
 
+.moon-list { display: flex; flex-wrap: wrap; gap: 0.3rem; margin-bottom: 0.7rem; }
+.moon-list button { gap: 0.35rem; padding-inline: 0.5rem; font-size: 0.78rem; }
+.dot { display: inline-block; width: 0.6rem; height: 0.6rem; border-radius: 50%; background: currentColor; }
+.editor label { gap: 0.1rem; margin-bottom: 0.4rem; }
+.editor label span, .editor p { display: flex; justify-content: space-between; margin: 0; font-weight: normal; color: var(--faint); }
+.editor b { font-weight: normal; color: var(--ink); }
+.editor input { width: 100%; }
+.actions { display: flex; gap: 0.3rem; margin-top: 0.6rem; }
+.actions button { flex: 1; }
+
 .segmented { display: flex; width: 100%; }
 .segmented button { flex: 1; }
 button[aria-pressed="true"] { background: #34508f; color: white; }

@@ -1,5 +1,6 @@
 // The page's layout.
 import ./page/controls { Experiments, Speeds }
+import ./page/editor { Editor }
 import ./page/ledger { Ledger }
 import ./page/show
 import ./page/stage { Stage }
@@ -22,6 +23,7 @@ view Page() {
       <Tray/>
       <Speeds/>
       <Experiments/>
+      <Editor/>
       <Ledger/>
     </aside>
   </main>

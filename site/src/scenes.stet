@@ -31,7 +31,7 @@ pub fn Scene.moons(self) -> List<Moon> {
     :family => [
       Moon { name: :pan, orbit: 95_000, mass: 3, angle: 3.5 },
       Moon { name: :daphnis, orbit: 113_000, mass: 8, angle: 5.5 },
-      Moon { name: :atlas, orbit: 139_000, mass: 25, angle: 1.5 },
+      Moon { name: :atlas, orbit: 139_000, mass: 20, angle: 1.5 },
       Moon { name: :pandora, orbit: 164_000, mass: 5, angle: 4.5 },
       Moon { name: :mimas, orbit: 212_000, mass: 200, angle: 2.8 },
     ]

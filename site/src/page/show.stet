@@ -24,6 +24,10 @@ pub var world: World? = none
 pub live moons: List<Moon> = @world?.moons else []
 pub live is_full = @moons.size == max_moons
 
+var selected_name: MoonName? = none
+
+pub live selected: Moon? = @moons.get(@moons.find_where(moon => moon.name == @selected_name) else 0)
+
 // A browser may take its GPU away, as after a long sleep, and then have none for a while.
 task find_gpu {
   loop {
@@ -65,8 +69,16 @@ pub fn put(moon: Moon) {
   }
 
   if edit @world is some(world) { world.put(moon) }
+  select(moon.name)
 }
 
 pub fn lift(name: MoonName?) {
   if edit @world is some(world) { world.lifted = name }
+}
+
+pub fn select(name: MoonName) { @selected_name = name }
+
+pub fn shatter(name: MoonName) {
+  if edit @world is some(world) { world.shatter(name) }
+  @hint = "{name.title} is gone, and any ice that it had gathered is back in the rings."
 }

@@ -59,7 +59,10 @@ fn pixels_from(moon: Moon, at: Vec2) -> F32 {
 fn press(event: PointerEvent) {
   at = viewpoint.place_under(event) else return
   nearest = show.moons.min_by(moon => pixels_from(moon, at))
-  if nearest is some(moon) and pixels_from(moon, at) < grab_reach { hand.grab(moon, event) }
+  if nearest is some(moon) and pixels_from(moon, at) < grab_reach {
+    show.select(moon.name)
+    hand.grab(moon, event)
+  }
 }
 
 pub view Stage() {

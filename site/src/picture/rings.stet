@@ -1,12 +1,16 @@
 // Draws the ice. Each chunk is a speck with a short tail, as in a long exposure.
 import graphics { RenderPass }
-import shading { Rgb, Rgba, Vec2, exp, noise, random, rgb, saturate, smoothstep, vec2 }
+import shading { Rgb, Rgba, Vec2, exp, noise, random, rgb, saturate, smoothstep, srgb, vec2 }
 import ../motion/chunk { Chunk, starting_radius }
 import ../motion/collisions { starting_density }
 import ../motion/ice { Ice }
 import ../motion/orbits
+import ../rules/names { MoonName }
 
 const exposure: F32 = 0.3
+
+// Ice from a shattered moon keeps that moon's color, so it can be followed as it spreads.
+const stains = MoonName.all.map(name => srgb(name.color) * 1.6)
 
 // `offset` is measured from the chunk, along its path and across it. That and `tail` are in the
 // chunk's own radii.
@@ -59,6 +63,8 @@ fn Speck.coverage(self) -> F32 {
 // Calm ice keeps the color of the place where it started, so ripples and mixing show as bent and
 // blended threads. Ice that's been kicked into an oval orbit glows until it's calm again.
 fn color_of(chunk: Chunk, number: Size) -> Rgb {
+  if chunk.stain is some(moon) { return stains[Int(moon)] }
+
   home = starting_radius(number)
   threads = noise(vec2(home * 9, 0.5)) * 0.5 + noise(vec2(home * 37, 3.5)) * 0.5
   calm = rgb(0.14, 0.2, 0.62)

@@ -1,0 +1,73 @@
+// The list of moons, and the controls for the one that's selected.
+import ../rules/moon { Mass, Moon, Orbit, farthest_orbit_km, nearest_orbit_km }
+import ../rules/names { MoonName }
+import ./show
+import ./survey
+
+// Each stop on the slider is about half as heavy again as the last.
+const masses: [Mass; _] = [
+  1, 2, 3, 5, 8, 12, 20, 30, 40, 70, 100, 150, 200, 300, 500, 700, 1000, 1500, 2000, 3000, 5000,
+  7000, 10_000,
+]
+
+pub view Editor() {
+  if show.moons.is_empty() { return }
+  <section class="editor">
+    <h2>"Moons"</h2>
+    <div class="moon-list">
+      for moon in show.moons {
+        <button
+          class="small"
+          aria-pressed={moon.name == show.selected?.name}
+          on.click={show.select(moon.name)}
+        >
+          <Dot name={moon.name}/>
+          {moon.name.title}
+        </button>
+      }
+    </div>
+    if show.selected is some(moon) { <Settings moon={moon} key={moon.name}/> }
+  </section>
+}
+
+pub view Dot(name: MoonName) {
+  (red, green, blue) = (name.color >> 16, (name.color >> 8) & 255, name.color & 255)
+
+  <i class="dot" style.color="rgb({red} {green} {blue})"></i>
+}
+
+view Settings(moon: Moon) {
+  gathered = survey.census?.on_moon(moon.name) else 0
+  mass = "{moon.mass.with_noun("millionth", "millionths")} of the planet"
+  orbit = "{moon.orbit.with_commas()} km"
+
+  <label>
+    <span>"Mass" <b>{mass}</b></span>
+    <input
+      type="range"
+      aria-label="Mass"
+      aria-valuetext={mass}
+      min="0"
+      max={masses.size - 1}
+      value={masses.count(stop => stop < moon.mass)}
+      on.input={if masses.get(value) is some(chosen) { show.put(Moon { ..moon, mass: chosen }) }}
+    />
+  </label>
+  <label>
+    <span>"Orbit" <b>{orbit}</b></span>
+    <input
+      type="range"
+      aria-label="Orbit"
+      aria-valuetext={orbit}
+      min={nearest_orbit_km}
+      max={farthest_orbit_km}
+      step="100"
+      value={Int(moon.orbit)}
+      on.input={if Orbit.of(value) is some(chosen) { show.put(Moon { ..moon, orbit: chosen }) }}
+    />
+  </label>
+  <p>"Has gathered" <b>{gathered.with_noun("chunk", "chunks")}</b></p>
+  <div class="actions">
+    <button class="small" on.click={show.shatter(moon.name)}>"Shatter"</button>
+  </div>
+}

@@ -1,0 +1,49 @@
+import test_tabs { css, wait }
+import ../visitor { color_at, is_dark, is_golden, look, open_show, point_at }
+
+with test_tabs
+
+test "the sliders set the selected moon's mass and orbit" {
+  set_time_limit(8m)
+  tab = open_show()
+  tab.click("Pause")
+  tab.click("Small moon")
+  tab.click("Medium moon")
+  expect tab.texts(css(".editor b")) == ["150 millionths of the planet", "102,000 km", "0 chunks"]
+
+  // Pan is 2.2 radii out, at an angle of 3.5. Touching it selects it.
+  point_at(tab, -2.06, -0.77)
+  tab.pointer_down()
+  tab.pointer_up()
+  expect tab.texts(css(".editor b")) == ["20 millionths of the planet", "132,000 km", "0 chunks"]
+
+  tab.type("Mass", "22")
+  tab.type("Orbit", "210000")
+  expect tab.texts(css(".editor b"))[..2] == ["10,000 millionths of the planet", "210,000 km"]
+  look(tab)
+  expect is_golden(color_at(tab, -3.38, -1.29)) and is_dark(color_at(tab, -3.75, -1.4))
+
+  tab.click(css(".moon-list button", text: "Daphnis"))
+  expect tab.texts(css(".editor b"))[..2] == ["150 millionths of the planet", "102,000 km"]
+}
+
+test "shattering a moon returns its ice to the rings, in its own color" {
+  set_time_limit(8m)
+  tab = open_show()
+  tab.click("A giant")
+  wait(1s)
+  tab.click("Pause")
+  wait(300ms)
+  on_moons = tab.texts(css(".ledger dd"))[1]
+  expect on_moons != "0" and tab.texts(css(".editor b"))[2] == "{on_moons} chunks"
+
+  // Tethys has gone on to an angle of 4.1, and is moved clear of the rings.
+  tab.type("Orbit", "220000")
+  tab.click("Shatter")
+  wait(300ms)
+  look(tab)
+  expect tab.texts(css(".ledger dd")) == ["100,000", "0", "0", "0", "100,000"]
+  expect tab.count(css(".name-tag")) == 0 and tab.count(css(".editor")) == 0
+  spilled = color_at(tab, -2.11, -3.0)
+  expect spilled.r > 200 and spilled.b > spilled.g
+}
