@@ -1,0 +1,51 @@
+// What a touch finds in the rings, and how that's put to the visitor.
+import ./rules/credit { Credit, Laps }
+import ./rules/gaps { Gap }
+import ./rules/lanes { Km, lane_km, planet_km }
+import ./rules/moon { Moon }
+
+pub type Finding = gap(Gap, Credit?) | ice(percent: Int) | space
+
+// `slack` is how many kilometers the touch may have missed a gap by.
+pub fn Finding.at(km: Int, slack: Int, densities: [Int], moons: [Moon]) -> Finding {
+  distance = Km.of(km) else return :space
+  if gaps.touched(gaps.find(densities), distance, slack) is some(gap) {
+    return :gap(gap, credit.explain(gap, moons))
+  }
+
+  density = densities.get((distance - planet_km) / lane_km) else return :space
+  if density > 0 { :ice(density) } else { :space }
+}
+
+pub fn Finding.headline(self) -> Text {
+  match self {
+    :gap(_, some(found)) => "Probably {found.moon.title}."
+    :gap(_, none) => "Unexplained."
+    :ice(_) | :space => "No gap here."
+  }
+}
+
+pub fn Finding.reason(self) -> Text {
+  match self {
+    :gap(gap, found) => {
+      span = "{gap.inner().with_commas()} to {gap.outer().with_commas()} km"
+      "In the gap from {span}, {evidence(found)}."
+    }
+    :ice(percent) => "This ice is {percent}% as dense as the starting disk."
+    :space => "A gap has ice on both sides."
+  }
+}
+
+fn evidence(found: Credit?) -> Text {
+  Credit { moon, ratio } = found else return "no orbit keeps time with a moon's"
+  if ratio.ice == ratio.moon { return "{moon.title} has its own orbit" }
+  "ice goes round {times(ratio.ice)} while {moon.title} goes round {times(ratio.moon)}"
+}
+
+table times(laps: Laps) -> Str {
+  1 => "once"
+  2 => "twice"
+  3 => "three times"
+  4 => "four times"
+  5 => "five times"
+}
