@@ -104,6 +104,15 @@ button[aria-pressed="true"] { background: #34508f; color: white; }
 .caption { display: flex; align-items: center; gap: 0 1.25rem; height: 2.9rem; padding: 0 1rem; }
 .caption h2 { flex: none; margin: 0; }
 .record { position: relative; height: clamp(5.5rem, 15dvh, 11rem); overflow: hidden; }
+.verdict { flex: 1; margin: 0; line-height: 1.25; color: #c2cde6; }
+.verdict strong { color: var(--gold); }
+.record canvas { cursor: crosshair; touch-action: pan-y; }
+.record > div { position: absolute; top: 0; pointer-events: none; }
+.touched-gap { bottom: 0; border-inline: 1px solid var(--gold); background: #ffd59624; }
+.moon-mark, .ratio-mark { height: 36%; border-left: 1px solid #ffffff40; }
+.moon-mark .dot { position: absolute; top: 2px; translate: -55%; }
+.ratio-mark { padding-left: 3px; border-left-style: dashed; font-size: 0.65rem; white-space: nowrap; text-shadow: 0 0 3px black; }
+.ratio-mark .dot { width: 4px; height: 4px; margin: 0 3px 1px 0; }
 .scale { position: relative; height: 1.35rem; }
 .record span, .scale span { position: absolute; font-size: 0.7rem; white-space: nowrap; color: var(--faint); pointer-events: none; }
 .scale span { translate: -50%; padding-top: 4px; background: linear-gradient(var(--faint) 0 0) no-repeat top / 1px 4px; }
@@ -131,5 +140,7 @@ button[aria-pressed="true"] { background: #34508f; color: white; }
   main > header { grid-area: title; width: auto; min-height: 4.6rem; margin: 0.75rem 1rem 0; }
   main > header p { margin-top: 0.25rem; }
   h1 { font-size: 1.5rem; }
+  .caption { height: 3.6rem; gap: 0.6rem; font-size: 0.8rem; }
+  .caption h2 { display: none; }
   aside { border-left: 0; }
 }

@@ -1,13 +1,17 @@
 // The canvas that shows the planet and its rings.
 import browser
+import extra/gestures
 import graphics
 import shading { Vec2 }
 import ../motion/body { Body }
+import ../motion/orbits
 import ../picture/guides { Guide }
 import ../picture/moons
 import ../picture/picture
+import ../rules/lanes { planet_km }
 import ../rules/moon { Moon }
 import ./hand
+import ./probe
 import ./show
 import ./viewpoint
 
@@ -15,6 +19,9 @@ import ./viewpoint
 const grab_reach: F32 = 16
 
 var screen: HTMLCanvasElement? = none
+
+// The pointers that are down on the canvas, apart from one that holds a moon.
+var pointers = gestures.Pointers.new()
 
 live bodies = visible_bodies()
 
@@ -29,8 +36,11 @@ fn visible_bodies() -> List<Body> {
 }
 
 fn marks() -> List<Guide> {
-  moon = hand.carried else return []
-  guides.resonances_of(moon) + [guides.orbit_of(moon)]
+  if hand.carried is some(moon) { return guides.resonances_of(moon) + [guides.orbit_of(moon)] }
+
+  outline = guides.around(probe.gap else return [], probe.culprit)
+  culprit = probe.culprit else return [outline]
+  [outline, Guide { ..guides.orbit_of(culprit), is_dashed: true }]
 }
 
 task play {
@@ -62,6 +72,16 @@ fn press(event: PointerEvent) {
   if nearest is some(moon) and pixels_from(moon, at) < grab_reach {
     show.select(moon.name)
     hand.grab(moon, event)
+  } else {
+    @pointers.press(event)
+  }
+}
+
+fn release(event: PointerEvent) {
+  hand.release(event)
+  if @pointers.lift(event) and viewpoint.place_under(event) is some(at) {
+    km_per_pixel = F64(planet_km) / viewpoint.camera.scale
+    probe.touch(orbits.kilometers(at.length()), km_per_pixel, event)
   }
 }
 
@@ -74,8 +94,8 @@ pub view Stage() {
       on.mount={@screen = element}
       on.pointerdown={press(event)}
       on.pointermove={hand.move(event)}
-      on.pointerup={hand.release(event)}
-      on.pointercancel={hand.cancel(event)}
+      on.pointerup={release(event)}
+      on.pointercancel={hand.cancel(event); @pointers.cancel(event)}
     ></canvas>
     for moon in @bodies key moon.name { <NameTag moon={moon}/> }
   </div>

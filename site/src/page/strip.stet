@@ -1,9 +1,13 @@
 // The strip beneath the rings, with its scales.
 import browser
 import graphics
+import ../rules/credit
 import ../rules/lanes { farthest_km, planet_km }
+import ./editor { Dot }
+import ./probe
 import ./show
 import ./survey
+import ./hand
 
 var screen: HTMLCanvasElement? = none
 
@@ -19,16 +23,23 @@ task draw {
 
 fn percent_across(km: Int) -> F64 { 100.0 * F64(km - planet_km) / F64(farthest_km - planet_km) }
 
+fn touch(event: PointerEvent) {
+  km_per_pixel = F64(farthest_km - planet_km) / max(event.width, 1.0)
+  probe.touch(planet_km + (event.x * km_per_pixel).to_int_clamped(), km_per_pixel, event)
+}
+
 pub view Strip() {
   <section class="strip">
-    <div class="caption"><h2>"Density of each orbit"</h2></div>
+    <Caption/>
     <div class="record">
       <canvas
         id="record"
         role="img"
         aria-label="The density of the rings at each distance, over the last two minutes."
         on.mount={@screen = element}
+        on.pointerdown={touch(event)}
       ></canvas>
+      <Marks/>
       <span class="now">"now"</span>
       <span class="lately">"30 s ago"</span>
       <span class="long-ago">"2 min ago"</span>
@@ -39,4 +50,42 @@ pub view Strip() {
       }
     </div>
   </section>
+}
+
+view Caption() {
+  <div class="caption">
+    <h2>"Density of each orbit"</h2>
+    <p class="verdict">
+      // The figures in the reason keep changing, so a screen reader announces only the headline.
+      <strong role="status">{probe.found?.headline() else ""}</strong>
+      if probe.found is some(finding) {
+        " {finding.reason()}"
+      } else if survey.open_gaps.is_empty() {
+        "There are no gaps yet."
+      } else {
+        "Touch a gap, here or in the rings, to ask which moon made it."
+      }
+    </p>
+    <button class="small" disabled={survey.open_gaps.is_empty()} on.click={probe.touch_next_gap()}>
+      "Next gap"
+    </button>
+  </div>
+}
+
+// Marks the touched gap, each moon's orbit, and where the ice keeps time with one moon.
+view Marks() {
+  if probe.gap is some(gap) {
+    (left, right) = (percent_across(gap.inner()), percent_across(gap.outer()))
+    <div class="touched-gap" style.left="{left}%" style.width="{right - left}%"></div>
+  }
+  for moon in show.moons {
+    <div class="moon-mark" style.left="{percent_across(moon.orbit)}%"><Dot name={moon.name}/></div>
+  }
+  marked = hand.carried else (probe.culprit else (show.selected else return))
+  for i, (ratio, km) in credit.main_resonances(marked.orbit) key i {
+    <div class="ratio-mark" style.left="{percent_across(km)}%">
+      <Dot name={marked.name}/>
+      "{ratio.ice}:{ratio.moon}"
+    </div>
+  }
 }

@@ -1,12 +1,16 @@
 // Counts the ice a few times a second, and keeps the record of its density.
 import ../picture/record { Record }
 import ../rules/census { Census }
+import ../rules/gaps
 import ./show
 
 const counts_per_second = 4
 
 pub var census: Census? = none
 pub var record: Record? = none
+
+pub live densities: List<Int> = @census?.densities() else []
+pub live open_gaps = gaps.find(@densities)
 
 // Starting over stops a count that's under way, so one disk's figures never show for the next.
 task keep_counting {

@@ -3,6 +3,7 @@ import graphics { RenderPass }
 import shading { Rgba, Vec2, saturate, sin, smoothstep, srgb, transparent }
 import ../motion/orbits
 import ../rules/credit
+import ../rules/gaps { Gap }
 import ../rules/moon { Moon }
 
 // A line at each of two radii, which may be the same, and a wash of color between them.
@@ -11,6 +12,12 @@ pub data Guide { inner: F32, outer: F32, color: Rgba, is_dashed: Bool = false }
 pub fn orbit_of(moon: Moon) -> Guide {
   radius = orbits.radii(moon.orbit)
   Guide { inner: radius, outer: radius, color: srgb(moon.name.color).with_alpha(0.9) }
+}
+
+// A gap has the color of the moon that it's credited to, or is white if it's unexplained.
+pub fn around(gap: Gap, culprit: Moon?) -> Guide {
+  color = srgb(culprit?.name.color else 0xffffff).opaque()
+  Guide { inner: orbits.radii(gap.inner()), outer: orbits.radii(gap.outer()), color }
 }
 
 // Dashed circles where the ice would keep time with a moon.

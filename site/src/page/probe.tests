@@ -1,0 +1,54 @@
+import test_tabs { BrowserTab, css, wait }
+import ../visitor { color_at, is_icy, look, open_show, point_at, strip_pixel }
+
+with test_tabs
+
+fn verdict_after_tap(tab: BrowserTab) -> Text {
+  tab.pointer_down()
+  tab.pointer_up()
+  tab.texts(css(".verdict strong")).join("")
+}
+
+test "touching a gap names its moon, until the moon is gone" {
+  set_time_limit(8m)
+  tab = open_show()
+  expect tab.is_disabled("Next gap")
+  tab.click("Medium moon")
+  point_at(tab, 0.0, 2.2)
+  expect verdict_after_tap(tab) == "No gap here."
+
+  tab.click("16×")
+  wait(3s)
+  tab.click("Pause")
+  wait(300ms)
+  look(tab)
+  expect not is_icy(color_at(tab, -2.2, 0.0)) and is_icy(color_at(tab, -2.9, 0.0))
+  point_at(tab, -2.9, 0.0)
+  expect verdict_after_tap(tab) == "No gap here."
+  point_at(tab, -2.3, 0.0)
+  expect verdict_after_tap(tab) == "Probably Pan."
+
+  // The strip marks the gap and the moon, and can be touched too.
+  (x, y) = strip_pixel(tab, 132_000, 0.5)
+  (outline, moon) = (tab.bounding_box(css(".touched-gap")), tab.bounding_box(css(".moon-mark")))
+  expect outline.x < x - 20.0
+    and x + 20.0 < outline.x + outline.width < x + 80.0
+    and moon.x.is_near(x, 1.0)
+  tab.point_at(css("#record"), 10.0, y)
+  expect verdict_after_tap(tab) == "No gap here."
+  look(tab)
+  unmarked = color_at(tab, -2.3, 0.0)
+  tab.point_at(css("#record"), x, y)
+  expect verdict_after_tap(tab) == "Probably Pan."
+  look(tab)
+  expect color_at(tab, -2.3, 0.0).r > unmarked.r + 10
+
+  tab.click("Shatter")
+  expect tab.texts(css(".verdict strong")) == ["Unexplained."]
+  tab.click("Next gap")
+  expect tab.bounding_box(css(".touched-gap")).x != outline.x
+
+  tab.click("Smooth disk")
+  wait(100ms)
+  expect tab.texts(css(".verdict")) == ["There are no gaps yet."]
+}
