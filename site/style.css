@@ -28,6 +28,9 @@ main {
 .stage { grid-area: stage; position: relative; overflow: hidden; }
 canvas { position: absolute; inset: 0; width: 100%; height: 100%; touch-action: none; }
 
+.stage canvas { cursor: grab; }
+.stage button { position: absolute; right: 1rem; bottom: 1rem; }
+
 .name-tag {
   position: absolute;
   translate: -50% 6px;

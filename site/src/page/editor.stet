@@ -3,6 +3,7 @@ import ../rules/moon { Mass, Moon, Orbit, farthest_orbit_km, nearest_orbit_km }
 import ../rules/names { MoonName }
 import ./show
 import ./survey
+import ./viewpoint
 
 // Each stop on the slider is about half as heavy again as the last.
 const masses: [Mass; _] = [
@@ -68,6 +69,14 @@ view Settings(moon: Moon) {
   </label>
   <p>"Has gathered" <b>{gathered.with_noun("chunk", "chunks")}</b></p>
   <div class="actions">
+    is_ridden = viewpoint.ridden?.name == moon.name
+    <button
+      class="small"
+      aria-pressed={is_ridden}
+      on.click={if is_ridden { viewpoint.stop_riding() } else { viewpoint.ride_with(moon) }}
+    >
+      "Ride along"
+    </button>
     <button class="small" on.click={show.shatter(moon.name)}>"Shatter"</button>
   </div>
 }

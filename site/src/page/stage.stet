@@ -51,8 +51,10 @@ task play {
     now = await Window.next_frame()
 
     // The gap is limited, since a hidden tab gets no frames and a slow GPU can't catch up.
-    show.pass(min(now - last_frame, 50.0) / 1000.0)
+    seconds = min(now - last_frame, 50.0) / 1000.0
     last_frame = now
+    show.pass(seconds)
+    viewpoint.glide(seconds)
     graphics.resize_to_display(canvas)
     viewpoint.resize(canvas.client_width, canvas.client_height)
     if show.world is some(world) {
@@ -77,6 +79,11 @@ fn press(event: PointerEvent) {
   }
 }
 
+fn move(event: PointerEvent) {
+  hand.move(event)
+  if @pointers.move(event) is some(motion) { viewpoint.follow(motion) }
+}
+
 fn release(event: PointerEvent) {
   hand.release(event)
   if @pointers.lift(event) and viewpoint.place_under(event) is some(at) {
@@ -93,10 +100,14 @@ pub view Stage() {
       aria-label="A planet and its rings of ice, seen from above."
       on.mount={@screen = element}
       on.pointerdown={press(event)}
-      on.pointermove={hand.move(event)}
+      on.pointermove={move(event)}
       on.pointerup={release(event)}
       on.pointercancel={hand.cancel(event); @pointers.cancel(event)}
+      on.wheel.prevent={viewpoint.follow(gestures.wheel(event, always_zooms: true))}
     ></canvas>
+    if not viewpoint.shows_everything {
+      <button class="small" on.click={viewpoint.show_everything()}>"Show everything"</button>
+    }
     for moon in @bodies key moon.name { <NameTag moon={moon}/> }
   </div>
 }

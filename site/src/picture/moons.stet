@@ -16,7 +16,7 @@ pub fn drawn_radius(moon: Body, camera: Camera) -> F32 { moon.radius + 3 / camer
 
 pub fn draw(edit pass: RenderPass, moons: [Body], camera: Camera, pixel_size: F32) {
   balls = moons.map(moon => Ball {
-    at: moon.at,
+    at: camera.turned(moon.at),
     radius: drawn_radius(moon, camera),
     color: srgb(moon.name.color),
   })

@@ -23,8 +23,7 @@ pub fn draw(
   window = camera.window()
   pixel_size = window.size.y / F32(frame.height)
   ice = frame.render_to_texture(frame.width, frame.height, transparent, (edit pass) => {
-    pass.camera = window
-    rings.draw(edit pass, world.ice, pixel_size)
+    rings.draw(edit pass, world.ice, camera, pixel_size)
   })
 
   // The dust stands for all that's too fine to draw, and fills the holes between the chunks.
@@ -38,7 +37,7 @@ pub fn draw(
       stars = sky.color_at(pixel.uv * camera.size)
       ice_here = ice.sample(pixel.uv).mix(dust.sample(pixel.uv), 0.35)
       lit = rings.over(stars, ice_here, haze.sample(pixel.uv), sky.sunlight_at(at))
-      planet.over(lit, at, spin, pixel_size)
+      planet.over(lit, at, spin, camera.turn, pixel_size)
     })
 
     guides.draw(edit pass, marks, 1 / camera.scale)

@@ -2,8 +2,9 @@
 import shading { Rgb, Vec2, cos, direction, exp, noise, rgb, saturate, sin, smoothstep, vec2 }
 import ./sky { sun }
 
-// Draws the planet and its air over `behind`. `blur` is the width of a pixel.
-pub fn over(behind: Rgb, at: Vec2, spin: F32, blur: F32) -> Rgb {
+// Draws the planet and its air over `behind`. `spin` is how far the planet has turned, `turn` is
+// the camera's, and `blur` is the width of a pixel.
+pub fn over(behind: Rgb, at: Vec2, spin: F32, turn: F32, blur: F32) -> Rgb {
   distance = at.length()
   if distance > 1.4 { return behind }
 
@@ -16,7 +17,7 @@ pub fn over(behind: Rgb, at: Vec2, spin: F32, blur: F32) -> Rgb {
 
   // The night side is lit by the rings, and most of all near the equator.
   ringlight = rgb(0.02, 0.036, 0.09) * (0.3 + distance.powi(3))
-  surface = clouds(at.rotate(direction(-spin)), spin) * (daylight + ringlight)
+  surface = clouds(at.rotate(direction(-spin - turn)), spin) * (daylight + ringlight)
   behind.mix(surface, smoothstep(1 + blur, 1 - blur, distance)) + air
 }
 

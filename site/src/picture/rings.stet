@@ -1,13 +1,15 @@
 // Draws the ice. Each chunk is a speck with a short tail, as in a long exposure.
 import graphics { RenderPass }
-import shading { Rgb, Rgba, Vec2, exp, noise, random, rgb, saturate, smoothstep, srgb, vec2 }
+import shading { Rgb, Rgba, Vec2, exp, noise, random, rgb, saturate, smoothstep, sqrt, srgb, vec2 }
 import ../motion/chunk { Chunk, starting_radius }
 import ../motion/collisions { starting_density }
 import ../motion/ice { Ice }
 import ../motion/orbits
 import ../rules/names { MoonName }
+import ./camera { Camera }
 
-const exposure: F32 = 0.3
+// In planet radii, for a chunk whose speed is 1.
+const tail_length: F32 = 0.26
 
 // Ice from a shattered moon keeps that moon's color, so it can be followed as it spreads.
 const stains = MoonName.all.map(name => srgb(name.color) * 1.6)
@@ -18,8 +20,8 @@ data Speck { offset: Vec2, tail: F32, light: Rgba }
 
 // Adds up the chunks. A pixel's alpha is how much ice it has, where the starting disk averages 1,
 // and its color is scaled by that.
-pub fn draw(edit pass: RenderPass, ice: Ice, pixel_size: F32) {
-  window = pass.camera
+pub fn draw(edit pass: RenderPass, ice: Ice, camera: Camera, pixel_size: F32) {
+  window = camera.window()
 
   // Each chunk is one triangle of a single mesh, since many GPUs are slow at tiny instances.
   pass.draw(
@@ -30,18 +32,21 @@ pub fn draw(edit pass: RenderPass, ice: Ice, pixel_size: F32) {
     (vertex, _) => {
       chunk = ice.chunks.items()[vertex / 3]
       if chunk.fate is not :orbiting { return none }
-      (at, speck) = corner(chunk, vertex, pixel_size)
-      (window.project(at), speck)
+      (at, speck) = corner(chunk, vertex, camera, pixel_size)
+      (window.project(camera.turned(at)), speck)
     },
     (_, speck, _) => speck.light * speck.coverage(),
   )
 }
 
-fn corner(chunk: Chunk, vertex: Size, pixel_size: F32) -> (Vec2, Speck) {
+fn corner(chunk: Chunk, vertex: Size, camera: Camera, pixel_size: F32) -> (Vec2, Speck) {
   number = vertex / 3
   bulk = 0.95 + 7 * random(number + 200_000).powi(160)
   radius = max(0.0042 + 0.0007 * bulk, 1.1 * pixel_size)
-  tail = 2 + chunk.velocity.length() * exposure / radius
+
+  // From a moon, nearby ice seems to crawl. Its tails are stretched, to show which way it flows.
+  motion = chunk.velocity - chunk.at.perpendicular() * camera.turn_rate
+  tail = 2 + sqrt(motion.length()) * tail_length / radius
   offset: Vec2 = match vertex % 3 {
     0 => vec2(-tail, 0)
     1 => vec2(1, 1.5)
@@ -50,7 +55,7 @@ fn corner(chunk: Chunk, vertex: Size, pixel_size: F32) -> (Vec2, Speck) {
 
   area = (0.37 * tail + 2) * radius * radius
   light = color_of(chunk, number).opaque() * (bulk / (starting_density * area))
-  at = chunk.at + offset.rotate(chunk.velocity.normalize_or_zero()) * radius
+  at = chunk.at + offset.rotate(motion.normalize_or_zero()) * radius
   (at, Speck { offset, tail, light })
 }
 

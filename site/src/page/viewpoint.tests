@@ -1,0 +1,50 @@
+import test_tabs { css, wait }
+import ../visitor { color_at, is_dark, is_golden, is_icy, look, open_show, point_at }
+
+with test_tabs
+
+test "dragging the sky pans the view, and a button brings it back" {
+  set_time_limit(8m)
+  tab = open_show()
+  point_at(tab, -2.0, 0.0)
+  tab.pointer_down()
+  point_at(tab, 0.0, 0.0)
+  tab.pointer_up()
+  look(tab)
+  expect is_golden(color_at(tab, 1.4, -0.3)) and is_dark(color_at(tab, -2.0, 0.0))
+  expect tab.texts(css(".verdict")) == ["There are no gaps yet."]
+
+  tab.click("Show everything")
+  wait(1s)
+  look(tab)
+  expect is_icy(color_at(tab, -2.0, 0.0)) and not tab.is_visible("Show everything")
+}
+
+test "a moon that's ridden holds still, and can be picked up where it's seen" {
+  set_time_limit(8m)
+  tab = open_show()
+  tab.click("A giant")
+  tab.click("Ride along")
+  wait(2s)
+  look(tab)
+  box = tab.bounding_box(css("#rings"))
+  (x, y) = (box.width * 0.5, box.height * 0.35)
+  pink = tab.color_at(css("#rings"), x - 12.0, y - 8.0)
+  expect pink.r > 170 and pink.b > 170 and pink.g < pink.r - 30
+  tag = tab.bounding_box(css(".name-tag"))
+  expect (tag.x + tag.width / 2.0).is_near(x, 1.0) and y < tag.y < y + 50.0
+
+  // Half a planet's radius is 30,000 km.
+  tab.point_at(css("#rings"), x, y)
+  tab.pointer_down()
+  tab.point_at(css("#rings"), x, y + 0.5 * 2.6 * box.height / 7.4)
+  tab.pointer_up()
+  expect tab.value("Orbit").to_int() is some(km) and (km - 126_000).abs() <= 400
+
+  // A new moon that takes a shattered one's name isn't ridden.
+  tab.click("Small moon")
+  tab.click("Ride along")
+  tab.click("Shatter")
+  tab.click("Small moon")
+  expect tab.attribute("Ride along", "aria-pressed") == "false"
+}
