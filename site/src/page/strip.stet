@@ -81,7 +81,9 @@ view Marks() {
   for moon in show.moons {
     <div class="moon-mark" style.left="{percent_across(moon.orbit)}%"><Dot name={moon.name}/></div>
   }
+
   marked = hand.carried else (probe.culprit else (show.selected else return))
+
   for i, (ratio, km) in credit.main_resonances(marked.orbit) key i {
     <div class="ratio-mark" style.left="{percent_across(km)}%">
       <Dot name={marked.name}/>

@@ -13,6 +13,7 @@ test "the strip shows the density now, and remembers how it was" {
   expect is_dark(strip_color(tab, 82_000, low_on_graph))
   expect not is_dark(strip_color(tab, 178_000, low_on_graph))
   expect is_dark(strip_color(tab, 182_000, low_on_graph))
+  expect not is_dark(strip_color(tab, 86_000, 0.99))
   label = tab.bounding_box(css(".scale span", text: "120,000 km"))
   expect (label.x + label.width / 2.0).is_near(strip_pixel(tab, 120_000, 0.0).0, 1.0)
 
@@ -20,6 +21,11 @@ test "the strip shows the density now, and remembers how it was" {
   wait(1s)
   tab.click("4×")
   wait(4s)
+
+  // Neither a hidden tab nor a pause pushes the past down the strip.
+  tab.hide()
+  wait(5s)
+  tab.show()
   tab.click("Pause")
   wait(5s)
   look(tab)

@@ -20,12 +20,13 @@ task keep_counting {
   @record = Record()
   loop {
     codes = show.world?.ice.roll_call() else return
-    note(Census.of(await codes.read()))
+    time = show.world?.time else return
+    note(Census.of(await codes.read()), time)
     await sleep(1s / counts_per_second)
   }
 }
 
-fn note(counted: Census) {
-  if edit @record is some(record) { record.add(counted.densities(), show.speed != :paused) }
+fn note(counted: Census, time: F64) {
+  if edit @record is some(record) { record.add(counted.densities(), time) }
   @census = counted
 }

@@ -12,17 +12,21 @@ const row_count = 480
 const graph_height: F32 = 0.36
 
 // The rows are used in rotation, and the starting disk's density is 1.
-pub type Record { rows: Grid<F32>, newest: Size = 0 }
+pub type Record { rows: Grid<F32>, newest: Size = 0, latest_time: F64? = none }
 
 pub fn Record.new() -> Record { Record { rows: Grid.filled(lane_count, row_count, F32(0)) } }
 
-// If no time has passed, the densities replace the newest row, so a pause leaves no mark.
-pub fn Record.add(edit self, percentages: [Int], has_time_passed: Bool) {
-  if has_time_passed { @newest = (@newest + 1) % row_count }
+// The first densities fill the whole record, as the disk was undisturbed before then. If the world's
+// `time` hasn't moved, they replace the newest row, so a pause or a hidden tab leaves no mark.
+pub fn Record.add(edit self, percentages: [Int], time: F64) {
+  is_first = @latest_time is none
+  if @latest_time != time { @newest = (@newest + 1) % row_count }
+  @latest_time = time
+
   densities = percentages.map(percent => F32(percent) / 100)
   newest = @newest
   @rows.update((lane, row, edit density) => {
-    if row == newest { density = densities[lane] }
+    if is_first or row == newest { density = densities[lane] }
   })
 }
 
