@@ -18,11 +18,13 @@ pub var has_dragged = false
 // The moon as it would be if it were let go now.
 pub var carried: Moon? = none
 
-pub fn is_gripping(event: PointerEvent) -> Bool { @grip?.pointer == event.id }
+pub live is_busy = @grip is not none
+
+fn is_gripping(event: PointerEvent) -> Bool { @grip?.pointer == event.id }
 
 // A second finger can't take a moon while the first has one.
 pub fn grab(moon: Moon, event: PointerEvent) {
-  if event.button != 0 or (@grip is not none and not is_gripping(event)) { return }
+  if event.button != 0 or (@is_busy and not is_gripping(event)) { return }
   @grip = Grip { moon, pointer: event.id, start_x: event.client_x, start_y: event.client_y }
   @has_dragged = false
 }

@@ -41,3 +41,20 @@ test "a moon that's let go outside the picture isn't added" {
   expect tab.count(css(".name-tag")) == 8
   expect tab.is_disabled("Large moon") and tab.is_visible("All eight moons are in orbit")
 }
+
+test "a second visitor's finger or key doesn't disturb a drag" {
+  set_time_limit(8m)
+  tab = open_show()
+  pick_up(tab, "Large moon")
+  point_at(tab, 0.0, 2.0)
+  tab.finger_down("Small moon", 20.0, 20.0)
+  tab.finger_move(css("#rings"), 20.0, 300.0)
+  tab.finger_up()
+  tab.press_in("Small moon", "enter")
+  expect tab.count(css(".editor")) == 0
+
+  tab.pointer_up()
+  expect tab.texts(css(".name-tag")) == ["Pan"]
+  expect tab.texts(css(".editor b"))[0] == "1,500 millionths of the planet"
+  expect tab.value("Orbit").to_int() is some(km) and (km - 120_000).abs() <= 900
+}

@@ -23,7 +23,7 @@ pub view Tray() {
 view NewMoon(kind: Kind) {
   // A tap or a key adds the moon where there's room. A drag also ends in a click, which doesn't.
   fn add_unless_dragged(event: PointerEvent) {
-    if hand.has_dragged and event.click_count > 0 { return }
+    if hand.is_busy or (hand.has_dragged and event.click_count > 0) { return }
     if show.spare_moon(kind.mass) is some(moon) { show.put(moon) }
   }
 
