@@ -17,6 +17,7 @@ main {
   display: grid;
   grid-template: "stage panel" minmax(0, 1fr) "strip panel" auto / minmax(0, 1fr) 19rem;
   height: 100dvh;
+  background: var(--night);
   font-variant-numeric: tabular-nums;
   user-select: none;
 
@@ -48,7 +49,11 @@ main > header {
   width: 12rem;
   margin: 1.25rem 1.5rem;
   pointer-events: none;
-  text-shadow: 0 0 3px black, 0 0 8px black, 0 0 16px black;
+
+  /* This keeps the words readable when bright ice passes behind them. */
+  border-radius: 1rem;
+  background: #04060eb0;
+  box-shadow: 0 0 1.2rem 1.2rem #04060eb0;
 }
 
 h1 { margin: 0; font: italic 1.9rem/1.1 "Iowan Old Style", Palatino, Georgia, serif; color: var(--gold); }
@@ -58,8 +63,8 @@ aside {
   grid-area: panel;
   display: flex;
   flex-direction: column;
-  gap: 1.15rem;
-  padding: 1.1rem;
+  gap: 1rem;
+  padding: 1rem;
   overflow-y: auto;
   background: var(--panel);
   border-left: 1px solid var(--line);
@@ -114,7 +119,8 @@ button[aria-pressed="true"] { background: #34508f; color: white; }
 .touched-gap { bottom: 0; border-inline: 1px solid var(--gold); background: #ffd59624; }
 .moon-mark, .ratio-mark { height: 36%; border-left: 1px solid #ffffff40; }
 .moon-mark .dot { position: absolute; top: 2px; translate: -55%; }
-.ratio-mark { padding-left: 3px; border-left-style: dashed; font-size: 0.65rem; white-space: nowrap; text-shadow: 0 0 3px black; }
+.ratio-mark { border-left-style: dashed; }
+.ratio-mark span { top: 1px; translate: -50%; padding: 0 0.3em; border-radius: 1em; line-height: 1.2; color: var(--ink); background: #04060ed0; }
 .ratio-mark .dot { width: 4px; height: 4px; margin: 0 3px 1px 0; }
 .scale { position: relative; height: 1.35rem; }
 .record span, .scale span { position: absolute; font-size: 0.7rem; white-space: nowrap; color: var(--faint); pointer-events: none; }
@@ -140,7 +146,7 @@ button[aria-pressed="true"] { background: #34508f; color: white; }
 /* On a phone, everything is in one column that scrolls. */
 @media (max-width: 860px), (max-height: 480px) {
   main { grid-template: "title" auto "stage" min(100vw, 75dvh) "strip" auto "panel" auto / minmax(0, 1fr); height: auto; }
-  main > header { grid-area: title; width: auto; min-height: 4.6rem; margin: 0.75rem 1rem 0; }
+  main > header { grid-area: title; width: auto; min-height: 4.6rem; margin: 0.75rem 1rem 0; box-shadow: none; }
   main > header p { margin-top: 0.25rem; }
   h1 { font-size: 1.5rem; }
   .caption { height: 3.6rem; gap: 0.6rem; font-size: 0.8rem; }

@@ -32,3 +32,13 @@ test "the rings come back after the GPU is lost" {
   look(tab)
   expect is_icy(color_at(tab, -2.0, 0.0))
 }
+
+test "the page fits a phone, with the tray in reach of the rings" {
+  set_time_limit(8m)
+  tab = open_show(390, 844)
+  tab.click("Pause")
+  tab.click("A family")
+  expect not tab.overflows_horizontally(css("html"))
+  (rings, moons) = (tab.bounding_box(css("#rings")), tab.bounding_box(css(".tray")))
+  expect rings.height > 350.0 and moons.y + moons.height - rings.y < 750.0
+}

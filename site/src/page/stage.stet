@@ -1,8 +1,8 @@
 // The canvas that shows the planet and its rings.
 import browser
-import extra/gestures
 import graphics
 import shading { Vec2 }
+import extra/gestures
 import ../motion/body { Body }
 import ../motion/orbits
 import ../picture/guides { Guide }
@@ -39,8 +39,9 @@ fn marks() -> List<Guide> {
   if hand.carried is some(moon) { return guides.resonances_of(moon) + [guides.orbit_of(moon)] }
 
   outline = guides.around(probe.gap else return [], probe.culprit)
-  culprit = probe.culprit else return [outline]
-  [outline, Guide { ..guides.orbit_of(culprit), is_dashed: true }]
+  orbit = guides.orbit_of(probe.culprit else return [outline])
+  if outline.inner <= orbit.inner <= outline.outer { return [outline] }
+  [outline, Guide { ..orbit, is_dashed: true }]
 }
 
 task play {
@@ -102,7 +103,10 @@ pub view Stage() {
       on.pointerdown={press(event)}
       on.pointermove={move(event)}
       on.pointerup={release(event)}
-      on.pointercancel={hand.cancel(event); @pointers.cancel(event)}
+      on.pointercancel={
+        hand.cancel(event)
+        @pointers.cancel(event)
+      }
       on.wheel.prevent={viewpoint.follow(gestures.wheel(event, always_zooms: true))}
     ></canvas>
     if not viewpoint.shows_everything {

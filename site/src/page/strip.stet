@@ -86,8 +86,7 @@ view Marks() {
 
   for i, (ratio, km) in credit.main_resonances(marked.orbit) key i {
     <div class="ratio-mark" style.left="{percent_across(km)}%">
-      <Dot name={marked.name}/>
-      "{ratio.ice}:{ratio.moon}"
+      <span><Dot name={marked.name}/>"{ratio.ice}:{ratio.moon}"</span>
     </div>
   }
 }

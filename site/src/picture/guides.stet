@@ -1,6 +1,6 @@
 // Circles drawn over the rings, to point out an orbit or a gap.
 import graphics { RenderPass }
-import shading { Rgba, Vec2, saturate, sin, smoothstep, srgb, transparent }
+import shading { Rgba, Vec2, black, saturate, sin, smoothstep, srgb, transparent }
 import ../motion/orbits
 import ../rules/credit
 import ../rules/gaps { Gap }
@@ -25,7 +25,7 @@ pub fn resonances_of(moon: Moon) -> List<Guide> {
   credit.main_resonances(moon.orbit).map(((_, km)) => Guide {
     inner: orbits.radii(km),
     outer: orbits.radii(km),
-    color: srgb(moon.name.color).with_alpha(0.6),
+    color: srgb(moon.name.color).with_alpha(0.8),
     is_dashed: true,
   })
 }
@@ -33,9 +33,13 @@ pub fn resonances_of(moon: Moon) -> List<Guide> {
 pub fn draw(edit pass: RenderPass, guides: [Guide], line_width: F32) {
   if guides.is_empty() { return }
   pass.fill_with_alpha(:premultiplied, pixel => {
+    at = pixel.position_2d()
     var color = transparent
     for guide in guides {
-      color = color.mix(guide.color.rgb().opaque(), guide.cover_at(pixel.position_2d(), line_width))
+      // A wider dark line goes underneath, so that the guide shows on bright ice.
+      color = color
+        .mix(black.opaque(), 0.8 * guide.cover_at(at, 2.5 * line_width))
+        .mix(guide.color.rgb().opaque(), guide.cover_at(at, line_width))
     }
 
     color

@@ -16,7 +16,7 @@ pub fn over(behind: Rgb, at: Vec2, spin: F32, turn: F32, blur: F32) -> Rgb {
     * saturate(facing * 0.92 + 0.08).pow(1.25)
 
   // The night side is lit by the rings, and most of all near the equator.
-  ringlight = rgb(0.02, 0.036, 0.09) * (0.3 + distance.powi(3))
+  ringlight = rgb(0.014, 0.03, 0.13) * (0.3 + distance.powi(3))
   surface = clouds(at.rotate(direction(-spin - turn)), spin) * (daylight + ringlight)
   behind.mix(surface, smoothstep(1 + blur, 1 - blur, distance)) + air
 }

@@ -2,7 +2,7 @@
 // across. At the top is a graph of the present, and the past sinks away below it.
 import browser
 import graphics { Frame, Grid }
-import shading { Rgb, black, exp, floor, fract, mix, modulo, rgb, smoothstep }
+import shading { Rgb, Vec2, black, exp, floor, fract, mix, modulo, rgb, smoothstep, vec2 }
 import ../rules/lanes { lane_count }
 
 // At four counts a second, this is two minutes.
@@ -16,8 +16,9 @@ pub type Record { rows: Grid<F32>, newest: Size = 0, latest_time: F64? = none }
 
 pub fn Record.new() -> Record { Record { rows: Grid.filled(lane_count, row_count, F32(0)) } }
 
-// The first densities fill the whole record, as the disk was undisturbed before then. If the world's
-// `time` hasn't moved, they replace the newest row, so a pause or a hidden tab leaves no mark.
+// The first densities fill the whole record, as the disk was undisturbed before then. If the
+// world's `time` hasn't moved, they replace the newest row, so a pause or a hidden tab leaves no
+// mark.
 pub fn Record.add(edit self, percentages: [Int], time: F64) {
   is_first = @latest_time is none
   if @latest_time != time { @newest = (@newest + 1) % row_count }
@@ -32,7 +33,7 @@ pub fn Record.add(edit self, percentages: [Int], time: F64) {
 
 pub fn Record.draw(self, canvas: HTMLCanvasElement) {
   frame = Frame.new(canvas)
-  graph_pixels = F32(frame.height) * graph_height
+  graph_pixels = vec2(F32(frame.width), F32(frame.height) * graph_height)
   frame.render_to_screen(black, (edit pass) => pass.fill(pixel => {
     if pixel.uv.y < graph_height {
       @graph_at(pixel.uv.x, 1 - pixel.uv.y / graph_height, graph_pixels)
@@ -43,11 +44,15 @@ pub fn Record.draw(self, canvas: HTMLCanvasElement) {
 }
 
 // The graph levels off, so that it has room for a herded band as well as for a shallow dip.
-fn Record.graph_at(self, across: F32, height: F32, graph_pixels: F32) -> Rgb {
+fn height_for(density: F32) -> F32 { density / (density + 1.4) }
+
+fn Record.graph_at(self, across: F32, height: F32, pixels: Vec2) -> Rgb {
   density = @density_at(across, 0)
-  above = (height - density / (density + 1.4)) * graph_pixels
+  above = (height - height_for(density)) * pixels.y
+  slope = (height_for(@density_at(across + 1 / pixels.x, 0)) - height_for(density)) * pixels.y
+  on_line = exp(-above * above / (1 + slope * slope))
   body = shade(density) * (0.25 + 0.6 * exp(min(above, 0) / 7))
-  line = rgb(0.6, 0.75, 0.9) * (exp(-above * above) * smoothstep(-0.05, 0.2, density))
+  line = rgb(0.6, 0.75, 0.9) * (on_line * smoothstep(-0.05, 0.2, density))
   shade(0).mix(body, smoothstep(0.5, -0.5, above)) + line
 }
 

@@ -84,7 +84,7 @@ fn color_of(chunk: Chunk, number: Size) -> Rgb {
 // Draws the ice that `draw` added up over `behind`. `haze` is a blurred copy of it.
 pub fn over(behind: Rgb, ice: Rgba, haze: Rgba, sunlight: F32) -> Rgb {
   // Thin ice is dimmed so that gaps look dark, and thick ice levels off before it loses its color.
-  contrast = (0.5 + 0.5 * smoothstep(0.2, 1, ice.a)) / (1 + 0.3 * ice.a)
-  shine = ice.rgb() * (0.48 * contrast) + haze.rgb() * 0.05
+  contrast = (0.5 + 0.5 * smoothstep(0.2, 0.65, ice.a)) / (1 + 0.3 * ice.a)
+  shine = ice.rgb() * (0.54 * contrast) + haze.rgb() * 0.05
   behind * exp(-2 * ice.a) + shine * rgb(0.1, 0.11, 0.17).mix(rgb(1, 1, 1), sunlight)
 }
