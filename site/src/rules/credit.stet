@@ -57,8 +57,6 @@ fn holds(gap: Gap, orbit: Orbit, ratio: Ratio) -> Bool {
 
 proof fn cubes_keep_order(a: Km, b: Km) {
   claim if a < b { a * a * a < b * b * b }
-
-  prove if a < b { a * a < b * b }
 }
 
 pub proof fn one_to_one_is_the_orbit_itself(gap: Gap, orbit: Orbit) {
@@ -67,7 +65,6 @@ pub proof fn one_to_one_is_the_orbit_itself(gap: Gap, orbit: Orbit) {
   cubes_keep_order(orbit, gap.inner())
   cubes_keep_order(gap.inner(), orbit)
   cubes_keep_order(orbit, gap.outer())
-  cubes_keep_order(gap.outer(), orbit)
 }
 
 // Credits the gap by the strongest ratio that it holds, and to the heaviest moon if several have

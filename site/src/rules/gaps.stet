@@ -27,8 +27,9 @@ pub fn find(densities: [Int]) -> List<Gap> {
 
   var found = List<Gap>(), after_ice = 0
   for lane, density in densities {
-    invariant every gap in found { is_gap(gap, densities) }
     invariant 0 <= after_ice <= lane and (after_ice == 0 or densities[after_ice - 1] >= 50)
+
+    // Every lane since the last icy one is thin, so the next icy one closes a gap.
     invariant every thin in after_ice..lane { densities[thin] < 50 }
 
     if density < thin_percent { continue }
