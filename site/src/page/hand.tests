@@ -1,5 +1,7 @@
 import test_tabs { css, wait }
-import ../visitor { color_at, is_dark, is_golden, is_icy, look, open_show, pick_up, point_at }
+import ../visitor {
+  color_at, is_dark, is_golden, is_icy, look, open_show, pick_up, point_at, strip_pixel,
+}
 
 with test_tabs
 
@@ -57,4 +59,19 @@ test "a second visitor's finger or key doesn't disturb a drag" {
   expect tab.texts(css(".name-tag")) == ["Pan"]
   expect tab.texts(css(".editor b"))[0] == "1,500 millionths of the planet"
   expect tab.value("Orbit").to_int() is some(km) and (km - 120_000).abs() <= 900
+}
+
+test "a carried moon shows where the ice would keep time with it" {
+  set_time_limit(8m)
+  tab = open_show()
+  pick_up(tab, "Small moon")
+  point_at(tab, 0.0, 2.1)
+  look(tab)
+  expect tab.texts(css(".ratio-mark")) == ["2:1", "1:2", "3:2", "2:3"]
+
+  // The 1:2 orbit is 3.33 radii or 200,000 km out. Its circle is dashed.
+  mark = tab.bounding_box(css(".ratio-mark", text: "1:2"))
+  expect mark.x.is_near(strip_pixel(tab, 200_000, 0.0).0, 3.0)
+  circle = List.filled_by(16, k => color_at(tab, F64(k).cos() * 3.333, F64(k).sin() * 3.333))
+  expect 3 <= circle.count(is_golden) <= 12
 }

@@ -48,3 +48,27 @@ test "a moon that's ridden holds still, and can be picked up where it's seen" {
   tab.click("Small moon")
   expect tab.attribute("Ride along", "aria-pressed") == "false"
 }
+
+test "the ice turns with the view, as the moons do" {
+  set_time_limit(8m)
+  tab = open_show()
+  tab.click("A giant")
+  tab.click("Ride along")
+  wait(2s)
+  tab.click("Pause")
+  tab.type("Orbit", "216000")
+  tab.click("Shatter")
+  wait(2s)
+  look(tab)
+  spilled = color_at(tab, 0.0, -3.6)
+  expect spilled.r > 200 and spilled.b > spilled.g
+}
+
+test "the wheel zooms in on what's under the pointer" {
+  set_time_limit(8m)
+  tab = open_show()
+  point_at(tab, 0.0, 0.0)
+  for _ in 0..30 { tab.scroll_by(css("#rings"), 0.0, -100.0) }
+  look(tab)
+  expect is_golden(color_at(tab, -3.0, -1.0)) and tab.is_visible("Show everything")
+}
