@@ -1,5 +1,5 @@
 import test_tabs { BrowserTab, css, wait }
-import ../visitor { color_at, is_icy, look, open_show, point_at, strip_pixel }
+import ../visitor { color_at, is_golden, is_icy, look, open_show, point_at, strip_pixel }
 
 with test_tabs
 
@@ -42,6 +42,20 @@ test "touching a gap names its moon, until the moon is gone" {
   expect verdict_after_tap(tab) == "Probably Pan."
   look(tab)
   expect color_at(tab, -2.3, 0.0).r > unmarked.r + 10
+
+  // A moon that's lifted out of its orbit explains nothing. It's just above its name.
+  tag = tab.bounding_box(css(".name-tag"))
+  tab.point_at(css("#rings"), tag.x + tag.width / 2.0, tag.y - 12.0)
+  tab.pointer_down()
+  point_at(tab, 3.5, 0.0)
+  expect tab.texts(css(".verdict strong")) == ["Unexplained."]
+
+  // Out here it keeps time with the gap, and a dashed circle points it out.
+  tab.pointer_up()
+  look(tab)
+  expect tab.has_text(css(".verdict"), "ice goes round twice while Pan goes round once.")
+  circle = List.filled_by(16, k => color_at(tab, F64(k).cos() * 3.5, F64(k).sin() * 3.5))
+  expect 3 <= circle.count(is_golden) <= 12
 
   tab.click("Shatter")
   expect tab.texts(css(".verdict strong")) == ["Unexplained."]

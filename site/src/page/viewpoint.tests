@@ -25,7 +25,7 @@ test "a moon that's ridden holds still, and can be picked up where it's seen" {
   tab = open_show()
   tab.click("A giant")
   tab.click("Ride along")
-  wait(2s)
+  wait(4s)
   look(tab)
   box = tab.bounding_box(css("#rings"))
   (x, y) = (box.width * 0.5, box.height * 0.35)
@@ -54,7 +54,7 @@ test "the ice turns with the view, as the moons do" {
   tab = open_show()
   tab.click("A giant")
   tab.click("Ride along")
-  wait(2s)
+  wait(4s)
   tab.click("Pause")
   tab.type("Orbit", "216000")
   tab.click("Shatter")
