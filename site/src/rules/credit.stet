@@ -28,11 +28,30 @@ pub const ratios: [Ratio; _] = [
   Ratio { ice: 1, moon: 3 },
 ]
 
+claim every ratio in ratios { is_small(ratio) }
+claim every rank in 1..ratios.size { is_stronger(ratios[rank - 1], ratios[rank]) }
+
 // The list leaves none of them out.
 claim every ice in 1..=5 {
   every moon in 1..=5 {
     (ice - moon).abs() > 2 or any ratio in ratios { ratio.ice * moon == ratio.moon * ice }
   }
+}
+
+spec fn is_small(ratio: Ratio) -> Bool {
+  1 <= ratio.ice <= 5 and 1 <= ratio.moon <= 5 and (ratio.ice - ratio.moon).abs() <= 2
+}
+
+// The less its numbers differ, the stronger a ratio is. Of those that differ by one, the simplest
+// comes first, and of those that differ by two, the nearest to the moon. Of two that mirror each
+// other, the one inside the moon's orbit comes first.
+spec fn is_stronger(a: Ratio, b: Ratio) -> Bool {
+  (a_apart, b_apart) = ((a.ice - a.moon).abs(), (b.ice - b.moon).abs())
+  if a_apart != b_apart { return a_apart < b_apart }
+
+  (a_laps, b_laps) = (a.ice + a.moon, b.ice + b.moon)
+  if a_laps == b_laps { return a.ice > b.ice }
+  if a_apart == 2 { a_laps > b_laps } else { a_laps < b_laps }
 }
 
 pub data Credit { moon: MoonName, ratio: Ratio }
@@ -46,6 +65,29 @@ spec fn keeps_time(gap: Gap, orbit: Int, ice_laps: Int, moon_laps: Int) -> Bool 
   squared_time_for(ice_laps, gap.inner())
     <= squared_time_for(moon_laps, orbit)
     <= squared_time_for(ice_laps, gap.outer())
+}
+
+spec fn qualifies(moon: Moon, gap: Gap, ratio: Ratio) -> Bool {
+  is_small(ratio) and keeps_time(gap, moon.orbit, ratio.ice, ratio.moon)
+}
+
+// The whole rule, which says nothing of `ratios`, so that a slip in that list can't change it.
+pub spec fn is_fair(verdict: Credit?, gap: Gap, moons: [Moon]) -> Bool {
+  match verdict {
+    none => every moon in moons {
+      every ratio: Ratio { not qualifies(moon, gap, ratio) }
+    }
+    some(credit) => any moon in moons {
+      moon.name == credit.moon
+        and qualifies(moon, gap, credit.ratio)
+        and every rival in moons { not has_better_case(rival, gap, credit.ratio, moon.mass) }
+    }
+  }
+}
+
+spec fn has_better_case(rival: Moon, gap: Gap, ratio: Ratio, mass: Int) -> Bool {
+  (qualifies(rival, gap, ratio) and rival.mass > mass)
+    or any other: Ratio { qualifies(rival, gap, other) and is_stronger(other, ratio) }
 }
 
 fn holds(gap: Gap, orbit: Orbit, ratio: Ratio) -> Bool {
@@ -67,9 +109,18 @@ pub proof fn one_to_one_is_the_orbit_itself(gap: Gap, orbit: Orbit) {
   cubes_keep_order(orbit, gap.outer())
 }
 
+proof fn nothing_stronger_is_left(moon: Moon, gap: Gap, rank: Int) {
+  require 0 <= rank < ratios.size
+  require every tried in ratios[..rank] { not keeps_time(gap, moon.orbit, tried.ice, tried.moon) }
+  claim every other: Ratio {
+    not (qualifies(moon, gap, other) and is_stronger(other, ratios[rank]))
+  }
+}
+
 // Credits the gap by the strongest ratio that it holds, and to the heaviest moon if several have
 // that ratio there. Returns none if the gap is unexplained.
 pub fn explain(gap: Gap, moons: [Moon]) -> Credit? {
+  claim is_fair(result, gap, moons)
   claim if result is some(credit) {
     any moon in moons {
       moon.name == credit.moon and keeps_time(gap, moon.orbit, credit.ratio.ice, credit.ratio.moon)
@@ -100,6 +151,14 @@ pub fn explain(gap: Gap, moons: [Moon]) -> Credit? {
     }
 
     invariant rank == 0 or every moon in moons { not keeps_time(gap, moon.orbit, 1, 1) }
+
+    prove every moon in moons {
+      every other: Ratio {
+        not (qualifies(moon, gap, other) and is_stronger(other, ratio))
+      }
+    } by {
+      nothing_stronger_is_left(moon, gap, rank)
+    }
 
     suspects = moons.filter(moon => holds(gap, moon.orbit, ratio))
     if suspects.max_by(moon => moon.mass) is some(moon) { return Credit { moon: moon.name, ratio } }
