@@ -8,6 +8,31 @@ pub type Finding = gap(Gap, Credit?) | ice(percent: Int) | space
 
 // `slack` is how many kilometers the touch may have missed a gap by.
 pub fn Finding.at(km: Int, slack: Int, densities: [Int], moons: [Moon]) -> Finding {
+  // A touch finds the nearest real gap within its reach, and the credit is for that same gap.
+  claim if result is :gap(gap, verdict) {
+    gaps.is_gap(gap, densities)
+      and gaps.miss(gap, km) <= slack
+      and credit.is_fair(verdict, gap, moons)
+  }
+
+  claim if result is :gap(gap, _) {
+    every other: Gap {
+      if gaps.is_gap(other, densities) { gaps.miss(gap, km) <= gaps.miss(other, km) }
+    }
+  }
+
+  // The visitor is never told that there's no gap where there is one.
+  claim if result is not :gap(_, _) and 60_000 <= km <= 228_000 {
+    every gap: Gap {
+      if gaps.is_gap(gap, densities) { gaps.miss(gap, km) > slack }
+    }
+  }
+
+  // Anywhere else, she's told the density of the lane that she touched, if it has any ice.
+  spec percent = if km >= 60_000 { densities.get((km - 60_000) / 500) else 0 } else { 0 }
+  claim if result is :ice(told) { told == percent and told > 0 }
+  claim if result is :space and km <= 228_000 { percent <= 0 }
+
   distance = Km.of(km) else return :space
   if gaps.touched(gaps.find(densities), distance, slack) is some(gap) {
     return :gap(gap, credit.explain(gap, moons))

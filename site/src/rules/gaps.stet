@@ -12,7 +12,7 @@ pub fn Gap.outer(self) -> Km { inner_edge(@end) }
 
 // A gap is a run of thin lanes with ice on both sides. So the empty space inside and outside the
 // rings isn't one.
-spec fn is_gap(gap: Gap, densities: [Int]) -> Bool {
+pub spec fn is_gap(gap: Gap, densities: [Int]) -> Bool {
   gap.first > 0
     and gap.end < densities.size
     and densities[gap.first - 1] >= 50
@@ -24,6 +24,11 @@ spec fn is_gap(gap: Gap, densities: [Int]) -> Bool {
 pub fn find(densities: [Int]) -> List<Gap> {
   require densities.size <= lane_count
   claim every gap in result { is_gap(gap, densities) }
+  claim every gap: Gap {
+    if is_gap(gap, densities) { result.has(gap) }
+  }
+
+  claim every at in 1..result.size { result[at - 1].end < result[at].first }
 
   var found = List<Gap>(), after_ice = 0
   for lane, density in densities {
@@ -31,6 +36,12 @@ pub fn find(densities: [Int]) -> List<Gap> {
 
     // Every lane since the last icy one is thin, so the next icy one closes a gap.
     invariant every thin in after_ice..lane { densities[thin] < 50 }
+
+    invariant every gap: Gap {
+      if is_gap(gap, densities) and gap.end < lane { found.has(gap) }
+    }
+
+    invariant every gap in found { gap.end < after_ice }
 
     if density < thin_percent { continue }
     if 0 < after_ice < lane { found.push(Gap { first: after_ice, end: lane }) }
@@ -42,8 +53,21 @@ pub fn find(densities: [Int]) -> List<Gap> {
 
 fn Gap.distance_to(self, km: Km) -> Int { max(0, max(@inner() - km, km - @outer())) }
 
+// How far a touch is from the nearest part of a gap.
+pub spec fn miss(gap: Gap, km: Int) -> Int {
+  (inner, outer) = (60_000 + 500 * gap.first, 60_000 + 500 * gap.end)
+  if km < inner { inner - km } else if km > outer { km - outer } else { 0 }
+}
+
 // The gap that a touch at `km` means. A finger is wider than many gaps, so it may miss by `slack`.
 pub fn touched(gaps: [Gap], km: Km, slack: Int) -> Gap? {
+  claim match result {
+    some(gap) => gaps.has(gap)
+      and miss(gap, km) <= slack
+      and every other in gaps { miss(gap, km) <= miss(other, km) }
+    none => every gap in gaps { miss(gap, km) > slack }
+  }
+
   nearest = try gaps.min_by(gap => gap.distance_to(km))
   if nearest.distance_to(km) <= slack { nearest } else { none }
 }

@@ -31,3 +31,9 @@ test "a touch picks the nearest gap within its reach" {
   expect touched([near, far], 82_001, 2000) is none
   expect touched([], 72_000, 2000) is none
 }
+
+test "a touch midway between two gaps picks the inner one" {
+  (near, far) = (Gap { first: 20, end: 30 }, Gap { first: 36, end: 40 })
+  expect touched([near, far], 76_500, 2000) == near
+  expect touched([near, far], 76_501, 2000) == far
+}
