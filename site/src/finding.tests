@@ -1,3 +1,5 @@
+import ./rules/names
+
 const mimas = Moon { name: :mimas, orbit: 185_500, mass: 1000 }
 
 // The disk has a gap from 116,000 to 120,000 km.
@@ -10,6 +12,41 @@ fn words_at(km: Int, moons: [Moon]) -> Text {
 test "a gap is explained by its ratio" {
   expect words_at(120_900, [mimas])
     == "Probably Mimas. In the gap from 116,000 to 120,000 km, ice goes round twice while Mimas goes round once."
+}
+
+// What the visitor is told of a gap that's 1,000 km wide, with its middle at `km`.
+fn evidence_at(km: Int, orbit: moon.Orbit) -> Text {
+  densities =
+    List.filled_by(336, lane => if 60_000 + lane * 500 - km is -500 | 0 { 0 } else { 100 })
+  reason = Finding.at(km, 0, densities, [Moon { ..mimas, orbit }]).reason()
+  reason.cut_text(" km, ").1 else reason
+}
+
+// Each moon's orbit comes from Kepler's third law.
+test evidence_at {
+  100_000, 100_000 => "Mimas has its own orbit."
+  100_000, 158_700 => "ice goes round twice while Mimas goes round once."
+  160_000, 100_800 => "ice goes round once while Mimas goes round twice."
+  100_000, 131_000 => "ice goes round three times while Mimas goes round twice."
+  160_000, 122_100 => "ice goes round twice while Mimas goes round three times."
+  100_000, 121_100 => "ice goes round four times while Mimas goes round three times."
+  160_000, 132_100 => "ice goes round three times while Mimas goes round four times."
+  100_000, 116_000 => "ice goes round five times while Mimas goes round four times."
+  160_000, 137_900 => "ice goes round four times while Mimas goes round five times."
+  100_000, 140_600 => "ice goes round five times while Mimas goes round three times."
+  160_000, 113_800 => "ice goes round three times while Mimas goes round five times."
+  100_000, 208_000 => "ice goes round three times while Mimas goes round once."
+  160_000, 76_900  => "ice goes round once while Mimas goes round three times."
+  // These are 5:2 and 2:5, which aren't small.
+  100_000, 184_200 => "no orbit keeps time with a moon's."
+  160_000, 86_900  => "no orbit keeps time with a moon's."
+}
+
+test "the visitor is told the name of the moon that was credited" {
+  for name in names.MoonName.all {
+    expect words_at(117_000, [Moon { name, orbit: 119_000, mass: 1 }]).lower_ascii()
+      == "probably {name.name}. in the gap from 116,000 to 120,000 km, {name.name} has its own orbit."
+  }
 }
 
 test "a gap is explained by the moon that's in it" {
