@@ -50,6 +50,13 @@ pub fn Census.of(codes: [Code]) -> Census {
   claim result.on_moons() == codes.count(code => place_of(code) is :on_moon(_))
   claim result.fallen == codes.count(code => place_of(code) is :fallen)
   claim result.escaped == codes.count(code => place_of(code) is :escaped)
+  claim every name: MoonName {
+    result.on_moon(name) == codes.count(code => place_of(code) == :on_moon(name))
+  }
+
+  claim every lane: Lane {
+    result.by_lane[lane] == codes.count(code => place_of(code) == :in_lane(lane))
+  }
 
   var by_lane = List<Size>.filled(lane_count, 0), by_moon = List<Size>.filled(max_moons, 0)
   var astray = 0, fallen = 0, escaped = 0
@@ -59,6 +66,13 @@ pub fn Census.of(codes: [Code]) -> Census {
     invariant by_moon.sum() == codes[..at].count(c => place_of(c) is :on_moon(_))
     invariant fallen == codes[..at].count(c => place_of(c) is :fallen)
     invariant escaped == codes[..at].count(c => place_of(c) is :escaped)
+    invariant every name: MoonName {
+      by_moon[Int(name)] == codes[..at].count(c => place_of(c) == :on_moon(name))
+    }
+
+    invariant every lane: Lane {
+      by_lane[lane] == codes[..at].count(c => place_of(c) == :in_lane(lane))
+    }
 
     match place_of(code) {
       :in_lane(lane) => by_lane[lane] += 1
@@ -78,6 +92,9 @@ pub fn Census.on_moon(self, name: MoonName) -> Size { @by_moon[Int(name)] }
 
 // Each lane's density, where the starting disk is 100.
 pub fn Census.densities(self) -> List<Int> {
+  claim result.size == lane_count
+  claim every lane: Lane { lanes.is_density(result[lane], lane, @by_lane[lane]) }
+
   List.filled_by(lane_count, lane => lanes.density_percent(lane, @by_lane[lane]))
 }
 

@@ -16,10 +16,20 @@ pub type Lane = Int where 0 <= it < lane_count
 
 pub fn inner_edge(lane: Lane) -> Km { planet_km + lane * lane_km }
 
+// This leaves out a factor of pi.
+spec fn area_between(inner: Int, outer: Int) -> Int { outer * outer - inner * inner }
+
+// The lane's share of the chunks, as a percentage of its share of the disk's area, rounded down.
+pub spec fn is_density(percent: Int, lane: Int, chunks: Int) -> Bool {
+  area = area_between(60_000 + 500 * lane, 60_500 + 500 * lane)
+  percent == 100 * chunks * area_between(84_000, 180_000) / (100_000 * area)
+}
+
 // How dense a lane with this many chunks is, where the starting disk is 100. A lane that's farther
 // out is longer, so it needs more chunks to be as dense.
 pub fn density_percent(lane: Lane, chunks: Size) -> Int {
   require chunks <= ice_count
+  claim is_density(result, lane, chunks)
 
   disk_area = disk_outer_km * disk_outer_km - disk_inner_km * disk_inner_km
   lane_area = lane_km * (2 * inner_edge(lane) + lane_km)
