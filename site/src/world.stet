@@ -1,20 +1,26 @@
 // The planet's ice and moons, and the passing of time.
+import gpu
 import math { tau }
 import ./motion/body { Body }
 import ./motion/ice { Ice }
 import ./motion/orbits
+import ./rules/census { Census, Code }
 import ./rules/moon { Mass, Moon, Orbit }
 import ./rules/names { MoonName }
 
 // Longer steps would let a chunk jump through a small moon.
 const longest_step = 0.125
 
-// The `lifted` moon is in the visitor's hand. It keeps its ice, but pulls on nothing.
+// The `lifted` moon is in the visitor's hand. It keeps its ice, but pulls on nothing. The `census`
+// is the latest count of the ice, which is kept with the moons so that it can't outlast one of
+// them.
 pub type World {
   pub readonly ice: Ice,
   pub readonly moons: List<Moon> = [],
   pub readonly time: F64 = 0.0,
   pub lifted: MoonName? = none,
+  pub readonly census: Census = Census.of_new_disk(),
+  is_counting: Bool = false,
 }
 
 pub fn World.new(moons: [Moon] = []) -> World {
@@ -22,6 +28,8 @@ pub fn World.new(moons: [Moon] = []) -> World {
   for moon in moons { world.put(moon) }
   world
 }
+
+pub fn World.has(self, name: MoonName) -> Bool { @moons.any(moon => moon.name == name) }
 
 pub fn World.orbiting_moons(self) -> List<Moon> { @moons.filter(moon => moon.name != @lifted) }
 
@@ -33,7 +41,7 @@ const spare_orbits: [Orbit; _] = [
 
 // A moon that isn't in orbit yet, placed where there's room. It's none once every name is taken.
 pub fn World.spare_moon(self, mass: Mass) -> Moon? {
-  name = try MoonName.all.first_where(free => @moons.all(moon => moon.name != free))
+  name = try MoonName.all.first_where(free => not @has(free))
 
   // The spare orbits are too far apart for one moon to block two, so there's one for each name.
   orbit = try spare_orbits.first_where(km => @moons.all(moon => (moon.orbit - km).abs() >= 6000))
@@ -53,6 +61,25 @@ pub fn World.put(edit self, moon: Moon) {
 pub fn World.shatter(edit self, name: MoonName) {
   index = @moons.find_where(moon => moon.name == name) else return
   @ice.spill(Body.of(@moons.remove(index)))
+  @census = @census.after_spill(name)
+  @is_counting = false
+}
+
+// The GPU takes a while to answer, so a count has two parts. Only one may be under way at a time.
+pub fn World.begin_count(edit self) -> gpu.Buffer<Code> {
+  @is_counting = true
+  @ice.roll_call()
+}
+
+// A count is dropped if it was begun on another disk, or before a moon was shattered.
+pub fn World.finish_count(edit self, take counted: Census) {
+  if not @is_counting { return }
+  if MoonName.all.any(name => counted.on_moon(name) > 0 and not @has(name)) {
+    panic("the GPU reported ice on a moon that doesn't exist")
+  }
+
+  @census = counted
+  @is_counting = false
 }
 
 pub fn World.advance(edit self, time: F64) {

@@ -55,3 +55,20 @@ test "spare moons have names and orbits of their own, until there are eight" {
   expect world.moons.size == 8
   expect Set.of(world.moons.map(moon => moon.orbit)).size == 8
 }
+
+test "a count that was begun before a shattering isn't given to the next moon of that name" {
+  var world = World([pan])
+  world.advance(2.0)
+  early = Census.of(world.begin_count().items())
+  expect early.on_moon(:pan) > 100
+
+  world.shatter(:pan)
+  world.put(pan)
+  world.finish_count(early)
+  expect world.census.on_moon(:pan) == 0 and world.census.in_rings() == 100_000
+
+  // Nor does a new disk take it.
+  world = World([pan])
+  world.finish_count(early)
+  expect world.census.on_moon(:pan) == 0 and world.census.in_rings() == 100_000
+}

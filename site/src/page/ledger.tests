@@ -1,4 +1,4 @@
-import test_tabs { css, wait }
+import test_tabs { BrowserTab, css, wait }
 import ../visitor { open_show }
 
 with test_tabs
@@ -21,4 +21,55 @@ test "the ledger follows the ice, and its figures add up" {
   tab.click("Smooth disk")
   wait(100ms)
   expect tab.texts(css(".ledger dd")) == untouched
+}
+
+fn on_moons(tab: BrowserTab) -> Text { tab.texts(css(".ledger dd"))[1] }
+fn gathered(tab: BrowserTab) -> Text { tab.texts(css(".editor b"))[2] }
+
+// Pan has gathered some ice, and time is paused.
+fn open_with_icy_pan() -> BrowserTab {
+  tab = open_show()
+  tab.click("Large moon")
+  wait(200ms)
+  tab.click("Pause")
+  wait(300ms)
+  expect on_moons(tab) != "0" and gathered(tab) == "{on_moons(tab)} chunks"
+  tab
+}
+
+test "a shattered moon's ice is never shown on it, or on the next moon of its name" {
+  set_time_limit(8m)
+  tab = open_with_icy_pan()
+  tab.click("Shatter")
+  expect tab.texts(css(".ledger dd")) == ["100,000", "0", "0", "0", "100,000"]
+
+  tab.click("Small moon")
+  expect tab.texts(css(".name-tag")) == ["Pan"]
+  always(() => on_moons(tab) == "0" and gathered(tab) == "0 chunks", () => wait(600ms))
+}
+
+test "one disk's figures never show for the next" {
+  set_time_limit(8m)
+  tab = open_with_icy_pan()
+  always(
+    () => tab.count(css(".name-tag")) == 1 or on_moons(tab) == "0",
+    () => {
+      tab.click("Smooth disk")
+      wait(300ms)
+    },
+  )
+
+  expect tab.count(css(".name-tag")) == 0
+}
+
+test "the figures go with the GPU, and start over when it's back" {
+  set_time_limit(8m)
+  tab = open_with_icy_pan()
+  tab.lose_gpu(1s)
+  wait(500ms)
+  expect tab.count(css(".name-tag")) == 0 and tab.count(css(".ledger")) == 0
+
+  wait(2s)
+  expect tab.count(css(".name-tag")) == 0
+  expect tab.texts(css(".ledger dd")) == ["100,000", "0", "0", "0", "100,000"]
 }

@@ -1,5 +1,6 @@
 // The state of the show: the world, and the clock that runs it.
 import gpu
+import ../rules/census { Census, Code }
 import ../rules/moon { Mass, Moon }
 import ../rules/names { MoonName, max_moons }
 import ../scenes { Scene }
@@ -59,6 +60,14 @@ pub fn set_speed(chosen: Speed) { @speed = chosen }
 
 pub fn pass(seconds: F64) {
   if edit @world is some(world) { world.advance(seconds * @speed.time_per_second) }
+}
+
+pub fn begin_count() -> gpu.Buffer<Code>? {
+  if edit @world is some(world) { world.begin_count() } else { none }
+}
+
+pub fn finish_count(counted: Census) {
+  if edit @world is some(world) { world.finish_count(counted) }
 }
 
 pub fn spare_moon(mass: Mass) -> Moon? { (try @world).spare_moon(mass) }

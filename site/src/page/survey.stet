@@ -6,9 +6,9 @@ import ./show
 
 const counts_per_second = 4
 
-pub var census: Census? = none
 pub var record: Record? = none
 
+pub live census: Census? = show.world?.census
 pub live densities: List<Int> = @census?.densities() else []
 pub live open_gaps = gaps.find(@densities)
 
@@ -19,7 +19,7 @@ task keep_counting {
 
   @record = Record()
   loop {
-    codes = show.world?.ice.roll_call() else return
+    codes = show.begin_count() else return
     time = show.world?.time else return
     note(Census.of(await codes.read()), time)
     await sleep(1s / counts_per_second)
@@ -28,5 +28,5 @@ task keep_counting {
 
 fn note(counted: Census, time: F64) {
   if edit @record is some(record) { record.add(counted.densities(), time) }
-  @census = counted
+  show.finish_count(counted)
 }

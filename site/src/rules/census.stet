@@ -86,6 +86,30 @@ pub fn Census.of(codes: [Code]) -> Census {
   Census { by_lane, astray, by_moon, fallen, escaped }
 }
 
+// A new disk is all in the rings, though its lanes aren't known until it has been counted.
+pub fn Census.of_new_disk() -> Census {
+  claim result.in_rings() == 100_000
+
+  Census {
+    by_lane: List<Size>.filled(lane_count, 0),
+    astray: ice_count,
+    by_moon: List<Size>.filled(max_moons, 0),
+    fallen: 0,
+    escaped: 0,
+  }
+}
+
+// Moves a moon's ice back to the rings, where the next count will find its lanes.
+pub fn Census.after_spill(self, name: MoonName) -> Census {
+  claim result.in_rings() == @in_rings() + @on_moon(name)
+  claim result.on_moons() == @on_moons() - @on_moon(name)
+  claim every other: MoonName { result.on_moon(other) == if other == name { 0 } else { @on_moon(other) } }
+
+  var by_moon = @by_moon
+  by_moon[Int(name)] = 0
+  Census { ..self, astray: @astray + @on_moon(name), by_moon }
+}
+
 pub fn Census.in_rings(self) -> Int { @by_lane.sum() + @astray }
 pub fn Census.on_moons(self) -> Int { @by_moon.sum() }
 pub fn Census.on_moon(self, name: MoonName) -> Size { @by_moon[Int(name)] }
