@@ -22,8 +22,42 @@ pub type World {
   pub readonly census: Census = Census.of_new_disk(),
   is_counting: Bool = false,
 }
+  claim @moons.all_distinct(moon => moon.name)
+  claim has_ice_only_on(@census, @moons)
+
+spec fn has_ice_only_on(counted: Census, moons: [Moon]) -> Bool {
+  every name: MoonName {
+    counted.on_moon(name) == 0 or any moon in moons { moon.name == name }
+  }
+}
+
+pub proof fn the_moons_own_counts_add_up(world: World) {
+  claim world.moons.sum(moon => world.census.on_moon(moon.name)) == world.census.on_moons()
+
+  counts_add_up(world.census, world.moons)
+}
+
+// Shattering the moons one by one leaves no ice on any.
+proof fn counts_add_up(counted: Census, moons: [Moon]) {
+  require moons.all_distinct(moon => moon.name) and has_ice_only_on(counted, moons)
+  claim moons.sum(moon => counted.on_moon(moon.name)) == counted.on_moons()
+
+  if moons.last() is some(last) {
+    (after, rest) = (counted.after_spill(last.name), moons[..moons.size - 1])
+    counts_add_up(after, rest)
+    sum_same(rest, moon => counted.on_moon(moon.name), moon => after.on_moon(moon.name))
+  }
+}
+
+pub proof fn there_are_at_most_eight_moons(world: World) {
+  claim world.moons.size <= 8
+
+  pigeonhole(world.moons, moon => moon.name, MoonName.all)
+}
 
 pub fn World.new(moons: [Moon] = []) -> World {
+  claim result.census.in_rings() == 100_000
+
   var world = World { ice: Ice.smooth_disk() }
   for moon in moons { world.put(moon) }
   world
@@ -31,7 +65,17 @@ pub fn World.new(moons: [Moon] = []) -> World {
 
 pub fn World.has(self, name: MoonName) -> Bool { @moons.any(moon => moon.name == name) }
 
-pub fn World.orbiting_moons(self) -> List<Moon> { @moons.filter(moon => moon.name != @lifted) }
+pub fn World.orbiting_moons(self) -> List<Moon> {
+  claim every moon in result {
+    moon.name != @lifted and any other in @moons { identical(other, moon) }
+  }
+
+  claim every moon in @moons {
+    moon.name == @lifted or any other in result { identical(other, moon) }
+  }
+
+  @moons.filter(moon => moon.name != @lifted)
+}
 
 pub fn World.bodies(self) -> List<Body> { @orbiting_moons().map(moon => Body.of(moon)) }
 
@@ -41,6 +85,8 @@ const spare_orbits: [Orbit; _] = [
 
 // A moon that isn't in orbit yet, placed where there's room. It's none once every name is taken.
 pub fn World.spare_moon(self, mass: Mass) -> Moon? {
+  claim if result is some(moon) { not @has(moon.name) }
+
   name = try MoonName.all.first_where(free => not @has(free))
 
   // The spare orbits are too far apart for one moon to block two, so there's one for each name.
@@ -50,6 +96,10 @@ pub fn World.spare_moon(self, mass: Mass) -> Moon? {
 
 // Adds a moon, or changes the one that has its name.
 pub fn World.put(edit self, moon: Moon) {
+  claim every name: MoonName { @has(name) == (name == moon.name or (old self).has(name)) }
+  claim any placed in @moons { identical(placed, moon) }
+  claim @census == old @census
+
   if @moons.find_where(other => other.name == moon.name) is some(index) {
     @moons[index] = moon
   } else {
@@ -59,6 +109,12 @@ pub fn World.put(edit self, moon: Moon) {
 
 // Removes a moon, and spills the ice that it had gathered back into the rings.
 pub fn World.shatter(edit self, name: MoonName) {
+  claim every other: MoonName { @has(other) == (other != name and (old self).has(other)) }
+  claim @census.in_rings() == old @census.in_rings() + old @census.on_moon(name)
+  claim every moon in @moons {
+    @census.on_moon(moon.name) == (old @census).on_moon(moon.name)
+  }
+
   index = @moons.find_where(moon => moon.name == name) else return
   @ice.spill(Body.of(@moons.remove(index)))
   @census = @census.after_spill(name)
@@ -73,6 +129,8 @@ pub fn World.begin_count(edit self) -> gpu.Buffer<Code> {
 
 // A count is dropped if it was begun on another disk, or before a moon was shattered.
 pub fn World.finish_count(edit self, take counted: Census) {
+  claim @census == if old @is_counting { counted } else { old @census }
+
   if not @is_counting { return }
   if MoonName.all.any(name => counted.on_moon(name) > 0 and not @has(name)) {
     panic("the GPU reported ice on a moon that doesn't exist")
@@ -82,7 +140,15 @@ pub fn World.finish_count(edit self, take counted: Census) {
   @is_counting = false
 }
 
+spec fn only_turned(before: [Moon], after: [Moon]) -> Bool {
+  before.size == after.size and every at, moon in after {
+    moon.name == before[at].name and moon.orbit == before[at].orbit and moon.mass == before[at].mass
+  }
+}
+
 pub fn World.advance(edit self, time: F64) {
+  claim only_turned(old @moons, @moons)
+
   steps = (time / longest_step).ceil().to_int_clamped()
   for _ in 0..steps { @step(time / F64(steps)) }
 }

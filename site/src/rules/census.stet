@@ -103,14 +103,21 @@ pub fn Census.of_new_disk() -> Census {
 pub fn Census.after_spill(self, name: MoonName) -> Census {
   claim result.in_rings() == @in_rings() + @on_moon(name)
   claim result.on_moons() == @on_moons() - @on_moon(name)
-  claim every other: MoonName { result.on_moon(other) == if other == name { 0 } else { @on_moon(other) } }
+  claim every other: MoonName {
+    result.on_moon(other) == if other == name { 0 } else { @on_moon(other) }
+  }
 
-  var by_moon = @by_moon
+  var by_moon = copy @by_moon
   by_moon[Int(name)] = 0
-  Census { ..self, astray: @astray + @on_moon(name), by_moon }
+  Census { ..copy self, astray: @astray + @on_moon(name), by_moon }
 }
 
-pub fn Census.in_rings(self) -> Int { @by_lane.sum() + @astray }
+pub fn Census.in_rings(self) -> Int {
+  claim never panics
+
+  @by_lane.sum() + @astray
+}
+
 pub fn Census.on_moons(self) -> Int { @by_moon.sum() }
 pub fn Census.on_moon(self, name: MoonName) -> Size { @by_moon[Int(name)] }
 
