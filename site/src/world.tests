@@ -72,3 +72,76 @@ test "a count that was begun before a shattering isn't given to the next moon of
   world.finish_count(early)
   expect world.census.on_moon(:pan) == 0 and world.census.in_rings() == 100_000
 }
+
+test "there's a spare moon wherever the first seven are" (kms: [Orbit; 7]) {
+  world = World(List.filled_by(7, at => Moon { name: MoonName.all[at], orbit: kms[at], mass: 1 }))
+  expect world.spare_moon(20)?.name == :tethys
+}
+
+// With only two names, steps often meet the same moon.
+type Few = MoonName where it is :pan | :tethys
+type Step = put(Few, Orbit) | lift(Few?) | shatter(Few) | pass_time | survey | start_over(Few?)
+type Steps = List<Step> where it.size <= 24
+
+// The chunks' own fates, which no proof reaches.
+fn chunks_on(world: World, name: MoonName) -> Int {
+  world.ice.chunks.items().count(chunk => chunk.fate == :on_moon(name))
+}
+
+// `held` is the ice on each moon that exists, and `shown` is what the visitor has been told of it.
+fn follow(steps: [Step]) {
+  var world = World(), held = Map<MoonName, Int>(), shown = Map<MoonName, Int>()
+  var under_way: Census? = none, to_show: Map<MoonName, Int>? = none
+  for step in steps {
+    match step {
+      :put(name, orbit) => {
+        world.put(Moon { name, orbit, mass: 1000 })
+        _ = held.get_or_insert(name, 0)
+      }
+      :lift(name) => world.lifted = name
+      :shatter(name) => {
+        world.shatter(name)
+        _ = shown.swap_remove(name)
+        if held.swap_remove(name) is not none { to_show = none }
+      }
+      :pass_time => {
+        world.advance(0.1)
+        for name in held.keys().filter(name => name != world.lifted) {
+          held[name] = max(held.get(name) else 0, chunks_on(world, name))
+        }
+      }
+      :survey => if under_way.take() is some(counted) {
+        world.finish_count(counted)
+        shown = to_show.take() else shown
+      } else {
+        (under_way, to_show) = (Census.of(world.begin_count().items()), held)
+      }
+      :start_over(first) => {
+        names: List<MoonName> = if first is some(name) { [name] } else { [] }
+        world = World(names.map(name => Moon { ..pan, name }))
+        (held, shown, to_show) = (Map.of(names, name => (name, 0)), Map(), none)
+      }
+    }
+
+    for name in [MoonName.pan, :tethys] {
+      expect world.has(name) == held.has(name)
+      expect chunks_on(world, name) == (held.get(name) else 0)
+      expect world.census.on_moon(name) == (shown.get(name) else 0)
+    }
+
+    expect world.census.on_moons() == shown.values().sum()
+  }
+}
+
+test "a moon holds just the ice that it gathered, whatever the visitor does" (steps: Steps) {
+  set_time_limit(8m)
+  both_have_ice: List<Step> = [:put(:pan, 100_000), :put(:tethys, 150_000), :pass_time, :survey]
+  follow(both_have_ice + steps)
+}
+
+test "a moon that's shattered while it's lifted gives its ice back" {
+  follow([
+    :put(:pan, 100_000), :pass_time, :survey, :survey, :lift(:pan), :survey, :shatter(:pan),
+    :put(:pan, 100_000), :survey, :lift(none), :pass_time, :survey, :survey,
+  ])
+}
