@@ -1,5 +1,6 @@
 import shading { vec2 }
 import ../rules/moon { Moon }
+import ./collisions
 
 fn flown(take chunk: Chunk, moons: [Moon], steps: Int) -> Chunk {
   for step in 0..steps {
@@ -25,6 +26,63 @@ test "a slow chunk falls, a fast one escapes, and neither moves again" {
   fast = flown(Chunk { at: vec2(2, 0), velocity: vec2(0, 1.2) }, [], 200)
   expect slow.place() == :fallen and fast.place() == :escaped
   expect flown(slow, [], 100) == slow and flown(fast, [], 100) == fast
+}
+
+// A step of no time moves nothing, so this is the fate of a chunk that's exactly there.
+fn fate_at(at: Vec2, moons: [Moon] = []) -> Fate {
+  var chunk = Chunk.circling(at)
+  chunk.fly(moons.map(moon => Body.of(moon)), 0)
+  chunk.fate
+}
+
+test "ice falls at the planet's surface, and escapes seven radii out" {
+  outward = direction(F32(each(0..6)))
+  expect fate_at(outward * 0.9999) == :fallen and fate_at(outward * 1.0001) == :orbiting
+  expect fate_at(outward * 6.9999) == :orbiting and fate_at(outward * 7.0001) == :escaped
+}
+
+const two_moons = [
+  Moon { name: :atlas, orbit: 120_000, mass: 1000 },
+  Moon { name: :janus, orbit: 180_000, mass: 1 },
+]
+
+test "ice lands at a moon's surface, and on that moon" {
+  // Their radii are 0.062 and 0.017.
+  expect fate_at(vec2(2, 0.0619), two_moons) == :on_moon(:atlas)
+  expect fate_at(vec2(2, 0.0621), two_moons) == :orbiting
+  expect fate_at(vec2(3.0169, 0), two_moons) == :on_moon(:janus)
+  expect fate_at(vec2(3.0171, 0), two_moons) == :orbiting
+}
+
+test "ice that has left the rings can't be gathered or hit" {
+  fate = each(Fate.on_moon(:janus), Fate.fallen, Fate.escaped)
+  gone = Chunk { ..Chunk.circling(vec2(2, 0)), fate }
+  expect flown(gone, two_moons, 1) == gone
+  expect collisions.cell_of(gone) is none
+}
+
+test "a chunk reports the lane that the rules give its distance" {
+  for lane in 0..336 {
+    for km in [60_001 + 500 * lane, 60_499 + 500 * lane] {
+      expect Chunk.circling(direction(F32(lane)) * orbits.radii(km)).place() == :in_lane(lane)
+    }
+  }
+
+  for km in [59_999, 228_001] {
+    expect Chunk.circling(vec2(orbits.radii(km), 0)).place() == :astray
+  }
+}
+
+test "an oval orbit keeps to one lane all the way round" {
+  // It runs from 90,000 to 150,500 km, so its size is 120,250 km.
+  var chunk = Chunk { at: vec2(1.5, 0), velocity: vec2(0, 0.91344) }, farthest: F32 = 0
+  for _ in 0..2000 {
+    chunk.fly([], 0.01)
+    farthest = max(farthest, chunk.at.length())
+    expect chunk.place() == :in_lane(120)
+  }
+
+  expect 2.5 < farthest < 2.52
 }
 
 test "a chunk whose orbit fits no lane is astray" {
@@ -58,4 +116,14 @@ test "a distant chunk is disturbed only where it keeps time with the moon" {
   expect eccentricity_under_mimas(126_000) > 0.04
   expect eccentricity_under_mimas(116_000) < 0.01
   expect eccentricity_under_mimas(136_000) < 0.01
+}
+
+test "spilled ice starts on its moon, and orbits near it" {
+  for number in 0..1000 {
+    chunk = Chunk.spilled_from(Body.of(two_moons[0]), number)
+    expect (chunk.at - vec2(2, 0)).length() < 0.0621 and chunk.stain == :atlas
+
+    // These lanes run from 105,000 to 140,000 km.
+    expect chunk.place() is :in_lane(90..=159)
+  }
 }
