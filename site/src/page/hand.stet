@@ -8,7 +8,7 @@ import ./viewpoint
 // A press that moves fewer pixels than this is a tap.
 const slack = 5.0
 
-data Grip { moon: Moon, pointer: Int, start_x: F64, start_y: F64 }
+data Grip { moon: Moon, is_from_tray: Bool, disk: Int, pointer: Int, start_x: F64, start_y: F64 }
 
 var grip: Grip? = none
 
@@ -20,12 +20,31 @@ pub var carried: Moon? = none
 
 pub live is_busy = @grip is not none
 
+// The held moon as the world has it, which a second finger or a key can still change.
+live in_world: Moon? = show.moons.first_where(moon => moon.name == @grip?.moon.name)
+
+// Otherwise letting go would bring back a moon that was shattered, or one from an earlier disk.
+task lose_grip {
+  run while @grip is some(held)
+    and (held.disk != show.disks_started or (not held.is_from_tray and @in_world is none))
+
+  open_hand()
+}
+
 fn is_gripping(event: PointerEvent) -> Bool { @grip?.pointer == event.id }
 
 // A second finger can't take a moon while the first has one.
 pub fn grab(moon: Moon, event: PointerEvent) {
   if event.button != 0 or (@is_busy and not is_gripping(event)) { return }
-  @grip = Grip { moon, pointer: event.id, start_x: event.client_x, start_y: event.client_y }
+  @grip = Grip {
+    moon,
+    is_from_tray: show.moons.all(other => other.name != moon.name),
+    disk: show.disks_started,
+    pointer: event.id,
+    start_x: event.client_x,
+    start_y: event.client_y,
+  }
+
   @has_dragged = false
 }
 
@@ -48,12 +67,18 @@ fn moved_to(moon: Moon, at: Vec2) -> Moon {
 
 // A moon that's let go outside the picture goes back to where it came from.
 pub fn release(event: PointerEvent) {
-  if is_gripping(event) and @carried is some(moon) { show.put(moon) }
+  if is_gripping(event) and @carried is some(moon) {
+    show.put(Moon { ..moon, mass: @in_world?.mass else moon.mass })
+  }
+
   cancel(event)
 }
 
 pub fn cancel(event: PointerEvent) {
-  if not is_gripping(event) { return }
+  if is_gripping(event) { open_hand() }
+}
+
+fn open_hand() {
   (@grip, @carried) = (none, none)
   show.lift(none)
 }

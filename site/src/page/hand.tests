@@ -1,4 +1,4 @@
-import test_tabs { css, wait }
+import test_tabs { BrowserTab, css, wait }
 import ../visitor {
   color_at, is_dark, is_golden, is_icy, look, open_show, pick_up, point_at, strip_pixel,
 }
@@ -74,4 +74,49 @@ test "a carried moon shows where the ice would keep time with it" {
   expect mark.x.is_near(strip_pixel(tab, 200_000, 0.0).0, 3.0)
   circle = List.filled_by(16, k => color_at(tab, F64(k).cos() * 3.333, F64(k).sin() * 3.333))
   expect 3 <= circle.count(is_golden) <= 12
+}
+
+// Pan is put 2.2 radii out, at an angle of 3.5, and then carried to 3.4 radii.
+fn open_carrying_pan() -> BrowserTab {
+  tab = open_show()
+  tab.click("Pause")
+  tab.click("Small moon")
+  point_at(tab, -2.06, -0.77)
+  tab.pointer_down()
+  point_at(tab, 0.0, -3.4)
+  expect tab.texts(css(".ratio-mark")) == ["2:1", "3:2"]
+  tab
+}
+
+test "a moon that's shattered while it's carried stays gone" {
+  set_time_limit(8m)
+  tab = open_carrying_pan()
+  tab.press_in("Shatter", "enter")
+  point_at(tab, 0.0, -3.0)
+  tab.pointer_up()
+  expect tab.count(css(".name-tag")) == 0 and tab.count(css(".editor")) == 0
+
+  // The next moon of its name isn't left lifted.
+  tab.click("Large moon")
+  tab.click("1×")
+  wait(400ms)
+  expect tab.texts(css(".name-tag")) == ["Pan"] and tab.texts(css(".ledger dd"))[1] != "0"
+}
+
+test "a carried moon doesn't replace its namesake in a new experiment" {
+  set_time_limit(8m)
+  tab = open_carrying_pan()
+  tab.press_in("Clear a gap", "enter")
+  point_at(tab, 0.0, -3.0)
+  tab.pointer_up()
+  expect tab.texts(css(".editor b"))[..2] == ["40 millionths of the planet", "133,500 km"]
+}
+
+test "a carried moon keeps a mass that's set on the way" {
+  set_time_limit(8m)
+  tab = open_carrying_pan()
+  tab.type("Mass", "22")
+  tab.pointer_up()
+  expect tab.texts(css(".editor b"))[0] == "10,000 millionths of the planet"
+  expect tab.value("Orbit").to_int() is some(km) and (km - 204_000).abs() <= 900
 }
