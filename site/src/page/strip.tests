@@ -1,4 +1,4 @@
-import test_tabs { css, wait }
+import test_tabs { BrowserTab, css, wait }
 import ../visitor { is_dark, look, open_show, strip_color, strip_pixel }
 
 with test_tabs
@@ -32,4 +32,36 @@ test "the strip shows the density now, and remembers how it was" {
   expect is_dark(strip_color(tab, 160_000, low_on_graph))
   expect is_dark(strip_color(tab, 160_000, just_now))
   expect strip_color(tab, 160_000, at_the_start).b > 130
+}
+
+// Whether the strip shows the giant's gap at its "30 s ago" and "2 min ago" labels.
+fn gap_at_labels(tab: BrowserTab, after: Duration) -> List<Bool> {
+  // This is the least motion that still moves time on between one count and the next.
+  tab.set_frame_rate(5)
+  wait(after)
+  tab.set_frame_rate(20)
+  wait(200ms)
+  look(tab)
+
+  strip = tab.bounding_box(css("#record"))
+  lately = tab.bounding_box(css(".record span", text: "30 s ago"))
+  long_ago = tab.bounding_box(css(".record span", text: "2 min ago"))
+  [lately.y + lately.height / 2.0, long_ago.y + long_ago.height - 0.5].map(
+    y => is_dark(strip_color(tab, 160_000, (y - strip.y) / strip.height))
+  )
+}
+
+test "a gap reaches each of the strip's labels when it's that old" {
+  set_time_limit(15m)
+  tab = open_show()
+  tab.click("A giant")
+  tab.click("16×")
+  wait(1s)
+  tab.click("1×")
+
+  // The gap opened in the first second, so these look when it's about 27, 34, 114 and 123 s old.
+  expect gap_at_labels(tab, 26s) == [false, false]
+  expect gap_at_labels(tab, 7s) == [true, false]
+  expect gap_at_labels(tab, 80s) == [true, false]
+  expect gap_at_labels(tab, 8s) == [true, true]
 }

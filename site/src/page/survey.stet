@@ -1,10 +1,8 @@
 // Counts the ice a few times a second, and keeps the record of its density.
-import ../picture/record { Record }
+import ../picture/record { Record, counts_per_second }
 import ../rules/census { Census }
 import ../rules/gaps
 import ./show
-
-const counts_per_second = 4
 
 pub var record: Record? = none
 
@@ -19,12 +17,18 @@ task keep_counting {
 
   @record = Record()
   loop {
+    began = Clock.monotonic()
     codes = show.begin_count() else return
     time = show.world?.time else return
     note(Census.of(await codes.read()), time)
-    await sleep(1s / counts_per_second)
+    await sleep(rest_after(Clock.monotonic() - began))
   }
 }
+
+// The strip's labels go by the number of counts, so the time that one took comes out of the wait.
+fn rest_after(counting: Duration) -> Duration { max(1s / counts_per_second - counting, 0s) }
+
+expect rest_after(40ms) == 210ms and rest_after(1s) == 0s
 
 fn note(counted: Census, time: F64) {
   if edit @record is some(record) { record.add(counted.densities(), time) }

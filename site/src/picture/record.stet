@@ -5,8 +5,10 @@ import graphics { Frame, Grid }
 import shading { Rgb, Vec2, black, exp, floor, fract, mix, modulo, rgb, smoothstep, vec2 }
 import ../rules/lanes { lane_count }
 
-// At four counts a second, this is two minutes.
-const row_count = 480
+pub const counts_per_second = 4
+
+const seconds_kept = 120
+const row_count = seconds_kept * counts_per_second
 
 // The share of the strip's height that the graph has.
 const graph_height: F32 = 0.36
