@@ -16,6 +16,11 @@ fn credit_at(km: Int, densities: [Int], scene: Scene) -> Text? {
   "{found.moon.title} {found.ratio.ice}:{found.ratio.moon}"
 }
 
+test "one small moon clears a gap around its own orbit" {
+  set_time_limit(8m)
+  expect credit_at(133_500, densities_after(:gap, 150.0), :gap) == "Pan 1:1"
+}
+
 test "two shepherds each clear a gap, and herd a dense band between them" {
   set_time_limit(8m)
   densities = densities_after(:shepherds, 130.0)

@@ -31,3 +31,20 @@ test "an experiment's moon is drawn and named where it is, and kicked ice glows"
   look(tab)
   expect tab.count(css(".name-tag")) == 0 and is_icy(color_at(tab, -2.48, -0.95))
 }
+
+test "each speed moves a moon as many times as fast as its button says" {
+  set_time_limit(8m)
+  tab = open_show()
+  tab.click("Pause")
+  tab.click("Small moon")
+
+  // Pan starts 2.2 radii out, at an angle of 3.5, and at 1× it turns 0.766 radians a second.
+  var angle = 3.5
+  for (button, factor) in [("4×", 4.0), ("1×", 1.0), ("Pause", 0.0), ("16×", 16.0)] {
+    tab.click(button)
+    wait(200ms)
+    angle += 0.766 * 0.2 * factor
+    tag = tab.bounding_box(css(".name-tag"))
+    expect (tag.x + tag.width / 2.0).is_near(pixel_of(tab, 2.2 * angle.cos(), 0.0).0, 1.0)
+  }
+}

@@ -1,5 +1,5 @@
 import test_tabs { css, wait }
-import ../visitor { color_at, is_dark, is_golden, is_icy, look, open_show, point_at }
+import ../visitor { color_at, is_dark, is_golden, is_icy, look, open_show, pixel_of, point_at }
 
 with test_tabs
 
@@ -71,4 +71,24 @@ test "the wheel zooms in on what's under the pointer" {
   for _ in 0..30 { tab.scroll_by(css("#rings"), 0.0, -100.0) }
   look(tab)
   expect is_golden(color_at(tab, -3.0, -1.0)) and tab.is_visible("Show everything")
+}
+
+test "a pinch zooms as far as the fingers spread, and isn't a touch on the rings" {
+  set_time_limit(8m)
+  tab = open_show()
+  tab.click("Pause")
+  tab.click("Small moon")
+  (x, y) = pixel_of(tab, 0.0, 0.0)
+  tab.finger_down(css("#rings"), x, y - 80.0)
+  tab.finger_down(css("#rings"), x, y + 80.0, finger: 2)
+  tab.finger_move(css("#rings"), x, y - 120.0)
+  tab.finger_move(css("#rings"), x, y + 120.0, finger: 2)
+  tab.finger_up()
+  tab.finger_up(finger: 2)
+  wait(100ms)
+
+  // Pan is 2.06 radii to the left of the planet.
+  tag = tab.bounding_box(css(".name-tag"))
+  expect (tag.x + tag.width / 2.0).is_near(pixel_of(tab, -2.06 * 1.5, 0.0).0, 1.0)
+  expect tab.texts(css(".verdict")) == ["There are no gaps yet."]
 }
