@@ -10,6 +10,14 @@ test "a moon goes round as fast as the ice beside it" {
   expect world.moons[0].angle.is_near(0.7071, 0.0001)
 }
 
+test "speeding time up doesn't change what happens" {
+  var slow = World([pan]), fast = World([pan])
+  for _ in 0..16 { slow.advance(0.125) }
+  fast.advance(2.0)
+  expect slow.time == 2.0 and fast.time == 2.0
+  expect count(slow) == count(fast)
+}
+
 test "putting a moon down again moves it, and doesn't copy it" {
   moved = Moon { ..pan, orbit: 90_000 }
   expect World([pan, moved]).moons == [moved]
@@ -47,6 +55,10 @@ test "a giant sends ice every way, and what has left the rings stays out" {
   }
 
   expect last.on_moons() > 0 and last.fallen > 0 and last.escaped > 0
+
+  world.shatter(:pan)
+  after = count(world)
+  expect (after.on_moons(), after.fallen, after.escaped) == (0, last.fallen, last.escaped)
 }
 
 test "spare moons have names and orbits of their own, until there are eight" {

@@ -37,3 +37,12 @@ test "a chunk that's alone has nothing to collide with" {
   collisions.collide(edit chunk, Crowd.of(alone), 0.1, 0.9)
   expect chunk == alone
 }
+
+test "a cell's sums don't wrap, even with all of the ice racing through it" {
+  racing = Crowd.of(Chunk { at: vec2(2, 0), velocity: vec2(5, -5) })
+  var crowd = Crowd {}
+  for _ in 0..100_000 { crowd = crowd.join(racing) }
+  expect crowd.count == 100_000
+  expect crowd.outward == 100_000 * Int(racing.outward) and crowd.outward > 0
+  expect crowd.forward == 100_000 * Int(racing.forward) and crowd.forward < 0
+}
