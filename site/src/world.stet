@@ -45,7 +45,6 @@ proof fn counts_add_up(counted: Census, moons: [Moon]) {
   if moons.last() is some(last) {
     (after, rest) = (counted.after_spill(last.name), moons[..moons.size - 1])
     counts_add_up(after, rest)
-    sum_same(rest, moon => counted.on_moon(moon.name), moon => after.on_moon(moon.name))
   }
 }
 
@@ -89,8 +88,6 @@ fn has_room(moons: [Moon], km: Orbit) -> Bool { moons.all(moon => (moon.orbit - 
 proof fn it_takes_eight_to_block_them_all(moons: [Moon]) {
   require every km in spare_orbits { not has_room(moons, km) }
   claim moons.size >= 8
-
-  prove every km in spare_orbits { (blocker(moons, km) - km).abs() < 6000 }
 
   pigeonhole(spare_orbits, km => blocker(moons, km), moons.map(moon => Int(moon.orbit)))
 }

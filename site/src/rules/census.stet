@@ -66,9 +66,6 @@ pub fn Census.of(codes: [Code]) -> Census {
     invariant by_moon.sum() == codes[..at].count(c => place_of(c) is :on_moon(_))
     invariant fallen == codes[..at].count(c => place_of(c) is :fallen)
     invariant escaped == codes[..at].count(c => place_of(c) is :escaped)
-    invariant every name: MoonName {
-      by_moon[Int(name)] == codes[..at].count(c => place_of(c) == :on_moon(name))
-    }
 
     invariant every lane: Lane {
       by_lane[lane] == codes[..at].count(c => place_of(c) == :in_lane(lane))

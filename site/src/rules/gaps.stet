@@ -37,12 +37,6 @@ pub fn find(densities: [Int]) -> List<Gap> {
     // Every lane since the last icy one is thin, so the next icy one closes a gap.
     invariant every thin in after_ice..lane { densities[thin] < 50 }
 
-    invariant every gap: Gap {
-      if is_gap(gap, densities) and gap.end < lane { found.has(gap) }
-    }
-
-    invariant every gap in found { gap.end < after_ice }
-
     if density < thin_percent { continue }
     if 0 < after_ice < lane { found.push(Gap { first: after_ice, end: lane }) }
     after_ice = lane + 1
