@@ -62,7 +62,11 @@ pub fn World.new(moons: [Moon] = []) -> World {
   world
 }
 
-pub fn World.has(self, name: MoonName) -> Bool { @moons.any(moon => moon.name == name) }
+pub fn World.has(self, name: MoonName) -> Bool {
+  claim result == any moon in @moons { moon.name == name }
+
+  @moons.any(moon => moon.name == name)
+}
 
 pub fn World.orbiting_moons(self) -> List<Moon> {
   claim every moon in result {

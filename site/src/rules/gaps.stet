@@ -7,8 +7,17 @@ pub const thin_percent = 50
 // The lanes from `first` up to `end`, which isn't one of them.
 pub data Gap { first: Lane, end: Lane } where first < end
 
-pub fn Gap.inner(self) -> Km { inner_edge(@first) }
-pub fn Gap.outer(self) -> Km { inner_edge(@end) }
+pub fn Gap.inner(self) -> Km {
+  claim result == 60_000 + 500 * @first
+
+  inner_edge(@first)
+}
+
+pub fn Gap.outer(self) -> Km {
+  claim result == 60_000 + 500 * @end
+
+  inner_edge(@end)
+}
 
 // A gap is a run of thin lanes with ice on both sides. So the empty space inside and outside the
 // rings isn't one.
