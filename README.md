@@ -20,26 +20,43 @@ The brief left these open, so they were decided here:
 - A gap is a run of 500 km lanes that have under half of the starting density, with denser ice on both sides. A chunk's lane goes by the size of its orbit, which decides its period. So where orbits are very oval, a gap's circular outline only roughly matches the dark space in the picture.
 - A ratio is small if neither number is over five and they differ by at most two.
 - If several moons qualify, one inside the gap comes first, then the stronger ratio, then the heavier moon. It's a suggestion, since a moon that has just been dropped into an old gap is credited too.
+- From the strongest, the ratios of the ice's laps to the moon's are 1:1, 2:1, 1:2, 3:2, 2:3, 4:3, 3:4, 5:4, 4:5, 5:3, 3:5, 3:1 and 1:3. So those whose numbers differ by one come first, from the simplest, and then those that differ by two, from the nearest to the moon. This order is a convention, and isn't worked out from the moon's pull.
 - Ice has escaped once it's seven planet radii out.
+- A shattered moon's ice counts as in the rings at once, and the next moon of its name starts with none.
+- Shattering a moon while it's being dragged ends the drag, and so does starting over.
+- The strip stands still while time does. It gains a row at each count, four times a second, so on a GPU too slow for that it reaches further back than its labels say.
 - If the browser takes the GPU away, the show starts over when it's back.
 
 ## What's proved
 
-- There are always exactly 100,000 chunks. The four figures add up to that, and each is the number of chunks that were reported in that state.
-- A credited moon is one of those that were asked about, and by Kepler's third law the gap holds an orbit with the stated ratio to it. At 1:1, that means its own orbit.
-- A gap is unexplained only if none of those moons has a small ratio in it. A distant moon is never blamed while another's orbit is inside the gap.
-- Whatever is found to be a gap is thin throughout and has ice on both sides, by the densities that were given.
+**The count.** There are always exactly 100,000 chunks, and the four figures add up to that. In each count, those figures, each moon's own and each lane's density are just what the chunks reported. A new disk has all of its ice in the rings.
 
-The proofs trust the GPU and the browser, and cover calls that return.
+**The moons.** These hold after any order of putting, lifting, shattering, reusing a name, counting and starting over:
+- All ice that's counted as on moons is on a moon that exists, and the moons' own counts add up to that figure. For a fresh count from the GPU, this rests on the check below.
+- Shattering removes just that moon, and moves just its count to the rings. Putting a moon down changes no count.
+- There are at most eight, each with its own name, and there's a spare one until there are eight. Time changes no moon's orbit or mass.
+
+**A touch,** given the densities and the moons:
+- From 60,000 to 228,000 km, it finds a gap exactly when there's one in reach, and then the nearest. Otherwise it finds the density of the lane that was touched.
+- That gap is credited exactly when, by Kepler's third law, it holds an orbit in a small ratio to one of the moons. At 1:1, that's the moon's own orbit.
+- The credited ratio is small, and is one that the credited moon has in that gap. No moon has a stronger ratio there, or the same one and more mass.
+
+The proofs trust the GPU and the browser, and cover calls that return. They begin at the number that each chunk reports, since the prover doesn't follow a GPU's loops over floats. They end at the figures and the finding, before the page puts those into words.
+
+## What's checked as it runs
+
+A count from the GPU that has ice on a moon that doesn't exist is never shown. It's a panic, which stops the counting.
 
 ## What's only tested
 
-- All of the motion: that orbits are stable, moons kick ice aside, collisions calm it, shepherds herd a band, and a resonance opens a gap.
-- When a chunk lands, falls or escapes, that it reports this, and that a shattered moon gives back just its own ice.
-- Each lane's density and each moon's own count, that no gap is missed, which gap a touch picks, and that the heavier of two moons is credited.
-- The page, in a browser with a software GPU: its figures and sentences, which moons it asks about, its controls, and pixels of the planet, ice, moons, guides and strip.
+- All of the motion: that orbits are stable, moons kick ice aside, collisions calm it, a moon clears a gap, shepherds herd a band, and a resonance opens a gap.
+- Just where a chunk lands, falls or escapes, and that it reports this, or else its right lane.
+- That the chunks themselves are only ever on moons that exist, and that a shattered moon gives back just its own. This is tried on generated orders of the visitor's steps, with counts that come back late.
+- The sentence for each ratio and each moon's name.
+- The strip: that its rows stay in order as they wrap, and that a gap reaches each label when it's that old.
+- The page, in a browser with a software GPU: its figures and sentences, the place and the moons that it asks about, its controls, two people using them at once, and pixels of the planet, ice, moons, guides and strip.
 
-Pinching isn't tested, and the frame rate hasn't been measured on a real GPU.
+Nothing tests the rings that "A family" carves, or how many pixels a touch may miss a gap by. The test's GPU answers at once, so the page itself is never tried with a late count, and the frame rate hasn't been measured on a real GPU.
 
 ## How true to life it is
 
@@ -53,10 +70,10 @@ It's written in Stet, in site/src.
 |-|-|
 | rules/ | The census, the gaps and the credit, in whole numbers, with their claims |
 | motion/ | Gravity and collisions, on the GPU |
-| world.stet, scenes.stet, finding.stet | The world, the experiments, and the answer to a touch |
+| world.stet, scenes.stet, finding.stet | The world and its latest count, the experiments, and the answer to a touch, with the claims about moons and touches |
 | picture/ | The shaders |
 | page/, app.stet | The page's state and views |
 
-Check it with `stet prove --thorough` and `stet test --thorough --scripts`. The tests need Chromium, and take a few minutes.
+Check it with `stet prove --thorough` and `stet test --thorough --scripts`. The tests need Chromium, and take about ten minutes.
 
 Of Stet's parts, the page uses the look and extra/gestures. It leaves extra/zoomable, which enlarges a finished picture, since the rings are drawn afresh at each scale. It leaves extra/data_table too, since the ledger is five fixed figures with nothing to sort or search.
