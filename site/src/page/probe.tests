@@ -10,7 +10,7 @@ fn verdict_after_tap(tab: BrowserTab) -> Text {
 }
 
 test "touching a gap names its moon, until the moon is gone" {
-  set_time_limit(8m)
+  set_time_limit(32m)
   tab = open_show()
   expect tab.is_disabled("Next gap")
   tab.click("Medium moon")

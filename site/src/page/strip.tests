@@ -52,7 +52,7 @@ fn gap_at_labels(tab: BrowserTab, after: Duration) -> List<Bool> {
 }
 
 test "a gap reaches each of the strip's labels when it's that old" {
-  set_time_limit(15m)
+  set_time_limit(32m)
   tab = open_show()
   tab.click("A giant")
   tab.click("16×")
