@@ -39,3 +39,8 @@ test "a distant moon opens a gap where the ice keeps time with it" {
   // From 140,000 to 150,000 km there's no small ratio, and the disk stays smooth.
   expect densities[160..180].all(density => 80 < density < 120)
 }
+
+test "a giant is credited with its gap, though it flings the far side off the strip" {
+  set_time_limit(8m)
+  expect credit_at(156_000, densities_after(:giant, 200.0), :giant) == "Tethys 1:1"
+}
