@@ -73,6 +73,23 @@ test "a chunk reports the lane that the rules give its distance" {
   }
 }
 
+// In thousands of kilometers, from inside the planet to well past where ice escapes.
+type Distance = Int where 1 <= it <= 600
+
+test "wherever ice can stay, it's counted in its lane" (distance: Distance, angle: u8) {
+  at = direction(F32(angle)) * orbits.radii(1000 * distance + 250)
+  if fate_at(at) is not :orbiting { return }
+  expect Chunk.circling(at).place() is :in_lane(lane) and lane == 2 * (distance - 60)
+}
+
+test "wherever ice can stay, it meets its own neighbors" (distance: Distance, angle: u8) {
+  at = direction(F32(angle)) * orbits.radii(1000 * distance + 250)
+  if fate_at(at) is not :orbiting { return }
+  cell = collisions.cell_of(Chunk.circling(at))
+  expect cell is some(index) and 0 <= index < collisions.cell_count
+  expect cell != collisions.cell_of(Chunk.circling(at * 1.03))
+}
+
 test "an oval orbit keeps to one lane all the way round" {
   // It runs from 90,000 to 150,500 km, so its size is 120,250 km.
   var chunk = Chunk { at: vec2(1.5, 0), velocity: vec2(0, 0.91344) }, farthest: F32 = 0
