@@ -21,7 +21,7 @@ The brief left these open, so they were decided here:
 - A ratio is small if neither number is over five and they differ by at most two.
 - If several moons qualify, one inside the gap comes first, then the stronger ratio, then the heavier moon. It's a suggestion, since a moon that has just been dropped into an old gap is credited too.
 - From the strongest, the ratios of the ice's laps to the moon's are 1:1, 2:1, 1:2, 3:2, 2:3, 4:3, 3:4, 5:4, 4:5, 5:3, 3:5, 3:1 and 1:3. So those whose numbers differ by one come first, from the simplest, and then those that differ by two, from the nearest to the moon. This order is a convention, and isn't worked out from the moon's pull.
-- Ice has escaped once it's seven planet radii out.
+- Ice has escaped once it's seven planet radii out, at 420,000 km. Lanes and collisions reach that far, but the strip stops at 228,000 km, so a gap can run off its end.
 - A shattered moon's ice counts as in the rings at once, and the next moon of its name starts with none.
 - Shattering a moon while it's being dragged ends the drag, and so does starting over.
 - The strip stands still while time does. It gains a row at each count, four times a second, so on a GPU too slow for that it reaches further back than its labels say.
@@ -37,7 +37,7 @@ The brief left these open, so they were decided here:
 - There are at most eight, each with its own name, and there's a spare one until there are eight. Time changes no moon's orbit or mass.
 
 **A touch,** given the densities and the moons:
-- From 60,000 to 228,000 km, it finds a gap exactly when there's one in reach, and then the nearest. Otherwise it finds the density of the lane that was touched.
+- From 60,000 to 420,000 km, it finds a gap exactly when there's one in reach, and then the nearest. Otherwise it finds the density of the lane that was touched.
 - That gap is credited exactly when, by Kepler's third law, it holds an orbit in a small ratio to one of the moons. At 1:1, that's the moon's own orbit.
 - The credited ratio is small, and is one that the credited moon has in that gap. No moon has a stronger ratio there, or the same one and more mass.
 

@@ -22,7 +22,7 @@ pub fn Finding.at(km: Int, slack: Int, densities: [Int], moons: [Moon]) -> Findi
   }
 
   // The visitor is never told that there's no gap where there is one.
-  claim if result is not :gap(_, _) and 60_000 <= km <= 228_000 {
+  claim if result is not :gap(_, _) and 60_000 <= km <= 420_000 {
     every gap: Gap {
       if gaps.is_gap(gap, densities) { gaps.miss(gap, km) > slack }
     }
@@ -31,7 +31,7 @@ pub fn Finding.at(km: Int, slack: Int, densities: [Int], moons: [Moon]) -> Findi
   // Anywhere else, she's told the density of the lane that she touched, if it has any ice.
   spec percent = if km >= 60_000 { densities.get((km - 60_000) / 500) else 0 } else { 0 }
   claim if result is :ice(told) { told == percent and told > 0 }
-  claim if result is :space and km <= 228_000 { percent <= 0 }
+  claim if result is :space and km <= 420_000 { percent <= 0 }
 
   distance = Km.of(km) else return :space
   if gaps.touched(gaps.find(densities), distance, slack) is some(gap) {

@@ -4,7 +4,7 @@ const mimas = Moon { name: :mimas, orbit: 185_500, mass: 1000 }
 
 // The disk has a gap from 116,000 to 120,000 km.
 fn words_at(km: Int, moons: [Moon]) -> Text {
-  densities = List.filled_by(336, lane => if lane is 48..=111 | 120..=239 { 90 } else { 0 })
+  densities = List.filled_by(720, lane => if lane is 48..=111 | 120..=239 { 90 } else { 0 })
   found = Finding.at(km, 1000, densities, moons)
   "{found.headline()} {found.reason()}"
 }
@@ -17,7 +17,7 @@ test "a gap is explained by its ratio" {
 // What the visitor is told of a gap that's 1,000 km wide, with its middle at `km`.
 fn evidence_at(km: Int, orbit: moon.Orbit) -> Text {
   densities =
-    List.filled_by(336, lane => if 60_000 + lane * 500 - km is -500 | 0 { 0 } else { 100 })
+    List.filled_by(720, lane => if 60_000 + lane * 500 - km is -500 | 0 { 0 } else { 100 })
   reason = Finding.at(km, 0, densities, [Moon { ..mimas, orbit }]).reason()
   reason.cut_text(" km, ").1 else reason
 }
@@ -64,6 +64,6 @@ test "ice isn't a gap, even where it keeps time with a moon" {
 }
 
 test "the planet and open space aren't gaps, even at a moon's orbit" {
-  km = each(0, 60_000, 185_500, 228_000, 900_000)
+  km = each(0, 60_000, 185_500, 228_000, 420_000, 900_000)
   expect words_at(km, [mimas]) == "No gap here. A gap has ice on both sides."
 }

@@ -5,9 +5,8 @@ import ../rules/census { Place }
 import ../rules/lanes { ice_count, lane_count, lane_km, planet_km }
 import ../rules/names { MoonName }
 import ./body { Body }
-import ./orbits { disk_inner, disk_outer }
+import ./orbits { disk_inner, disk_outer, escape_radius }
 
-const escape_radius: F32 = 7
 const burst_speed: F32 = 0.03
 
 pub type Fate = orbiting | on_moon(MoonName) | fallen | escaped

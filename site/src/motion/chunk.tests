@@ -62,13 +62,13 @@ test "ice that has left the rings can't be gathered or hit" {
 }
 
 test "a chunk reports the lane that the rules give its distance" {
-  for lane in 0..336 {
+  for lane in 0..720 {
     for km in [60_001 + 500 * lane, 60_499 + 500 * lane] {
       expect Chunk.circling(direction(F32(lane)) * orbits.radii(km)).place() == :in_lane(lane)
     }
   }
 
-  for km in [59_999, 228_001] {
+  for km in [59_999, 420_001] {
     expect Chunk.circling(vec2(orbits.radii(km), 0)).place() == :astray
   }
 }
@@ -103,7 +103,7 @@ test "an oval orbit keeps to one lane all the way round" {
 }
 
 test "a chunk whose orbit fits no lane is astray" {
-  expect Chunk.circling(vec2(5, 0)).place() == :astray
+  expect Chunk.circling(vec2(8, 0)).place() == :astray
   expect Chunk { at: vec2(2, 0), velocity: vec2(0, 1.2) }.place() == :astray
   expect Chunk { at: vec2(1.5, 0), velocity: vec2(0, 0.1) }.place() == :astray
 }

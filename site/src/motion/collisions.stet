@@ -4,10 +4,10 @@ import math { tau }
 import shading { Vec2, sqrt, vec2 }
 import ../rules/lanes { ice_count }
 import ./chunk { Chunk }
-import ./orbits { disk_inner, disk_outer }
+import ./orbits { disk_inner, disk_outer, escape_radius }
 
-const bands = 160
-const band_width: F32 = 0.025
+const bands = 240
+const band_width = (escape_radius - 1) / F32(bands)
 const sectors = 96
 pub const cell_count = bands * sectors
 

@@ -9,6 +9,7 @@ pub fn kilometers(radius: F32) -> Int { (radius * F32(planet_km)).round().to_int
 
 pub const disk_inner = radii(lanes.disk_inner_km)
 pub const disk_outer = radii(lanes.disk_outer_km)
+pub const escape_radius = radii(lanes.farthest_km)
 
 // In radians for each unit of time.
 pub fn turn_rate(radius: F32) -> F32 { 1 / (radius * sqrt(radius)) }

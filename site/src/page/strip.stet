@@ -2,7 +2,7 @@
 import browser
 import graphics
 import ../rules/credit
-import ../rules/lanes { farthest_km, planet_km }
+import ../rules/lanes { planet_km, strip_end_km }
 import ./editor { Dot }
 import ./probe
 import ./show
@@ -21,10 +21,10 @@ task draw {
   }
 }
 
-fn percent_across(km: Int) -> F64 { 100.0 * F64(km - planet_km) / F64(farthest_km - planet_km) }
+fn percent_across(km: Int) -> F64 { 100.0 * F64(km - planet_km) / F64(strip_end_km - planet_km) }
 
 fn touch(event: PointerEvent) {
-  km_per_pixel = F64(farthest_km - planet_km) / max(event.width, 1.0)
+  km_per_pixel = F64(strip_end_km - planet_km) / max(event.width, 1.0)
   probe.touch(planet_km + (event.x * km_per_pixel).to_int_clamped(), km_per_pixel, event)
 }
 

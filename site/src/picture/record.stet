@@ -3,10 +3,11 @@
 import browser
 import graphics { Frame, Grid }
 import shading { Rgb, Vec2, black, exp, floor, fract, mix, modulo, rgb, smoothstep, vec2 }
-import ../rules/lanes { lane_count }
+import ../rules/lanes { lane_km, planet_km, strip_end_km }
 
 pub const counts_per_second = 4
 
+const lanes_shown = (strip_end_km - planet_km) / lane_km
 const seconds_kept = 120
 const row_count = seconds_kept * counts_per_second
 
@@ -16,7 +17,7 @@ const graph_height: F32 = 0.36
 // The rows are used in rotation, and the starting disk's density is 1.
 pub type Record { rows: Grid<F32>, newest: Size = 0, latest_time: F64? = none }
 
-pub fn Record.new() -> Record { Record { rows: Grid.filled(lane_count, row_count, F32(0)) } }
+pub fn Record.new() -> Record { Record { rows: Grid.filled(lanes_shown, row_count, F32(0)) } }
 
 // The first densities fill the whole record, as the disk was undisturbed before then. If the
 // world's `time` hasn't moved, they replace the newest row, so a pause or a hidden tab leaves no
@@ -68,8 +69,8 @@ fn Record.past_at(self, across: F32, depth: F32) -> Rgb {
 // `across` runs from 0 to 1, and `age` is in rows.
 fn Record.density_at(self, across: F32, age: F32) -> F32 {
   row = modulo(F32(@newest) - floor(age) + 0.5, F32(row_count)).to_int_clamped(0, row_count - 1)
-  lane = across * F32(lane_count) - 0.5
-  left = floor(lane).to_int_clamped(-1, lane_count)
+  lane = across * F32(lanes_shown) - 0.5
+  left = floor(lane).to_int_clamped(-1, lanes_shown)
   mix(@rows.at(left, row), @rows.at(left + 1, row), fract(lane))
 }
 

@@ -2,7 +2,7 @@
 import ./gaps { Gap }
 import ./moon { Moon, Orbit }
 import ./names { MoonName }
-import ./lanes { Km }
+import ./lanes { Km, strip_end_km }
 
 pub type Laps = Int where 1 <= it <= 5
 
@@ -171,6 +171,7 @@ pub fn explain(gap: Gap, moons: [Moon]) -> Credit? {
 pub fn main_resonances(orbit: Orbit) -> List<(Ratio, Km)> {
   ratios[1..5].filter_map(ratio => {
     km = F64(orbit) * (F64(ratio.moon) / F64(ratio.ice)).pow(2.0 / 3.0)
+    if km > F64(strip_end_km) { return none }
     (ratio, try Km.of(km.round().to_int_clamped()))
   })
 }

@@ -73,7 +73,7 @@ test "the stronger ratio is credited, however light its moon is" {
   expect pairs.size == 13 * 12 / 2 - 3
 }
 
-test "the main resonances are marked where they fall among the lanes" {
+test "the main resonances are marked where they fall on the strip" {
   marks = main_resonances(185_539).map(((ratio, km)) => (ratio.ice, ratio.moon, km))
   expect marks == [(2, 1, 116_882), (3, 2, 141_593)]
 }

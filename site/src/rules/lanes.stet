@@ -7,9 +7,14 @@ pub const planet_km = 60_000
 pub const disk_inner_km = 84_000
 pub const disk_outer_km = 180_000
 
+// Ice that goes beyond this has escaped, so the lanes reach all of the ice that stays.
+pub const farthest_km = 7 * planet_km
+
 pub const lane_km = 500
-pub const lane_count = 336
-pub const farthest_km = planet_km + lane_count * lane_km
+pub const lane_count = (farthest_km - planet_km) / lane_km
+
+// The strip stops just past the moons' orbits, to leave most of its width to the disk.
+pub const strip_end_km = 228_000
 
 pub type Km = Int where planet_km <= it <= farthest_km
 pub type Lane = Int where 0 <= it < lane_count
