@@ -120,3 +120,15 @@ test "a carried moon keeps a mass that's set on the way" {
   expect tab.texts(css(".editor b"))[0] == "10,000 millionths of the planet"
   expect tab.value("Orbit").to_int() is some(km) and (km - 204_000).abs() <= 900
 }
+
+test "a moon that's held still during a ride stays in the hand" {
+  set_time_limit(8m)
+  tab = open_show()
+  tab.click("Small moon")
+  tab.click("Ride along")
+  pick_up(tab, "Small moon")
+  tab.point_at(css("#rings"), 300.0, 300.0)
+  wait(500ms)
+  tag = tab.bounding_box(css(".name-tag", text: "Daphnis"))
+  expect (tag.x + tag.width / 2.0).is_near(300.0, 1.0) and 300.0 < tag.y < 330.0
+}
