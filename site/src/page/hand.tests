@@ -1,6 +1,6 @@
 import test_tabs { BrowserTab, css, wait }
 import ../visitor {
-  color_at, is_dark, is_golden, is_icy, look, open_show, pick_up, point_at, strip_pixel,
+  color_at, is_dark, is_golden, is_icy, look, open_show, pick_up, pixel_of, point_at, strip_pixel,
 }
 
 with test_tabs
@@ -131,4 +131,42 @@ test "a moon that's held still during a ride stays in the hand" {
   wait(500ms)
   tag = tab.bounding_box(css(".name-tag", text: "Daphnis"))
   expect (tag.x + tag.width / 2.0).is_near(300.0, 1.0) and 300.0 < tag.y < 330.0
+}
+
+// What a second hand can do in the middle of a drag.
+type Meddling = ride | run | zoom | pan | show_everything | set_mass
+
+fn meddle(tab: BrowserTab, meddling: Meddling) {
+  match meddling {
+    :ride => tab.press_in("Ride along", "enter")
+    :run => tab.press_in("1×", "enter")
+    :zoom => tab.scroll_by(css("#rings"), 0.0, -100.0)
+    :pan => {
+      tab.finger_down(css("#rings"), 600.0, 100.0)
+      tab.finger_move(css("#rings"), 580.0, 110.0)
+      tab.finger_up()
+    }
+    :show_everything => tab.press_in("Show everything", "enter")
+    :set_mass => tab.type("Mass", "22")
+  }
+}
+
+test "whatever else happens, a carried moon is under the pointer, and lands as it's shown" {
+  set_time_limit(8m)
+  steps: List<Meddling> =
+    each([:set_mass, :pan, :zoom], [:zoom, :pan, :show_everything], [:ride, :run, :show_everything])
+
+  tab = open_carrying_pan()
+  (x, y) = pixel_of(tab, 0.0, -2.2)
+  tab.point_at(css("#rings"), x, y)
+  for step in steps {
+    meddle(tab, step)
+    wait(200ms)
+    tag = tab.bounding_box(css(".name-tag"))
+    expect (tag.x + tag.width / 2.0).is_near(x, 1.0) and y < tag.y < y + 30.0
+  }
+
+  shown = tab.bounding_box(css(".name-tag"))
+  tab.pointer_up()
+  expect tab.bounding_box(css(".name-tag")) == shown
 }
