@@ -15,8 +15,16 @@ var grip: Grip? = none
 // Whether the latest press became a drag.
 pub var has_dragged = false
 
-// The moon as it would be if it were let go now.
-pub var carried: Moon? = none
+// Where the drag has got to, while that's over the canvas.
+var pixel: Vec2? = none
+
+// The moon as it would be if it were let go now. The view can move under a pointer that's still.
+pub live carried: Moon? = if @grip is some(held) and @pixel is some(pixel) {
+  moon = Moon { ..held.moon, mass: @in_world?.mass else held.moon.mass }
+  moved_to(moon, viewpoint.camera.place_of(pixel))
+} else {
+  none
+}
 
 pub live is_busy = @grip is not none
 
@@ -57,7 +65,7 @@ pub fn move(event: PointerEvent) {
 
   if not @has_dragged { return }
   show.lift(held.moon.name)
-  @carried = viewpoint.place_under(event).map(at => moved_to(held.moon, at))
+  @pixel = viewpoint.pixel_under(event)
 }
 
 fn moved_to(moon: Moon, at: Vec2) -> Moon {
@@ -67,10 +75,7 @@ fn moved_to(moon: Moon, at: Vec2) -> Moon {
 
 // A moon that's let go outside the picture goes back to where it came from.
 pub fn release(event: PointerEvent) {
-  if is_gripping(event) and @carried is some(moon) {
-    show.put(Moon { ..moon, mass: @in_world?.mass else moon.mass })
-  }
-
+  if is_gripping(event) and @carried is some(moon) { show.put(moon) }
   cancel(event)
 }
 
@@ -79,6 +84,6 @@ pub fn cancel(event: PointerEvent) {
 }
 
 fn open_hand() {
-  (@grip, @carried) = (none, none)
+  (@grip, @pixel) = (none, none)
   show.lift(none)
 }

@@ -74,11 +74,12 @@ pub fn glide(seconds: F64) {
   @turn = (keeping_up - past_the_top * share).floor_mod(tau)
 }
 
-// The place in the world that's under the pointer, or none if that isn't over the canvas. The event
-// may be any element's.
-pub fn place_under(event: PointerEvent) -> Vec2? {
+// The canvas's pixel that's under the pointer, if there is one. The event may be any element's.
+pub fn pixel_under(event: PointerEvent) -> Vec2? {
   box = try page.rect("#rings")
   (x, y) = (event.client_x - box.x, event.client_y - box.y)
   if not (0.0 <= x <= box.width and 0.0 <= y <= box.height) { return none }
-  @camera.place_of(vec2(F32(x), F32(y)))
+  vec2(F32(x), F32(y))
 }
+
+pub fn place_under(event: PointerEvent) -> Vec2? { @camera.place_of(try pixel_under(event)) }
