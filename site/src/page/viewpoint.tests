@@ -92,3 +92,12 @@ test "a pinch zooms as far as the fingers spread, and isn't a touch on the rings
   expect (tag.x + tag.width / 2.0).is_near(pixel_of(tab, -2.06 * 1.5, 0.0).0, 1.0)
   expect tab.texts(css(".verdict")) == ["There are no gaps yet."]
 }
+
+test "a ridden moon stays in the picture when its orbit is changed" {
+  set_time_limit(8m)
+  tab = open_show()
+  for button in ["Pause", "Small moon", "Ride along"] { tab.click(button) }
+  tab.type("Orbit", "220000")
+  wait(1500ms)
+  expect tab.bounding_box(css(".name-tag")).y > 0.0
+}
