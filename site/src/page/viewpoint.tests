@@ -1,4 +1,4 @@
-import test_tabs { css, wait }
+import test_tabs { BrowserTab, css, wait }
 import ../visitor { color_at, is_dark, is_golden, is_icy, look, open_show, pixel_of, point_at }
 
 with test_tabs
@@ -100,4 +100,45 @@ test "a ridden moon stays in the picture when its orbit is changed" {
   tab.type("Orbit", "220000")
   wait(1500ms)
   expect tab.bounding_box(css(".name-tag")).y > 0.0
+}
+
+// The name tag of the only moon, from (0, 0) at the picture's top left to (1, 1).
+fn place_of_tag(tab: BrowserTab) -> (F64, F64) {
+  (box, tag) = (tab.bounding_box(css("#rings")), tab.bounding_box(css(".name-tag")))
+  ((tag.x + tag.width / 2.0 - box.x) / box.width, (tag.y - box.y) / box.height)
+}
+
+test "a ridden moon is held above the middle, whatever its orbit and the window become" {
+  set_time_limit(8m)
+  tab = open_show()
+  for button in ["Pause", "Small moon", "Ride along"] { tab.click(button) }
+  for (width, height) in [(390, 844), (1600, 900), (700, 400)] {
+    tab.resize(width, height)
+    for orbit in [tab.value("Orbit"), "72000", "220000"] {
+      tab.type("Orbit", orbit)
+      wait(1s)
+      (across, down) = place_of_tag(tab)
+      expect across.is_near(0.5, 0.01) and 0.35 < down < 0.41
+    }
+  }
+}
+
+test "what's been zoomed in on stays in the middle, whatever the window becomes" {
+  set_time_limit(8m)
+  tab = open_show()
+  for button in ["Pause", "Small moon"] { tab.click(button) }
+
+  // This brings Pan to the middle.
+  point_at(tab, 0.0, 0.0)
+  tab.pointer_down()
+  point_at(tab, 2.06, 0.77)
+  tab.pointer_up()
+  point_at(tab, 0.0, 0.0)
+  for _ in 0..3 { tab.scroll_by(css("#rings"), 0.0, -100.0) }
+  for (width, height) in [(1000, 700), (390, 844), (1600, 900), (700, 400)] {
+    tab.resize(width, height)
+    wait(100ms)
+    (across, down) = place_of_tag(tab)
+    expect across.is_near(0.5, 0.01) and 0.5 < down < 0.56
+  }
 }
