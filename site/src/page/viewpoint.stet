@@ -1,7 +1,7 @@
 // Which part of the world the canvas shows. The visitor can pan, zoom, and ride along with a moon.
 import math { tau }
 import page
-import shading { Vec2, vec2 }
+import shading { Vec2, mix, vec2 }
 import extra/gestures { Motion, Placement }
 import ../motion/orbits
 import ../picture/camera { Camera }
@@ -11,25 +11,32 @@ import ./show
 
 const riding_zoom = 2.6
 
+// How many planet radii a ridden moon is held above the middle of the canvas.
+const riding_height = 0.427
+
+// `middle` is the place in the turned world that's at the middle of the canvas. Nothing here is in
+// pixels, so it still holds when the canvas is resized.
+data Framing { middle: Vec2 = Vec2.zero(), zoom: F32 = 1 }
+
 var size = vec2(1, 1)
 var turn = 0.0
 var ridden_name: MoonName? = none
 
-// The view glides from `placement` to `goal`.
-var placement = Placement {}
-var goal = Placement {}
+// The view glides from `framing` to `goal`.
+var framing = Framing {}
+var goal = Framing {}
 
 pub live ridden: Moon? = show.moons.first_where(moon => moon.name == @ridden_name)
 
-pub live shows_everything = @goal == Placement {}
+pub live shows_everything = @goal == Framing {}
 
 live turn_rate: F32 = @ridden.map(moon => orbits.turn_rate(orbits.radii(moon.orbit))) else 0
 live fitted = Camera.fitted(@size)
 
 pub live camera = Camera {
   size: @size,
-  planet: vec2(F32(@placement.x), F32(@placement.y)) + @fitted.planet * F32(@placement.scale),
-  scale: @fitted.scale * F32(@placement.scale),
+  planet: @fitted.planet - @framing.middle * (@fitted.scale * @framing.zoom),
+  scale: @fitted.scale * @framing.zoom,
   turn: F32(@turn),
   turn_rate: @turn_rate,
 }
@@ -37,18 +44,27 @@ pub live camera = Camera {
 pub fn resize(width: Int, height: Int) { @size = vec2(F32(width), F32(height)) }
 
 pub fn follow(motion: Motion) {
-  @placement.follow(motion, min_scale: 0.5, max_scale: 6.0)
-  @goal = @placement
+  var planet = Placement { x: @camera.planet.x, y: @camera.planet.y, scale: @framing.zoom }
+  planet.follow(motion, min_scale: 0.5, max_scale: 6.0)
+  (pixel, zoom) = (vec2(F32(planet.x), F32(planet.y)), F32(planet.scale))
+  @framing = Framing { middle: (@fitted.planet - pixel) / (@fitted.scale * zoom), zoom }
+  @goal = @framing
 }
 
-pub fn show_everything() { @goal = Placement {} }
+pub fn show_everything() { @goal = Framing {} }
 
-// The moon is held straight above the planet, and a little above the middle of the canvas.
+// A ridden moon is held straight above the planet.
+fn middle_for(moon: Moon) -> Vec2 { vec2(0, riding_height - orbits.radii(moon.orbit)) }
+
 pub fn ride_with(moon: Moon) {
   @ridden_name = moon.name
-  at_top = @fitted.pixel_of(vec2(0, -orbits.radii(moon.orbit)))
-  corner = @size * vec2(0.5, 0.35) - at_top * riding_zoom
-  @goal = Placement { x: corner.x, y: corner.y, scale: riding_zoom }
+  @goal = Framing { middle: middle_for(moon), zoom: riding_zoom }
+}
+
+task follow_to_new_orbit {
+  restart on @ridden?.orbit
+
+  if @ridden is some(moon) and not @shows_everything { @goal.middle = middle_for(moon) }
 }
 
 pub fn stop_riding() {
@@ -64,9 +80,8 @@ task dismount {
 
 pub fn glide(seconds: F64) {
   share = 1.0 - (-6.0 * seconds).exp()
-  @placement.x += (@goal.x - @placement.x) * share
-  @placement.y += (@goal.y - @placement.y) * share
-  @placement.scale += (@goal.scale - @placement.scale) * share
+  @framing.middle = @framing.middle.mix(@goal.middle, F32(share))
+  @framing.zoom = mix(@framing.zoom, @goal.zoom, F32(share))
 
   moon = @ridden else return
   keeping_up = @turn - @turn_rate * seconds * show.speed.time_per_second
