@@ -170,3 +170,12 @@ test "whatever else happens, a carried moon is under the pointer, and lands as i
   tab.pointer_up()
   expect tab.bounding_box(css(".name-tag")) == shown
 }
+
+test "a touch is answered where a carried moon used to be" {
+  set_time_limit(8m)
+  tab = open_carrying_pan()
+  (x, y) = pixel_of(tab, -2.06, -0.77)
+  tab.finger_down(css("#rings"), x, y)
+  tab.finger_up()
+  expect tab.texts(css(".verdict strong")) == ["No gap here."]
+}
