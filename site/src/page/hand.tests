@@ -1,4 +1,4 @@
-import test_tabs { BrowserTab, css, wait }
+import test_tabs { BoundingBox, BrowserTab, css, wait }
 import ../visitor {
   color_at, is_dark, is_golden, is_icy, look, open_show, pick_up, pixel_of, point_at, strip_pixel,
 }
@@ -178,4 +178,41 @@ test "a touch is answered where a carried moon used to be" {
   tab.finger_down(css("#rings"), x, y)
   tab.finger_up()
   expect tab.texts(css(".verdict strong")) == ["No gap here."]
+}
+
+// What a second visitor is told when she touches this place, and what she sees after dragging it.
+fn answer_at(tab: BrowserTab, x: F64, y: F64) -> (List<Text>, List<BoundingBox>) {
+  (left, top) = pixel_of(tab, x, y)
+  tab.finger_down(css("#rings"), left, top)
+  tab.finger_up()
+  tab.finger_down(css("#rings"), left, top)
+  tab.finger_move(css("#rings"), left + 30.0, top)
+  tab.finger_up()
+  (tab.texts(css(".verdict strong")), tab.bounding_boxes(css(".name-tag, .record > div")))
+}
+
+test "a moon that's lifted from an orbit leaves no more behind than one from the tray" {
+  set_time_limit(8m)
+  orbit = each(90_000, 210_000)
+  answers = [true, false].map(is_from_tray => {
+    tab = open_show()
+    tab.click("Pause")
+    (x, y) = (F64(orbit) / 60_000.0 * (3.5).cos(), F64(orbit) / 60_000.0 * (3.5).sin())
+    if is_from_tray {
+      pick_up(tab, "Small moon")
+    } else {
+      tab.click("Small moon")
+      tab.type("Orbit", "{orbit}")
+      point_at(tab, x, y)
+      tab.pointer_down()
+    }
+
+    point_at(tab, 0.0, 2.5)
+    answer = answer_at(tab, x, y)
+    tab.close()
+    answer
+  })
+
+  expect answers[0].1 == answers[1].1
+  expect answers[0].0 == ["No gap here."] and answers[1].0 == ["No gap here."]
 }
