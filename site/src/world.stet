@@ -80,7 +80,7 @@ pub fn World.orbiting_moons(self) -> List<Moon> {
   @moons.filter(moon => moon.name != @lifted)
 }
 
-pub fn World.bodies(self) -> List<Body> { @orbiting_moons().map(moon => Body.of(moon)) }
+fn World.bodies(self) -> List<Body> { @orbiting_moons().map(moon => Body.of(moon)) }
 
 const spare_orbits: [Orbit; _] = [
   132_000, 102_000, 162_000, 117_000, 147_000, 200_000, 90_000, 175_000,

@@ -26,6 +26,13 @@ pub live carried: Moon? = if @grip is some(held) and @pixel is some(pixel) {
   none
 }
 
+// The moons as the visitor sees them. One that's being carried isn't also in its old orbit.
+pub live visible_moons: List<Moon> = if @carried is some(moon) {
+  show.orbiting_moons.filter(other => other.name != moon.name) + [moon]
+} else {
+  show.orbiting_moons
+}
+
 pub live is_busy = @grip is not none
 
 // The held moon as the world has it, which a second finger or a key can still change.

@@ -23,6 +23,7 @@ pub var has_gpu: Bool? = none
 pub var world: World? = none
 
 pub live moons: List<Moon> = @world?.moons else []
+pub live orbiting_moons: List<Moon> = @world?.orbiting_moons() else []
 pub live is_full = @moons.size == max_moons
 
 var selected_name: MoonName? = none

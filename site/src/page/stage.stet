@@ -23,17 +23,7 @@ var screen: HTMLCanvasElement? = none
 // The pointers that are down on the canvas, apart from one that holds a moon.
 var pointers = gestures.Pointers.new()
 
-live bodies = visible_bodies()
-
-fn visible_bodies() -> List<Body> {
-  var all = show.world?.bodies() else []
-  if hand.carried is some(moon) {
-    all.retain(other => other.name != moon.name)
-    all.push(Body.of(moon))
-  }
-
-  all
-}
+live bodies = hand.visible_moons.map(moon => Body.of(moon))
 
 fn marks() -> List<Guide> {
   if hand.carried is some(moon) { return guides.resonances_of(moon) + [guides.orbit_of(moon)] }
@@ -71,7 +61,7 @@ fn pixels_from(moon: Moon, at: Vec2) -> F32 {
 
 fn press(event: PointerEvent) {
   at = viewpoint.place_under(event) else return
-  nearest = show.moons.min_by(moon => pixels_from(moon, at))
+  nearest = show.orbiting_moons.min_by(moon => pixels_from(moon, at))
   if nearest is some(moon) and pixels_from(moon, at) < grab_reach {
     show.select(moon.name)
     hand.grab(moon, event)

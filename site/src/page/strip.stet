@@ -78,7 +78,7 @@ view Marks() {
     (left, right) = (percent_across(gap.inner()), percent_across(gap.outer()))
     <div class="touched-gap" style.left="{left}%" style.width="{right - left}%"></div>
   }
-  for moon in show.moons {
+  for moon in hand.visible_moons {
     <div class="moon-mark" style.left="{percent_across(moon.orbit)}%"><Dot name={moon.name}/></div>
   }
 
