@@ -47,3 +47,12 @@ test "shattering a moon returns its ice to the rings, in its own color" {
   spilled = color_at(tab, -2.11, -3.0)
   expect spilled.r > 200 and spilled.b > spilled.g
 }
+
+test "a moon isn't said to be gone once its name is back in orbit" {
+  set_time_limit(8m)
+  tab = open_show()
+  for button in ["A family", "Pause", "Shatter"] { tab.click(button) }
+  expect tab.has_text(css("header"), "Pan is gone")
+  tab.click("Small moon")
+  expect tab.texts(css(".name-tag")).has("Pan") and not tab.has_text(css("header"), "Pan is gone")
+}
