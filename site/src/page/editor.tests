@@ -1,4 +1,7 @@
+import random
 import test_tabs { css, wait }
+import ../rules/names { MoonName }
+import ../scenes { Scene }
 import ../visitor { color_at, is_dark, is_golden, look, open_show, point_at }
 
 with test_tabs
@@ -55,4 +58,23 @@ test "a moon isn't said to be gone once its name is back in orbit" {
   expect tab.has_text(css("header"), "Pan is gone")
   tab.click("Small moon")
   expect tab.texts(css(".name-tag")).has("Pan") and not tab.has_text(css("header"), "Pan is gone")
+}
+
+test "a moon that the heading names is in orbit, unless it's said to be gone" {
+  set_time_limit(8m)
+  tab = open_show()
+  var luck = random.new(1)
+  for scene in Scene.all {
+    tab.click(scene.title)
+    for _ in 0..8 {
+      (heading, in_orbit) = (tab.texts(css("header p"))[0], tab.texts(css(".name-tag")))
+      words = heading.replace("'", " ").words().list()
+      for name in MoonName.all.filter(name => words.has(name.title)) {
+        expect in_orbit.has(name.title) != heading.contains("{name.title} is gone")
+      }
+
+      adds = in_orbit.is_empty() or (in_orbit.size < 8 and luck.below(2) == 0)
+      tab.click(if adds { "Small moon" } else { "Shatter" })
+    }
+  }
 }
