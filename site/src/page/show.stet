@@ -16,7 +16,6 @@ pub table Speed | title: Str | time_per_second: F64 {
 
 pub var disks_started = 0
 pub var speed = Speed.slow
-pub var hint: Text = scenes.hint(:smooth)
 pub var has_gpu: Bool? = none
 
 // The ice lives on the GPU, so there's a world only while there's one of those.
@@ -29,6 +28,17 @@ pub live is_full = @moons.size == max_moons
 var selected_name: MoonName? = none
 
 pub live selected: Moon? = @moons.get(@moons.find_where(moon => moon.name == @selected_name) else 0)
+
+// The latest thing that's worth telling the visitor about.
+type News = started(Scene) | moon_added | shattered(MoonName)
+
+var news = News.started(:smooth)
+
+pub live hint: Text = match @news {
+  :started(scene) => scenes.hint(scene)
+  :moon_added => "Kicked ice glows gold until collisions calm it. Give it a few laps."
+  :shattered(name) => "{name.title} is gone, and any ice that it had gathered is back in the rings."
+}
 
 // A browser may take its GPU away, as after a long sleep, and then have none for a while.
 task find_gpu {
@@ -48,7 +58,7 @@ pub fn start(scene: Scene) {
   if @has_gpu != true { return }
   @world = World(scene.moons())
   @disks_started += 1
-  @hint = scenes.hint(scene)
+  @news = :started(scene)
   @speed = best_speed(scene)
 }
 
@@ -74,10 +84,7 @@ pub fn finish_count(counted: Census) {
 pub fn spare_moon(mass: Mass) -> Moon? { (try @world).spare_moon(mass) }
 
 pub fn put(moon: Moon) {
-  if @moons.is_empty() {
-    @hint = "Kicked ice glows gold until collisions calm it. Give it a few laps."
-  }
-
+  if @moons.is_empty() or @news == :shattered(moon.name) { @news = :moon_added }
   if edit @world is some(world) { world.put(moon) }
   select(moon.name)
 }
@@ -90,5 +97,5 @@ pub fn select(name: MoonName) { @selected_name = name }
 
 pub fn shatter(name: MoonName) {
   if edit @world is some(world) { world.shatter(name) }
-  @hint = "{name.title} is gone, and any ice that it had gathered is back in the rings."
+  @news = :shattered(name)
 }
