@@ -42,3 +42,12 @@ test "the page fits a phone, with the tray in reach of the rings" {
   (rings, moons) = (tab.bounding_box(css("#rings")), tab.bounding_box(css(".tray")))
   expect rings.height > 350.0 and moons.y + moons.height - rings.y < 750.0
 }
+
+test "the visitor's moon comes back after the GPU is lost" {
+  set_time_limit(8m)
+  tab = open_show()
+  tab.click("Large moon")
+  tab.lose_gpu(1s)
+  wait(2500ms)
+  expect tab.texts(css(".name-tag")) == ["Pan"]
+}
