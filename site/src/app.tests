@@ -1,4 +1,4 @@
-import test_tabs { css, open_tab, wait }
+import test_tabs { BrowserTab, css, open_tab, wait }
 import ./visitor { color_at, is_dark, is_golden, is_icy, look, open_show }
 
 with test_tabs
@@ -50,4 +50,36 @@ test "the visitor's moon comes back after the GPU is lost" {
   tab.lose_gpu(1s)
   wait(2500ms)
   expect tab.texts(css(".name-tag")) == ["Pan"]
+}
+
+// The speed, the selected moon, and each moon's name, place, mass and orbit.
+fn arrangement(tab: BrowserTab) -> List<Text> {
+  var seen = tab.texts(css("aside [aria-pressed=true]"))
+  selected = tab.texts(css(".moon-list [aria-pressed=true]"))
+  for name in tab.texts(css(".name-tag")) + selected {
+    tab.click(css(".moon-list button", text: name))
+    tag = tab.bounding_box(css(".name-tag", text: name))
+    seen.push("{name} at {tag.x}, {tag.y}: {tab.value("Mass")}, {tab.value("Orbit")}")
+  }
+
+  seen
+}
+
+test "all that the visitor arranged outlasts the GPU, however long and often it's lost" {
+  set_time_limit(8m)
+  buttons: List<Text> = each(
+    ["Pause", "Large moon", "Small moon", "Medium moon"],
+    ["A family", "Pause", "Shatter", "Mimas"],
+  )
+
+  tab = open_show()
+  for button in buttons { tab.click(button) }
+  tab.type("Mass", "3")
+  tab.type("Orbit", "191300")
+  before = arrangement(tab)
+  for missing_for in [1s, 7s] {
+    tab.lose_gpu(missing_for)
+    wait(missing_for + 1500ms)
+    expect arrangement(tab) == before
+  }
 }
