@@ -25,7 +25,7 @@ The brief left these open, so they were decided here:
 - A shattered moon's ice counts as in the rings at once, and the next moon of its name starts with none.
 - Shattering a moon while it's being dragged ends the drag, and so does starting over.
 - The strip stands still while time does. It gains a row at each count, four times a second, so on a GPU too slow for that it reaches further back than its labels say.
-- If the browser takes the GPU away, the show starts over when it's back.
+- If the browser takes the GPU away, the ice starts over when it's back, and the page says so. The moons and the speed are kept.
 
 ## What's proved
 

@@ -70,6 +70,7 @@ test "the figures go with the GPU, and start over when it's back" {
   expect tab.count(css(".name-tag")) == 0 and tab.count(css(".ledger")) == 0
 
   wait(2s)
-  expect tab.count(css(".name-tag")) == 0
+  expect tab.texts(css(".name-tag")) == ["Pan"] and gathered(tab) == "0 chunks"
+  expect tab.has_text(css("header"), "the ice has started over")
   expect tab.texts(css(".ledger dd")) == ["100,000", "0", "0", "0", "100,000"]
 }

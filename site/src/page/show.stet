@@ -30,7 +30,7 @@ var selected_name: MoonName? = none
 pub live selected: Moon? = @moons.get(@moons.find_where(moon => moon.name == @selected_name) else 0)
 
 // The latest thing that's worth telling the visitor about.
-type News = started(Scene) | moon_added | shattered(MoonName)
+type News = started(Scene) | moon_added | shattered(MoonName) | ice_lost
 
 var news = News.started(:smooth)
 
@@ -38,15 +38,19 @@ pub live hint: Text = match @news {
   :started(scene) => scenes.hint(scene)
   :moon_added => "Kicked ice glows gold until collisions calm it. Give it a few laps."
   :shattered(name) => "{name.title} is gone, and any ice that it had gathered is back in the rings."
+  :ice_lost => "The browser reset its graphics, so the ice has started over."
 }
 
 // A browser may take its GPU away, as after a long sleep, and then have none for a while.
 task find_gpu {
+  var kept: List<Moon>? = none
   loop {
     @has_gpu = await gpu.start()
     if @has_gpu == true {
-      start(:smooth)
+      start_disk(kept else [])
+      if kept is not none { @news = :ice_lost }
       await gpu.lost()
+      kept = @moons
       (@has_gpu, @world) = (none, none)
     }
 
@@ -56,10 +60,14 @@ task find_gpu {
 
 pub fn start(scene: Scene) {
   if @has_gpu != true { return }
-  @world = World(scene.moons())
-  @disks_started += 1
+  start_disk(scene.moons())
   @news = :started(scene)
   @speed = best_speed(scene)
+}
+
+fn start_disk(first_moons: [Moon]) {
+  @world = World(first_moons)
+  @disks_started += 1
 }
 
 table best_speed(scene: Scene) -> Speed {
