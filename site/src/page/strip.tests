@@ -35,9 +35,8 @@ test "the strip shows the density now, and remembers how it was" {
 }
 
 // Whether the strip shows the giant's gap at its "30 s ago" and "2 min ago" labels.
-fn gap_at_labels(tab: BrowserTab, after: Duration) -> List<Bool> {
-  // This is the least motion that still moves time on between one count and the next.
-  tab.set_frame_rate(5)
+fn gap_at_labels(tab: BrowserTab, after: Duration, frame_rate: Int = 5) -> List<Bool> {
+  tab.set_frame_rate(frame_rate)
   wait(after)
   tab.set_frame_rate(20)
   wait(200ms)
@@ -64,4 +63,15 @@ test "a gap reaches each of the strip's labels when it's that old" {
   expect gap_at_labels(tab, 7s) == [true, false]
   expect gap_at_labels(tab, 80s) == [true, false]
   expect gap_at_labels(tab, 8s) == [true, true]
+}
+
+test "the strip keeps to its labels when frames are slower than its rows" {
+  set_time_limit(16m)
+  tab = open_show()
+  tab.click("A giant")
+  tab.click("16×")
+  wait(1s)
+  tab.click("1×")
+  expect gap_at_labels(tab, 26s, frame_rate: 1) == [false, false]
+  expect gap_at_labels(tab, 7s, frame_rate: 1) == [true, false]
 }
