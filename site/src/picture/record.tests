@@ -41,3 +41,24 @@ test "a change is halfway down after 30 seconds, and at the bottom after two min
   expect halfway_at is some(halfway) and halfway.is_near(30.0, 0.5)
   expect bottom_at is some(bottom) and bottom.is_near(120.0, 0.5)
 }
+
+// From one count to the next, in milliseconds. The longest is more than the whole record.
+type Delay = Int where 0 <= it <= 130_000
+type Delays = List<Delay> where it.size <= 12
+
+test "each row shows the rings as they were that long ago, however late the counts come" (
+  delays: Delays,
+) {
+  var record = Record(), times: List<Int> = [0]
+  for delay in delays { times.push(times[times.size - 1] + delay) }
+  for count, ms in times { record.add(percentages(count), F64(ms) / 1000.0) }
+
+  // A row may show the count on either side of its moment, give or take its own quarter second.
+  for age in 0..480 {
+    (moment, count) = (times[times.size - 1] - 250 * age, percent_at(record, 0, age))
+    if count > 0 { expect times[count - 1] < moment + 250 }
+    if count + 1 < times.size { expect times[count + 1] > moment - 250 }
+  }
+
+  expect percent_at(record, 0, 0) == times.size - 1
+}
