@@ -24,7 +24,7 @@ The brief left these open, so they were decided here:
 - Ice has escaped once it's seven planet radii out, at 420,000 km. Lanes and collisions reach that far, but the strip stops at 228,000 km, so a gap can run off its end.
 - A shattered moon's ice counts as in the rings at once, and the next moon of its name starts with none.
 - Shattering a moon while it's being dragged ends the drag, and so does starting over.
-- The strip stands still while time does. It gains a row at each count, four times a second, so on a GPU too slow for that it reaches further back than its labels say.
+- The strip gains four rows a second, and on a slow GPU one count fills several. It stands still during a pause, and whenever there's no frame for over two seconds, as in a hidden tab.
 - If the browser takes the GPU away, the ice starts over when it's back, and the page says so. The moons and the speed are kept.
 
 ## What's proved

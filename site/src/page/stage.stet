@@ -13,6 +13,7 @@ import ../rules/moon { Moon }
 import ./hand
 import ./probe
 import ./show
+import ./survey
 import ./viewpoint
 
 // Moons are small and keep moving, so a press this many pixels away still catches one.
@@ -40,6 +41,7 @@ task play {
   var last_frame = await Window.next_frame()
   loop {
     now = await Window.next_frame()
+    survey.pass((now - last_frame) / 1000.0)
 
     // The gap is limited, since a hidden tab gets no frames and a slow GPU can't catch up.
     seconds = min(now - last_frame, 50.0) / 1000.0

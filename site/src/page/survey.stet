@@ -1,14 +1,24 @@
 // Counts the ice a few times a second, and keeps the record of its density.
-import ../picture/record { Record, counts_per_second }
+import ../picture/record { Record, rows_per_second }
 import ../rules/census { Census }
 import ../rules/gaps
 import ./show
 
+// Any longer between frames, and the tab was hidden or the computer was asleep.
+const slowest_frame_seconds = 2.0
+
 pub var record: Record? = none
+
+// The record's clock, which stands still while the show does.
+var seconds_played = 0.0
 
 pub live census: Census? = show.world?.census
 pub live densities: List<Int> = @census?.densities() else []
 pub live open_gaps = gaps.find(@densities)
+
+pub fn pass(seconds: F64) {
+  if show.speed != :paused and seconds <= slowest_frame_seconds { @seconds_played += seconds }
+}
 
 // Starting over stops a count that's under way, so one disk's figures never show for the next.
 task keep_counting {
@@ -19,18 +29,18 @@ task keep_counting {
   loop {
     began = Clock.monotonic()
     codes = show.begin_count() else return
-    time = show.world?.time else return
-    note(Census.of(await codes.read()), time)
+    seconds = @seconds_played
+    note(Census.of(await codes.read()), seconds)
     await sleep(rest_after(Clock.monotonic() - began))
   }
 }
 
-// The strip's labels go by the number of counts, so the time that one took comes out of the wait.
-fn rest_after(counting: Duration) -> Duration { max(1s / counts_per_second - counting, 0s) }
+// Each row should get a count of its own, so the time that one took comes out of the wait.
+fn rest_after(counting: Duration) -> Duration { max(1s / rows_per_second - counting, 0s) }
 
 expect rest_after(40ms) == 210ms and rest_after(1s) == 0s
 
-fn note(counted: Census, time: F64) {
-  if edit @record is some(record) { record.add(counted.densities(), time) }
+fn note(counted: Census, seconds: F64) {
+  if edit @record is some(record) { record.add(counted.densities(), seconds) }
   show.finish_count(counted)
 }

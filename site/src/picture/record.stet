@@ -5,32 +5,32 @@ import graphics { Frame, Grid }
 import shading { Rgb, Vec2, black, exp, floor, fract, mix, modulo, rgb, smoothstep, vec2 }
 import ../rules/lanes { lane_km, planet_km, strip_end_km }
 
-pub const counts_per_second = 4
+pub const rows_per_second = 4
 
 const lanes_shown = (strip_end_km - planet_km) / lane_km
 const seconds_kept = 120
-const row_count = seconds_kept * counts_per_second
+const row_count = seconds_kept * rows_per_second
 
 // The share of the strip's height that the graph has.
 const graph_height: F32 = 0.36
 
-// The rows are used in rotation, and the starting disk's density is 1.
-pub type Record { rows: Grid<F32>, newest: Size = 0, latest_time: F64? = none }
+// The rows are used in rotation, and the starting disk's density is 1. A tick is one row's time.
+pub type Record { rows: Grid<F32>, newest: Size = 0, latest_tick: Int? = none }
 
 pub fn Record.new() -> Record { Record { rows: Grid.filled(lanes_shown, row_count, F32(0)) } }
 
-// The first densities fill the whole record, as the disk was undisturbed before then. If the
-// world's `time` hasn't moved, they replace the newest row, so a pause or a hidden tab leaves no
-// mark.
-pub fn Record.add(edit self, percentages: [Int], time: F64) {
-  is_first = @latest_time is none
-  if @latest_time != time { @newest = (@newest + 1) % row_count }
-  @latest_time = time
+// Fills every row that has come due since the last count, or else replaces the newest. The first
+// densities fill the whole record, as the disk was undisturbed before then.
+pub fn Record.add(edit self, percentages: [Int], seconds: F64) {
+  tick = (seconds * F64(rows_per_second)).to_int_clamped()
+  due = @latest_tick.map(latest => (tick - latest).clamp(1, row_count)) else row_count
+  (@newest, @latest_tick) = (tick.floor_mod(row_count), tick)
 
   densities = percentages.map(percent => F32(percent) / 100)
   newest = @newest
   @rows.update((lane, row, edit density) => {
-    if is_first or row == newest { density = densities[lane] }
+    age = if row <= newest { newest - row } else { newest + row_count - row }
+    if age < due { density = densities[lane] }
   })
 }
 

@@ -9,7 +9,7 @@ test "the last 480 counts are kept in order, however often the rows wrap" {
   set_time_limit(2m)
   var record = Record()
   for count in 0..1000 {
-    record.add(percentages(count), F64(count))
+    record.add(percentages(count), F64(count) / 4.0)
     lane = count % 336
     for age in 0..480 {
       expect percent_at(record, lane, age) == max(count - age, 0) + lane
@@ -19,7 +19,7 @@ test "the last 480 counts are kept in order, however often the rows wrap" {
 
 test "while time stands still, a count replaces the newest row and no other" {
   var record = Record()
-  for (base, time) in [(10, 0.0), (20, 1.0), (30, 2.0), (40, 2.0), (50, 2.0), (60, 3.0)] {
+  for (base, time) in [(10, 0.0), (20, 0.25), (30, 0.5), (40, 0.5), (50, 0.5), (60, 0.75)] {
     record.add(percentages(base), time)
   }
 
@@ -32,7 +32,7 @@ test "a change is halfway down after 30 seconds, and at the bottom after two min
   record.add(List.filled(336, 0), 0.0)
   var halfway_at: F64? = none, bottom_at: F64? = none
   for count in 1..600 {
-    seconds = F64(count) / F64(counts_per_second)
+    seconds = F64(count) / F64(rows_per_second)
     record.add(List.filled(336, 100), seconds)
     if record.past_at(0.5, 0.5).b > 0.2 { halfway_at = halfway_at else seconds }
     if record.past_at(0.5, 1).b > 0.2 { bottom_at = bottom_at else seconds }
