@@ -66,3 +66,33 @@ test "touching a gap names its moon, until the moon is gone" {
   wait(100ms)
   expect tab.texts(css(".verdict")) == ["There are no gaps yet."]
 }
+
+// Prometheus has cleared a wide gap around 132,000 km, and time is paused.
+fn open_with_gap() -> BrowserTab {
+  tab = open_show()
+  for button in ["Pause", "Small moon", "Small moon", "Large moon"] { tab.click(button) }
+  tab.type("Orbit", "132000")
+  for button in ["Pan", "Shatter", "Daphnis", "Shatter", "16×"] { tab.click(button) }
+  wait(1500ms)
+  tab.click("Pause")
+  wait(300ms)
+  tab
+}
+
+// The visitor has touched that gap, and Prometheus has moved to where it takes the most words.
+fn open_with_long_answer() -> BrowserTab {
+  tab = open_with_gap()
+  tab.type("Orbit", "220000")
+  point_at(tab, 0.0, 2.2)
+  expect verdict_after_tap(tab) == "Probably Prometheus."
+  expect tab.has_text(css(".verdict"), "while Prometheus goes round")
+  tab
+}
+
+test "a long answer isn't cut off by the strip on a phone" {
+  set_time_limit(8m)
+  tab = open_with_long_answer()
+  tab.resize(320, 640)
+  answer = tab.bounding_box(css(".verdict"))
+  expect answer.y + answer.height <= tab.bounding_box(css("#record")).y
+}
