@@ -96,3 +96,18 @@ test "a long answer isn't cut off by the strip on a phone" {
   answer = tab.bounding_box(css(".verdict"))
   expect answer.y + answer.height <= tab.bounding_box(css("#record")).y
 }
+
+test "words stay inside their part of the page, at any width" {
+  set_time_limit(8m)
+  tab = open_with_long_answer()
+  for width in reverse 320..=1520 by 50 {
+    tab.resize(width, 640)
+    expect not tab.overflows_horizontally(css("html, header, .caption, aside, button"))
+    for part in [".caption", "header", ".editor", ".ledger"] {
+      room = tab.bounding_box(css(part))
+      for words in tab.bounding_boxes(css("{part} > *")).filter(box => box.height > 0.0) {
+        expect room.y <= words.y and words.y + words.height <= room.y + room.height
+      }
+    }
+  }
+}
