@@ -109,7 +109,7 @@ button[aria-pressed="true"] { background: #34508f; color: white; }
 .experiments button { padding-inline: 0; font-size: 0.78rem; }
 
 .strip { grid-area: strip; background: var(--panel); border-top: 1px solid var(--line); }
-.caption { display: flex; align-items: center; gap: 0 1.25rem; height: 2.9rem; padding: 0 1rem; }
+.caption { display: flex; align-items: center; gap: 0 1.25rem; min-height: 2.9rem; padding: 0.15rem 1rem; }
 .caption h2 { flex: none; margin: 0; }
 .record { position: relative; height: clamp(5.5rem, 15dvh, 11rem); overflow: hidden; }
 .verdict { flex: 1; margin: 0; line-height: 1.25; color: #c2cde6; }
@@ -149,7 +149,7 @@ button[aria-pressed="true"] { background: #34508f; color: white; }
   main > header { grid-area: title; width: auto; min-height: 4.6rem; margin: 0.75rem 1rem 0; box-shadow: none; }
   main > header p { margin-top: 0.25rem; }
   h1 { font-size: 1.5rem; }
-  .caption { height: 3.6rem; gap: 0.6rem; font-size: 0.8rem; }
+  .caption { min-height: 3.6rem; gap: 0.6rem; font-size: 0.8rem; }
   .caption h2 { display: none; }
   aside { border-left: 0; }
 }
