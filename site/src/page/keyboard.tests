@@ -1,6 +1,6 @@
 // A visitor who has only a keyboard can do, and find out, all that a pointer can.
 import test_tabs { BrowserTab, css, wait }
-import ../visitor { open_show }
+import ../visitor { open_show, strip_pixel }
 
 with test_tabs
 
@@ -19,4 +19,50 @@ test "the keyboard zooms in on the rings" {
   tab = open_show()
   press_on(tab, css("#rings"), "+")
   expect tab.is_visible("Show everything")
+}
+
+test "the keyboard pans each way, zooms out, and shows everything again" {
+  set_time_limit(8m)
+  tab = open_show()
+  for button in ["Pause", "Small moon"] { press_on(tab, button, "enter") }
+  (rings, start) = (tab.bounding_box(css("#rings")), tab.bounding_box(css(".name-tag")))
+  for (key, across, down) in [
+    ("left", 0.1, 0.0), ("up", 0.1, 0.1), ("right", 0.0, 0.1), ("down", 0.0, 0.0),
+  ] {
+    press_on(tab, css("#rings"), key)
+    tag = tab.bounding_box(css(".name-tag"))
+    expect tag.x.is_near(start.x + across * rings.width, 1.0)
+    expect tag.y.is_near(start.y + down * rings.height, 1.0)
+  }
+
+  // Pan is to the left of the planet.
+  tab.press("-")
+  expect tab.bounding_box(css(".name-tag")).x > start.x + 10.0
+  press_on(tab, "Show everything", "enter")
+  wait(1s)
+  expect tab.bounding_box(css(".name-tag")).x.is_near(start.x, 1.0)
+}
+
+test "the keyboard runs a whole experiment, and asks about its gap and its ice" {
+  set_time_limit(8m)
+  tab = open_show()
+  for button in ["Clear a gap", "Pause", "Shatter", "Large moon"] { press_on(tab, button, "enter") }
+  press_on(tab, "Mass", "right")
+  press_on(tab, "Orbit", "left")
+  expect tab.texts(css(".editor b"))[..2] == ["2,000 millionths of the planet", "131,900 km"]
+
+  press_on(tab, "Distance to ask about", "right")
+  expect tab.texts(css(".verdict"))
+    == ["No gap here. This ice is 100% as dense as the starting disk."]
+  expect tab.is_visible("132,750 km")
+  expect tab.bounding_box(css(".cursor")).x.is_near(strip_pixel(tab, 132_750, 0.0).0, 1.0)
+  tab.press("end")
+  expect tab.is_visible("419,750 km") and tab.has_text(css(".verdict"), "ice on both sides")
+
+  for button in ["Ride along", "16×"] { press_on(tab, button, "enter") }
+  expect not tab.is_visible("419,750 km")
+  wait(1s)
+  press_on(tab, "Next gap", "enter")
+  expect tab.has_text(css(".verdict"), "In the gap from")
+  expect tab.attribute("Ride along", "aria-pressed") == "true"
 }
