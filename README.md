@@ -9,6 +9,7 @@ A hundred thousand chunks of ice circle a planet. Drop small moons among them, a
 - **Ride along** with a moon to hold it still while the ice streams past. Drag the sky to pan, and scroll or pinch to zoom.
 - **Shatter** a moon, and the ice that it gathered spreads into a new ring of its color.
 - **Speed up time,** or start over with one of five experiments.
+- **With a keyboard,** Enter adds a moon from the tray. In the picture, the arrows pan, and + and − zoom. On the strip, the arrows ask about each orbit in turn.
 
 ## The rules
 

@@ -30,6 +30,9 @@ main {
 canvas { position: absolute; inset: 0; width: 100%; height: 100%; touch-action: none; }
 
 .stage canvas { cursor: grab; }
+.stage canvas:focus-visible { outline: 2px solid var(--gold); outline-offset: -2px; }
+#keys { position: absolute; left: 1rem; bottom: 1rem; margin: 0; padding: 0 0.5em; border-radius: 1em; background: #04060ed0; pointer-events: none; }
+canvas:not(:focus-visible) + #keys, input:not(:focus-visible) + .cursor { display: none; }
 .stage button { position: absolute; right: 1rem; bottom: 1rem; }
 
 .name-tag {
@@ -117,6 +120,9 @@ button[aria-pressed="true"] { background: #34508f; color: white; }
 .record canvas { cursor: crosshair; touch-action: pan-y; }
 .record > div { position: absolute; top: 0; pointer-events: none; }
 .touched-gap { bottom: 0; border-inline: 1px solid var(--gold); background: #ffd59624; }
+.record input { position: absolute; opacity: 0; pointer-events: none; }
+.cursor { bottom: 0; border-left: 2px solid var(--gold); }
+.record .cursor span { top: 48%; padding: 0 0.4em; border-radius: 1em; color: var(--night); background: var(--gold); }
 .moon-mark, .ratio-mark { height: 36%; border-left: 1px solid #ffffff40; }
 .moon-mark .dot { position: absolute; top: 2px; translate: -55%; }
 .ratio-mark { border-left-style: dashed; }

@@ -11,6 +11,8 @@ data Touch { km: Int, slack: Int, disk: Int }
 
 var last_touch: Touch? = none
 
+pub live last_km: Int? = @last_touch?.km
+
 pub live found = look_again()
 
 pub live gap: Gap? = if @found is some(:gap(touched, _)) { touched } else { none }
@@ -36,10 +38,14 @@ pub fn touch(km: Int, km_per_pixel: F64, event: PointerEvent) {
   }
 }
 
+pub fn touch_exactly(km: Int) {
+  @last_touch = Touch { km, slack: 0, disk: show.disks_started }
+}
+
 // Goes outward from gap to gap, and then back to the first.
 pub fn touch_next_gap() {
   passed = @gap?.end else 0
   next = survey.open_gaps.first_where(other => other.first > passed)
     else (survey.open_gaps.first() else return)
-  @last_touch = Touch { km: (next.inner() + next.outer()) / 2, slack: 0, disk: show.disks_started }
+  touch_exactly((next.inner() + next.outer()) / 2)
 }

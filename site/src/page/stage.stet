@@ -85,12 +85,20 @@ fn release(event: PointerEvent) {
   }
 }
 
+fn steer(event: KeyEvent) {
+  size = viewpoint.camera.size
+  viewpoint.follow(gestures.key(event, size.x, size.y) else return)
+  event.prevent_default()
+}
+
 pub view Stage() {
   <div class="stage">
     <canvas
       id="rings"
       role="img"
       aria-label="A planet and its rings of ice, seen from above."
+      aria-describedby="keys"
+      tabindex="0"
       on.mount={@screen = element}
       on.pointerdown={press(event)}
       on.pointermove={move(event)}
@@ -100,7 +108,9 @@ pub view Stage() {
         @pointers.cancel(event)
       }
       on.wheel.prevent={viewpoint.follow(gestures.wheel(event, always_zooms: true))}
+      on.keydown={steer(event)}
     ></canvas>
+    <p id="keys">"The arrow keys pan, and + and − zoom."</p>
     if not viewpoint.shows_everything {
       <button class="small" on.click={viewpoint.show_everything()}>"Show everything"</button>
     }

@@ -2,7 +2,7 @@
 import browser
 import graphics
 import ../rules/credit
-import ../rules/lanes { planet_km, strip_end_km }
+import ../rules/lanes { farthest_km, lane_km, planet_km, strip_end_km }
 import ./editor { Dot }
 import ./probe
 import ./show
@@ -40,6 +40,7 @@ pub view Strip() {
         on.pointerdown={touch(event)}
       ></canvas>
       <Marks/>
+      <Cursor/>
       <span class="now">"now"</span>
       <span class="lately">"30 s ago"</span>
       <span class="long-ago">"2 min ago"</span>
@@ -89,4 +90,24 @@ view Marks() {
       <span><Dot name={marked.name}/>"{ratio.ice}:{ratio.moon}"</span>
     </div>
   }
+}
+
+// The keyboard's way to touch the strip. It steps through the middle of each lane, and waits at the
+// strip's edge for those beyond.
+view Cursor() {
+  (first, last) = (planet_km + lane_km / 2, farthest_km - lane_km / 2)
+  km = (probe.last_km else 132_250).clamp(first, last)
+  (across, label) = (min(percent_across(km), 100.0), "{km.with_commas()} km")
+
+  <input
+    type="range"
+    aria-label="Distance to ask about"
+    aria-valuetext={label}
+    min={first}
+    max={last}
+    step={lane_km}
+    value={km}
+    on.input={probe.touch_exactly(value)}
+  />
+  <div class="cursor" style.left="{across}%"><span style.translate="{-across}%">{label}</span></div>
 }
