@@ -34,7 +34,8 @@ The brief left these open, so they were decided here:
 
 **The moons.** These hold after any order of putting, lifting, shattering, reusing a name, counting and starting over:
 - All ice that's counted as on moons is on a moon that exists, and the moons' own counts add up to that figure. For a fresh count from the GPU, this rests on the check below.
-- Shattering removes just that moon, and moves just its count to the rings. Putting a moon down changes no count.
+- Shattering removes just that moon, and moves just its count to the rings. Putting a moon down changes no count. Neither changes any other moon, and a new disk has just the moons that it was given, if their names differ.
+- A count that's been begun is taken when it comes back, unless a moon was shattered or the disk replaced in between. Time alone changes no count.
 - There are at most eight, each with its own name, and there's a spare one until there are eight. Time changes no moon's orbit or mass.
 
 **A touch,** given the densities and the moons:
@@ -42,7 +43,7 @@ The brief left these open, so they were decided here:
 - That gap is credited exactly when, by Kepler's third law, it holds an orbit in a small ratio to one of the moons. At 1:1, that's the moon's own orbit.
 - The credited ratio is small, and is one that the credited moon has in that gap. No moon has a stronger ratio there, or the same one and more mass.
 
-The proofs trust the GPU and the browser, and cover calls that return. They begin at the number that each chunk reports, since the prover doesn't follow a GPU's loops over floats. They end at the figures and the finding, before the page puts those into words.
+The proofs trust the GPU and the browser, and cover calls that return. They begin at the number that each chunk reports, since the prover doesn't follow a GPU's loops over floats. They end at the figures and the finding, before the page puts those into words. That only one count is under way at a time is up to the page, and isn't proved.
 
 ## What's checked as it runs
 

@@ -55,10 +55,16 @@ pub proof fn there_are_at_most_eight_moons(world: World) {
 }
 
 pub fn World.new(moons: [Moon] = []) -> World {
-  claim result.census.in_rings() == 100_000
+  claim result.census.in_rings() == 100_000 and not result.is_counting
+  claim if moons.all_distinct(moon => moon.name) { identical(result.moons[..], moons) }
 
   var world = World { ice: Ice.smooth_disk() }
-  for moon in moons { world.put(moon) }
+  for at, moon in moons {
+    invariant if moons.all_distinct(other => other.name) { identical(world.moons[..], moons[..at]) }
+
+    world.put(moon)
+  }
+
   world
 }
 
@@ -102,7 +108,7 @@ spec fn blocker(moons: [Moon], km: Int) -> Int {
 
 // A moon that isn't in orbit yet, placed where there's room. It's none once every name is taken.
 pub fn World.spare_moon(self, mass: Mass) -> Moon? {
-  claim if result is some(moon) { not @has(moon.name) }
+  claim if result is some(moon) { not @has(moon.name) and moon.mass == mass }
   claim (result is none) == (@moons.size == 8)
 
   proof pigeonhole(@moons, moon => moon.name, MoonName.all)
@@ -119,11 +125,18 @@ pub fn World.spare_moon(self, mass: Mass) -> Moon? {
   Moon { name, orbit, mass, angle: 3.5 + F64(Int(name)) }
 }
 
+spec fn keeps_all_but(name: MoonName, before: [Moon], after: [Moon]) -> Bool {
+  every moon in before {
+    moon.name == name or any kept in after { identical(kept, moon) }
+  }
+}
+
 // Adds a moon, or changes the one that has its name.
 pub fn World.put(edit self, moon: Moon) {
   claim every name: MoonName { @has(name) == (name == moon.name or (old self).has(name)) }
   claim any placed in @moons { identical(placed, moon) }
-  claim @census == old @census
+  claim keeps_all_but(moon.name, old @moons, @moons)
+  claim @census == old @census and @is_counting == old @is_counting
 
   if @moons.find_where(other => other.name == moon.name) is some(index) {
     @moons[index] = moon
@@ -135,7 +148,10 @@ pub fn World.put(edit self, moon: Moon) {
 // Removes a moon, and spills the ice that it had gathered back into the rings.
 pub fn World.shatter(edit self, name: MoonName) {
   claim every other: MoonName { @has(other) == (other != name and (old self).has(other)) }
+  claim keeps_all_but(name, old @moons, @moons)
+  claim @is_counting == (old @is_counting and not (old self).has(name))
   claim @census.in_rings() == old @census.in_rings() + old @census.on_moon(name)
+  claim @census.fallen == old @census.fallen and @census.escaped == old @census.escaped
   claim every moon in @moons {
     @census.on_moon(moon.name) == (old @census).on_moon(moon.name)
   }
@@ -148,6 +164,8 @@ pub fn World.shatter(edit self, name: MoonName) {
 
 // The GPU takes a while to answer, so a count has two parts. Only one may be under way at a time.
 pub fn World.begin_count(edit self) -> gpu.Buffer<Code> {
+  claim @is_counting and @census == old @census and identical(@moons, old @moons)
+
   @is_counting = true
   @ice.roll_call()
 }
@@ -155,6 +173,7 @@ pub fn World.begin_count(edit self) -> gpu.Buffer<Code> {
 // A count is dropped if it was begun on another disk, or before a moon was shattered.
 pub fn World.finish_count(edit self, take counted: Census) {
   claim @census == if old @is_counting { counted } else { old @census }
+  claim not @is_counting and identical(@moons, old @moons)
 
   if not @is_counting { return }
   if MoonName.all.any(name => counted.on_moon(name) > 0 and not @has(name)) {
@@ -173,6 +192,7 @@ spec fn only_turned(before: [Moon], after: [Moon]) -> Bool {
 
 pub fn World.advance(edit self, time: F64) {
   claim only_turned(old @moons, @moons)
+  claim @census == old @census and @is_counting == old @is_counting
 
   steps = (time / longest_step).ceil().to_int_clamped()
   for _ in 0..steps { @step(time / F64(steps)) }

@@ -100,6 +100,7 @@ pub fn Census.of_new_disk() -> Census {
 pub fn Census.after_spill(self, name: MoonName) -> Census {
   claim result.in_rings() == @in_rings() + @on_moon(name)
   claim result.on_moons() == @on_moons() - @on_moon(name)
+  claim result.fallen == @fallen and result.escaped == @escaped and result.by_lane == @by_lane
   claim every other: MoonName {
     result.on_moon(other) == if other == name { 0 } else { @on_moon(other) }
   }
