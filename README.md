@@ -19,6 +19,7 @@ A hundred thousand chunks of ice circle a planet. Drop small moons among them, a
 
 The brief left these open, so they were decided here:
 - A gap is a run of 500 km lanes that have under half of the starting density, with denser ice on both sides. A chunk's lane goes by the size of its orbit, which decides its period. So where orbits are very oval, a gap's circular outline only roughly matches the dark space in the picture.
+- A mouse may miss a gap by three pixels, and a finger by nine. "Next gap" goes outward from the touched gap, and otherwise starts at the innermost.
 - A ratio is small if neither number is over five and they differ by at most two.
 - If several moons qualify, one inside the gap comes first, then the stronger ratio, then the heavier moon. It's a suggestion, since a moon that has just been dropped into an old gap is credited too.
 - From the strongest, the ratios of the ice's laps to the moon's are 1:1, 2:1, 1:2, 3:2, 2:3, 4:3, 3:4, 5:4, 4:5, 5:3, 3:5, 3:1 and 1:3. So those whose numbers differ by one come first, from the simplest, and then those that differ by two, from the nearest to the moon. This order is a convention, and isn't worked out from the moon's pull.
@@ -51,14 +52,14 @@ A count from the GPU that has ice on a moon that doesn't exist is never shown. I
 
 ## What's only tested
 
-- All of the motion: that orbits are stable, moons kick ice aside, collisions calm it, a moon clears a gap, shepherds herd a band, and a resonance opens a gap.
+- All of the motion: that orbits are stable, moons kick ice aside, collisions calm it, a moon clears a gap, shepherds herd a band, a resonance opens a gap, and the family and the giant carve theirs.
 - Just where a chunk lands, falls or escapes, and that it reports this, or else its right lane.
 - That the chunks themselves are only ever on moons that exist, and that a shattered moon gives back just its own. This is tried on generated orders of the visitor's steps, with counts that come back late.
 - The sentence for each ratio and each moon's name.
 - The strip: that its rows stay in order as they wrap, and that a gap reaches each label when it's that old.
 - The page, in a browser with a software GPU: its figures and sentences, the place and the moons that it asks about, its controls, two people using them at once, and pixels of the planet, ice, moons, guides and strip.
 
-Nothing tests the rings that "A family" carves, or how many pixels a touch may miss a gap by. The test's GPU answers at once, so the page itself is never tried with a late count, and the frame rate hasn't been measured on a real GPU.
+The test's GPU answers at once, so the page itself is never tried with a late count, and the frame rate hasn't been measured on a real GPU.
 
 ## How true to life it is
 

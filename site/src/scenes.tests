@@ -44,3 +44,10 @@ test "a giant is credited with its gap, though it flings the far side off the st
   set_time_limit(8m)
   expect credit_at(156_000, densities_after(:giant, 200.0), :giant) == "Tethys 1:1"
 }
+
+test "each of the family's four moons in the disk carves a gap of its own" {
+  set_time_limit(8m)
+  densities = densities_after(:family, 200.0)
+  credits = [95_000, 113_000, 139_000, 164_000].filter_map(km => credit_at(km, densities, :family))
+  expect credits == ["Pan 1:1", "Daphnis 1:1", "Atlas 1:1", "Pandora 1:1"]
+}

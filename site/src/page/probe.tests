@@ -1,5 +1,5 @@
 import test_tabs { BrowserTab, css, wait }
-import ../visitor { color_at, is_golden, is_icy, look, open_show, point_at, strip_pixel }
+import ../visitor { color_at, is_golden, is_icy, look, open_show, pixel_of, point_at, strip_pixel }
 
 with test_tabs
 
@@ -108,6 +108,30 @@ test "words stay inside their part of the page, at any width" {
       for words in tab.bounding_boxes(css("{part} > *")).filter(box => box.height > 0.0) {
         expect room.y <= words.y and words.y + words.height <= room.y + room.height
       }
+    }
+  }
+}
+
+test "a mouse may miss a gap by three pixels, and a finger by nine" {
+  set_time_limit(8m)
+  tab = open_with_gap()
+  point_at(tab, 0.0, 2.2)
+  expect verdict_after_tap(tab) == "Probably Prometheus."
+  answer = tab.texts(css(".verdict"))
+  edge = answer[0].words().list()[8].replace(",", "").to_int() else panic("no distance is given")
+
+  // That's the gap's outer edge, which has unbroken ice to its right on both canvases.
+  for (canvas, (x, y)) in [
+    (css("#rings"), pixel_of(tab, F64(edge) / 60_000.0, 0.0)),
+    (css("#record"), strip_pixel(tab, edge, 0.5)),
+  ] {
+    for miss in [2.0, 4.0, 8.0, 10.0] {
+      tab.point_at(canvas, x + miss, y)
+      _ = verdict_after_tap(tab)
+      expect (tab.texts(css(".verdict")) == answer) == (miss < 3.0)
+      tab.finger_down(canvas, x + miss, y)
+      tab.finger_up()
+      expect (tab.texts(css(".verdict")) == answer) == (miss < 9.0)
     }
   }
 }
