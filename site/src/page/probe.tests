@@ -135,3 +135,13 @@ test "a mouse may miss a gap by three pixels, and a finger by nine" {
     }
   }
 }
+
+test "nothing is said about a touch while the rings are gone with the GPU" {
+  set_time_limit(8m)
+  tab = open_show()
+  point_at(tab, 0.0, 2.2)
+  expect verdict_after_tap(tab) == "No gap here."
+  tab.lose_gpu()
+  wait(100ms)
+  expect tab.texts(css(".verdict strong")) == [""]
+}
