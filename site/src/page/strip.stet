@@ -96,7 +96,8 @@ view Marks() {
 // strip's edge for those beyond.
 view Cursor() {
   (first, last) = (planet_km + lane_km / 2, farthest_km - lane_km / 2)
-  km = (probe.last_km else 132_250).clamp(first, last)
+  mid_disk = (lanes.disk_inner_km + lanes.disk_outer_km + lane_km) / 2
+  km = (probe.last_km else mid_disk).clamp(first, last)
   (across, label) = (min(percent_across(km), 100.0), "{km.with_commas()} km")
 
   <input
