@@ -11,6 +11,14 @@ A hundred thousand chunks of ice circle a planet. Drop small moons among them, a
 - **Speed up time,** or start over with one of five experiments.
 - **With a keyboard,** Enter adds a moon from the tray. In the picture, the arrows pan, and + and − zoom. On the strip, the arrows ask about each orbit in turn.
 
+## Questions for the owner
+
+1. **Should a gap need dense ice on both sides?** It does, so the giant's gap isn't found while the ice beyond it is spread thin, as it is about half a minute in. The alternative is to judge a lane against its neighbors.
+2. **Should a touch in the picture go by the dark space that's seen?** It goes by the sizes of orbits. Where those are oval, as in "Keep time" and "A giant", bright ice can cross a gap's outline, and a touch on dark space can get a neighbor's answer.
+3. **Should a moon be credited with a gap that it didn't make?** One that's just been dropped into an old gap is, ahead of the distant moon that opened it. And a tiny moon with a stronger ratio beats a giant. The alternative is to weigh each moon's pull, and how long it has been there.
+4. **Do 4:1 and 5:2 count as small, and should a near miss count?** Neither does. So even with one moon, many narrow gaps are unexplained, and some become so as they drift off their ratio.
+5. **Should the moons outlast a reload, and should starting over ask first?** Both discard them at once, which suits the next visitor but not a slip of the hand.
+
 ## The rules
 
 **Ice in the rings, on moons, fallen and escaped always totals 100,000.**
@@ -26,6 +34,7 @@ The brief left these open, so they were decided here:
 - Ice has escaped once it's seven planet radii out, at 420,000 km. Lanes and collisions reach that far, but the strip stops at 228,000 km, so a gap can run off its end.
 - A shattered moon's ice counts as in the rings at once, and the next moon of its name starts with none.
 - Shattering a moon while it's being dragged ends the drag, and so does starting over.
+- A ride follows its moon to a new orbit, or into a new experiment that has a moon of its name.
 - The strip gains four rows a second, and on a slow GPU one count fills several. It stands still during a pause, and whenever there's no frame for over two seconds, as in a hidden tab.
 - If the browser takes the GPU away, the ice starts over when it's back, and the page says so. The moons and the speed are kept.
 
@@ -53,13 +62,13 @@ A count from the GPU that has ice on a moon that doesn't exist is never shown. I
 ## What's only tested
 
 - All of the motion: that orbits are stable, moons kick ice aside, collisions calm it, a moon clears a gap, shepherds herd a band, a resonance opens a gap, and the family and the giant carve theirs.
-- Just where a chunk lands, falls or escapes, and that it reports this, or else its right lane.
+- Just where a chunk lands, falls or escapes, and that it reports this, or else its right lane. Wherever it can stay, it's counted and can collide.
 - That the chunks themselves are only ever on moons that exist, and that a shattered moon gives back just its own. This is tried on generated orders of the visitor's steps, with counts that come back late.
 - The sentence for each ratio and each moon's name.
-- The strip: that its rows stay in order as they wrap, and that a gap reaches each label when it's that old.
-- The page, in a browser with a software GPU: its figures and sentences, the place and the moons that it asks about, its controls, two people using them at once, and pixels of the planet, ice, moons, guides and strip.
+- The strip: that its rows stay in order as they wrap, and that a gap reaches each label when it's that old, even with slow frames or late counts.
+- The page, in a browser with a software GPU: its figures and sentences, the place and the moons that it asks about, its controls, by pointer and by keyboard, two people using them at once, its layout at many widths, a lost GPU, and pixels of the planet, ice, moons, guides and strip.
 
-The test's GPU answers at once, so the page itself is never tried with a late count, and the frame rate hasn't been measured on a real GPU.
+The test's GPU answers at once, so no test gives the page itself a late count, and the frame rate hasn't been measured on a real GPU.
 
 ## How true to life it is
 
