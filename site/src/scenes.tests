@@ -45,6 +45,19 @@ test "a giant is credited with its gap, though it flings the far side off the st
   expect credit_at(156_000, densities_after(:giant, 200.0), :giant) == "Tethys 1:1"
 }
 
+test "a giant is credited with its gap while the ring beyond it is faint" {
+  set_time_limit(8m)
+
+  // At 1×, a second is 2.5 of the world's time. So this looks each second from 28 to 42.
+  var world = World(Scene.giant.moons())
+  world.advance(70.0)
+  for _ in 28..=42 {
+    densities = Census.of(world.ice.roll_call().items()).densities()
+    expect credit_at(156_000, densities, :giant) == "Tethys 1:1"
+    world.advance(2.5)
+  }
+}
+
 test "each of the family's four moons in the disk carves a gap of its own" {
   set_time_limit(8m)
   densities = densities_after(:family, 200.0)

@@ -67,6 +67,39 @@ test "touching a gap names its moon, until the moon is gone" {
   expect tab.texts(css(".verdict")) == ["There are no gaps yet."]
 }
 
+test "the giant's gap can be touched and visited while the ring beyond it is faint" {
+  set_time_limit(16m)
+  tab = open_show()
+  tab.click("A giant")
+  (x, y) = strip_pixel(tab, 156_000, 0.5)
+
+  // These look 30, 34 and 38 seconds in.
+  for time in [30s, 4s, 4s] {
+    wait(time)
+    tab.point_at(css("#record"), x, y)
+    expect verdict_after_tap(tab) == "Probably Tethys."
+    expect tab.has_text(css(".verdict"), "Tethys has its own orbit.") and tab.is_enabled("Next gap")
+  }
+
+  tab.click("Pause")
+  wait(300ms)
+  tab.point_at(css("#record"), x, y)
+  expect verdict_after_tap(tab) == "Probably Tethys."
+  answer = tab.texts(css(".verdict"))
+  outline = tab.bounding_box(css(".touched-gap"))
+  expect outline.x < x < outline.x + outline.width
+
+  // "Next gap" goes all the way round to it.
+  tab.point_at(css("#record"), 1.0, y)
+  expect verdict_after_tap(tab) == "No gap here."
+  tab.click("Next gap")
+  for _ in 0..20 {
+    if tab.texts(css(".verdict")) != answer { tab.click("Next gap") }
+  }
+
+  expect tab.texts(css(".verdict")) == answer
+}
+
 // Prometheus has cleared a wide gap around 132,000 km, and time is paused.
 fn open_with_gap() -> BrowserTab {
   tab = open_show()
