@@ -24,9 +24,43 @@ pub fn Gap.outer(self) -> Km {
 pub spec fn is_gap(gap: Gap, densities: [Int]) -> Bool {
   gap.first > 0
     and gap.end < densities.size
-    and densities[gap.first - 1] >= 50
+    and (has_dense_sides(gap, densities)
+      or has_faint_outer_side(gap, densities)
+      or has_faint_inner_side(gap, densities))
+}
+
+spec fn has_dense_sides(gap: Gap, densities: [Int]) -> Bool {
+  densities[gap.first - 1] >= 50
     and densities[gap.end] >= 50
     and every lane in gap.first..gap.end { densities[lane] < 50 }
+}
+
+// It begins after the outermost dense lane, and ends at the densest lane beyond the first `dip`.
+spec fn has_faint_outer_side(gap: Gap, densities: [Int]) -> Bool {
+  ring = densities[gap.end]
+  densities[gap.first - 1] >= 50
+    and ring >= 20
+    and (every lane in gap.first..densities.size { densities[lane] < 50 })
+    and (every lane in gap.end..densities.size { densities[lane] <= ring })
+    and any dip in gap.first..gap.end {
+      densities[dip] < 10
+        and (every lane in gap.first..dip { densities[lane] >= 10 })
+        and every lane in dip..gap.end { densities[lane] < ring }
+    }
+}
+
+// The same, going inward from the innermost dense lane.
+spec fn has_faint_inner_side(gap: Gap, densities: [Int]) -> Bool {
+  ring = densities[gap.first - 1]
+  densities[gap.end] >= 50
+    and ring >= 20
+    and (every lane in 0..gap.end { densities[lane] < 50 })
+    and (every lane in 0..gap.first { densities[lane] <= ring })
+    and any dip in gap.first..gap.end {
+      densities[dip] < 10
+        and (every lane in dip + 1..gap.end { densities[lane] >= 10 })
+        and every lane in gap.first..=dip { densities[lane] < ring }
+    }
 }
 
 // Returns the gaps from the planet outward.
@@ -37,7 +71,17 @@ pub fn find(densities: [Int]) -> List<Gap> {
     if is_gap(gap, densities) { result.has(gap) }
   }
 
-  claim every at in 1..result.size { result[at - 1].end < result[at].first }
+  // No two gaps overlap.
+  claim every later in 0..result.size {
+    every earlier in 0..later { result[earlier].end < result[later].first }
+  }
+
+  // Dense ice is never called a gap, and nor is the space beyond the last of the ice.
+  claim every gap in result {
+    densities[gap.first - 1] >= 20
+      and densities[gap.end] >= 20
+      and every lane in gap.first..gap.end { densities[lane] < 50 }
+  }
 
   var found = List<Gap>(), after_ice = 0
   for lane, density in densities {

@@ -23,6 +23,52 @@ test "no gap is missed" (has_ice: List<Bool>) {
   expect find(densities) == expected
 }
 
+// Walks from a dense lane, a `step` at a time, to the faint ring that closes a gap on that side.
+fn walk_to_ring(densities: [Int], from: Int, step: Int) -> Int? {
+  var lane = from, ring: Int? = none, best = 19
+  while (try densities.get(lane)) >= 10 { lane += step }
+  while densities.get(lane) is some(density) {
+    if density > best { (ring, best) = (lane, density) }
+    lane += step
+  }
+
+  ring
+}
+
+// README.md's rule, done slowly. A gap lies between each two neighbors in the list of sides.
+fn expected_gaps(densities: [Int]) -> List<Gap> {
+  var sides = List.filled_by(densities.size, lane => lane).filter(lane => densities[lane] >= 50)
+  (innermost, outermost) = (sides.first() else return [], sides.last() else return [])
+  if walk_to_ring(densities, innermost, -1) is some(ring) { sides.insert(0, ring) }
+  if walk_to_ring(densities, outermost, 1) is some(ring) { sides.push(ring) }
+
+  var expected = List<Gap>()
+  for at in 1..sides.size {
+    (first, end) = (sides[at - 1] + 1, sides[at])
+    if first < end { expected.push(Gap { first, end }) }
+  }
+
+  expected
+}
+
+test "every six lanes have the right gaps, with densities on each side of each limit" {
+  levels = [9, 10, 19, 20, 49, 50]
+  for number in 0..levels.size.pow(6) {
+    densities = List.filled_by(6, lane => levels[number / levels.size.pow(lane) % levels.size])
+    expect (densities, find(densities)) == (densities, expected_gaps(densities))
+  }
+}
+
+type Density = Int where 0 <= it <= 60
+type Band = List<Density> where it.size <= 240
+
+test "any disk has the right gaps" (inside: Band, middle: Band, outside: Band) {
+  densities = inside.map(density => density % 50)
+    + middle.map(density => Int(density))
+    + outside.map(density => density % 50)
+  expect find(densities) == expected_gaps(densities)
+}
+
 test "a touch picks the nearest gap within its reach" {
   (near, far) = (Gap { first: 20, end: 30 }, Gap { first: 36, end: 40 })
   expect touched([near, far], 72_000, 0) == near
