@@ -13,11 +13,10 @@ A hundred thousand chunks of ice circle a planet. Drop small moons among them, a
 
 ## Questions for the owner
 
-1. **Should a gap need dense ice on both sides?** It does, so the giant's gap isn't found while the ice beyond it is spread thin, as it is about half a minute in. The alternative is to judge a lane against its neighbors.
-2. **Should a touch in the picture go by the dark space that's seen?** It goes by the sizes of orbits. Where those are oval, as in "Keep time" and "A giant", bright ice can cross a gap's outline, and a touch on dark space can get a neighbor's answer.
-3. **Should a moon be credited with a gap that it didn't make?** One that's just been dropped into an old gap is, ahead of the distant moon that opened it. And a tiny moon with a stronger ratio beats a giant. The alternative is to weigh each moon's pull, and how long it has been there.
-4. **Do 4:1 and 5:2 count as small, and should a near miss count?** Neither does. So even with one moon, many narrow gaps are unexplained, and some become so as they drift off their ratio.
-5. **Should the moons outlast a reload, and should starting over ask first?** Both discard them at once, which suits the next visitor but not a slip of the hand.
+1. **Should a touch in the picture go by the dark space that's seen?** It goes by the sizes of orbits. Where those are oval, as in "Keep time" and "A giant", bright ice can cross a gap's outline, and a touch on dark space can get a neighbor's answer.
+2. **Should a moon be credited with a gap that it didn't make?** One that's just been dropped into an old gap is, ahead of the distant moon that opened it. And a tiny moon with a stronger ratio beats a giant. The alternative is to weigh each moon's pull, and how long it has been there.
+3. **Do 4:1 and 5:2 count as small, and should a near miss count?** Neither does. So even with one moon, many narrow gaps are unexplained, and some become so as they drift off their ratio.
+4. **Should the moons outlast a reload, and should starting over ask first?** Both discard them at once, which suits the next visitor but not a slip of the hand.
 
 ## The rules
 
@@ -27,6 +26,7 @@ A hundred thousand chunks of ice circle a planet. Drop small moons among them, a
 
 The brief left these open, so they were decided here:
 - A gap is a run of 500 km lanes that have under half of the starting density, with denser ice on both sides. A chunk's lane goes by the size of its orbit, which decides its period. So where orbits are very oval, a gap's circular outline only roughly matches the dark space in the picture.
+- A faint ring can close a gap too. Go outward from the outermost lane of 50% or more, to the first lane under 10%. Take the densest lane beyond that, the nearest of equals. If it has 20% or more, the lanes between it and that outermost lane are one gap. The same holds going inward from the innermost lane of 50% or more. A shallower dip or a fainter ring doesn't count, and with no lane of 50% there's no gap.
 - A mouse may miss a gap by three pixels, and a finger by nine. "Next gap" goes outward from the touched gap, and otherwise starts at the innermost.
 - A ratio is small if neither number is over five and they differ by at most two.
 - If several moons qualify, one inside the gap comes first, then the stronger ratio, then the heavier moon. It's a suggestion, since a moon that has just been dropped into an old gap is credited too.
@@ -49,7 +49,8 @@ The brief left these open, so they were decided here:
 - There are at most eight, each with its own name, and there's a spare one until there are eight. Time changes no moon's orbit or mass.
 
 **A touch,** given the densities and the moons:
-- From 60,000 to 420,000 km, it finds a gap exactly when there's one in reach, and then the nearest. Otherwise it finds the density of the lane that was touched.
+- From 60,000 to 420,000 km, it finds a gap exactly when there's one in reach, faint-sided or not, and then the nearest. Otherwise it finds the density of the lane that was touched.
+- No two gaps overlap. Every lane of a gap is under 50%, and the lanes on both sides of it have 20% or more.
 - That gap is credited exactly when, by Kepler's third law, it holds an orbit in a small ratio to one of the moons. At 1:1, that's the moon's own orbit.
 - The credited ratio is small, and is one that the credited moon has in that gap. No moon has a stronger ratio there, or the same one and more mass.
 

@@ -67,3 +67,47 @@ test "the planet and open space aren't gaps, even at a moon's orbit" {
   km = each(0, 60_000, 185_500, 228_000, 420_000, 900_000)
   expect words_at(km, [mimas]) == "No gap here. A gap has ice on both sides."
 }
+
+// Each band has its inner edge, its outer edge and its density, and covers those before it.
+fn rings_of(bands: [(Int, Int, Int)]) -> List<Int> {
+  List.filled_by(720, lane => {
+    band = bands.last_where(((inner, outer, _)) => inner <= 60_000 + lane * 500 < outer)
+    band.map(((_, _, density)) => density) else 0
+  })
+}
+
+fn answer(km: Int, densities: [Int], moons: [Moon]) -> Text {
+  found = Finding.at(km, 0, densities, moons)
+  "{found.headline()} {found.reason()}"
+}
+
+fn with_outer_ring(dip: Int, ring: Int) -> List<Int> {
+  rings_of([
+    (84_000, 100_000, 100),
+    (100_000, 200_000, dip),
+    (200_000, 210_000, 15),
+    (204_000, 204_500, ring),
+    (206_000, 206_500, ring),
+  ])
+}
+
+test "a faint ring beyond a deep dip closes a gap, at the nearest of its densest lanes" {
+  densities = with_outer_ring(5, 20)
+  expect answer(150_000, densities, [])
+    .starts_with("Unexplained. In the gap from 100,000 to 204,000 km,")
+  expect gaps.find(densities).size == 1
+}
+
+test "a fainter ring or a shallower dip makes no gap" {
+  expect answer(150_000, with_outer_ring(5, 19), [])
+    == "No gap here. This ice is 5% as dense as the starting disk."
+  expect gaps.find(with_outer_ring(5, 19)).is_empty()
+  expect gaps.find(with_outer_ring(10, 20)).is_empty()
+}
+
+test "a faint ring closes a gap on the planet's side too, if there's dense ice on the other" {
+  pan = Moon { name: :pan, orbit: 100_000, mass: 1 }
+  expect answer(100_000, rings_of([(70_000, 72_000, 30), (120_000, 180_000, 100)]), [pan])
+    == "Probably Pan. In the gap from 72,000 to 120,000 km, Pan has its own orbit."
+  expect gaps.find(rings_of([(70_000, 72_000, 30), (120_000, 180_000, 49)])).is_empty()
+}

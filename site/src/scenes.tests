@@ -16,6 +16,11 @@ fn credit_at(km: Int, densities: [Int], scene: Scene) -> Text? {
   "{found.moon.title} {found.ratio.ice}:{found.ratio.moon}"
 }
 
+test "a smooth disk has no gaps" {
+  set_time_limit(8m)
+  expect gaps.find(densities_after(:smooth, each(0.0, 95.0))).is_empty()
+}
+
 test "one small moon clears a gap around its own orbit" {
   set_time_limit(8m)
   expect credit_at(133_500, densities_after(:gap, 150.0), :gap) == "Pan 1:1"

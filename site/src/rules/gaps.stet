@@ -4,6 +4,10 @@ import ./lanes { Km, Lane, inner_edge, lane_count }
 // A lane is thin once it has less than this percentage of the starting disk's density.
 pub const thin_percent = 50
 
+// A faint ring closes a gap if it has `faint_percent`, and lies beyond a lane under `dip_percent`.
+const faint_percent = 20
+const dip_percent = 10
+
 // The lanes from `first` up to `end`, which isn't one of them.
 pub data Gap { first: Lane, end: Lane } where first < end
 
@@ -83,6 +87,23 @@ pub fn find(densities: [Int]) -> List<Gap> {
       and every lane in gap.first..gap.end { densities[lane] < 50 }
   }
 
+  var found = between_dense_lanes(densities)
+  if inside_the_rings(densities) is some(gap) { found.insert(0, gap) }
+  if outside_the_rings(densities) is some(gap) { found.push(gap) }
+  found
+}
+
+fn between_dense_lanes(densities: [Int]) -> List<Gap> {
+  require densities.size <= lane_count
+  claim every gap: Gap {
+    result.has(gap)
+      == (gap.first > 0 and gap.end < densities.size and has_dense_sides(gap, densities))
+  }
+
+  claim every later in 0..result.size {
+    every earlier in 0..later { result[earlier].end < result[later].first }
+  }
+
   var found = List<Gap>(), after_ice = 0
   for lane, density in densities {
     invariant 0 <= after_ice <= lane and (after_ice == 0 or densities[after_ice - 1] >= 50)
@@ -96,6 +117,34 @@ pub fn find(densities: [Int]) -> List<Gap> {
   }
 
   found
+}
+
+fn outside_the_rings(densities: [Int]) -> Gap? {
+  require densities.size <= lane_count
+  claim every gap: Gap {
+    (result == gap)
+      == (gap.first > 0 and gap.end < densities.size and has_faint_outer_side(gap, densities))
+  }
+
+  first = 1 + try densities.find_last_where(density => density >= thin_percent)
+  dip = first + try densities[first..].find_where(density => density < dip_percent)
+  densest = try densities[dip..].max()
+  if densest < faint_percent { return none }
+  Gap { first, end: dip + try densities[dip..].find(densest) }
+}
+
+fn inside_the_rings(densities: [Int]) -> Gap? {
+  require densities.size <= lane_count
+  claim every gap: Gap {
+    (result == gap)
+      == (gap.first > 0 and gap.end < densities.size and has_faint_inner_side(gap, densities))
+  }
+
+  end = try densities.find_where(density => density >= thin_percent)
+  dip = try densities[..end].find_last_where(density => density < dip_percent)
+  densest = try densities[..dip].max()
+  if densest < faint_percent { return none }
+  Gap { first: 1 + try densities[..dip].find_last_where(density => density == densest), end }
 }
 
 fn Gap.distance_to(self, km: Km) -> Int { max(0, max(@inner() - km, km - @outer())) }
