@@ -111,3 +111,28 @@ test "a faint ring closes a gap on the planet's side too, if there's dense ice o
     == "Probably Pan. In the gap from 72,000 to 120,000 km, Pan has its own orbit."
   expect gaps.find(rings_of([(70_000, 72_000, 30), (120_000, 180_000, 49)])).is_empty()
 }
+
+// What the visitor is told of the gap that Janus opens in "Keep time".
+fn answer_among(moons: [Moon]) -> Text {
+  answer(116_000, rings_of([(84_000, 111_000, 100), (121_000, 180_000, 100)]), moons)
+}
+
+test "a speck of a moon doesn't take the credit from a heavy one" {
+  janus = Moon { name: :janus, orbit: 75_000, mass: 1500 }
+  pan = Moon { name: :pan, orbit: 187_000, mass: each(1, 1000) }
+  expect answer_among([janus, pan])
+    == "Probably Janus. In the gap from 111,000 to 121,000 km, ice goes round once while Janus goes round twice."
+  expect answer_among([janus, Moon { ..pan, mass: 1500 }])
+    == "Probably Pan. In the gap from 111,000 to 121,000 km, ice goes round twice while Pan goes round once."
+}
+
+test "a moon at 5:3 needs over ten times the mass of one at 1:2, and one in the gap beats both" {
+  janus = Moon { name: :janus, orbit: 75_000, mass: 100 }
+  rival = Moon { name: :mimas, orbit: 163_000, mass: 1500 }
+  expect answer_among([janus, Moon { ..rival, mass: 1000 }])
+    == "Probably Janus. In the gap from 111,000 to 121,000 km, ice goes round once while Janus goes round twice."
+  expect answer_among([janus, rival])
+    == "Probably Mimas. In the gap from 111,000 to 121,000 km, ice goes round five times while Mimas goes round three times."
+  expect answer_among([janus, rival, Moon { name: :atlas, orbit: 115_000, mass: 1 }])
+    == "Probably Atlas. In the gap from 111,000 to 121,000 km, Atlas has its own orbit."
+}
