@@ -80,14 +80,35 @@ pub spec fn is_fair(verdict: Credit?, gap: Gap, moons: [Moon]) -> Bool {
     some(credit) => any moon in moons {
       moon.name == credit.moon
         and qualifies(moon, gap, credit.ratio)
-        and every rival in moons { not has_better_case(rival, gap, credit.ratio, moon.mass) }
+        and not has_stronger_ratio(moon, gap, credit.ratio)
+        and every rival in moons { not has_better_case(rival, moon, gap, credit.ratio) }
     }
   }
 }
 
-spec fn has_better_case(rival: Moon, gap: Gap, ratio: Ratio, mass: Int) -> Bool {
-  (qualifies(rival, gap, ratio) and rival.mass > mass)
-    or any other: Ratio { qualifies(rival, gap, other) and is_stronger(other, ratio) }
+spec fn is_inside(moon: Moon, gap: Gap) -> Bool { gap.inner() <= moon.orbit <= gap.outer() }
+
+spec fn has_stronger_ratio(moon: Moon, gap: Gap, ratio: Ratio) -> Bool {
+  any other: Ratio { qualifies(moon, gap, other) and is_stronger(other, ratio) }
+}
+
+// A moon that has no small ratio in the gap has no weight.
+spec fn weight(moon: Moon, gap: Gap) -> Int {
+  if (any ratio: Ratio {
+    qualifies(moon, gap, ratio) and (ratio.ice - ratio.moon).abs() == 1
+  }) {
+    return 10 * moon.mass
+  }
+
+  if (any ratio: Ratio { qualifies(moon, gap, ratio) }) { moon.mass } else { 0 }
+}
+
+spec fn has_better_case(rival: Moon, moon: Moon, gap: Gap, ratio: Ratio) -> Bool {
+  if is_inside(moon, gap) { return is_inside(rival, gap) and rival.mass > moon.mass }
+
+  is_inside(rival, gap)
+    or weight(rival, gap) > weight(moon, gap)
+    or (weight(rival, gap) == weight(moon, gap) and has_stronger_ratio(rival, gap, ratio))
 }
 
 fn holds(gap: Gap, orbit: Orbit, ratio: Ratio) -> Bool {
@@ -137,6 +158,18 @@ pub fn explain(gap: Gap, moons: [Moon]) -> Credit? {
   // A distant moon is never blamed while another can be seen inside the gap.
   claim if (any moon in moons { gap.inner() <= moon.orbit <= gap.outer() }) {
     result is some(credit) and credit.ratio == Ratio { ice: 1, moon: 1 }
+  }
+
+  // From outside the gap, a speck is never blamed ahead of a moon that's over ten times as heavy.
+  claim if result is some(credit) {
+    any moon in moons {
+      moon.name == credit.moon
+        and (is_inside(moon, gap) or every rival in moons {
+          every ratio: Ratio {
+            not qualifies(rival, gap, ratio) or rival.mass <= 10 * moon.mass
+          }
+        })
+    }
   }
 
   prove every moon in moons {

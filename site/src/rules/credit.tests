@@ -1,3 +1,5 @@
+import random
+
 fn gap_between(inner_km: Int, outer_km: Int) -> Gap {
   Gap { first: (inner_km - 60_000) / 500, end: (outer_km - 60_000) / 500 }
 }
@@ -56,14 +58,30 @@ test "of all the ratios up to nine laps, just the small ones are credited" {
   }
 }
 
-test "the stronger ratio is credited, however light its moon is" {
+fn mass_that_weighs_100(ice: Int, laps: Int) -> moon.Mass {
+  if (ice - laps).abs() == 1 { 10 } else { 100 }
+}
+
+test "the stronger ratio is credited, until a moon with a weaker one outweighs it" {
   var pairs = Set<(Int, Int)>()
   for km in [105_250, 125_250, 150_250] {
     for weak, (weak_ice, weak_laps) in strongest_first {
       for strong, (ice, laps) in strongest_first[..weak] {
-        light = in_time_with(km, ice, laps, :pan, 1) else continue
-        heavy = in_time_with(km, weak_ice, weak_laps, :mimas, 10_000) else continue
-        expect verdict(km - 250, km + 250, [heavy, light]) == some((MoonName.pan, ice, laps))
+        first = in_time_with(km, ice, laps, :pan, mass_that_weighs_100(ice, laps)) else continue
+        mass = mass_that_weighs_100(weak_ice, weak_laps)
+        rival = in_time_with(km, weak_ice, weak_laps, :mimas, mass) else continue
+        by_first = (MoonName.pan, ice, laps)
+        by_rival = (MoonName.mimas, weak_ice, weak_laps)
+        expect verdict(km - 250, km + 250, [rival, first]) == by_first
+
+        // Nothing outweighs a moon that's inside the gap.
+        for moons in [
+          [first, Moon { ..rival, mass: mass + 1 }],
+          [Moon { ..rival, mass: 10_000 }, Moon { ..first, mass: 1 }],
+        ] {
+          expect verdict(km - 250, km + 250, moons) == if ice == laps { by_first } else { by_rival }
+        }
+
         pairs.add((strong, weak))
       }
     }
@@ -71,6 +89,39 @@ test "the stronger ratio is credited, however light its moon is" {
 
   // No two orbits are far enough apart for 3:1 to meet 1:2 or 1:3, or for 2:1 to meet 1:3.
   expect pairs.size == 13 * 12 / 2 - 3
+}
+
+// README.md's rule, done slowly. Of moons that are equal in every way, the first is credited.
+fn expected_verdict(inner_km: Int, outer_km: Int, moons: [Moon]) -> (MoonName, Int, Int)? {
+  var best: (MoonName, Int, Int)? = none, best_weight = 0
+  for (ice, laps) in strongest_first {
+    for suspect in moons {
+      time = laps.pow(2) * suspect.orbit.pow(3)
+      if time < ice.pow(2) * inner_km.pow(3) or time > ice.pow(2) * outer_km.pow(3) { continue }
+      weighs = suspect.mass * if (ice - laps).abs() == 1 { 10 } else { 1 }
+      if weighs > best_weight { (best, best_weight) = ((suspect.name, ice, laps), weighs) }
+    }
+
+    if ice == laps and best is not none { break }
+  }
+
+  best
+}
+
+// Wide gaps hold several ratios of one moon, and these masses often tie.
+test "the right moon and ratio are credited, among any moons" (seed: u32) {
+  var rng = random.new(seed)
+  for _ in 0..50 {
+    inner_km = 61_000 + 500 * rng.below(400)
+    outer_km = inner_km + 500 * (1 + rng.below(60))
+    moons = List.filled_by(rng.below(9), at => Moon {
+      name: MoonName.all[at],
+      orbit: 72_000 + 100 * rng.below(1481),
+      mass: [1, 9, 10, 11, 100, 10_000][rng.below(6)],
+    })
+
+    expect verdict(inner_km, outer_km, moons) == expected_verdict(inner_km, outer_km, moons)
+  }
 }
 
 test "the main resonances are marked where they fall on the strip" {
