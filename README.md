@@ -14,7 +14,7 @@ A hundred thousand chunks of ice circle a planet. Drop small moons among them, a
 ## Questions for the owner
 
 1. **Should a touch in the picture go by the dark space that's seen?** It goes by the sizes of orbits. Where those are oval, as in "Keep time" and "A giant", bright ice can cross a gap's outline, and a touch on dark space can get a neighbor's answer.
-2. **Should a moon be credited with a gap that it didn't make?** One that's just been dropped into an old gap is, ahead of the distant moon that opened it. And a tiny moon with a stronger ratio beats a giant. The alternative is to weigh each moon's pull, and how long it has been there.
+2. **Should a moon be credited with a gap that it didn't make?** One that's just been dropped into an old gap is, ahead of the distant moon that opened it.
 3. **Do 4:1 and 5:2 count as small, and should a near miss count?** Neither does. So even with one moon, many narrow gaps are unexplained, and some become so as they drift off their ratio.
 4. **Should the moons outlast a reload, and should starting over ask first?** Both discard them at once, which suits the next visitor but not a slip of the hand.
 
@@ -29,7 +29,7 @@ The brief left these open, so they were decided here:
 - A faint ring can close a gap too. Go outward from the outermost lane of 50% or more, to the first lane under 10%. Take the densest lane beyond that, the nearest of equals. If it has 20% or more, the lanes between it and that outermost lane are one gap. The same holds going inward from the innermost lane of 50% or more. A shallower dip or a fainter ring doesn't count, and with no lane of 50% there's no gap.
 - A mouse may miss a gap by three pixels, and a finger by nine. "Next gap" goes outward from the touched gap, and otherwise starts at the innermost.
 - A ratio is small if neither number is over five and they differ by at most two.
-- If several moons qualify, one inside the gap comes first, then the stronger ratio, then the heavier moon. It's a suggestion, since a moon that has just been dropped into an old gap is credited too.
+- If several moons qualify, one inside the gap comes first, the heaviest if there are several. Otherwise the greatest weight wins. A moon's weight is ten times its mass if it has a ratio there whose numbers differ by one, and otherwise just its mass. The stronger ratio settles equal weights, and a moon that has several is credited by its strongest. It's a suggestion, since a moon that has just been dropped into an old gap is credited too.
 - From the strongest, the ratios of the ice's laps to the moon's are 1:1, 2:1, 1:2, 3:2, 2:3, 4:3, 3:4, 5:4, 4:5, 5:3, 3:5, 3:1 and 1:3. So those whose numbers differ by one come first, from the simplest, and then those that differ by two, from the nearest to the moon. This order is a convention, and isn't worked out from the moon's pull.
 - Ice has escaped once it's seven planet radii out, at 420,000 km. Lanes and collisions reach that far, but the strip stops at 228,000 km, so a gap can run off its end.
 - A shattered moon's ice counts as in the rings at once, and the next moon of its name starts with none.
@@ -52,7 +52,8 @@ The brief left these open, so they were decided here:
 - From 60,000 to 420,000 km, it finds a gap exactly when there's one in reach, faint-sided or not, and then the nearest. Otherwise it finds the density of the lane that was touched.
 - No two gaps overlap. Every lane of a gap is under 50%, and the lanes on both sides of it have 20% or more.
 - That gap is credited exactly when, by Kepler's third law, it holds an orbit in a small ratio to one of the moons. At 1:1, that's the moon's own orbit.
-- The credited ratio is small, and is one that the credited moon has in that gap. No moon has a stronger ratio there, or the same one and more mass.
+- The credited ratio is small, and is the strongest that the credited moon has in that gap.
+- If there are moons inside the gap, the heaviest of them is credited. Otherwise no moon that qualifies has a greater weight, or the same weight and a stronger ratio. So none of them is over ten times as heavy.
 
 The proofs trust the GPU and the browser, and cover calls that return. They begin at the number that each chunk reports, since the prover doesn't follow a GPU's loops over floats. They end at the figures and the finding, before the page puts those into words. That only one count is under way at a time is up to the page, and isn't proved.
 

@@ -28,6 +28,8 @@ pub const ratios: [Ratio; _] = [
   Ratio { ice: 1, moon: 3 },
 ]
 
+type Rank = Int where 0 <= it < ratios.size
+
 claim every ratio in ratios { is_small(ratio) }
 claim every rank in 1..ratios.size { is_stronger(ratios[rank - 1], ratios[rank]) }
 
@@ -138,8 +140,32 @@ proof fn nothing_stronger_is_left(moon: Moon, gap: Gap, rank: Int) {
   }
 }
 
-// Credits the gap by the strongest ratio that it holds, and to the heaviest moon if several have
-// that ratio there. Returns none if the gap is unexplained.
+// A moon that qualifies. `rank` is the place in `ratios` of the strongest that it has in the gap.
+data Suspect { moon: Moon, rank: Rank }
+
+fn Suspect.of(moon: Moon, gap: Gap) -> Suspect? {
+  claim match result {
+    none => every ratio: Ratio { not qualifies(moon, gap, ratio) }
+    some(suspect) => identical(suspect.moon, moon)
+      and qualifies(moon, gap, ratios[suspect.rank])
+      and not has_stronger_ratio(moon, gap, ratios[suspect.rank])
+      and is_inside(moon, gap) == (suspect.rank == 0)
+      and suspect.weighs() == if suspect.rank == 0 { moon.mass } else { weight(moon, gap) }
+  }
+
+  proof one_to_one_is_the_orbit_itself(gap, moon.orbit)
+  rank = try ratios.find_where(ratio => holds(gap, moon.orbit, ratio))
+  proof nothing_stronger_is_left(moon, gap, rank)
+  Suspect { moon, rank }
+}
+
+fn Suspect.weighs(self) -> Int {
+  Ratio { ice, moon } = ratios[@rank]
+  if (ice - moon).abs() == 1 { 10 * @moon.mass } else { @moon.mass }
+}
+
+// Credits the heaviest moon that's inside the gap, or else the one with the greatest weight, or of
+// equal weights the one with the strongest ratio. Returns none if the gap is unexplained.
 pub fn explain(gap: Gap, moons: [Moon]) -> Credit? {
   claim is_fair(result, gap, moons)
   claim if result is some(credit) {
@@ -178,26 +204,9 @@ pub fn explain(gap: Gap, moons: [Moon]) -> Credit? {
     one_to_one_is_the_orbit_itself(gap, moon.orbit)
   }
 
-  for rank, ratio in ratios {
-    invariant every stronger in ratios[..rank] {
-      every moon in moons { not keeps_time(gap, moon.orbit, stronger.ice, stronger.moon) }
-    }
-
-    invariant rank == 0 or every moon in moons { not keeps_time(gap, moon.orbit, 1, 1) }
-
-    prove every moon in moons {
-      every other: Ratio {
-        not (qualifies(moon, gap, other) and is_stronger(other, ratio))
-      }
-    } by {
-      nothing_stronger_is_left(moon, gap, rank)
-    }
-
-    suspects = moons.filter(moon => holds(gap, moon.orbit, ratio))
-    if suspects.max_by(moon => moon.mass) is some(moon) { return Credit { moon: moon.name, ratio } }
-  }
-
-  none
+  suspects = moons.filter_map(moon => Suspect.of(moon, gap))
+  best = try suspects.max_by(suspect => (suspect.rank == 0, suspect.weighs(), -suspect.rank))
+  Credit { moon: best.moon.name, ratio: ratios[best.rank] }
 }
 
 // The ratios that are worth marking for a visitor, each with its distance from the planet.
