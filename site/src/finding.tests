@@ -136,3 +136,9 @@ test "a moon at 5:3 needs over ten times the mass of one at 1:2, and one in the 
   expect answer_among([janus, rival, Moon { name: :atlas, orbit: 115_000, mass: 1 }])
     == "Probably Atlas. In the gap from 111,000 to 121,000 km, Atlas has its own orbit."
 }
+
+test "a gap at seven laps to Pan's six is unexplained, and only a small ratio is denied" {
+  pan = Moon { name: :pan, orbit: 133_500, mass: 40 }
+  expect answer(120_000, rings_of([(84_000, 119_000, 100), (121_000, 180_000, 100)]), [pan])
+    == "Unexplained. In the gap from 119,000 to 121,000 km, no orbit keeps time with a moon's in a small ratio, such as 2:1 or 5:3."
+}
