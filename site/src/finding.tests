@@ -42,6 +42,34 @@ test evidence_at {
   160_000, 86_900  => "no orbit keeps time with a moon's."
 }
 
+// What's said of a gap in which the ice makes `ice` laps to the moon's `laps`, if there can be one.
+fn evidence_in_time(ice: Int, laps: Int) -> Text? {
+  km = if ice > laps { 100_000 } else { 200_000 }
+  orbit = F64(km) * (F64(ice) / F64(laps)).pow(2.0 / 3.0)
+  evidence_at(km, try moon.Orbit.of(orbit.round().to_int_clamped()))
+}
+
+test "ice that keeps time with a moon is never said not to, unless the words limit the ratio" {
+  var examples = Set<Text>()
+  for ice in 1..=9 {
+    for laps in 1..=9 {
+      words = evidence_in_time(ice, laps) else continue
+      if words.contains("Mimas") { continue }
+      expect words.contains("in a small ratio")
+      for word in words.replace(".", "").words() {
+        if word.has(':') { examples.add(word) }
+      }
+    }
+  }
+
+  // Each ratio that's given as an example of a small one would have been credited.
+  expect not examples.is_empty()
+  for example in examples {
+    [ice, laps] = example.split(':').list().filter_map(n => n.to_int()) else panic("not a ratio")
+    expect (evidence_in_time(ice, laps) else "").contains("while Mimas goes round")
+  }
+}
+
 test "the visitor is told the name of the moon that was credited" {
   for name in names.MoonName.all {
     expect words_at(117_000, [Moon { name, orbit: 119_000, mass: 1 }]).lower_ascii()
