@@ -62,7 +62,8 @@ pub fn Finding.reason(self) -> Text {
 }
 
 fn evidence(found: Credit?) -> Text {
-  Credit { moon, ratio } = found else return "no orbit keeps time with a moon's"
+  Credit { moon, ratio } =
+    found else return "no orbit keeps time with a moon's in a small ratio, such as 2:1 or 5:3"
   if ratio.ice == ratio.moon { return "{moon.title} has its own orbit" }
   "ice goes round {times(ratio.ice)} while {moon.title} goes round {times(ratio.moon)}"
 }

@@ -38,8 +38,8 @@ test evidence_at {
   100_000, 208_000 => "ice goes round three times while Mimas goes round once."
   160_000, 76_900  => "ice goes round once while Mimas goes round three times."
   // These are 5:2 and 2:5, which aren't small.
-  100_000, 184_200 => "no orbit keeps time with a moon's."
-  160_000, 86_900  => "no orbit keeps time with a moon's."
+  100_000, 184_200 => "no orbit keeps time with a moon's in a small ratio, such as 2:1 or 5:3."
+  160_000, 86_900  => "no orbit keeps time with a moon's in a small ratio, such as 2:1 or 5:3."
 }
 
 // What's said of a gap in which the ice makes `ice` laps to the moon's `laps`, if there can be one.
@@ -84,7 +84,7 @@ test "a gap is explained by the moon that's in it" {
 
 test "a moon just outside a gap doesn't explain it" {
   expect words_at(117_000, [Moon { ..mimas, orbit: 120_100 }])
-    == "Unexplained. In the gap from 116,000 to 120,000 km, no orbit keeps time with a moon's."
+    == "Unexplained. In the gap from 116,000 to 120,000 km, no orbit keeps time with a moon's in a small ratio, such as 2:1 or 5:3."
 }
 
 test "ice isn't a gap, even where it keeps time with a moon" {

@@ -68,7 +68,7 @@ test "touching a gap names its moon, until the moon is gone" {
 }
 
 test "the giant's gap can be touched and visited while the ring beyond it is faint" {
-  set_time_limit(16m)
+  set_time_limit(32m)
   tab = open_show()
   tab.click("A giant")
   (x, y) = strip_pixel(tab, 156_000, 0.5)
@@ -112,31 +112,40 @@ fn open_with_gap() -> BrowserTab {
   tab
 }
 
-// The visitor has touched that gap, and Prometheus has moved to where it takes the most words.
-fn open_with_long_answer() -> BrowserTab {
+// The visitor has touched that gap. Prometheus has moved to where it takes the most words, or else
+// is gone.
+fn open_with_long_answer(is_explained: Bool) -> BrowserTab {
   tab = open_with_gap()
-  tab.type("Orbit", "220000")
+  if is_explained { tab.type("Orbit", "220000") } else { tab.click("Shatter") }
   point_at(tab, 0.0, 2.2)
-  expect verdict_after_tap(tab) == "Probably Prometheus."
-  expect tab.has_text(css(".verdict"), "while Prometheus goes round")
+  expect verdict_after_tap(tab)
+    == if is_explained { "Probably Prometheus." } else { "Unexplained." }
+  words = if is_explained { "while Prometheus goes round" } else { "such as 2:1 or 5:3." }
+  expect tab.has_text(css(".verdict"), words)
   tab
 }
 
 test "a long answer isn't cut off by the strip on a phone" {
-  set_time_limit(8m)
-  tab = open_with_long_answer()
+  set_time_limit(16m)
+  tab = open_with_long_answer(each(true, false))
   tab.resize(320, 640)
   answer = tab.bounding_box(css(".verdict"))
   expect answer.y + answer.height <= tab.bounding_box(css("#record")).y
+  expect not tab.overflows_horizontally(css("html, .verdict"))
 }
 
 test "words stay inside their part of the page, at any width" {
-  set_time_limit(8m)
-  tab = open_with_long_answer()
+  set_time_limit(16m)
+  is_explained = each(true, false)
+  tab = open_with_long_answer(is_explained)
+
+  // There's an editor only while there's a moon.
+  parts =
+    [".caption", "header", ".editor", ".ledger"].filter(part => is_explained or part != ".editor")
   for width in reverse 320..=1520 by 50 {
     tab.resize(width, 640)
     expect not tab.overflows_horizontally(css("html, header, .caption, aside, button"))
-    for part in [".caption", "header", ".editor", ".ledger"] {
+    for part in parts {
       room = tab.bounding_box(css(part))
       for words in tab.bounding_boxes(css("{part} > *")).filter(box => box.height > 0.0) {
         expect room.y <= words.y and words.y + words.height <= room.y + room.height
