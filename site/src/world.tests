@@ -85,6 +85,21 @@ test "a count that was begun before a shattering isn't given to the next moon of
   expect world.census.on_moon(:pan) == 0 and world.census.in_rings() == 100_000
 }
 
+test "a count from before a shattering is dropped, though another has been begun since" {
+  var world = World([Moon { ..pan, name: :tethys }])
+  world.advance(2.0)
+  first = Census.of(world.begin_count().items())
+  expect first.on_moon(:tethys) > 100
+
+  world.shatter(:tethys)
+  second = Census.of(world.begin_count().items())
+  world.finish_count(first)
+  expect world.census.on_moons() == 0 and world.census != second
+
+  world.finish_count(second)
+  expect world.census == second
+}
+
 test "there's a spare moon wherever the first seven are" (kms: [Orbit; 7]) {
   world = World(List.filled_by(7, at => Moon { name: MoonName.all[at], orbit: kms[at], mass: 1 }))
   expect world.spare_moon(20)?.name == :tethys
