@@ -107,7 +107,16 @@ test "there's a spare moon wherever the first seven are" (kms: [Orbit; 7]) {
 
 // With only two names, steps often meet the same moon.
 type Few = MoonName where it is :pan | :tethys
-type Step = put(Few, Orbit) | lift(Few?) | shatter(Few) | pass_time | survey | start_over(Few?)
+
+type Step =
+  | put(Few, Orbit)
+  | lift(Few?)
+  | shatter(Few)
+  | pass_time
+  | begin_count
+  | finish_count(which: u8)
+  | start_over(Few?)
+
 type Steps = List<Step> where it.size <= 24
 
 // The chunks' own fates, which no proof reaches.
@@ -116,9 +125,11 @@ fn chunks_on(world: World, name: MoonName) -> Int {
 }
 
 // `held` is the ice on each moon that exists, and `shown` is what the visitor has been told of it.
+// Any count that's been begun may come back, and `to_show` has what each should show, if it's
+// fresh.
 fn follow(steps: [Step]) {
   var world = World(), held = Map<MoonName, Int>(), shown = Map<MoonName, Int>()
-  var under_way: Census? = none, to_show: Map<MoonName, Int>? = none
+  var begun = List<Census>(), to_show = Map<Int, Map<MoonName, Int>>()
   for step in steps {
     match step {
       :put(name, orbit) => {
@@ -129,7 +140,7 @@ fn follow(steps: [Step]) {
       :shatter(name) => {
         world.shatter(name)
         _ = shown.swap_remove(name)
-        if held.swap_remove(name) is not none { to_show = none }
+        if held.swap_remove(name) is not none { to_show = Map() }
       }
       :pass_time => {
         world.advance(0.1)
@@ -137,16 +148,21 @@ fn follow(steps: [Step]) {
           held[name] = max(held.get(name) else 0, chunks_on(world, name))
         }
       }
-      :survey => if under_way.take() is some(counted) {
-        world.finish_count(counted)
-        shown = to_show.take() else shown
-      } else {
-        (under_way, to_show) = (Census.of(world.begin_count().items()), held)
+      :begin_count => {
+        to_show[begun.size] = held
+        begun.push(Census.of(world.begin_count().items()))
+      }
+      :finish_count(which) => if not begun.is_empty() {
+        (at, before) = (Int(which) % begun.size, copy world.census)
+        world.finish_count(begun[at])
+        expect world.census == if to_show.has(at) { begun[at] } else { before }
+        shown = to_show.get(at) else shown
+        to_show.retain((other, _) => other > at)
       }
       :start_over(first) => {
         names: List<MoonName> = if first is some(name) { [name] } else { [] }
         world = World(names.map(name => Moon { ..pan, name }))
-        (held, shown, to_show) = (Map.of(names, name => (name, 0)), Map(), none)
+        (held, shown, to_show) = (Map.of(names, name => (name, 0)), Map(), Map())
       }
     }
 
@@ -162,13 +178,32 @@ fn follow(steps: [Step]) {
 
 test "a moon holds just the ice that it gathered, whatever the visitor does" (steps: Steps) {
   set_time_limit(8m)
-  both_have_ice: List<Step> = [:put(:pan, 100_000), :put(:tethys, 150_000), :pass_time, :survey]
+  both_have_ice: List<Step> = [
+    :put(:pan, 100_000), :put(:tethys, 150_000), :pass_time, :begin_count,
+  ]
   follow(both_have_ice + steps)
 }
 
 test "a moon that's shattered while it's lifted gives its ice back" {
   follow([
-    :put(:pan, 100_000), :pass_time, :survey, :survey, :lift(:pan), :survey, :shatter(:pan),
-    :put(:pan, 100_000), :survey, :lift(none), :pass_time, :survey, :survey,
+    :put(:pan, 100_000), :pass_time, :begin_count, :finish_count(0), :lift(:pan), :begin_count,
+    :shatter(:pan), :put(:pan, 100_000), :finish_count(1), :lift(none), :pass_time, :begin_count,
+    :finish_count(2),
   ])
+}
+
+test "two counts come back in either order, whatever was done between their beginnings" {
+  set_time_limit(2m)
+  between: List<Step> = each(
+    [],
+    [:shatter(:pan)],
+    [:shatter(:pan), :put(:pan, 150_000)],
+    [:start_over(none)],
+    [:start_over(:pan)],
+  )
+
+  (one, other): (u8, u8) = each((0, 1), (1, 0))
+  before: List<Step> = [:put(:pan, 100_000), :pass_time, :begin_count]
+  after: List<Step> = [:pass_time, :begin_count, :finish_count(one), :finish_count(other)]
+  follow(before + between + after)
 }
