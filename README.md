@@ -33,6 +33,7 @@ The brief left these open, so they were decided here:
 - From the strongest, the ratios of the ice's laps to the moon's are 1:1, 2:1, 1:2, 3:2, 2:3, 4:3, 3:4, 5:4, 4:5, 5:3, 3:5, 3:1 and 1:3. So those whose numbers differ by one come first, from the simplest, and then those that differ by two, from the nearest to the moon. This order is a convention, and isn't worked out from the moon's pull.
 - Ice has escaped once it's seven planet radii out, at 420,000 km. Lanes and collisions reach that far, but the strip stops at 228,000 km, so a gap can run off its end.
 - A shattered moon's ice counts as in the rings at once, and the next moon of its name starts with none.
+- A count that was begun before a moon was shattered is never taken, so the figures and the gaps wait for the next. The strip still records its densities, at the time when it was begun.
 - Shattering a moon while it's being dragged ends the drag, and so does starting over.
 - A ride follows its moon to a new orbit, or into a new experiment that has a moon of its name.
 - The strip gains four rows a second, and on a slow GPU one count fills several. It stands still during a pause, and whenever there's no frame for over two seconds, as in a hidden tab.
@@ -45,7 +46,7 @@ The brief left these open, so they were decided here:
 **The moons.** These hold after any order of putting, lifting, shattering, reusing a name, counting and starting over:
 - All ice that's counted as on moons is on a moon that exists, and the moons' own counts add up to that figure. For a fresh count from the GPU, this rests on the check below.
 - Shattering removes just that moon, and moves just its count to the rings. Putting a moon down changes no count. Neither changes any other moon, and a new disk has just the moons that it was given, if their names differ.
-- A count that's been begun is taken when it comes back, unless a moon was shattered or the disk replaced in between. Time alone changes no count.
+- However many counts are under way, each is taken when it comes back, unless a moon has since been shattered, the disk replaced, or that count or a later one taken. Then it's dropped, and changes no figure. Time alone changes no count.
 - There are at most eight, each with its own name, and there's a spare one until there are eight. Time changes no moon's orbit or mass.
 
 **A touch,** given the densities and the moons:
@@ -55,7 +56,7 @@ The brief left these open, so they were decided here:
 - The credited ratio is small, and is the strongest that the credited moon has in that gap.
 - If there are moons inside the gap, the heaviest of them is credited. Otherwise no moon that qualifies has a greater weight, or the same weight and a stronger ratio. So none of them is over ten times as heavy.
 
-The proofs trust the GPU and the browser, and cover calls that return. They begin at the number that each chunk reports, since the prover doesn't follow a GPU's loops over floats. They end at the figures and the finding, before the page puts those into words. That only one count is under way at a time is up to the page, and isn't proved.
+The proofs trust the GPU and the browser, and cover calls that return. They begin at the number that each chunk reports, since the prover doesn't follow a GPU's loops over floats. They end at the figures and the finding, before the page puts those into words. Disks are told apart by their numbers, and that the page never begins that numbering again isn't proved.
 
 ## What's checked as it runs
 
@@ -65,7 +66,7 @@ A count from the GPU that has ice on a moon that doesn't exist is never shown. I
 
 - All of the motion: that orbits are stable, moons kick ice aside, collisions calm it, a moon clears a gap, shepherds herd a band, a resonance opens a gap, and the family and the giant carve theirs.
 - Just where a chunk lands, falls or escapes, and that it reports this, or else its right lane. Wherever it can stay, it's counted and can collide.
-- That the chunks themselves are only ever on moons that exist, and that a shattered moon gives back just its own. This is tried on generated orders of the visitor's steps, with counts that come back late.
+- That the chunks themselves are only ever on moons that exist, and that a shattered moon gives back just its own. This is tried on generated orders of the visitor's steps, with several counts under way that come back late and in any order.
 - The sentence for each ratio and each moon's name.
 - The strip: that its rows stay in order as they wrap, and that a gap reaches each label when it's that old, even with slow frames or late counts.
 - The page, in a browser with a software GPU: its figures and sentences, the place and the moons that it asks about, its controls, by pointer and by keyboard, two people using them at once, its layout at many widths, a lost GPU, and pixels of the planet, ice, moons, guides and strip.
@@ -82,7 +83,7 @@ It's written in Stet, in site/src.
 
 | | |
 |-|-|
-| rules/ | The census, the gaps and the credit, in whole numbers, with their claims |
+| rules/ | The census, which counts are fresh, the gaps and the credit, in whole numbers, with their claims |
 | motion/ | Gravity and collisions, on the GPU |
 | world.stet, scenes.stet, finding.stet | The world and its latest count, the experiments, and the answer to a touch, with the claims about moons and touches |
 | picture/ | The shaders |

@@ -2,10 +2,15 @@
 import ./rules/census { Census }
 import ./rules/credit
 import ./rules/gaps
-import ./world { World }
+import ./world { Disks, World }
+
+fn start(scene: Scene) -> World {
+  var disks = Disks()
+  disks.start(scene.moons())
+}
 
 fn densities_after(scene: Scene, time: F64) -> List<Int> {
-  var world = World(scene.moons())
+  var world = start(scene)
   world.advance(time)
   Census.of(world.ice.roll_call().items()).densities()
 }
@@ -54,7 +59,7 @@ test "a giant is credited with its gap while the ring beyond it is faint" {
   set_time_limit(8m)
 
   // At 1×, a second is 2.5 of the world's time. So this looks each second from 28 to 42.
-  var world = World(Scene.giant.moons())
+  var world = start(:giant)
   world.advance(70.0)
   for _ in 28..=42 {
     densities = Census.of(world.ice.roll_call().items()).densities()

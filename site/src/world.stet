@@ -5,6 +5,7 @@ import ./motion/body { Body }
 import ./motion/ice { Ice }
 import ./motion/orbits
 import ./rules/census { Census, Code }
+import ./rules/counting { Counting, Stamp }
 import ./rules/moon { Mass, Moon, Orbit }
 import ./rules/names { MoonName }
 
@@ -20,7 +21,7 @@ pub type World {
   pub readonly time: F64 = 0.0,
   pub lifted: MoonName? = none,
   pub readonly census: Census = Census.of_new_disk(),
-  is_counting: Bool = false,
+  counting: Counting,
 }
   claim @moons.all_distinct(moon => moon.name)
   claim has_ice_only_on(@census, @moons)
@@ -54,11 +55,25 @@ pub proof fn there_are_at_most_eight_moons(world: World) {
   pigeonhole(world.moons, moon => moon.name, MoonName.all)
 }
 
-pub fn World.new(moons: [Moon] = []) -> World {
-  claim result.census.in_rings() == 100_000 and not result.is_counting
+// Other modules get each World from here, so that a count of one disk can't pass for another's.
+pub type Disks { pub readonly started: Int }
+
+pub fn Disks.new() -> Disks { Disks { started: 0 } }
+
+pub fn Disks.start(edit self, moons: [Moon]) -> World {
+  claim @started == old @started + 1 and result.counting.disk == @started
+  claim result.census.in_rings() == 100_000
   claim if moons.all_distinct(moon => moon.name) { identical(result.moons[..], moons) }
 
-  var world = World { ice: Ice.smooth_disk() }
+  @started += 1
+  World(moons, disk: @started)
+}
+
+fn World.new(moons: [Moon] = [], disk: Int = 0) -> World {
+  claim result.census.in_rings() == 100_000 and result.counting == Counting(disk)
+  claim if moons.all_distinct(moon => moon.name) { identical(result.moons[..], moons) }
+
+  var world = World { ice: Ice.smooth_disk(), counting: Counting(disk) }
   for at, moon in moons {
     invariant if moons.all_distinct(other => other.name) { identical(world.moons[..], moons[..at]) }
 
@@ -136,7 +151,7 @@ pub fn World.put(edit self, moon: Moon) {
   claim every name: MoonName { @has(name) == (name == moon.name or (old self).has(name)) }
   claim any placed in @moons { identical(placed, moon) }
   claim keeps_all_but(moon.name, old @moons, @moons)
-  claim @census == old @census and @is_counting == old @is_counting
+  claim @census == old @census and @counting == old @counting
 
   if @moons.find_where(other => other.name == moon.name) is some(index) {
     @moons[index] = moon
@@ -149,7 +164,11 @@ pub fn World.put(edit self, moon: Moon) {
 pub fn World.shatter(edit self, name: MoonName) {
   claim every other: MoonName { @has(other) == (other != name and (old self).has(other)) }
   claim keeps_all_but(name, old @moons, @moons)
-  claim @is_counting == (old @is_counting and not (old self).has(name))
+  claim counting.goes_on(old @counting, @counting)
+  claim every stamp: Stamp {
+    @counting.awaits(stamp) == ((old @counting).awaits(stamp) and not (old self).has(name))
+  }
+
   claim @census.in_rings() == old @census.in_rings() + old @census.on_moon(name)
   claim @census.fallen == old @census.fallen and @census.escaped == old @census.escaped
   claim every moon in @moons {
@@ -159,29 +178,47 @@ pub fn World.shatter(edit self, name: MoonName) {
   index = @moons.find_where(moon => moon.name == name) else return
   @ice.spill(Body.of(@moons.remove(index)))
   @census = @census.after_spill(name)
-  @is_counting = false
+  @counting.drop_all()
 }
 
-// The GPU takes a while to answer, so a count has two parts. Only one may be under way at a time.
-pub fn World.begin_count(edit self) -> gpu.Buffer<Code> {
-  claim @is_counting and @census == old @census and identical(@moons, old @moons)
+// The GPU takes a while to answer, so a count is begun, read and then finished. Its stamp is
+// private and goes with it, so other modules can't put a fresh stamp on stale figures.
+pub type Count { stamp: Stamp, codes: gpu.Buffer<Code> }
+pub type Counted { stamp: Stamp, pub readonly census: Census }
 
-  @is_counting = true
-  @ice.roll_call()
+pub fn World.begin_count(edit self) -> Count {
+  claim @census == old @census and identical(@moons, old @moons)
+  claim counting.goes_on(old @counting, @counting) and not (old @counting).has_issued(result.stamp)
+  claim every stamp: Stamp {
+    @counting.awaits(stamp) == (stamp == result.stamp or (old @counting).awaits(stamp))
+  }
+
+  Count { stamp: @counting.begin(), codes: @ice.roll_call() }
 }
 
-// A count is dropped if it was begun on another disk, or before a moon was shattered.
-pub fn World.finish_count(edit self, take counted: Census) {
-  claim @census == if old @is_counting { counted } else { old @census }
-  claim not @is_counting and identical(@moons, old @moons)
+pub fn Count.read(self) -> Counted {
+  claim result.stamp == @stamp
 
-  if not @is_counting { return }
-  if MoonName.all.any(name => counted.on_moon(name) > 0 and not @has(name)) {
+  Counted { stamp: @stamp, census: Census.of(await @codes.read()) }
+}
+
+// A count is dropped if it was begun on another disk, before a moon was shattered, or before one
+// that has been taken.
+pub fn World.finish_count(edit self, counted: Counted) {
+  spec is_fresh = (old @counting).awaits(counted.stamp)
+  claim @census == if is_fresh { counted.census } else { old @census }
+  claim identical(@moons, old @moons) and counting.goes_on(old @counting, @counting)
+  claim every stamp: Stamp {
+    @counting.awaits(stamp)
+      == ((old @counting).awaits(stamp) and (not is_fresh or stamp.number > counted.stamp.number))
+  }
+
+  if not @counting.finish(counted.stamp) { return }
+  if MoonName.all.any(name => counted.census.on_moon(name) > 0 and not @has(name)) {
     panic("the GPU reported ice on a moon that doesn't exist")
   }
 
-  @census = counted
-  @is_counting = false
+  @census = counted.census
 }
 
 spec fn only_turned(before: [Moon], after: [Moon]) -> Bool {
@@ -192,7 +229,7 @@ spec fn only_turned(before: [Moon], after: [Moon]) -> Bool {
 
 pub fn World.advance(edit self, time: F64) {
   claim only_turned(old @moons, @moons)
-  claim @census == old @census and @is_counting == old @is_counting
+  claim @census == old @census and @counting == old @counting
 
   steps = (time / longest_step).ceil().to_int_clamped()
   for _ in 0..steps { @step(time / F64(steps)) }

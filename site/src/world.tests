@@ -69,10 +69,10 @@ test "spare moons have names and orbits of their own, until there are eight" {
 }
 
 test "a count that was begun before a shattering isn't given to the next moon of that name" {
-  var world = World([pan])
+  var disks = Disks(), world = disks.start([pan])
   world.advance(2.0)
-  early = Census.of(world.begin_count().items())
-  expect early.on_moon(:pan) > 100
+  early = await world.begin_count().read()
+  expect early.census.on_moon(:pan) > 100
 
   world.shatter(:pan)
   world.put(pan)
@@ -80,7 +80,7 @@ test "a count that was begun before a shattering isn't given to the next moon of
   expect world.census.on_moon(:pan) == 0 and world.census.in_rings() == 100_000
 
   // Nor does a new disk take it.
-  world = World([pan])
+  world = disks.start([pan])
   world.finish_count(early)
   expect world.census.on_moon(:pan) == 0 and world.census.in_rings() == 100_000
 }
@@ -88,16 +88,16 @@ test "a count that was begun before a shattering isn't given to the next moon of
 test "a count from before a shattering is dropped, though another has been begun since" {
   var world = World([Moon { ..pan, name: :tethys }])
   world.advance(2.0)
-  first = Census.of(world.begin_count().items())
-  expect first.on_moon(:tethys) > 100
+  first = await world.begin_count().read()
+  expect first.census.on_moon(:tethys) > 100
 
   world.shatter(:tethys)
-  second = Census.of(world.begin_count().items())
+  second = await world.begin_count().read()
   world.finish_count(first)
-  expect world.census.on_moons() == 0 and world.census != second
+  expect world.census.on_moons() == 0 and world.census != second.census
 
   world.finish_count(second)
-  expect world.census == second
+  expect world.census == second.census
 }
 
 test "there's a spare moon wherever the first seven are" (kms: [Orbit; 7]) {
@@ -128,8 +128,9 @@ fn chunks_on(world: World, name: MoonName) -> Int {
 // Any count that's been begun may come back, and `to_show` has what each should show, if it's
 // fresh.
 fn follow(steps: [Step]) {
-  var world = World(), held = Map<MoonName, Int>(), shown = Map<MoonName, Int>()
-  var begun = List<Census>(), to_show = Map<Int, Map<MoonName, Int>>()
+  var disks = Disks(), world = disks.start([])
+  var held = Map<MoonName, Int>(), shown = Map<MoonName, Int>()
+  var begun = List<Counted>(), to_show = Map<Int, Map<MoonName, Int>>()
   for step in steps {
     match step {
       :put(name, orbit) => {
@@ -150,18 +151,18 @@ fn follow(steps: [Step]) {
       }
       :begin_count => {
         to_show[begun.size] = held
-        begun.push(Census.of(world.begin_count().items()))
+        begun.push(await world.begin_count().read())
       }
       :finish_count(which) => if not begun.is_empty() {
         (at, before) = (Int(which) % begun.size, copy world.census)
         world.finish_count(begun[at])
-        expect world.census == if to_show.has(at) { begun[at] } else { before }
+        expect world.census == if to_show.has(at) { begun[at].census } else { before }
         shown = to_show.get(at) else shown
         to_show.retain((other, _) => other > at)
       }
       :start_over(first) => {
         names: List<MoonName> = if first is some(name) { [name] } else { [] }
-        world = World(names.map(name => Moon { ..pan, name }))
+        world = disks.start(names.map(name => Moon { ..pan, name }))
         (held, shown, to_show) = (Map.of(names, name => (name, 0)), Map(), Map())
       }
     }

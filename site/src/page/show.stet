@@ -1,10 +1,9 @@
 // The state of the show: the world, and the clock that runs it.
 import gpu
-import ../rules/census { Census, Code }
 import ../rules/moon { Mass, Moon }
 import ../rules/names { MoonName, max_moons }
 import ../scenes { Scene }
-import ../world { World }
+import ../world { Count, Counted, Disks, World }
 
 // At the slowest pace, the middle of the disk goes round in about eight seconds.
 pub table Speed | title: Str | time_per_second: F64 {
@@ -14,13 +13,15 @@ pub table Speed | title: Str | time_per_second: F64 {
   fastest       | "16×"      | 40.0
 }
 
-pub var disks_started = 0
+var disks = Disks()
+
 pub var speed = Speed.slow
 pub var has_gpu: Bool? = none
 
 // The ice lives on the GPU, so there's a world only while there's one of those.
 pub var world: World? = none
 
+pub live disks_started = @disks.started
 pub live moons: List<Moon> = @world?.moons else []
 pub live orbiting_moons: List<Moon> = @world?.orbiting_moons() else []
 pub live is_full = @moons.size == max_moons
@@ -65,10 +66,7 @@ pub fn start(scene: Scene) {
   @speed = best_speed(scene)
 }
 
-fn start_disk(first_moons: [Moon]) {
-  @world = World(first_moons)
-  @disks_started += 1
-}
+fn start_disk(first_moons: [Moon]) { @world = @disks.start(first_moons) }
 
 table best_speed(scene: Scene) -> Speed {
   :smooth or :gap or :giant           => :slow
@@ -81,11 +79,11 @@ pub fn pass(seconds: F64) {
   if edit @world is some(world) { world.advance(seconds * @speed.time_per_second) }
 }
 
-pub fn begin_count() -> gpu.Buffer<Code>? {
+pub fn begin_count() -> Count? {
   if edit @world is some(world) { world.begin_count() } else { none }
 }
 
-pub fn finish_count(counted: Census) {
+pub fn finish_count(counted: Counted) {
   if edit @world is some(world) { world.finish_count(counted) }
 }
 

@@ -2,6 +2,7 @@
 import ../picture/record { Record, rows_per_second }
 import ../rules/census { Census }
 import ../rules/gaps
+import ../world { Counted }
 import ./show
 
 // Any longer between frames, and the tab was hidden or the computer was asleep.
@@ -28,9 +29,9 @@ task keep_counting {
   @record = Record()
   loop {
     began = Clock.monotonic()
-    codes = show.begin_count() else return
+    count = show.begin_count() else return
     seconds = @seconds_played
-    note(Census.of(await codes.read()), seconds)
+    note(await count.read(), seconds)
     await sleep(rest_after(Clock.monotonic() - began))
   }
 }
@@ -40,7 +41,7 @@ fn rest_after(counting: Duration) -> Duration { max(1s / rows_per_second - count
 
 expect rest_after(40ms) == 210ms and rest_after(1s) == 0s
 
-fn note(counted: Census, seconds: F64) {
-  if edit @record is some(record) { record.add(counted.densities(), seconds) }
+fn note(counted: Counted, seconds: F64) {
+  if edit @record is some(record) { record.add(counted.census.densities(), seconds) }
   show.finish_count(counted)
 }
