@@ -11,25 +11,20 @@ A hundred thousand chunks of ice circle a planet. Drop small moons among them, a
 - **Speed up time,** or start over with one of five experiments.
 - **With a keyboard,** Enter adds a moon from the tray. In the picture, the arrows pan, and + and − zoom. On the strip, the arrows ask about each orbit in turn.
 
-## Questions for the owner
-
-1. **Should a touch in the picture go by the dark space that's seen?** It goes by the sizes of orbits. Where those are oval, as in "Keep time" and "A giant", bright ice can cross a gap's outline, and a touch on dark space can get a neighbor's answer.
-2. **Should a moon be credited with a gap that it didn't make?** One that's just been dropped into an old gap is, ahead of the distant moon that opened it.
-3. **Do 4:1 and 5:2 count as small, and should a near miss count?** Neither does. So even with one moon, many narrow gaps are unexplained, and some become so as they drift off their ratio.
-4. **Should the moons outlast a reload, and should starting over ask first?** Both discard them at once, which suits the next visitor but not a slip of the hand.
-
 ## The rules
 
 **Ice in the rings, on moons, fallen and escaped always totals 100,000.**
 
 **A gap is credited to a moon only if it contains that moon's orbit, or an orbit whose period is in a small whole-number ratio to the moon's.** Otherwise it's unexplained.
 
-The brief left these open, so they were decided here:
-- A gap is a run of 500 km lanes that have under half of the starting density, with denser ice on both sides. A chunk's lane goes by the size of its orbit, which decides its period. So where orbits are very oval, a gap's circular outline only roughly matches the dark space in the picture.
+These settle what the brief left open:
+- A gap is a run of 500 km lanes that have under half of the starting density, with denser ice on both sides. A chunk's lane goes by the size of its orbit, which decides its period.
 - A faint ring can close a gap too. Go outward from the outermost lane of 50% or more, to the first lane under 10%. Take the densest lane beyond that, the nearest of equals. If it has 20% or more, the lanes between it and that outermost lane are one gap. The same holds going inward from the innermost lane of 50% or more. A shallower dip or a fainter ring doesn't count, and with no lane of 50% there's no gap.
+- A touch goes by the sizes of orbits, even where they're oval, as in "Keep time" and "A giant". There, bright ice can cross a gap's circular outline, and a touch on dark space can get a neighbor's answer.
 - A mouse may miss a gap by three pixels, and a finger by nine. "Next gap" goes outward from the touched gap, and otherwise starts at the innermost.
-- A ratio is small if neither number is over five and they differ by at most two.
-- If several moons qualify, one inside the gap comes first, the heaviest if there are several. Otherwise the greatest weight wins. A moon's weight is ten times its mass if it has a ratio there whose numbers differ by one, and otherwise just its mass. The stronger ratio settles equal weights, and a moon that has several is credited by its strongest. It's a suggestion, since a moon that has just been dropped into an old gap is credited too.
+- A ratio is small if neither number is over five and they differ by at most two. So 4:1 and 5:2 don't count, and nor does a near miss. Even with one moon, many narrow gaps are unexplained, and some become so as they drift off their ratio.
+- If several moons qualify, one inside the gap comes first, the heaviest if there are several. Otherwise the greatest weight wins. A moon's weight is ten times its mass if it has a ratio there whose numbers differ by one, and otherwise just its mass. The stronger ratio settles equal weights, and a moon that has several is credited by its strongest.
+- The answer is a suggestion, so a moon that has just been dropped into an old gap can be credited, ahead of the distant moon that opened it.
 - From the strongest, the ratios of the ice's laps to the moon's are 1:1, 2:1, 1:2, 3:2, 2:3, 4:3, 3:4, 5:4, 4:5, 5:3, 3:5, 3:1 and 1:3. So those whose numbers differ by one come first, from the simplest, and then those that differ by two, from the nearest to the moon. This order is a convention, and isn't worked out from the moon's pull.
 - Ice has escaped once it's seven planet radii out, at 420,000 km. Lanes and collisions reach that far, but the strip stops at 228,000 km, so a gap can run off its end.
 - A shattered moon's ice counts as in the rings at once, and the next moon of its name starts with none.
@@ -38,6 +33,7 @@ The brief left these open, so they were decided here:
 - A ride follows its moon to a new orbit, or into a new experiment that has a moon of its name.
 - The strip gains four rows a second, and on a slow GPU one count fills several. It stands still during a pause, and whenever there's no frame for over two seconds, as in a hidden tab.
 - If the browser takes the GPU away, the ice starts over when it's back, and the page says so. The moons and the speed are kept.
+- A reload or starting over discards the moons without asking.
 
 ## What's proved
 
@@ -51,10 +47,10 @@ The brief left these open, so they were decided here:
 
 **A touch,** given the densities and the moons:
 - From 60,000 to 420,000 km, it finds a gap exactly when there's one in reach, faint-sided or not, and then the nearest. Otherwise it finds the density of the lane that was touched.
-- No two gaps overlap. Every lane of a gap is under 50%, and the lanes on both sides of it have 20% or more.
 - That gap is credited exactly when, by Kepler's third law, it holds an orbit in a small ratio to one of the moons. At 1:1, that's the moon's own orbit.
 - The credited ratio is small, and is the strongest that the credited moon has in that gap.
 - If there are moons inside the gap, the heaviest of them is credited. Otherwise no moon that qualifies has a greater weight, or the same weight and a stronger ratio. So none of them is over ten times as heavy.
+- No two gaps overlap. Every lane of a gap is under 50%, and the lanes on both sides of it have 20% or more.
 
 The proofs trust the GPU and the browser, and cover calls that return. They begin at the number that each chunk reports, since the prover doesn't follow a GPU's loops over floats. They end at the figures and the finding, before the page puts those into words. Disks are told apart by their numbers, and that the page never begins that numbering again isn't proved.
 
@@ -64,10 +60,10 @@ A count from the GPU that has ice on a moon that doesn't exist is never shown. I
 
 ## What's only tested
 
-- All of the motion: that orbits are stable, moons kick ice aside, collisions calm it, a moon clears a gap, shepherds herd a band, a resonance opens a gap, and the family and the giant carve theirs.
+- All of the motion: that orbits are stable, moons kick ice aside, collisions calm it, a moon clears a gap, shepherds herd a band, a resonance opens a gap, and the family and the giant carve theirs. The giant's is found even while the ring beyond it is faint.
 - Just where a chunk lands, falls or escapes, and that it reports this, or else its right lane. Wherever it can stay, it's counted and can collide.
 - That the chunks themselves are only ever on moons that exist, and that a shattered moon gives back just its own. This is tried on generated orders of the visitor's steps, with several counts under way that come back late and in any order.
-- The sentence for each ratio and each moon's name.
+- The sentence for each ratio and each moon's name, and that an unexplained gap is only said to have no small ratio.
 - The strip: that its rows stay in order as they wrap, and that a gap reaches each label when it's that old, even with slow frames or late counts.
 - The page, in a browser with a software GPU: its figures and sentences, the place and the moons that it asks about, its controls, by pointer and by keyboard, two people using them at once, its layout at many widths, a lost GPU, and pixels of the planet, ice, moons, guides and strip.
 
