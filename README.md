@@ -5,17 +5,20 @@ A hundred thousand chunks of ice circle a planet. Drop small moons among them, a
     stet run    # serves it at http://127.0.0.1:8080, for a browser that has WebGPU
 
 - **Drag a moon** from the tray into orbit, or from one orbit to another. Dashed circles show where the ice would keep time with it. Sliders set its mass and orbit, and there can be eight.
-- **Touch a gap,** in the rings or on the strip, to ask which moon made it. The strip shows the density of each orbit over the last two minutes.
+- **Touch a gap,** in the rings or on the strip, to ask which moon made it. The strip shows the density of each orbit over the whole time since 0:00.
+- **Look back** at an earlier moment with the slider, and **go on from there** to try something else. **Undo** takes back the latest change to a moon. A dashed line on the graph then shows how the abandoned try ended.
 - **Ride along** with a moon to hold it still while the ice streams past. Drag the sky to pan, and scroll or pinch to zoom.
 - **Shatter** a moon, and the ice that it gathered spreads into a new ring of its color.
 - **Speed up time,** or start over with one of five experiments.
-- **With a keyboard,** Enter adds a moon from the tray. In the picture, the arrows pan, and + and − zoom. On the strip, the arrows ask about each orbit in turn.
+- **With a keyboard,** Enter adds a moon from the tray. In the picture, the arrows pan, and + and − zoom. On the strip, the arrows ask about each orbit in turn. On "Look back", they go from moment to moment.
 
 ## The rules
 
-**Ice in the rings, on moons, fallen and escaped always totals 100,000.**
+**Ice in the rings, on moons, fallen and escaped always totals 100,000.** That holds at any time shown, and none of it is on a moon that isn't there, however late a count comes back.
 
-**A gap is credited to a moon only if it contains that moon's orbit, or an orbit whose period is in a small whole-number ratio to the moon's.** Otherwise it's unexplained.
+**A gap is credited to a moon only if it contains that moon's orbit, or an orbit whose period is in a small whole-number ratio to the moon's.** Otherwise it's unexplained. The moons are those of the time shown.
+
+**A moment is always shown just as it was,** with its own ice, moons and figures. Looking back changes neither it nor the present.
 
 These settle what the brief left open:
 - A gap is a run of 500 km lanes that have under half of the starting density, with denser ice on both sides. A chunk's lane goes by the size of its orbit, which decides its period.
@@ -26,14 +29,26 @@ These settle what the brief left open:
 - If several moons qualify, one inside the gap comes first, the heaviest if there are several. Otherwise the greatest weight wins. A moon's weight is ten times its mass if it has a ratio there whose numbers differ by one, and otherwise just its mass. The stronger ratio settles equal weights, and a moon that has several is credited by its strongest.
 - The answer is a suggestion, so a moon that has just been dropped into an old gap can be credited, ahead of the distant moon that opened it.
 - From the strongest, the ratios of the ice's laps to the moon's are 1:1, 2:1, 1:2, 3:2, 2:3, 4:3, 3:4, 5:4, 4:5, 5:3, 3:5, 3:1 and 1:3. So those whose numbers differ by one come first, from the simplest, and then those that differ by two, from the nearest to the moon. This order is a convention, and isn't worked out from the moon's pull.
-- Ice has escaped once it's seven planet radii out, at 420,000 km. Lanes and collisions reach that far, but the strip stops at 228,000 km, so a gap can run off its end.
+- Ice has escaped once it's seven planet radii out, at 420,000 km. Lanes and collisions reach that far, but the strip stops at 228,000 km, so a gap can run off its end. If it's touched, an arrow there says so.
 - A shattered moon's ice counts as in the rings at once, and the next moon of its name starts with none.
 - A count that was begun before a moon was shattered is never taken, so the figures and the gaps wait for the next. The strip still records its densities, at the time when it was begun.
-- Shattering a moon while it's being dragged ends the drag, and so does starting over.
-- A ride follows its moon to a new orbit, or into a new experiment that has a moon of its name.
-- The strip gains four rows a second, and on a slow GPU one count fills several. It stands still during a pause, and whenever there's no frame for over two seconds, as in a hidden tab.
-- If the browser takes the GPU away, the ice starts over when it's back, and the page says so. The moons and the speed are kept.
+- Shattering a moon while it's being dragged ends the drag, and so do starting over, looking back and undoing.
+- A ride follows its moon to a new orbit, or into a new experiment that has a moon of its name. It waits while she looks back at a time without that moon.
+- If the browser takes the GPU away, the ice starts over when it's back, and the page says so. The present's moons and speed are kept.
 - A reload or starting over discards the moons without asking.
+
+### Time, and going back
+- The clock is the rings' own, from 0:00 for each disk. It goes with the ice, so it's sixteen times as fast at 16×, stands still in a hidden tab, and runs slow below 20 frames a second.
+- Regular moments are kept at 0:00 and every 15 seconds. The spacing doubles at 4:00, 8:00, 16:00 and so on, and those off the new spacing are dropped. It follows the clock back, but a dropped moment doesn't return.
+- A moment is also kept from just before each of the latest eight changes: adding, moving or shattering a moon, or setting its mass. Only these moments name a change. Starting over or losing the GPU forgets every moment.
+- One drag of a moon or a slider is one change, even if it ends where it began. So are one slider's steps that are under a second apart by the wall's clock, with no other change, look back or undo between them. A moon's drag that's called off is none.
+- A drag's moment is from when it began, unless a second hand makes another change meanwhile. Then it's from when the moon is let go. Any moment that's kept during a drag has the moon in its old orbit, and going on from it calls that drag off.
+- Each moment's own ice is counted once. Until that count is back, which is usually at once, the moment shows no figures.
+- While she looks back, time stands still, and neither moons nor speed can be changed. Her touch stays at its distance. The strip still runs to the present, and a line marks the moment.
+- "Go on from here" and "Undo" make a moment the present, paused. They drop all that's later, and use up a change's moment. A count from the abandoned try is never shown, even on the strip.
+- The dashed line is a count of the abandoned present's own ice. It stays until the next such return or a new disk, and is never touched or credited.
+- **A second try needn't repeat the first exactly.** The ice moves in steps that follow the frames and the speed, and small differences grow. So a narrow gap can come and go between tries by chance.
+- The strip is drawn to an even scale of time, from up to four counts for each second of the wall's clock, and blends from one to the next. It keeps fewer as the run grows, so it's coarse after going far back in a long run.
 
 ## What's proved
 
