@@ -54,6 +54,10 @@ pub fn Finding.reason(self) -> Text {
   match self {
     :gap(gap, found) => {
       span = "{gap.inner().with_commas()} to {gap.outer().with_commas()} km"
+      if found is some(credit) and credit.ratio.ice == credit.ratio.moon {
+        return "{credit.moon.title} orbits inside the gap from {span}."
+      }
+
       "In the gap from {span}, {evidence(found)}."
     }
     :ice(percent) => "This ice is {percent}% as dense as the starting disk."
@@ -64,7 +68,6 @@ pub fn Finding.reason(self) -> Text {
 fn evidence(found: Credit?) -> Text {
   Credit { moon, ratio } =
     found else return "no orbit keeps time with a moon's in a small ratio, such as 2:1 or 5:3"
-  if ratio.ice == ratio.moon { return "{moon.title} has its own orbit" }
   "ice goes round {times(ratio.ice)} while {moon.title} goes round {times(ratio.moon)}"
 }
 

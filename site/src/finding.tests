@@ -24,7 +24,7 @@ fn evidence_at(km: Int, orbit: moon.Orbit) -> Text {
 
 // Each moon's orbit comes from Kepler's third law.
 test evidence_at {
-  100_000, 100_000 => "Mimas has its own orbit."
+  100_000, 100_000 => "Mimas orbits inside the gap from 99,500 to 100,500 km."
   100_000, 158_700 => "ice goes round twice while Mimas goes round once."
   160_000, 100_800 => "ice goes round once while Mimas goes round twice."
   100_000, 131_000 => "ice goes round three times while Mimas goes round twice."
@@ -73,13 +73,13 @@ test "ice that keeps time with a moon is never said not to, unless the words lim
 test "the visitor is told the name of the moon that was credited" {
   for name in names.MoonName.all {
     expect words_at(117_000, [Moon { name, orbit: 119_000, mass: 1 }]).lower_ascii()
-      == "probably {name.name}. in the gap from 116,000 to 120,000 km, {name.name} has its own orbit."
+      == "probably {name.name}. {name.name} orbits inside the gap from 116,000 to 120,000 km."
   }
 }
 
 test "a gap is explained by the moon that's in it" {
   expect words_at(117_000, [mimas, Moon { name: :pan, orbit: 119_000, mass: 1 }])
-    == "Probably Pan. In the gap from 116,000 to 120,000 km, Pan has its own orbit."
+    == "Probably Pan. Pan orbits inside the gap from 116,000 to 120,000 km."
 }
 
 test "a moon just outside a gap doesn't explain it" {
@@ -136,7 +136,7 @@ test "a fainter ring or a shallower dip makes no gap" {
 test "a faint ring closes a gap on the planet's side too, if there's dense ice on the other" {
   pan = Moon { name: :pan, orbit: 100_000, mass: 1 }
   expect answer(100_000, rings_of([(70_000, 72_000, 30), (120_000, 180_000, 100)]), [pan])
-    == "Probably Pan. In the gap from 72,000 to 120,000 km, Pan has its own orbit."
+    == "Probably Pan. Pan orbits inside the gap from 72,000 to 120,000 km."
   expect gaps.find(rings_of([(70_000, 72_000, 30), (120_000, 180_000, 49)])).is_empty()
 }
 
@@ -162,7 +162,7 @@ test "a moon at 5:3 needs over ten times the mass of one at 1:2, and one in the 
   expect answer_among([janus, rival])
     == "Probably Mimas. In the gap from 111,000 to 121,000 km, ice goes round five times while Mimas goes round three times."
   expect answer_among([janus, rival, Moon { name: :atlas, orbit: 115_000, mass: 1 }])
-    == "Probably Atlas. In the gap from 111,000 to 121,000 km, Atlas has its own orbit."
+    == "Probably Atlas. Atlas orbits inside the gap from 111,000 to 121,000 km."
 }
 
 test "a gap at seven laps to Pan's six is unexplained, and only a small ratio is denied" {

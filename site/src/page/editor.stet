@@ -37,9 +37,16 @@ pub view Dot(name: MoonName) {
   <i class="dot" style.color="rgb({red} {green} {blue})"></i>
 }
 
+// A millionth is 0.0001%, so four decimals are always enough.
+fn as_percentage(mass: Mass) -> Text {
+  var digits = "{mass / 10_000}.{(mass % 10_000).zero_pad(4)}"
+  while digits.ends_with("0") { digits.truncate(digits.size - 1) }
+  "{digits.strip_suffix(".") else digits}%"
+}
+
 view Settings(moon: Moon) {
   gathered = survey.census?.on_moon(moon.name) else 0
-  mass = "{moon.mass.with_noun("millionth", "millionths")} of the planet"
+  mass = "{as_percentage(moon.mass)} of the planet"
   orbit = "{moon.orbit.with_commas()} km"
 
   <label>

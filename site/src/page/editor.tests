@@ -6,28 +6,38 @@ import ../visitor { color_at, is_dark, is_golden, look, open_show, point_at }
 
 with test_tabs
 
+test as_percentage {
+  1      => "0.0001%"
+  12     => "0.0012%"
+  70     => "0.007%"
+  100    => "0.01%"
+  1500   => "0.15%"
+  7000   => "0.7%"
+  10_000 => "1%"
+}
+
 test "the sliders set the selected moon's mass and orbit" {
   set_time_limit(8m)
   tab = open_show()
   tab.click("Pause")
   tab.click("Small moon")
   tab.click("Medium moon")
-  expect tab.texts(css(".editor b")) == ["150 millionths of the planet", "102,000 km", "0 chunks"]
+  expect tab.texts(css(".editor b")) == ["0.015% of the planet", "102,000 km", "0 chunks"]
 
   // Pan is 2.2 radii out, at an angle of 3.5. Touching it selects it.
   point_at(tab, -2.06, -0.77)
   tab.pointer_down()
   tab.pointer_up()
-  expect tab.texts(css(".editor b")) == ["20 millionths of the planet", "132,000 km", "0 chunks"]
+  expect tab.texts(css(".editor b")) == ["0.002% of the planet", "132,000 km", "0 chunks"]
 
   tab.type("Mass", "22")
   tab.type("Orbit", "210000")
-  expect tab.texts(css(".editor b"))[..2] == ["10,000 millionths of the planet", "210,000 km"]
+  expect tab.texts(css(".editor b"))[..2] == ["1% of the planet", "210,000 km"]
   look(tab)
   expect is_golden(color_at(tab, -3.38, -1.29)) and is_dark(color_at(tab, -3.75, -1.4))
 
   tab.click(css(".moon-list button", text: "Daphnis"))
-  expect tab.texts(css(".editor b"))[..2] == ["150 millionths of the planet", "102,000 km"]
+  expect tab.texts(css(".editor b"))[..2] == ["0.015% of the planet", "102,000 km"]
 }
 
 test "shattering a moon returns its ice to the rings, in its own color" {

@@ -57,7 +57,7 @@ test "a second visitor's finger or key doesn't disturb a drag" {
 
   tab.pointer_up()
   expect tab.texts(css(".name-tag")) == ["Pan"]
-  expect tab.texts(css(".editor b"))[0] == "1,500 millionths of the planet"
+  expect tab.texts(css(".editor b"))[0] == "0.15% of the planet"
   expect tab.value("Orbit").to_int() is some(km) and (km - 120_000).abs() <= 900
 }
 
@@ -109,7 +109,7 @@ test "a carried moon doesn't replace its namesake in a new experiment" {
   tab.press_in("Clear a gap", "enter")
   point_at(tab, 0.0, -3.0)
   tab.pointer_up()
-  expect tab.texts(css(".editor b"))[..2] == ["40 millionths of the planet", "133,500 km"]
+  expect tab.texts(css(".editor b"))[..2] == ["0.004% of the planet", "133,500 km"]
 }
 
 test "a carried moon keeps a mass that's set on the way" {
@@ -117,7 +117,7 @@ test "a carried moon keeps a mass that's set on the way" {
   tab = open_carrying_pan()
   tab.type("Mass", "22")
   tab.pointer_up()
-  expect tab.texts(css(".editor b"))[0] == "10,000 millionths of the planet"
+  expect tab.texts(css(".editor b"))[0] == "1% of the planet"
   expect tab.value("Orbit").to_int() is some(km) and (km - 204_000).abs() <= 900
 }
 

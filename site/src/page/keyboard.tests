@@ -49,7 +49,7 @@ test "the keyboard runs a whole experiment, and asks about its gap and its ice" 
   for button in ["Clear a gap", "Pause", "Shatter", "Large moon"] { press_on(tab, button, "enter") }
   press_on(tab, "Mass", "right")
   press_on(tab, "Orbit", "left")
-  expect tab.texts(css(".editor b"))[..2] == ["2,000 millionths of the planet", "131,900 km"]
+  expect tab.texts(css(".editor b"))[..2] == ["0.2% of the planet", "131,900 km"]
 
   press_on(tab, "Distance to ask about", "right")
   expect tab.texts(css(".verdict"))

@@ -78,7 +78,8 @@ test "the giant's gap can be touched and visited while the ring beyond it is fai
     wait(time)
     tab.point_at(css("#record"), x, y)
     expect verdict_after_tap(tab) == "Probably Tethys."
-    expect tab.has_text(css(".verdict"), "Tethys has its own orbit.") and tab.is_enabled("Next gap")
+    expect tab.has_text(css(".verdict"), "Tethys orbits inside the gap from")
+    expect tab.is_enabled("Next gap")
   }
 
   tab.click("Pause")
@@ -160,7 +161,7 @@ test "a mouse may miss a gap by three pixels, and a finger by nine" {
   point_at(tab, 0.0, 2.2)
   expect verdict_after_tap(tab) == "Probably Prometheus."
   answer = tab.texts(css(".verdict"))
-  edge = answer[0].words().list()[8].replace(",", "").to_int() else panic("no distance is given")
+  edge = answer[0].words().list()[10].replace(",", "").to_int() else panic("no distance is given")
 
   // That's the gap's outer edge, which has unbroken ice to its right on both canvases.
   for (canvas, (x, y)) in [
