@@ -15,7 +15,7 @@ body { margin: 0; background: var(--night); color: var(--ink); }
 
 main {
   display: grid;
-  grid-template: "stage panel" minmax(0, 1fr) "strip panel" auto / minmax(0, 1fr) 19rem;
+  grid-template: "stage panel" minmax(0, 1fr) "time panel" auto "strip panel" auto / minmax(0, 1fr) 19rem;
   height: 100dvh;
   background: var(--night);
   font-variant-numeric: tabular-nums;
@@ -111,6 +111,9 @@ button[aria-pressed="true"] { background: #34508f; color: white; }
 .experiments { display: grid; grid-template-columns: repeat(3, 1fr); gap: 0.3rem; }
 .experiments button { padding-inline: 0; font-size: 0.78rem; }
 
+.look-back { grid-area: time; display: flex; align-items: center; gap: 0.6rem; padding: 0.25rem 1rem; background: var(--panel); border-top: 1px solid var(--line); }
+.look-back [role="timer"] { min-width: 2.6em; font-size: 1.15rem; }
+
 .strip { grid-area: strip; background: var(--panel); border-top: 1px solid var(--line); }
 .caption { display: flex; align-items: center; gap: 0 1.25rem; min-height: 2.9rem; padding: 0.15rem 1rem; }
 .caption h2 { flex: none; margin: 0; }
@@ -151,7 +154,7 @@ button[aria-pressed="true"] { background: #34508f; color: white; }
 
 /* On a phone, everything is in one column that scrolls. */
 @media (max-width: 860px), (max-height: 480px) {
-  main { grid-template: "title" auto "stage" min(100vw, 75dvh) "strip" auto "panel" auto / minmax(0, 1fr); height: auto; }
+  main { grid-template: "title" auto "stage" min(100vw, 75dvh) "time" auto "strip" auto "panel" auto / minmax(0, 1fr); height: auto; }
   main > header { grid-area: title; width: auto; min-height: 4.6rem; margin: 0.75rem 1rem 0; box-shadow: none; }
   main > header p { margin-top: 0.25rem; }
   h1 { font-size: 1.5rem; }

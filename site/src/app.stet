@@ -2,6 +2,7 @@
 import ./page/controls { Experiments, Speeds }
 import ./page/editor { Editor }
 import ./page/ledger { Ledger }
+import ./page/looking_back { LookingBack }
 import ./page/show
 import ./page/stage { Stage }
 import ./page/strip { Strip }
@@ -18,6 +19,7 @@ view Page() {
         <p>{show.hint}</p>
       }
     </header>
+    <LookingBack/>
     <Strip/>
     <aside>
       <Tray/>

@@ -9,7 +9,7 @@ fn start(scene: Scene) -> World {
   disks.start(scene.moons())
 }
 
-fn densities_after(scene: Scene, time: F64) -> List<Int> {
+fn densities_after(scene: Scene, time: Duration) -> List<Int> {
   var world = start(scene)
   world.advance(time)
   Census.of(world.ice.roll_call().items()).densities()
@@ -23,17 +23,17 @@ fn credit_at(km: Int, densities: [Int], scene: Scene) -> Text? {
 
 test "a smooth disk has no gaps" {
   set_time_limit(8m)
-  expect gaps.find(densities_after(:smooth, each(0.0, 95.0))).is_empty()
+  expect gaps.find(densities_after(:smooth, each(0s, 38s))).is_empty()
 }
 
 test "one small moon clears a gap around its own orbit" {
   set_time_limit(8m)
-  expect credit_at(133_500, densities_after(:gap, 150.0), :gap) == "Pan 1:1"
+  expect credit_at(133_500, densities_after(:gap, 60s), :gap) == "Pan 1:1"
 }
 
 test "two shepherds each clear a gap, and herd a dense band between them" {
   set_time_limit(8m)
-  densities = densities_after(:shepherds, 130.0)
+  densities = densities_after(:shepherds, 52s)
   expect credit_at(119_000, densities, :shepherds) == "Prometheus 1:1"
   expect credit_at(149_000, densities, :shepherds) == "Pandora 1:1"
 
@@ -43,7 +43,7 @@ test "two shepherds each clear a gap, and herd a dense band between them" {
 
 test "a distant moon opens a gap where the ice keeps time with it" {
   set_time_limit(8m)
-  densities = densities_after(:resonance, 190.0)
+  densities = densities_after(:resonance, 76s)
   expect credit_at(118_000, densities, :resonance) == "Janus 1:2"
 
   // From 140,000 to 150,000 km there's no small ratio, and the disk stays smooth.
@@ -52,25 +52,25 @@ test "a distant moon opens a gap where the ice keeps time with it" {
 
 test "a giant is credited with its gap, though it flings the far side off the strip" {
   set_time_limit(8m)
-  expect credit_at(156_000, densities_after(:giant, 200.0), :giant) == "Tethys 1:1"
+  expect credit_at(156_000, densities_after(:giant, 80s), :giant) == "Tethys 1:1"
 }
 
 test "a giant is credited with its gap while the ring beyond it is faint" {
   set_time_limit(8m)
 
-  // At 1×, a second is 2.5 of the world's time. So this looks each second from 28 to 42.
+  // This looks each second from 28 to 42.
   var world = start(:giant)
-  world.advance(70.0)
+  world.advance(28s)
   for _ in 28..=42 {
     densities = Census.of(world.ice.roll_call().items()).densities()
     expect credit_at(156_000, densities, :giant) == "Tethys 1:1"
-    world.advance(2.5)
+    world.advance(1s)
   }
 }
 
 test "each of the family's four moons in the disk carves a gap of its own" {
   set_time_limit(8m)
-  densities = densities_after(:family, 200.0)
+  densities = densities_after(:family, 80s)
   credits = [95_000, 113_000, 139_000, 164_000].filter_map(km => credit_at(km, densities, :family))
   expect credits == ["Pan 1:1", "Daphnis 1:1", "Atlas 1:1", "Pandora 1:1"]
 }

@@ -54,3 +54,5 @@ pub fn pick_up(tab: BrowserTab, button: Str) {
   tab.point_at(button, 30.0, 30.0)
   tab.pointer_down()
 }
+
+pub fn clock_of(tab: BrowserTab) -> Text { tab.texts(css("[role=timer]")).join("") }

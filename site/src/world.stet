@@ -10,7 +10,7 @@ import ./rules/moon { Mass, Moon, Orbit }
 import ./rules/names { MoonName }
 
 // Longer steps would let a chunk jump through a small moon.
-const longest_step = 0.125
+const longest_step = 50ms
 
 // The `lifted` moon is in the visitor's hand. It keeps its ice, but pulls on nothing. The `census`
 // is the latest count of the ice, which is kept with the moons so that it can't outlast one of
@@ -18,7 +18,7 @@ const longest_step = 0.125
 pub type World {
   pub readonly ice: Ice,
   pub readonly moons: List<Moon> = [],
-  pub readonly time: F64 = 0.0,
+  pub readonly time: Duration = 0s,
   pub lifted: MoonName? = none,
   pub readonly census: Census = Census.of_new_disk(),
   counting: Counting,
@@ -227,19 +227,21 @@ spec fn only_turned(before: [Moon], after: [Moon]) -> Bool {
   }
 }
 
-pub fn World.advance(edit self, time: F64) {
-  claim only_turned(old @moons, @moons)
+pub fn World.advance(edit self, time: Duration) {
+  require time >= 0s
+  claim only_turned(old @moons, @moons) and @time == old @time + time
   claim @census == old @census and @counting == old @counting
 
-  steps = (time / longest_step).ceil().to_int_clamped()
-  for _ in 0..steps { @step(time / F64(steps)) }
+  steps = time.round_up(longest_step) / longest_step
+  for _ in 0..steps { @step(orbits.units_of(time) / F64(steps)) }
+  @time += time
 }
 
+// Here the time is in the units of the orbits.
 fn World.step(edit self, time: F64) {
   @turn_moons(time / 2.0)
   @ice.step(@bodies(), F32(time))
   @turn_moons(time / 2.0)
-  @time += time
 }
 
 fn World.turn_moons(edit self, time: F64) {

@@ -6,15 +6,15 @@ fn count(world: World) -> Census { Census.of(world.ice.roll_call().items()) }
 
 test "a moon goes round as fast as the ice beside it" {
   var world = World([pan])
-  world.advance(2.0)
+  world.advance(800ms)
   expect world.moons[0].angle.is_near(0.7071, 0.0001)
 }
 
 test "speeding time up doesn't change what happens" {
   var slow = World([pan]), fast = World([pan])
-  for _ in 0..16 { slow.advance(0.125) }
-  fast.advance(2.0)
-  expect slow.time == 2.0 and fast.time == 2.0
+  for _ in 0..16 { slow.advance(50ms) }
+  fast.advance(800ms)
+  expect slow.time == 800ms and fast.time == 800ms
   expect count(slow) == count(fast)
 }
 
@@ -26,13 +26,13 @@ test "putting a moon down again moves it, and doesn't copy it" {
 test "a lifted moon gathers no ice" {
   var world = World([pan])
   world.lifted = :pan
-  world.advance(0.5)
+  world.advance(200ms)
   expect count(world).in_rings() == 100_000
 }
 
 test "a shattered moon gives back its own ice, and no other moon's" {
   var world = World([pan, Moon { ..pan, name: :atlas, angle: 3.0 }])
-  world.advance(2.0)
+  world.advance(800ms)
   before = count(world)
   expect before.on_moon(:pan) > 100 and before.on_moon(:atlas) > 100
 
@@ -47,7 +47,7 @@ test "a giant sends ice every way, and what has left the rings stays out" {
   set_time_limit(2m)
   var world = World([Moon { ..pan, orbit: 150_000, mass: 10_000 }]), last = count(world)
   for _ in 0..10 {
-    world.advance(5.0)
+    world.advance(2s)
     now = count(world)
     expect now.on_moons() >= last.on_moons()
     expect now.fallen >= last.fallen and now.escaped >= last.escaped
@@ -70,7 +70,7 @@ test "spare moons have names and orbits of their own, until there are eight" {
 
 test "a count that was begun before a shattering isn't given to the next moon of that name" {
   var disks = Disks(), world = disks.start([pan])
-  world.advance(2.0)
+  world.advance(800ms)
   early = await world.begin_count().read()
   expect early.census.on_moon(:pan) > 100
 
@@ -87,7 +87,7 @@ test "a count that was begun before a shattering isn't given to the next moon of
 
 test "a count from before a shattering is dropped, though another has been begun since" {
   var world = World([Moon { ..pan, name: :tethys }])
-  world.advance(2.0)
+  world.advance(800ms)
   first = await world.begin_count().read()
   expect first.census.on_moon(:tethys) > 100
 
@@ -144,7 +144,7 @@ fn follow(steps: [Step]) {
         if held.swap_remove(name) is not none { to_show = Map() }
       }
       :pass_time => {
-        world.advance(0.1)
+        world.advance(40ms)
         for name in held.keys().filter(name => name != world.lifted) {
           held[name] = max(held.get(name) else 0, chunks_on(world, name))
         }

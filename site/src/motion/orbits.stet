@@ -11,6 +11,9 @@ pub const disk_inner = radii(lanes.disk_inner_km)
 pub const disk_outer = radii(lanes.disk_outer_km)
 pub const escape_radius = radii(lanes.farthest_km)
 
+// At 1×, the middle of the disk goes round in about eight seconds.
+pub fn units_of(time: Duration) -> F64 { 2.5 * time.float_seconds() }
+
 // In radians for each unit of time.
 pub fn turn_rate(radius: F32) -> F32 { 1 / (radius * sqrt(radius)) }
 

@@ -5,12 +5,11 @@ import ../rules/names { MoonName, max_moons }
 import ../scenes { Scene }
 import ../world { Count, Counted, Disks, World }
 
-// At the slowest pace, the middle of the disk goes round in about eight seconds.
-pub table Speed | title: Str | time_per_second: F64 {
-  paused        | "Pause"    | 0.0
-  slow          | "1×"       | 2.5
-  fast          | "4×"       | 10.0
-  fastest       | "16×"      | 40.0
+pub table Speed | title: Str | factor: Int {
+  paused        | "Pause"    | 0
+  slow          | "1×"       | 1
+  fast          | "4×"       | 4
+  fastest       | "16×"      | 16
 }
 
 var disks = Disks()
@@ -22,6 +21,7 @@ pub var has_gpu: Bool? = none
 pub var world: World? = none
 
 pub live disks_started = @disks.started
+pub live time: Duration = @world?.time else 0s
 pub live moons: List<Moon> = @world?.moons else []
 pub live orbiting_moons: List<Moon> = @world?.orbiting_moons() else []
 pub live is_full = @moons.size == max_moons
@@ -75,8 +75,8 @@ table best_speed(scene: Scene) -> Speed {
 
 pub fn set_speed(chosen: Speed) { @speed = chosen }
 
-pub fn pass(seconds: F64) {
-  if edit @world is some(world) { world.advance(seconds * @speed.time_per_second) }
+pub fn pass(elapsed: Duration) {
+  if edit @world is some(world) { world.advance(elapsed * @speed.factor) }
 }
 
 pub fn begin_count() -> Count? {

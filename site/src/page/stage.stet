@@ -44,10 +44,10 @@ task play {
     survey.pass((now - last_frame) / 1000.0)
 
     // The gap is limited, since a hidden tab gets no frames and a slow GPU can't catch up.
-    seconds = min(now - last_frame, 50.0) / 1000.0
+    elapsed = ((now - last_frame) * 1000.0).round().to_int_clamped(0, 50_000) * 1us
     last_frame = now
-    show.pass(seconds)
-    viewpoint.glide(seconds)
+    show.pass(elapsed)
+    viewpoint.glide(elapsed)
     graphics.resize_to_display(canvas)
     viewpoint.resize(canvas.client_width, canvas.client_height)
     if show.world is some(world) {

@@ -78,13 +78,13 @@ task dismount {
   stop_riding()
 }
 
-pub fn glide(seconds: F64) {
-  share = 1.0 - (-6.0 * seconds).exp()
+pub fn glide(elapsed: Duration) {
+  share = 1.0 - (-6.0 * elapsed.float_seconds()).exp()
   @framing.middle = @framing.middle.mix(@goal.middle, F32(share))
   @framing.zoom = mix(@framing.zoom, @goal.zoom, F32(share))
 
   moon = @ridden else return
-  keeping_up = @turn - @turn_rate * seconds * show.speed.time_per_second
+  keeping_up = @turn - @turn_rate * orbits.units_of(elapsed * show.speed.factor)
   past_the_top = (moon.angle + keeping_up + tau * 0.75).floor_mod(tau) - tau / 2.0
   @turn = (keeping_up - past_the_top * share).floor_mod(tau)
 }

@@ -4,6 +4,7 @@ import graphics { Frame, Texture }
 import math
 import shading { Vec2, black, direction, ln, sqrt, transparent }
 import ../motion/body { Body }
+import ../motion/orbits
 import ../world { World }
 import ./camera { Camera }
 import ./guides { Guide }
@@ -29,7 +30,7 @@ pub fn draw(
   // The dust stands for all that's too fine to draw, and fills the holes between the chunks.
   dust = blurred(edit frame, ice, camera.size, 2)
   haze = blurred(edit frame, dust, camera.size, 7)
-  spin = F32((world.time * 0.05).floor_mod(math.tau))
+  spin = F32((orbits.units_of(world.time) * 0.05).floor_mod(math.tau))
   frame.render_to_screen(black, (edit pass) => {
     pass.camera = window
     pass.fill(pixel => {
