@@ -134,9 +134,10 @@ button[aria-pressed="true"] { background: #34508f; color: white; }
 .scale { position: relative; height: 1.35rem; }
 .record span, .scale span { position: absolute; font-size: 0.7rem; white-space: nowrap; color: var(--faint); pointer-events: none; }
 .scale span { translate: -50%; padding-top: 4px; background: linear-gradient(var(--faint) 0 0) no-repeat top / 1px 4px; }
-.now { right: 0.5rem; top: 36%; }
-.lately { right: 0.5rem; top: 68%; translate: 0 -50%; }
-.long-ago { right: 0.5rem; bottom: 0; }
+.record > .times { inset: 36% 0 0; }
+.times span { right: 0.3rem; padding: 0 0.3em; border-radius: 1em; line-height: 1.2; background: #04060eb0; }
+.halfway { translate: 0 -50%; }
+.earliest { bottom: 0; }
 
 .ledger { margin-top: auto; }
 .ledger dl { display: block; margin: 0; }

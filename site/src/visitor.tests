@@ -2,20 +2,20 @@
 import test_tabs { BrowserTab, TestColor, css, open_blank_tab, wait }
 
 // The test's GPU draws slowly, so the tab draws only while `look` asks it to.
-pub fn open_show(width: Int = 1000, height: Int = 700) -> BrowserTab {
+pub fn open_show(width: Int = 1000, height: Int = 700, frame_rate: Int = 20) -> BrowserTab {
   tab = open_blank_tab()
   tab.add_gpu()
   tab.resize(width, height)
-  tab.set_frame_rate(20)
+  tab.set_frame_rate(frame_rate)
   tab.visit("/")
   tab.set_gpu_drawing(false)
-  wait(100ms)
+  wait(2s / frame_rate)
   tab
 }
 
-pub fn look(tab: BrowserTab) {
+pub fn look(tab: BrowserTab, frame_rate: Int = 20) {
   tab.set_gpu_drawing(true)
-  wait(100ms)
+  wait(2s / frame_rate)
   tab.set_gpu_drawing(false)
 }
 

@@ -183,8 +183,8 @@ pub fn World.shatter(edit self, name: MoonName) {
 
 // The GPU takes a while to answer, so a count is begun, read and then finished. Its stamp is
 // private and goes with it, so other modules can't put a fresh stamp on stale figures.
-pub type Count { stamp: Stamp, codes: gpu.Buffer<Code> }
-pub type Counted { stamp: Stamp, pub readonly census: Census }
+pub type Count { stamp: Stamp, time: Duration, codes: gpu.Buffer<Code> }
+pub type Counted { stamp: Stamp, pub readonly time: Duration, pub readonly census: Census }
 
 pub fn World.begin_count(edit self) -> Count {
   claim @census == old @census and identical(@moons, old @moons)
@@ -193,13 +193,13 @@ pub fn World.begin_count(edit self) -> Count {
     @counting.awaits(stamp) == (stamp == result.stamp or (old @counting).awaits(stamp))
   }
 
-  Count { stamp: @counting.begin(), codes: @ice.roll_call() }
+  Count { stamp: @counting.begin(), time: @time, codes: @ice.roll_call() }
 }
 
 pub fn Count.read(self) -> Counted {
   claim result.stamp == @stamp
 
-  Counted { stamp: @stamp, census: Census.of(await @codes.read()) }
+  Counted { stamp: @stamp, time: @time, census: Census.of(await @codes.read()) }
 }
 
 // A count is dropped if it was begun on another disk, before a moon was shattered, or before one

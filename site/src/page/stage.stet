@@ -13,7 +13,6 @@ import ../rules/moon { Moon }
 import ./hand
 import ./probe
 import ./show
-import ./survey
 import ./viewpoint
 
 // Moons are small and keep moving, so a press this many pixels away still catches one.
@@ -41,7 +40,6 @@ task play {
   var last_frame = await Window.next_frame()
   loop {
     now = await Window.next_frame()
-    survey.pass((now - last_frame) / 1000.0)
 
     // The gap is limited, since a hidden tab gets no frames and a slow GPU can't catch up.
     elapsed = ((now - last_frame) * 1000.0).round().to_int_clamped(0, 50_000) * 1us

@@ -1,6 +1,8 @@
 // The strip beneath the rings, with its scales.
 import browser
 import graphics
+import ../picture/record
+import ../rules/clock
 import ../rules/credit
 import ../rules/lanes { farthest_km, lane_km, planet_km, strip_end_km }
 import ./editor { Dot }
@@ -17,7 +19,7 @@ task draw {
   loop {
     _ = await Window.next_frame()
     graphics.resize_to_display(canvas)
-    if survey.record is some(record) { record.draw(canvas) }
+    record.draw(canvas, survey.densities, survey.record, show.time)
   }
 }
 
@@ -35,15 +37,13 @@ pub view Strip() {
       <canvas
         id="record"
         role="img"
-        aria-label="The density of the rings at each distance, over the last two minutes."
+        aria-label="The density of the rings at each distance, over the whole time since 0:00."
         on.mount={@screen = element}
         on.pointerdown={touch(event)}
       ></canvas>
       <Marks/>
       <Cursor/>
-      <span class="now">"now"</span>
-      <span class="lately">"30 s ago"</span>
-      <span class="long-ago">"2 min ago"</span>
+      <Times/>
     </div>
     <div class="scale">
       for km in 80_000..=200_000 by 40_000 {
@@ -90,6 +90,27 @@ view Marks() {
       <span><Dot name={marked.name}/>"{ratio.ice}:{ratio.moon}"</span>
     </div>
   }
+}
+
+// The past runs evenly from the present at its top to 0:00 at its bottom.
+fn percent_down(time: Duration) -> F64 {
+  if show.time == 0s {
+    0.0
+  } else {
+    100.0 - 100.0 * time.float_seconds() / show.time.float_seconds()
+  }
+}
+
+view Times() {
+  halfway = (show.time / 2).round_down(1s)
+
+  <div class="times">
+    <span class="latest">{clock.reading(show.time)}</span>
+    if halfway >= 5s {
+      <span class="halfway" style.top="{percent_down(halfway)}%">{clock.reading(halfway)}</span>
+    }
+    <span class="earliest">"0:00"</span>
+  </div>
 }
 
 // The keyboard's way to touch the strip. It steps through the middle of each lane, and waits at the

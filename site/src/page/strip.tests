@@ -7,7 +7,7 @@ test "the strip shows the density now, and remembers how it was" {
   set_time_limit(8m)
   tab = open_show()
   look(tab)
-  (high_on_graph, low_on_graph, just_now, at_the_start) = (0.1, 0.25, 0.375, 0.477)
+  (high_on_graph, low_on_graph, just_now, at_the_start) = (0.1, 0.25, 0.375, 0.999)
   expect not is_dark(strip_color(tab, 86_000, low_on_graph))
   expect is_dark(strip_color(tab, 86_000, high_on_graph))
   expect is_dark(strip_color(tab, 82_000, low_on_graph))
@@ -34,44 +34,35 @@ test "the strip shows the density now, and remembers how it was" {
   expect strip_color(tab, 160_000, at_the_start).b > 130
 }
 
-// Whether the strip shows the giant's gap at its "30 s ago" and "2 min ago" labels.
-fn gap_at_labels(tab: BrowserTab, after: Duration, frame_rate: Int = 5) -> List<Bool> {
-  tab.set_frame_rate(frame_rate)
-  wait(after)
-  tab.set_frame_rate(20)
-  wait(200ms)
-  look(tab)
-
+// Whether the strip shows the giant's gap beside each of its labels, from the top down.
+fn gap_at_labels(tab: BrowserTab, frame_rate: Int) -> List<(Text, Bool)> {
+  tab.click("Pause")
+  wait(300ms)
+  look(tab, frame_rate)
   strip = tab.bounding_box(css("#record"))
-  lately = tab.bounding_box(css(".record span", text: "30 s ago"))
-  long_ago = tab.bounding_box(css(".record span", text: "2 min ago"))
-  [lately.y + lately.height / 2.0, long_ago.y + long_ago.height - 0.5].map(
-    y => is_dark(strip_color(tab, 160_000, (y - strip.y) / strip.height))
-  )
+  tab.texts(css(".times span")).map(reading => {
+    label = tab.bounding_box(css(".times span", text: reading))
+    down = (label.y + label.height / 2.0 - strip.y) / strip.height
+    (reading, is_dark(strip_color(tab, 160_000, down)))
+  })
 }
 
-test "a gap reaches each of the strip's labels when it's that old" {
+test "a gap is beside each of the strip's labels if it was there at that time, at any pace" {
   set_time_limit(32m)
-  tab = open_show()
-  tab.click("A giant")
-  tab.click("16×")
-  wait(1s)
-  tab.click("1×")
 
-  // The gap opened in the first second, so these look when it's about 27, 34, 114 and 123 s old.
-  expect gap_at_labels(tab, 26s) == [false, false]
-  expect gap_at_labels(tab, 7s) == [true, false]
-  expect gap_at_labels(tab, 80s) == [true, false]
-  expect gap_at_labels(tab, 8s) == [true, true]
-}
+  // A frame moves the ice by at most 50 ms at 1×, so each of these takes 16 s of the rings' time.
+  (speed, frame_rate, stretch) = each(("4×", 20, 4s), ("16×", 20, 1s), ("16×", 1, 20s))
+  tab = open_show(frame_rate: frame_rate)
+  tab.click("Smooth disk")
+  tab.click(speed)
+  wait(stretch)
+  tab.click("Large moon")
+  tab.type("Mass", "22")
+  tab.type("Orbit", "156000")
+  wait(stretch)
+  expect gap_at_labels(tab, frame_rate) == [("0:32", true), ("0:16", false), ("0:00", false)]
 
-test "the strip keeps to its labels when frames are slower than its rows" {
-  set_time_limit(16m)
-  tab = open_show()
-  tab.click("A giant")
-  tab.click("16×")
-  wait(1s)
-  tab.click("1×")
-  expect gap_at_labels(tab, 26s, frame_rate: 1) == [false, false]
-  expect gap_at_labels(tab, 7s, frame_rate: 1) == [true, false]
+  tab.click(speed)
+  wait(stretch * 2)
+  expect gap_at_labels(tab, frame_rate) == [("1:04", true), ("0:32", true), ("0:00", false)]
 }

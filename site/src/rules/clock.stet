@@ -12,3 +12,23 @@ test reading {
   3599s  => "59:59"
   64m    => "1:04:00"
 }
+
+// The spacing of marks along the whole time since 0:00. It starts at `finest`, and doubles whenever
+// `most` of them have been used.
+pub fn spacing(time: Duration, finest: Duration, most: Int) -> Duration {
+  require finest > 0s and most > 1
+  claim result >= finest and time / result < most
+
+  var between = finest
+  while time / between >= most { between *= 2 }
+  between
+}
+
+test spacing {
+  0s, 15s, 16      => 15s
+  239.99s, 15s, 16 => 15s
+  4m, 15s, 16      => 30s
+  479.99s, 15s, 16 => 30s
+  8m, 15s, 16      => 1m
+  16m, 15s, 16     => 2m
+}
