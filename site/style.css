@@ -117,7 +117,7 @@ button[aria-pressed="true"] { background: #34508f; color: white; }
 .strip { grid-area: strip; background: var(--panel); border-top: 1px solid var(--line); }
 .caption { display: flex; align-items: center; gap: 0 1.25rem; min-height: 2.9rem; padding: 0.15rem 1rem; }
 .caption h2 { flex: none; margin: 0; }
-.record { position: relative; height: clamp(5.5rem, 15dvh, 11rem); overflow: hidden; }
+.record { position: relative; height: clamp(5.5rem, 15dvh, 11rem); margin-top: 0.65rem; overflow-x: clip; }
 .verdict { flex: 1; margin: 0; line-height: 1.25; color: #c2cde6; }
 .verdict strong { color: var(--gold); }
 .record canvas { cursor: crosshair; touch-action: pan-y; }
@@ -127,13 +127,21 @@ button[aria-pressed="true"] { background: #34508f; color: white; }
 .cursor { bottom: 0; border-left: 2px solid var(--gold); }
 .record .cursor span { top: 48%; padding: 0 0.4em; border-radius: 1em; color: var(--night); background: var(--gold); }
 .moon-mark, .ratio-mark { height: 36%; border-left: 1px solid #ffffff40; }
-.moon-mark .dot { position: absolute; top: 2px; translate: -55%; }
+
+/* The moons' dots are above the graph, out of the reach of the ratios. */
+.moon-mark .dot { position: absolute; bottom: 100%; translate: -55%; }
 .ratio-mark { border-left-style: dashed; }
 .ratio-mark span { top: 1px; translate: -50%; padding: 0 0.3em; border-radius: 1em; line-height: 1.2; color: var(--ink); background: #04060ed0; }
 .ratio-mark .dot { width: 4px; height: 4px; margin: 0 3px 1px 0; }
 .scale { position: relative; height: 1.35rem; }
 .record span, .scale span { position: absolute; font-size: 0.7rem; white-space: nowrap; color: var(--faint); pointer-events: none; }
 .scale span { translate: -50%; padding-top: 4px; background: linear-gradient(var(--faint) 0 0) no-repeat top / 1px 4px; }
+.record .runs-off { right: 0; top: 18%; padding: 0 0.2em; border-radius: 1em 0 0 1em; font-size: 0.85rem; line-height: 1; color: var(--night); background: var(--gold); }
+.key { display: flex; flex-wrap: wrap; justify-content: space-between; gap: 0 1rem; padding: 0 1rem 0.3rem; font-size: 0.7rem; line-height: 1.3; color: var(--faint); }
+.key p { display: flex; flex-wrap: wrap; gap: 0 0.7em; margin: 0; }
+.key span { display: flex; align-items: center; gap: 0.3em; }
+.key b { font-weight: normal; color: var(--ink); }
+.swatch { width: 0.8em; height: 0.8em; background: currentColor; outline: 1px solid #ffffff40; }
 .record > .times { inset: 36% 0 0; }
 .times span { right: 0.3rem; padding: 0 0.3em; border-radius: 1em; line-height: 1.2; background: #04060eb0; }
 .halfway { translate: 0 -50%; }
@@ -161,5 +169,9 @@ button[aria-pressed="true"] { background: #34508f; color: white; }
   h1 { font-size: 1.5rem; }
   .caption { min-height: 3.6rem; gap: 0.6rem; font-size: 0.8rem; }
   .caption h2 { display: none; }
-  aside { border-left: 0; }
+  .record { height: clamp(5.5rem, 13dvh, 11rem); }
+
+  /* The tray is kept short, so that it's in reach of the rings. */
+  aside { padding-top: 0.4rem; border-left: 0; }
+  .tray button { display: flex; gap: 0.35rem; min-height: 2.75rem; padding: 0 0.2rem; }
 }

@@ -34,6 +34,7 @@ test "touching a gap names its moon, until the moon is gone" {
   expect outline.x < x - 20.0
     and x + 20.0 < outline.x + outline.width < x + 80.0
     and moon.x.is_near(x, 1.0)
+  expect tab.count(css(".runs-off")) == 0
   tab.point_at(css("#record"), 10.0, y)
   expect verdict_after_tap(tab) == "No gap here."
   look(tab)
@@ -90,9 +91,13 @@ test "the giant's gap can be touched and visited while the ring beyond it is fai
   outline = tab.bounding_box(css(".touched-gap"))
   expect outline.x < x < outline.x + outline.width
 
+  // It runs off the strip's end, where there's an arrow.
+  (arrow, strip) = (tab.bounding_box(css(".runs-off")), tab.bounding_box(css("#record")))
+  expect outline.x + outline.width > strip.width and arrow.x + arrow.width == strip.width
+
   // "Next gap" goes all the way round to it.
   tab.point_at(css("#record"), 1.0, y)
-  expect verdict_after_tap(tab) == "No gap here."
+  expect verdict_after_tap(tab) == "No gap here." and tab.count(css(".runs-off")) == 0
   tab.click("Next gap")
   for _ in 0..20 {
     if tab.texts(css(".verdict")) != answer { tab.click("Next gap") }

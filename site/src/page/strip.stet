@@ -50,7 +50,33 @@ pub view Strip() {
         <span style.left="{percent_across(km)}%">"{km.with_commas()} km"</span>
       }
     </div>
+    <Key/>
   </section>
+}
+
+// Each density is a multiple of the starting disk's.
+table Swatch | label: Str   | density: F32 {
+  empty      | "No ice"     | 0
+  thin       | "Half"       | 0.5
+  usual      | "As at 0:00" | 1
+  dense      | "Double"     | 2
+  densest    | "Five times" | 5
+}
+
+view Key() {
+  <div class="key" role="group" aria-label="Key to the strip">
+    <p>
+      for swatch in Swatch.all {
+        color = record.shade(swatch.density).to_srgb() * 255
+        (red, green, blue) = (F64(color.r), F64(color.g), F64(color.b))
+        <span><i class="swatch" style.color="rgb({red} {green} {blue})"></i>{swatch.label}</span>
+      }
+    </p>
+    <p>
+      <span><i class="dot"></i>"A moon"</span>
+      <span><b>"2:1"</b>"Ice goes round twice to that moon's once"</span>
+    </p>
+  </div>
 }
 
 view Caption() {
@@ -78,6 +104,9 @@ view Marks() {
   if probe.gap is some(gap) {
     (left, right) = (percent_across(gap.inner()), percent_across(gap.outer()))
     <div class="touched-gap" style.left="{left}%" style.width="{right - left}%"></div>
+    if gap.outer() > strip_end_km {
+      <span class="runs-off" role="img" aria-label="The gap runs off the strip's end.">"→"</span>
+    }
   }
   for moon in hand.visible_moons {
     <div class="moon-mark" style.left="{percent_across(moon.orbit)}%"><Dot name={moon.name}/></div>

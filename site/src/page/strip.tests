@@ -66,3 +66,45 @@ test "a gap is beside each of the strip's labels if it was there at that time, a
   wait(stretch * 2)
   expect gap_at_labels(tab, frame_rate) == [("1:04", true), ("0:32", true), ("0:00", false)]
 }
+
+test "the key has the strip's own colors, and says what a ratio means" {
+  set_time_limit(8m)
+  tab = open_show(320, 640)
+  look(tab)
+  expect tab.texts(css(".key span")) == [
+    "No ice",
+    "Half",
+    "As at 0:00",
+    "Double",
+    "Five times",
+    "A moon",
+    "2:1 Ice goes round twice to that moon's once",
+  ]
+
+  for (place, km) in [(1, 200_000), (3, 130_000)] {
+    style = tab.attribute(css(".key span:nth-child({place}) .swatch"), "style")
+    (_, numbers) = (style else "").cut('(')
+    swatch = (numbers else "").cut(')').0.split(',').list().filter_map(n => n.trim().to_float())
+    shown = strip_color(tab, km, 0.7)
+    for at, level in [shown.r, shown.g, shown.b] { expect swatch[at].is_near(F64(level), 3.0) }
+  }
+}
+
+test "a ratio's mark never covers a moon's dot" {
+  set_time_limit(8m)
+  tab = open_show()
+  for button in ["Herd a band", "Pause"] { tab.click(button) }
+
+  // Prometheus is put right on Pandora's 3:2.
+  tab.type("Orbit", "113700")
+  tab.click(css(".moon-list button", text: "Pandora"))
+  for width in [320, 700, 1500] {
+    tab.resize(width, 640)
+    dots = tab.bounding_boxes(css(".moon-mark .dot"))
+    label = tab.bounding_box(css(".ratio-mark span", text: "3:2"))
+    expect label.x < dots[0].x < label.x + label.width
+    for other in tab.bounding_boxes(css(".record span, .caption")) {
+      expect dots.all(dot => not dot.overlaps(other))
+    }
+  }
+}

@@ -82,7 +82,7 @@ fn density_in(rows: gpu.Buffer<F32>, row: Int, across: F32) -> F32 {
   mix(rows.items()[row * lanes_shown + left], rows.items()[row * lanes_shown + right], fract(lane))
 }
 
-fn shade(density: F32) -> Rgb {
+pub fn shade(density: F32) -> Rgb {
   rgb(0.001, 0.0018, 0.005)
     .mix(rgb(0.02, 0.025, 0.16), smoothstep(0, 0.6, density))
     .mix(rgb(0.06, 0.27, 0.58), smoothstep(0.45, 1.15, density))
