@@ -1,0 +1,57 @@
+// Decides which moments are kept. A list of them is in the order that they happened.
+import ./clock
+import ./names { MoonName }
+
+const most_changes = 8
+
+pub table Deed | words: Str {
+  added        | "was added"
+  moved        | "was moved"
+  shattered    | "was shattered"
+  given_mass   | "had its mass set"
+}
+
+// A moon's drag has `ended` later than its moment, which is from when it began.
+pub data Change { moon: MoonName, deed: Deed, ended: Duration }
+
+// A moment is regular if it has no `change`, and otherwise it's from just before that.
+pub data Kept<T> { time: Duration, change: Change?, state: T }
+
+fn spacing_at(time: Duration) -> Duration { clock.spacing(time, 15s, 16) }
+
+pub fn next_regular_after(time: Duration) -> Duration {
+  time.round_down(spacing_at(time)) + spacing_at(time)
+}
+
+pub fn keep_regular<T>(edit moments: List<Kept<T>>, now: Duration, take state: T) {
+  spacing = spacing_at(now)
+  moments.retain(kept => kept.change is not none or kept.time == kept.time.round_down(spacing))
+  moments.push(Kept { time: now, change: none, state })
+}
+
+pub fn keep_change<T>(edit moments: List<Kept<T>>, time: Duration, change: Change, take state: T) {
+  if moments.count(kept => kept.change is not none) >= most_changes {
+    if moments.find_where(kept => kept.change is not none) is some(oldest) {
+      _ = moments.remove(oldest)
+    }
+  }
+
+  place = moments.find_where(kept => kept.time > time) else moments.size
+  moments.insert(place, Kept { time, change, state })
+}
+
+pub fn latest_change<T>(moments: [Kept<T>]) -> Int? {
+  moments.find_last_where(kept => kept.change is not none)
+}
+
+// Drops all that came after one moment, and that moment too if it's a change's.
+pub fn go_back_to<T>(edit moments: List<Kept<T>>, at: Int) {
+  require 0 <= at < moments.size
+
+  if moments[at].change is not none { return moments.truncate(at) }
+
+  // A drag that was still under way then has now been called off.
+  time = moments[at].time
+  moments.truncate(at + 1)
+  moments.retain(kept => kept.change is none or kept.change is some(change) and change.ended < time)
+}
