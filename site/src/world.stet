@@ -213,12 +213,42 @@ pub fn World.finish_count(edit self, counted: Counted) {
       == ((old @counting).awaits(stamp) and (not is_fresh or stamp.number > counted.stamp.number))
   }
 
-  if not @counting.finish(counted.stamp) { return }
-  if MoonName.all.any(name => counted.census.on_moon(name) > 0 and not @has(name)) {
+  if @counting.finish(counted.stamp) { @take_census(counted.census) }
+}
+
+fn World.take_census(edit self, census: Census) {
+  if MoonName.all.any(name => census.on_moon(name) > 0 and not @has(name)) {
     panic("the GPU reported ice on a moon that doesn't exist")
   }
 
-  @census = counted.census
+  @census = census
+}
+
+// Whether this is a count of the world or of its past, even if it's too stale to be taken.
+pub fn World.is_own(self, counted: Counted) -> Bool { counted.stamp.disk == @counting.disk }
+
+// A world as it was. Until it `is_counted`, its census is the one that the world had then, which is
+// of a slightly earlier time.
+pub type Snapshot {
+  pub readonly world: World,
+  pub readonly stamp: Stamp,
+  pub readonly is_counted: Bool = false,
+}
+
+// A moon that's in the visitor's hand is kept in the orbit that it came from.
+pub fn World.snapshot(edit self) -> Snapshot {
+  stamp = @counting.begin()
+  Snapshot { world: World { ..copy self, lifted: none }, stamp }
+}
+
+pub fn Snapshot.begin_count(self) -> Count {
+  Count { stamp: @stamp, time: @world.time, codes: @world.ice.roll_call() }
+}
+
+pub fn Snapshot.finish_count(edit self, counted: Counted) {
+  if @is_counted or counted.stamp != @stamp { return }
+  @world.take_census(counted.census)
+  @is_counted = true
 }
 
 spec fn only_turned(before: [Moon], after: [Moon]) -> Bool {

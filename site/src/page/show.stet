@@ -1,9 +1,10 @@
-// The state of the show: the world, and the clock that runs it.
+// The state of the show: the timeline, and the clock that runs it.
 import gpu
 import ../rules/moon { Mass, Moon }
 import ../rules/names { MoonName, max_moons }
 import ../scenes { Scene }
-import ../world { Count, Counted, Disks, World }
+import ../timeline { Timeline }
+import ../world { Count, Counted, Disks }
 
 pub table Speed | title: Str | factor: Int {
   paused        | "Pause"    | 0
@@ -17,13 +18,16 @@ var disks = Disks()
 pub var speed = Speed.slow
 pub var has_gpu: Bool? = none
 
-// The ice lives on the GPU, so there's a world only while there's one of those.
-pub var world: World? = none
+// The ice lives on the GPU, so there's a timeline only while there's one of those.
+pub var timeline: Timeline? = none
 
 pub live disks_started = @disks.started
-pub live time: Duration = @world?.time else 0s
-pub live moons: List<Moon> = @world?.moons else []
-pub live orbiting_moons: List<Moon> = @world?.orbiting_moons() else []
+pub live present_time: Duration = @timeline?.present.time else 0s
+
+// These are of the time that's shown.
+pub live time: Duration = @timeline?.shown().time else 0s
+pub live moons: List<Moon> = @timeline?.shown().moons else []
+pub live orbiting_moons: List<Moon> = @timeline?.shown().orbiting_moons() else []
 pub live is_full = @moons.size == max_moons
 
 var selected_name: MoonName? = none
@@ -51,8 +55,8 @@ task find_gpu {
       start_disk(kept else [])
       if kept is not none { @news = :ice_lost }
       await gpu.lost()
-      kept = @moons
-      (@has_gpu, @world) = (none, none)
+      kept = @timeline?.present.moons
+      (@has_gpu, @timeline) = (none, none)
     }
 
     await sleep(2s)
@@ -66,7 +70,7 @@ pub fn start(scene: Scene) {
   @speed = best_speed(scene)
 }
 
-fn start_disk(first_moons: [Moon]) { @world = @disks.start(first_moons) }
+fn start_disk(first_moons: [Moon]) { @timeline = Timeline(@disks.start(first_moons)) }
 
 table best_speed(scene: Scene) -> Speed {
   :smooth or :gap or :giant           => :slow
@@ -76,32 +80,32 @@ table best_speed(scene: Scene) -> Speed {
 pub fn set_speed(chosen: Speed) { @speed = chosen }
 
 pub fn pass(elapsed: Duration) {
-  if edit @world is some(world) { world.advance(elapsed * @speed.factor) }
+  if edit @timeline is some(timeline) { timeline.pass(elapsed * @speed.factor) }
 }
 
 pub fn begin_count() -> Count? {
-  if edit @world is some(world) { world.begin_count() } else { none }
+  if edit @timeline is some(timeline) { timeline.begin_count() } else { none }
 }
 
 pub fn finish_count(counted: Counted) {
-  if edit @world is some(world) { world.finish_count(counted) }
+  if edit @timeline is some(timeline) { timeline.finish_count(counted) }
 }
 
-pub fn spare_moon(mass: Mass) -> Moon? { (try @world).spare_moon(mass) }
+pub fn spare_moon(mass: Mass) -> Moon? { (try @timeline).present.spare_moon(mass) }
 
 pub fn put(moon: Moon) {
   if @moons.is_empty() or @news == :shattered(moon.name) { @news = :moon_added }
-  if edit @world is some(world) { world.put(moon) }
+  if edit @timeline is some(timeline) { timeline.put(moon) }
   select(moon.name)
 }
 
 pub fn lift(name: MoonName?) {
-  if edit @world is some(world) { world.lifted = name }
+  if edit @timeline is some(timeline) { timeline.lift(name) }
 }
 
 pub fn select(name: MoonName) { @selected_name = name }
 
 pub fn shatter(name: MoonName) {
-  if edit @world is some(world) { world.shatter(name) }
+  if edit @timeline is some(timeline) { timeline.shatter(name) }
   @news = :shattered(name)
 }

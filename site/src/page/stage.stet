@@ -48,8 +48,8 @@ task play {
     viewpoint.glide(elapsed)
     graphics.resize_to_display(canvas)
     viewpoint.resize(canvas.client_width, canvas.client_height)
-    if show.world is some(world) {
-      picture.draw(canvas, viewpoint.camera, world, @bodies, marks())
+    if show.timeline is some(timeline) {
+      picture.draw(canvas, viewpoint.camera, timeline.shown(), @bodies, marks())
     }
   }
 }

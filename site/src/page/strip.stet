@@ -19,7 +19,7 @@ task draw {
   loop {
     _ = await Window.next_frame()
     graphics.resize_to_display(canvas)
-    record.draw(canvas, survey.densities, survey.record, show.time)
+    record.draw(canvas, survey.densities, survey.record, show.present_time)
   }
 }
 
@@ -123,18 +123,18 @@ view Marks() {
 
 // The past runs evenly from the present at its top to 0:00 at its bottom.
 fn percent_down(time: Duration) -> F64 {
-  if show.time == 0s {
+  if show.present_time == 0s {
     0.0
   } else {
-    100.0 - 100.0 * time.float_seconds() / show.time.float_seconds()
+    100.0 - 100.0 * time.float_seconds() / show.present_time.float_seconds()
   }
 }
 
 view Times() {
-  halfway = (show.time / 2).round_down(1s)
+  halfway = (show.present_time / 2).round_down(1s)
 
   <div class="times">
-    <span class="latest">{clock.reading(show.time)}</span>
+    <span class="latest">{clock.reading(show.present_time)}</span>
     if halfway >= 5s {
       <span class="halfway" style.top="{percent_down(halfway)}%">{clock.reading(halfway)}</span>
     }

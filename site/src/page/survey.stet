@@ -2,16 +2,14 @@
 import ../picture/record { Record }
 import ../rules/census { Census }
 import ../rules/gaps
-import ../rules/history { History }
 import ../world { Counted }
 import ./show
 
 const counts_per_second = 4
 
 pub var record: Record? = none
-var past = History()
 
-pub live census: Census? = show.world?.census
+pub live census: Census? = show.timeline?.figures()
 pub live densities: List<Int> = @census?.densities() else []
 pub live open_gaps = gaps.find(@densities)
 
@@ -20,7 +18,7 @@ task keep_counting {
   run while show.has_gpu == true
   restart on show.disks_started
 
-  (@past, @record) = (History(), none)
+  update_record()
   loop {
     began = Clock.monotonic()
     count = show.begin_count() else return
@@ -29,13 +27,23 @@ task keep_counting {
   }
 }
 
+task count_moments {
+  restart on show.timeline?.uncounted()?.stamp
+
+  count = show.timeline?.uncounted()?.begin_count() else return
+  note(await count.read())
+}
+
 // The counts should be evenly spaced, so the time that one took comes out of the wait.
 fn rest_after(counting: Duration) -> Duration { max(1s / counts_per_second - counting, 0s) }
 
 expect rest_after(40ms) == 210ms and rest_after(1s) == 0s
 
 fn note(counted: Counted) {
-  @past.add(counted.time, counted.census.densities())
-  @record = Record.of(@past)
   show.finish_count(counted)
+  update_record()
+}
+
+fn update_record() {
+  if show.timeline is some(timeline) { @record = Record.of(timeline.history) }
 }
