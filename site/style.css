@@ -112,7 +112,21 @@ button[aria-pressed="true"] { background: #34508f; color: white; }
 .experiments button { padding-inline: 0; font-size: 0.78rem; }
 
 .look-back { grid-area: time; display: flex; align-items: center; gap: 0.6rem; padding: 0.25rem 1rem; background: var(--panel); border-top: 1px solid var(--line); }
-.look-back [role="timer"] { min-width: 2.6em; font-size: 1.15rem; }
+.look-back [role="timer"] { min-width: 2.2em; font-size: 1.15rem; }
+.look-back label { flex: 1; display: flex; align-items: center; gap: 0.6rem; margin: 0; font-weight: normal; white-space: nowrap; color: var(--faint); }
+.look-back input { flex: 1; width: 100%; min-width: 0; }
+
+.past { grid-area: stage; place-self: start end; z-index: 1; width: 10.5rem; margin: 1rem; }
+.past p { margin: 0; }
+.past strong { display: block; color: var(--gold); }
+.past .actions { flex-direction: column; }
+.past .actions button { flex: none; }
+.in-the-past .past { padding: 0.7rem; border-radius: 0.7rem; background: #0a0e1be0; outline: 1px solid var(--gold); }
+.in-the-past [role="timer"] { color: var(--gold); }
+.in-the-past .stage::after { content: ""; position: absolute; inset: 0; box-shadow: inset 0 0 1.5rem #ffd59650; pointer-events: none; }
+
+/* The news is of the present. It keeps its room, so that the slider doesn't move under her finger. */
+.in-the-past > header p { visibility: hidden; }
 
 .strip { grid-area: strip; background: var(--panel); border-top: 1px solid var(--line); }
 .caption { display: flex; align-items: center; gap: 0 1.25rem; min-height: 2.9rem; padding: 0.15rem 1rem; }
@@ -144,6 +158,7 @@ button[aria-pressed="true"] { background: #34508f; color: white; }
 .swatch { width: 0.8em; height: 0.8em; background: currentColor; outline: 1px solid #ffffff40; }
 .record > .times { inset: 36% 0 0; }
 .times span { right: 0.3rem; padding: 0 0.3em; border-radius: 1em; line-height: 1.2; background: #04060eb0; }
+.moment-mark { position: absolute; inset-inline: 0; translate: 0 -100%; border-top: 2px solid var(--gold); box-shadow: 0 0 0 1px var(--night); }
 .halfway { translate: 0 -50%; }
 .earliest { bottom: 0; }
 
@@ -163,10 +178,16 @@ button[aria-pressed="true"] { background: #34508f; color: white; }
 
 /* On a phone, everything is in one column that scrolls. */
 @media (max-width: 860px), (max-height: 480px) {
-  main { grid-template: "title" auto "stage" min(100vw, 75dvh) "time" auto "strip" auto "panel" auto / minmax(0, 1fr); height: auto; }
+  main { grid-template: "title" auto "stage" min(100vw, 75dvh) "time" auto "past" auto "strip" auto "panel" auto / minmax(0, 1fr); height: auto; }
   main > header { grid-area: title; width: auto; min-height: 4.6rem; margin: 0.75rem 1rem 0; box-shadow: none; }
   main > header p { margin-top: 0.25rem; }
   h1 { font-size: 1.5rem; }
+  .look-back { padding-block: 0.15rem; }
+  .look-back label { display: grid; gap: 0; font-size: 0.7rem; line-height: 1; }
+  .past { grid-area: past; place-self: auto; width: auto; margin: 0; }
+  .in-the-past .past { padding: 0.2rem 1rem 0.6rem; border-radius: 0; background: var(--panel); outline: 0; }
+  .past .actions { flex-direction: row; margin-top: 0.3rem; }
+  .past .actions button { flex: 1; }
   .caption { min-height: 3.6rem; gap: 0.6rem; font-size: 0.8rem; }
   .caption h2 { display: none; }
   .record { height: clamp(5.5rem, 13dvh, 11rem); }

@@ -9,7 +9,7 @@ import ./page/strip { Strip }
 import ./page/tray { Tray }
 
 view Page() {
-  <main class="dark">
+  <main class="dark" class.in-the-past={show.is_looking_back}>
     <Stage/>
     <header>
       <h1>"Shepherds of the Rings"</h1>

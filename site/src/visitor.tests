@@ -1,5 +1,5 @@
 // What a visitor does and sees, for the page's tests. Places are in planet radii from its center.
-import test_tabs { BrowserTab, TestColor, css, open_blank_tab, wait }
+import test_tabs { BoundingBox, BrowserTab, TestColor, css, open_blank_tab, wait }
 
 // The test's GPU draws slowly, so the tab draws only while `look` asks it to.
 pub fn open_show(width: Int = 1000, height: Int = 700, frame_rate: Int = 20) -> BrowserTab {
@@ -56,3 +56,56 @@ pub fn pick_up(tab: BrowserTab, button: Str) {
 }
 
 pub fn clock_of(tab: BrowserTab) -> Text { tab.texts(css("[role=timer]")).join("") }
+pub fn speed_of(tab: BrowserTab) -> Text { tab.texts(css(".segmented [aria-pressed=true]"))[0] }
+
+// In the rings, on moons, fallen, escaped and in all.
+pub fn ledger_of(tab: BrowserTab) -> List<Int> {
+  tab.texts(css(".ledger dd")).filter_map(text => text.replace(",", "").to_int())
+}
+
+// Runs for this much of the rings' time, and then pauses.
+pub fn run_for(tab: BrowserTab, time: Duration) {
+  quickly = time.round_down(800ms)
+  for (button, stretch) in [("16×", quickly / 16), ("1×", time - quickly)] {
+    tab.click(button)
+    wait(stretch)
+  }
+
+  tab.click("Pause")
+}
+
+// Asks about the lane that this distance is in.
+pub fn answer_at(tab: BrowserTab, km: Int) -> Text {
+  tab.type("Distance to ask about", "{km / 500 * 500 + 250}")
+  tab.texts(css(".verdict"))[0]
+}
+
+// Visits each of the slider's stops, which ends at the present, and gives what each is called.
+pub fn stops_of(tab: BrowserTab) -> List<Text> {
+  tab.press_in("Look back", "home")
+  var stops = List<Text>()
+  while stops.last() != "Now" {
+    stops.push(tab.attribute("Look back", "aria-valuetext") else "")
+    tab.press("right")
+  }
+
+  stops
+}
+
+pub fn look_back_to(tab: BrowserTab, reading: Str) {
+  tab.press_in("Look back", "home")
+  for _ in 0..24 {
+    if clock_of(tab) != reading { tab.press("right") }
+  }
+
+  expect clock_of(tab) == reading and tab.has_text(css(".past"), "This is the past")
+}
+
+// The figures, the moons' places, and pixels from all over the rings and the graph.
+pub fn sight_of(tab: BrowserTab) -> (List<Text>, List<BoundingBox>, List<TestColor>) {
+  look(tab)
+  words = tab.texts(css("[role=timer], .verdict, .editor b, .ledger dd"))
+  rings = List.filled_by(24, k => color_at(tab, F64(k).cos() * (1.2 + 0.1 * F64(k)), F64(k).sin() * (1.2 + 0.1 * F64(k))))
+  graph = List.filled_by(12, k => strip_color(tab, 78_000 + 12_000 * k, 0.33))
+  (words, tab.bounding_boxes(css(".name-tag")), rings + graph)
+}

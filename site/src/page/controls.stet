@@ -18,7 +18,11 @@ pub view Speeds() {
     <h2>"Time"</h2>
     <div class="segmented" role="group" aria-label="Speed">
       for speed in Speed.all {
-        <button aria-pressed={speed == show.speed} on.click={show.set_speed(speed)}>
+        <button
+          aria-pressed={speed == show.speed}
+          disabled={show.is_looking_back}
+          on.click={show.set_speed(speed)}
+        >
           {speed.title}
         </button>
       }

@@ -45,7 +45,7 @@ fn as_percentage(mass: Mass) -> Text {
 }
 
 view Settings(moon: Moon) {
-  gathered = survey.census?.on_moon(moon.name) else 0
+  gathered = survey.census?.on_moon(moon.name).with_noun("chunk", "chunks") else "…"
   mass = "{as_percentage(moon.mass)} of the planet"
   orbit = "{moon.orbit.with_commas()} km"
 
@@ -55,6 +55,7 @@ view Settings(moon: Moon) {
       type="range"
       aria-label="Mass"
       aria-valuetext={mass}
+      disabled={show.is_looking_back}
       min="0"
       max={masses.size - 1}
       value={masses.count(stop => stop < moon.mass)}
@@ -67,6 +68,7 @@ view Settings(moon: Moon) {
       type="range"
       aria-label="Orbit"
       aria-valuetext={orbit}
+      disabled={show.is_looking_back}
       min={nearest_orbit_km}
       max={farthest_orbit_km}
       step="100"
@@ -74,7 +76,7 @@ view Settings(moon: Moon) {
       on.input={if Orbit.of(value) is some(chosen) { show.put(Moon { ..moon, orbit: chosen }) }}
     />
   </label>
-  <p>"Has gathered" <b>{gathered.with_noun("chunk", "chunks")}</b></p>
+  <p>"Has gathered" <b>{gathered}</b></p>
   <div class="actions">
     is_ridden = viewpoint.ridden?.name == moon.name
     <button
@@ -84,6 +86,8 @@ view Settings(moon: Moon) {
     >
       "Ride along"
     </button>
-    <button class="small" on.click={show.shatter(moon.name)}>"Shatter"</button>
+    <button class="small" disabled={show.is_looking_back} on.click={show.shatter(moon.name)}>
+      "Shatter"
+    </button>
   </div>
 }

@@ -8,7 +8,7 @@ import ./viewpoint
 // A press that moves fewer pixels than this is a tap.
 const slack = 5.0
 
-data Grip { moon: Moon, is_from_tray: Bool, disk: Int, pointer: Int, start_x: F64, start_y: F64 }
+data Grip { moon: Moon, is_from_tray: Bool, jumps: Int, pointer: Int, start_x: F64, start_y: F64 }
 
 var grip: Grip? = none
 
@@ -38,10 +38,11 @@ pub live is_busy = @grip is not none
 // The held moon as the world has it, which a second finger or a key can still change.
 live in_world: Moon? = show.moons.first_where(moon => moon.name == @grip?.moon.name)
 
-// Otherwise letting go would bring back a moon that was shattered, or one from an earlier disk.
+// Otherwise letting go would bring back a moon that was shattered, or one from another disk or
+// time.
 task lose_grip {
   run while @grip is some(held)
-    and (held.disk != show.disks_started or (not held.is_from_tray and @in_world is none))
+    and (held.jumps != show.jumps or (not held.is_from_tray and @in_world is none))
 
   open_hand()
 }
@@ -50,11 +51,11 @@ fn is_gripping(event: PointerEvent) -> Bool { @grip?.pointer == event.id }
 
 // A second finger can't take a moon while the first has one.
 pub fn grab(moon: Moon, event: PointerEvent) {
-  if event.button != 0 or (@is_busy and not is_gripping(event)) { return }
+  if show.is_looking_back or event.button != 0 or (@is_busy and not is_gripping(event)) { return }
   @grip = Grip {
     moon,
     is_from_tray: show.moons.all(other => other.name != moon.name),
-    disk: show.disks_started,
+    jumps: show.jumps,
     pointer: event.id,
     start_x: event.client_x,
     start_y: event.client_y,

@@ -21,7 +21,17 @@ pub var has_gpu: Bool? = none
 // The ice lives on the GPU, so there's a timeline only while there's one of those.
 pub var timeline: Timeline? = none
 
+// How often the show has gone to another disk or another time. Each of those ends any drag.
+pub var jumps = 0
+
 pub live disks_started = @disks.started
+pub live moment_count: Int = @timeline?.moments.size else 0
+pub live is_looking_back = @timeline?.looking_at is not none
+pub live stop_shown: Int = @timeline?.looking_at else @moment_count
+
+// `speed` waits for her return, while time stands still.
+pub live pace: Speed = if @is_looking_back { :paused } else { @speed }
+
 pub live present_time: Duration = @timeline?.present.time else 0s
 
 // These are of the time that's shown.
@@ -70,14 +80,24 @@ pub fn start(scene: Scene) {
   @speed = best_speed(scene)
 }
 
-fn start_disk(first_moons: [Moon]) { @timeline = Timeline(@disks.start(first_moons)) }
+fn start_disk(first_moons: [Moon]) {
+  @timeline = Timeline(@disks.start(first_moons))
+  @jumps += 1
+}
 
 table best_speed(scene: Scene) -> Speed {
   :smooth or :gap or :giant           => :slow
   :shepherds or :resonance or :family => :fast
 }
 
-pub fn set_speed(chosen: Speed) { @speed = chosen }
+pub fn set_speed(chosen: Speed) {
+  if not @is_looking_back { @speed = chosen }
+}
+
+pub fn look_at(stop: Int) {
+  if edit @timeline is some(timeline) { timeline.look_at(stop) }
+  @jumps += 1
+}
 
 pub fn pass(elapsed: Duration) {
   if edit @timeline is some(timeline) { timeline.pass(elapsed * @speed.factor) }

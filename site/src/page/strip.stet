@@ -87,6 +87,8 @@ view Caption() {
       <strong role="status">{probe.found?.headline() else ""}</strong>
       if probe.found is some(finding) {
         " {finding.reason()}"
+      } else if show.is_looking_back and survey.census is none {
+        "Counting the ice…"
       } else if survey.open_gaps.is_empty() {
         "There are no gaps yet."
       } else {
@@ -139,6 +141,9 @@ view Times() {
       <span class="halfway" style.top="{percent_down(halfway)}%">{clock.reading(halfway)}</span>
     }
     <span class="earliest">"0:00"</span>
+    if show.is_looking_back {
+      <div class="moment-mark" style.top="{percent_down(show.time)}%"></div>
+    }
   </div>
 }
 

@@ -13,10 +13,10 @@ pub live census: Census? = show.timeline?.figures()
 pub live densities: List<Int> = @census?.densities() else []
 pub live open_gaps = gaps.find(@densities)
 
-// Starting over stops a count that's under way, so one disk's figures never show for the next.
+// A pause is counted at once, so that the figures that she leaves are those that she comes back to.
 task keep_counting {
   run while show.has_gpu == true
-  restart on show.disks_started
+  restart on show.disks_started, show.pace == :paused
 
   update_record()
   loop {

@@ -29,7 +29,7 @@ view NewMoon(kind: Kind) {
 
   <button
     aria-label="{kind.title} moon"
-    disabled={show.is_full}
+    disabled={show.is_full or show.is_looking_back}
     on.pointerdown={if show.spare_moon(kind.mass) is some(moon) { hand.grab(moon, event) }}
     on.pointermove={hand.move(event)}
     on.pointerup={hand.release(event)}

@@ -72,8 +72,9 @@ pub fn stop_riding() {
   show_everything()
 }
 
+// A ride waits while she looks back at a time without its moon.
 task dismount {
-  run while @ridden_name is not none and @ridden is none
+  run while @ridden_name is not none and @ridden is none and not show.is_looking_back
 
   stop_riding()
 }
@@ -84,7 +85,7 @@ pub fn glide(elapsed: Duration) {
   @framing.zoom = mix(@framing.zoom, @goal.zoom, F32(share))
 
   moon = @ridden else return
-  keeping_up = @turn - @turn_rate * orbits.units_of(elapsed * show.speed.factor)
+  keeping_up = @turn - @turn_rate * orbits.units_of(elapsed * show.pace.factor)
   past_the_top = (moon.angle + keeping_up + tau * 0.75).floor_mod(tau) - tau / 2.0
   @turn = (keeping_up - past_the_top * share).floor_mod(tau)
 }
