@@ -156,6 +156,10 @@ button[aria-pressed="true"] { background: #34508f; color: white; }
 .key span { display: flex; align-items: center; gap: 0.3em; }
 .key b { font-weight: normal; color: var(--ink); }
 .swatch { width: 0.8em; height: 0.8em; background: currentColor; outline: 1px solid #ffffff40; }
+.abandoned { width: 100%; height: 36%; color: #ff9ec4; }
+.abandoned svg { display: block; width: 100%; height: 100%; overflow: visible; }
+.abandoned polyline { fill: none; stroke: currentColor; stroke-width: 1.5; stroke-dasharray: 4 3; vector-effect: non-scaling-stroke; }
+.record .abandoned span { left: 0.3rem; bottom: 3px; line-height: 1.2; color: inherit; }
 .record > .times { inset: 36% 0 0; }
 .times span { right: 0.3rem; padding: 0 0.3em; border-radius: 1em; line-height: 1.2; background: #04060eb0; }
 .moment-mark { position: absolute; inset-inline: 0; translate: 0 -100%; border-top: 2px solid var(--gold); box-shadow: 0 0 0 1px var(--night); }

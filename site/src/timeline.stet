@@ -7,11 +7,13 @@ import ./rules/names { MoonName }
 import ./world { Count, Counted, Snapshot, World }
 
 // `looking_at` is the place in `moments` of the one that's shown, or none at the present.
+// `abandoned` is the present that the visitor last went back from.
 pub type Timeline {
   pub readonly present: World,
   pub readonly moments: List<Kept<Snapshot>> = [],
   pub readonly looking_at: Size? = none,
   pub readonly history: History = History(),
+  pub readonly abandoned: Snapshot? = none,
 }
   claim if @looking_at is some(at) { at < @moments.size }
 
@@ -39,6 +41,16 @@ pub fn Timeline.look_at(edit self, stop: Int) {
   } else {
     @looking_at = none
   }
+}
+
+pub fn Timeline.go_on(edit self) { @go_back_to(@looking_at else return) }
+
+fn Timeline.go_back_to(edit self, at: Size) {
+  @looking_at = none
+  @abandoned = @present.snapshot()
+  @present.go_back_to(@moments[at].state)
+  @history.drop_from(@present.time)
+  moments.go_back_to(edit @moments, at)
 }
 
 // The ice stops at each regular moment on its way, so that it's kept at exactly that time.
@@ -73,15 +85,19 @@ pub fn Timeline.shatter(edit self, name: MoonName) {
 // This counts the present, even while a moment is shown.
 pub fn Timeline.begin_count(edit self) -> Count { @present.begin_count() }
 
-// The first moment whose own count isn't back.
+// The first snapshot whose own count isn't back.
 pub fn Timeline.uncounted(self) -> read Snapshot? {
-  at = try @moments.find_where(kept => not kept.state.is_counted)
-  @moments[at].state
+  if @moments.find_where(kept => not kept.state.is_counted) is some(at) {
+    return @moments[at].state
+  }
+
+  if @abandoned is some(snapshot) and not snapshot.is_counted { snapshot } else { none }
 }
 
 // Each part takes a count only if the stamp shows that it's its own.
 pub fn Timeline.finish_count(edit self, counted: Counted) {
   for edit kept in @moments { kept.state.finish_count(counted) }
+  if edit @abandoned is some(snapshot) { snapshot.finish_count(counted) }
   if @present.is_own(counted) { @history.add(counted.time, counted.census.densities()) }
   @present.finish_count(counted)
 }

@@ -59,3 +59,34 @@ test "a moment of one disk doesn't take a count of another's" {
   timeline.finish_count(await count.read())
   expect timeline.uncounted() is not none and timeline.history.rows.is_empty()
 }
+
+test "a count that's begun before she looks back is shown neither then nor after she goes on" {
+  set_time_limit(4m)
+  var timeline = start([])
+  timeline.pass(20s)
+  timeline.put(pan)
+  timeline.pass(30s)
+  timeline.count_everything()
+  late = await timeline.begin_count().read()
+  expect late.census.on_moon(:pan) > 100
+
+  timeline.look_at(1)
+  expect timeline.figures()?.on_moons() == 0 and timeline.shown().moons.is_empty()
+  moment = copy timeline.shown()
+  timeline.go_on()
+
+  // It's still stale after as many counts have been begun as before.
+  for _ in 0..10 {
+    timeline.finish_count(late)
+    expect are_alike(timeline.present, moment) and timeline.figures() == moment.census
+    expect timeline.history.rows.map(row => row.time) == [0s]
+    _ = timeline.begin_count()
+  }
+
+  timeline.put(pan)
+  timeline.pass(1s)
+  timeline.count_everything()
+  expect timeline.figures() == count_of(timeline.present) and timeline.present.census.on_moons() > 0
+  expect timeline.history.rows.last()?.time == 16s
+  expect timeline.abandoned?.world.time == 50s and timeline.abandoned?.world.census == late.census
+}

@@ -224,8 +224,8 @@ fn World.take_census(edit self, census: Census) {
   @census = census
 }
 
-// Whether this is a count of the world or of its past, even if it's too stale to be taken.
-pub fn World.is_own(self, counted: Counted) -> Bool { counted.stamp.disk == @counting.disk }
+// Whether this is a count of the world's own past, even if it's too stale to be taken.
+pub fn World.is_own(self, counted: Counted) -> Bool { @counting.is_of_this_try(counted.stamp) }
 
 // A world as it was. Until it `is_counted`, its census is the one that the world had then, which is
 // of a slightly earlier time.
@@ -239,6 +239,13 @@ pub type Snapshot {
 pub fn World.snapshot(edit self) -> Snapshot {
   stamp = @counting.begin()
   Snapshot { world: World { ..copy self, lifted: none }, stamp }
+}
+
+// The numbering of counts doesn't go back with the rest, or one that's still under way could pass
+// for a new one.
+pub fn World.go_back_to(edit self, snapshot: Snapshot) {
+  self = World { ..copy snapshot.world, counting: @counting }
+  @counting.try_again()
 }
 
 pub fn Snapshot.begin_count(self) -> Count {

@@ -2,9 +2,14 @@
 import ../rules/clock
 import ./show
 
-// The button goes when it's pressed, so the keyboard carries on from the slider.
+// These buttons go when they're pressed, so the keyboard carries on from the slider.
 fn back_to_now() {
   show.look_at(show.moment_count)
+  Window.focus("look-back")
+}
+
+fn go_on() {
+  show.go_on()
   Window.focus("look-back")
 }
 
@@ -34,6 +39,7 @@ pub view LookingBack() {
     if show.is_looking_back {
       <div class="actions">
         <button class="small" on.click={back_to_now()}>"Back to now"</button>
+        <button class="small" on.click={go_on()}>"Go on from here"</button>
       </div>
     }
   </section>

@@ -1,5 +1,6 @@
 // The state of the show: the timeline, and the clock that runs it.
 import gpu
+import ../rules/clock
 import ../rules/moon { Mass, Moon }
 import ../rules/names { MoonName, max_moons }
 import ../scenes { Scene }
@@ -45,7 +46,7 @@ var selected_name: MoonName? = none
 pub live selected: Moon? = @moons.get(@moons.find_where(moon => moon.name == @selected_name) else 0)
 
 // The latest thing that's worth telling the visitor about.
-type News = started(Scene) | moon_added | shattered(MoonName) | ice_lost
+type News = started(Scene) | moon_added | shattered(MoonName) | ice_lost | went_back(Duration)
 
 var news = News.started(:smooth)
 
@@ -54,6 +55,7 @@ pub live hint: Text = match @news {
   :moon_added => "Kicked ice glows gold until collisions calm it. Give it a few laps."
   :shattered(name) => "{name.title} is gone, and any ice that it had gathered is back in the rings."
   :ice_lost => "The browser reset its graphics, so the ice has started over."
+  :went_back(earlier) => "You went back to {clock.reading(earlier)}. Change something, and let time run again."
 }
 
 // A browser may take its GPU away, as after a long sleep, and then have none for a while.
@@ -96,6 +98,16 @@ pub fn set_speed(chosen: Speed) {
 
 pub fn look_at(stop: Int) {
   if edit @timeline is some(timeline) { timeline.look_at(stop) }
+  @jumps += 1
+}
+
+pub fn go_on() {
+  if edit @timeline is some(timeline) { timeline.go_on() }
+  try_again()
+}
+
+fn try_again() {
+  (@speed, @news) = (:paused, :went_back(@time))
   @jumps += 1
 }
 

@@ -4,6 +4,7 @@ import graphics
 import ../picture/record
 import ../rules/clock
 import ../rules/credit
+import ../rules/history { Row }
 import ../rules/lanes { farthest_km, lane_km, planet_km, strip_end_km }
 import ./editor { Dot }
 import ./probe
@@ -41,6 +42,7 @@ pub view Strip() {
         on.mount={@screen = element}
         on.pointerdown={touch(event)}
       ></canvas>
+      if survey.abandoned is some(row) { <DashedLine row={row}/> }
       <Marks/>
       <Cursor/>
       <Times/>
@@ -98,6 +100,21 @@ view Caption() {
     <button class="small" disabled={survey.open_gaps.is_empty()} on.click={probe.touch_next_gap()}>
       "Next gap"
     </button>
+  </div>
+}
+
+view DashedLine(row: Row) {
+  reading = clock.reading(row.time)
+  points = List.filled_by(record.lanes_shown, lane => {
+    height = record.height_for(F32(row.densities[lane]) / 100)
+    "{lane}.5,{F64(1 - height).to_fixed(3)}"
+  })
+
+  <div class="abandoned" role="img" aria-label="A dashed line of the abandoned try at {reading}.">
+    <svg viewBox="0 0 {record.lanes_shown} 1" preserveAspectRatio="none">
+      <polyline points={points.join(" ")}/>
+    </svg>
+    <span>{reading}</span>
   </div>
 }
 

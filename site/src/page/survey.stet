@@ -2,6 +2,7 @@
 import ../picture/record { Record }
 import ../rules/census { Census }
 import ../rules/gaps
+import ../rules/history { Row }
 import ../world { Counted }
 import ./show
 
@@ -13,10 +14,17 @@ pub live census: Census? = show.timeline?.figures()
 pub live densities: List<Int> = @census?.densities() else []
 pub live open_gaps = gaps.find(@densities)
 
+// The densities of the present that she last went back from, once they've been counted.
+pub live abandoned: Row? = if show.timeline?.abandoned is some(last) and last.is_counted {
+  Row { time: last.world.time, densities: last.world.census.densities() }
+} else {
+  none
+}
+
 // A pause is counted at once, so that the figures that she leaves are those that she comes back to.
 task keep_counting {
   run while show.has_gpu == true
-  restart on show.disks_started, show.pace == :paused
+  restart on show.jumps, show.pace == :paused
 
   update_record()
   loop {

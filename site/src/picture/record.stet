@@ -7,7 +7,7 @@ import shading { Rgb, Vec2, exp, floor, fract, mix, rgb, saturate, smoothstep, t
 import ../rules/history { History }
 import ../rules/lanes { lane_km, planet_km, strip_end_km }
 
-const lanes_shown = (strip_end_km - planet_km) / lane_km
+pub const lanes_shown = (strip_end_km - planet_km) / lane_km
 
 // The share of the strip's height that the graph has.
 const graph_height: F32 = 0.36
@@ -53,7 +53,7 @@ pub fn draw(canvas: HTMLCanvasElement, percentages: [Int], record: Record?, now:
 }
 
 // The graph levels off, so that it has room for a herded band as well as for a shallow dip.
-fn height_for(density: F32) -> F32 { density / (density + 1.4) }
+pub fn height_for(density: F32) -> F32 { density / (density + 1.4) }
 
 fn graph_at(graph: gpu.Buffer<F32>, across: F32, height: F32, pixels: Vec2) -> Rgb {
   density = density_in(graph, 0, across)

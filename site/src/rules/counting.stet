@@ -3,9 +3,15 @@
 // Each disk's counts are numbered in the order that they were begun.
 pub type Stamp { pub readonly disk: Int, pub readonly number: Int }
 
-// The counts before `first_fresh` are stale. Both numbers only go up.
-pub type Counting { pub readonly disk: Int, first_fresh: Int = 0, begun: Int = 0 }
-  claim @first_fresh <= @begun
+// The counts before `first_fresh` are stale, and those before `first_of_try` were begun before the
+// visitor last went back. The numbers only go up.
+pub type Counting {
+  pub readonly disk: Int,
+  first_of_try: Int = 0,
+  first_fresh: Int = 0,
+  begun: Int = 0,
+}
+  claim @first_of_try <= @first_fresh <= @begun
 
 pub fn Counting.new(disk: Int) -> Counting { Counting { disk } }
 
@@ -18,6 +24,10 @@ pub fn Counting.awaits(self, stamp: Stamp) -> Bool {
   claim if result { stamp.disk == @disk and @has_issued(stamp) }
 
   stamp.disk == @disk and @first_fresh <= stamp.number < @begun
+}
+
+pub fn Counting.is_of_this_try(self, stamp: Stamp) -> Bool {
+  stamp.disk == @disk and @first_of_try <= stamp.number < @begun
 }
 
 // No stamp is issued twice, and a count that has gone stale is never fresh again.
@@ -42,3 +52,5 @@ pub fn Counting.finish(edit self, stamp: Stamp) -> Bool {
 }
 
 pub fn Counting.drop_all(edit self) { @first_fresh = @begun }
+
+pub fn Counting.try_again(edit self) { (@first_of_try, @first_fresh) = (@begun, @begun) }

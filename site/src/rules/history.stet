@@ -13,10 +13,12 @@ pub type History { pub readonly rows: List<Row> }
 
 pub fn History.new() -> History { History { rows: [] } }
 
+pub fn History.drop_from(edit self, time: Duration) { @rows.retain(row => row.time < time) }
+
 // While time stands still, a count replaces the newest row. One that's older than that is too late.
 pub fn History.add(edit self, time: Duration, take densities: List<Int>) {
   if @rows.last() is some(newest) and newest.time > time { return }
-  if @rows.last()?.time == time { _ = @rows.pop() }
+  @drop_from(time)
   @rows.push(Row { time, densities })
 
   // A row is spare if those on either side of it are too close together to tell apart.
