@@ -90,3 +90,104 @@ test "a count that's begun before she looks back is shown neither then nor after
   expect timeline.history.rows.last()?.time == 16s
   expect timeline.abandoned?.world.time == 50s and timeline.abandoned?.world.census == late.census
 }
+
+// What the visitor would be offered, from the latest change back.
+fn Timeline.undo_all(edit self) -> List<(Duration, List<(Int, Int)>)> {
+  var seen = List<(Duration, List<(Int, Int)>)>()
+  while @can_undo() {
+    @undo()
+    seen.push(
+      (@present.time, @present.orbiting_moons().map(moon => (Int(moon.orbit), Int(moon.mass))))
+    )
+  }
+
+  seen
+}
+
+test "undoing a shattering gives the moon back just the ice that it had" {
+  var timeline = start([pan])
+  timeline.pass(1s)
+  before = copy timeline.present
+  timeline.shatter(:pan)
+  timeline.put(pan)
+  timeline.pass(1s)
+  timeline.count_everything()
+  timeline.undo()
+  expect timeline.present.moons.is_empty() and timeline.figures()?.on_moons() == 0
+  timeline.undo()
+  expect are_alike(timeline.present, before) and timeline.figures() == count_of(before)
+  expect timeline.stops() == [0s, 1s] and not timeline.can_undo()
+}
+
+test "one slider's steps are one change if they're under a second apart, or in one drag" {
+  var timeline = start([pan]), moon = pan
+  began = Clock.monotonic()
+  steps: List<(Deed, Duration, Bool)> = [
+    (:given_mass, 0s, false),
+    (:given_mass, 999ms, false),
+    (:given_mass, 1998ms, false),
+    (:given_mass, 2998ms, false),
+    (:moved, 3s, false),
+    (:given_mass, 9s, true),
+    (:moved, 20s, true),
+  ]
+
+  for (deed, after, is_mid_drag) in steps {
+    if deed is :moved { moon.orbit += 100 } else { moon.mass += 1 }
+    timeline.slide(moon, deed, began + after, is_mid_drag)
+  }
+
+  expect timeline.undo_all()
+    == [(0s, [(120_000, 1004)]), (0s, [(120_000, 1003)]), (0s, [(120_000, 1000)])]
+}
+
+test "a slider's step just after an undo, or another moon's step, is a change of its own" {
+  atlas = Moon { ..pan, name: :atlas }
+  var timeline = start([pan, atlas])
+  for moon in [pan, atlas] {
+    timeline.slide(Moon { ..moon, mass: 1 }, :given_mass, Clock.monotonic(), false)
+  }
+
+  timeline.undo()
+  timeline.slide(Moon { ..atlas, mass: 2 }, :given_mass, Clock.monotonic(), false)
+  expect timeline.undo_all().size == 2
+}
+
+test "a drag is undone to its start, and a moment in the middle of it has the moon's old orbit" {
+  set_time_limit(4m)
+  var timeline = start([pan])
+  timeline.pass(14s)
+  before = copy timeline.present
+  for _ in 0..2 {
+    timeline.lift(:pan)
+    timeline.pass(1s)
+  }
+
+  timeline.put(Moon { ..pan, orbit: 90_000 })
+  timeline.lift(none)
+  expect timeline.stops() == [0s, 14s, 15s, 16s]
+
+  var other = copy timeline
+  other.look_at(2)
+  expect other.shown().orbiting_moons().map(moon => moon.orbit) == [120_000]
+  other.go_on()
+  expect other.present.lifted is none and not other.can_undo()
+
+  timeline.undo()
+  expect are_alike(timeline.present, before) and timeline.stops() == [0s, 14s]
+}
+
+test "a drag that's called off is no change, and one that's interrupted is undone by itself" {
+  var timeline = start([pan])
+  timeline.lift(:pan)
+  timeline.pass(100ms)
+  timeline.lift(none)
+  expect not timeline.can_undo()
+
+  timeline.lift(:pan)
+  timeline.pass(100ms)
+  timeline.slide(Moon { ..pan, mass: 5 }, :given_mass, Clock.monotonic(), false)
+  timeline.pass(100ms)
+  timeline.put(Moon { ..pan, orbit: 90_000, mass: 5 })
+  expect timeline.undo_all() == [(300ms, [(120_000, 5)]), (200ms, [(120_000, 1000)])]
+}
