@@ -49,33 +49,31 @@ view Settings(moon: Moon) {
   mass = "{as_percentage(moon.mass)} of the planet"
   orbit = "{moon.orbit.with_commas()} km"
 
-  <label>
-    <span>"Mass" <b>{mass}</b></span>
-    <input
-      type="range"
-      aria-label="Mass"
-      aria-valuetext={mass}
-      disabled={show.is_looking_back}
-      min="0"
-      max={masses.size - 1}
-      value={masses.count(stop => stop < moon.mass)}
-      on.input={if masses.get(value) is some(chosen) { show.put(Moon { ..moon, mass: chosen }) }}
-    />
-  </label>
-  <label>
-    <span>"Orbit" <b>{orbit}</b></span>
-    <input
-      type="range"
-      aria-label="Orbit"
-      aria-valuetext={orbit}
-      disabled={show.is_looking_back}
-      min={nearest_orbit_km}
-      max={farthest_orbit_km}
-      step="100"
-      value={Int(moon.orbit)}
-      on.input={if Orbit.of(value) is some(chosen) { show.put(Moon { ..moon, orbit: chosen }) }}
-    />
-  </label>
+  <Slider
+    title="Mass"
+    words={mass}
+    setting={masses.count(stop => stop < moon.mass)}
+    min="0"
+    max={masses.size - 1}
+    on.step={
+      if masses.get(value.setting) is some(chosen) {
+        show.slide(Moon { ..moon, mass: chosen }, :given_mass, value.is_mid_drag)
+      }
+    }
+  />
+  <Slider
+    title="Orbit"
+    words={orbit}
+    setting={moon.orbit}
+    min={nearest_orbit_km}
+    max={farthest_orbit_km}
+    step="100"
+    on.step={
+      if Orbit.of(value.setting) is some(chosen) {
+        show.slide(Moon { ..moon, orbit: chosen }, :moved, value.is_mid_drag)
+      }
+    }
+  />
   <p>"Has gathered" <b>{gathered}</b></p>
   <div class="actions">
     is_ridden = viewpoint.ridden?.name == moon.name
@@ -90,4 +88,34 @@ view Settings(moon: Moon) {
       "Shatter"
     </button>
   </div>
+}
+
+data Step { setting: Int, is_mid_drag: Bool }
+
+// A grip lasts only until the show's next jump.
+type Grip = loose | pressed(jumps: Int) | dragged(jumps: Int)
+
+view Slider(title: Str, words: Str, setting: Int, on.step: Step, ...input) {
+  var grip = Grip.loose
+
+  fn step_to(chosen: Int) {
+    on.step(Step { setting: chosen, is_mid_drag: @grip == :dragged(show.jumps) })
+    if @grip == :pressed(show.jumps) { @grip = :dragged(show.jumps) }
+  }
+
+  <label>
+    <span>{title} <b>{words}</b></span>
+    <input
+      type="range"
+      aria-label={title}
+      aria-valuetext={words}
+      disabled={show.is_looking_back}
+      ...
+      value={setting}
+      on.input={step_to(value)}
+      on.pointerdown={if event.button == 0 { @grip = :pressed(show.jumps) }}
+      on.pointerup={@grip = :loose}
+      on.pointercancel={@grip = :loose}
+    />
+  </label>
 }

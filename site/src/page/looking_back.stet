@@ -1,5 +1,6 @@
-// The rings' clock, and the ways to look at their past.
+// The rings' clock, and the ways to look at their past and go back to it.
 import ../rules/clock
+import ../rules/moments { Change }
 import ./show
 
 // These buttons go when they're pressed, so the keyboard carries on from the slider.
@@ -13,6 +14,19 @@ fn go_on() {
   Window.focus("look-back")
 }
 
+fn undo() {
+  show.undo()
+  if not show.can_undo { Window.focus("look-back") }
+}
+
+fn words_for(change: Change) -> Text { "{change.moon.title} {change.deed.words}" }
+
+fn stop_name() -> Text {
+  if not show.is_looking_back { return "Now" }
+  reading = clock.reading(show.time)
+  "{reading}, before {words_for(show.next_change else return reading)}"
+}
+
 pub view LookingBack() {
   <section class="look-back">
     <span role="timer" aria-label="The rings' clock">{clock.reading(show.time)}</span>
@@ -21,7 +35,7 @@ pub view LookingBack() {
       <input
         id="look-back"
         type="range"
-        aria-valuetext={if show.is_looking_back { clock.reading(show.time) } else { "Now" }}
+        aria-valuetext={stop_name()}
         disabled={show.moment_count == 0}
         min="0"
         max={show.moment_count}
@@ -29,11 +43,13 @@ pub view LookingBack() {
         on.input={show.look_at(value)}
       />
     </label>
+    <button class="small" disabled={not show.can_undo} on.click={undo()}>"Undo"</button>
   </section>
   <section class="past">
     <p role="status">
       if show.is_looking_back {
         <strong>"This is the past, at {clock.reading(show.time)}."</strong>
+        if show.next_change is some(change) { " Next, {words_for(change)}." }
       }
     </p>
     if show.is_looking_back {

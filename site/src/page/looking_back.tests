@@ -42,6 +42,7 @@ test "a run has the same stops at any speed, and a touch is answered for the one
   wait(time)
   expect clock_of(tab) == "1:40"
   expect stops_of(tab) == ["0:00", "0:15", "0:30", "0:45", "1:00", "1:15", "1:30", "Now"]
+  expect tab.is_disabled("Undo")
 
   // Both gaps darken steadily, from 0:00 at the bottom of the strip to about 1:00.
   look_back_to(tab, "0:30")
@@ -82,7 +83,7 @@ test "looking back changes neither a moment nor the present" {
   expect tab.texts(css(".verdict strong")) == ["Probably Tethys."]
   expect tab.is_visible(css(".runs-off"))
 
-  for control in ["Small moon", "Pause", "1×", "4×", "16×", "Mass", "Orbit", "Shatter"] {
+  for control in ["Small moon", "Pause", "1×", "4×", "16×", "Mass", "Orbit", "Shatter", "Undo"] {
     expect tab.is_disabled(control)
   }
 

@@ -1,6 +1,7 @@
 // The state of the show: the timeline, and the clock that runs it.
 import gpu
 import ../rules/clock
+import ../rules/moments { Change, Deed }
 import ../rules/moon { Mass, Moon }
 import ../rules/names { MoonName, max_moons }
 import ../scenes { Scene }
@@ -28,6 +29,8 @@ pub var jumps = 0
 pub live disks_started = @disks.started
 pub live moment_count: Int = @timeline?.moments.size else 0
 pub live is_looking_back = @timeline?.looking_at is not none
+pub live next_change: Change? = @timeline?.next_change()
+pub live can_undo: Bool = @timeline?.can_undo() else false
 pub live stop_shown: Int = @timeline?.looking_at else @moment_count
 
 // `speed` waits for her return, while time stands still.
@@ -106,6 +109,11 @@ pub fn go_on() {
   try_again()
 }
 
+pub fn undo() {
+  if edit @timeline is some(timeline) { timeline.undo() }
+  try_again()
+}
+
 fn try_again() {
   (@speed, @news) = (:paused, :went_back(@time))
   @jumps += 1
@@ -128,6 +136,11 @@ pub fn spare_moon(mass: Mass) -> Moon? { (try @timeline).present.spare_moon(mass
 pub fn put(moon: Moon) {
   if @moons.is_empty() or @news == :shattered(moon.name) { @news = :moon_added }
   if edit @timeline is some(timeline) { timeline.put(moon) }
+  select(moon.name)
+}
+
+pub fn slide(moon: Moon, deed: Deed, is_mid_drag: Bool) {
+  if edit @timeline is some(timeline) { timeline.slide(moon, deed, Clock.monotonic(), is_mid_drag) }
   select(moon.name)
 }
 

@@ -1,7 +1,7 @@
 import test_tabs { BrowserTab, css, wait }
 import ../visitor {
-  answer_at, clock_of, is_dark, ledger_of, look, look_back_to, open_show, run_for, speed_of,
-  stops_of, strip_color,
+  answer_at, clock_of, is_dark, ledger_of, look, look_back_to, open_show, pick_up, point_at,
+  run_for, sight_of, speed_of, stops_of, strip_color,
 }
 
 with test_tabs
@@ -62,7 +62,7 @@ fn open_looking_back() -> BrowserTab {
 
 fn expect_no_past(tab: BrowserTab) {
   expect clock_of(tab) == "0:00" and tab.count(css(".abandoned, .moment-mark, .past button")) == 0
-  expect stops_of(tab) == ["0:00", "Now"]
+  expect stops_of(tab) == ["0:00", "Now"] and tab.is_disabled("Undo")
 }
 
 test "starting over while she looks back forgets every moment" {
@@ -86,4 +86,130 @@ test "so does losing the GPU, which keeps the present's moons and speed" {
   expect tab.texts(css(".editor b"))[0] == "1% of the planet"
   wait(250ms)
   expect clock_of(tab) == "0:01"
+}
+
+test "undoing a shattering brings the moon back in its place, with just the ice that it had" {
+  set_time_limit(32m)
+  tab = open_show()
+  tab.click("A giant")
+  run_for(tab, 20s)
+  expect answer_at(tab, 110_000) != "" and ledger_of(tab)[1] > 0
+  before = sight_of(tab)
+  past = List.filled_by(8, k => strip_color(tab, 86_000 + 12_000 * k, 0.45))
+
+  tab.click("Shatter")
+  expect ledger_of(tab)[1] == 0
+  run_for(tab, 30s)
+  expect stops_of(tab)
+    == ["0:00", "0:15", "0:20, before Tethys was shattered", "0:30", "0:45", "Now"]
+  look_back_to(tab, "0:20")
+  expect tab.texts(css(".past p")) == ["This is the past, at 0:20. Next, Tethys was shattered."]
+  expect tab.is_disabled("Undo") and not tab.has_text(css("header"), "Tethys is gone")
+  expect sight_of(tab) == before
+
+  for button in ["Back to now", "1×"] { tab.click(button) }
+  tab.press_in("Undo", "enter")
+  expect tab.is_focused("Look back") and not tab.has_text(css("header"), "Tethys is gone")
+  wait(1s)
+  expect speed_of(tab) == "Pause" and clock_of(tab) == "0:20" and sight_of(tab) == before
+  expect stops_of(tab) == ["0:00", "0:15", "Now"] and tab.is_disabled("Undo")
+  expect tab.texts(css(".times span")) == ["0:20", "0:10", "0:00"]
+  expect List.filled_by(8, k => strip_color(tab, 86_000 + 12_000 * k, 0.45)) == past
+  expect tab.texts(css(".abandoned span")) == ["0:50"]
+}
+
+fn settings(tab: BrowserTab) -> List<Text> {
+  if tab.count(css(".editor")) == 0 { [] } else { [tab.value("Mass"), tab.value("Orbit")] }
+}
+
+// Drags the mass slider up by this many stops, resting on each, and lets go away from the slider.
+fn drag_mass(tab: BrowserTab, stops: Int) {
+  (box, first) = (tab.bounding_box("Mass"), tab.value("Mass").to_float() else 0.0)
+  for stop in 0..=stops {
+    x = 8.0 + (box.width - 16.0) * (first + F64(stop)) / 22.0
+    tab.point_at("Mass", x, if stop < stops { box.height / 2.0 } else { -60.0 })
+    if stop == 0 { tab.pointer_down() }
+    wait(1100ms)
+  }
+
+  tab.pointer_up()
+}
+
+test "a slider's drag is one change, as are its quick steps, and a drag that's called off is none" {
+  set_time_limit(8m)
+  tab = open_show()
+  for button in ["Pause", "Small moon"] { tab.click(button) }
+  drag_mass(tab, 5)
+  wait(2s)
+  for _ in 0..10 {
+    tab.press_in("Orbit", "right")
+    wait(90ms)
+  }
+
+  // Pan is 2.2 radii out, at an angle of about 3.5.
+  tag = tab.bounding_box(css(".name-tag"))
+  tab.point_at(css("#rings"), tag.x + tag.width / 2.0, tag.y - 10.0)
+  tab.pointer_down()
+  point_at(tab, 0.0, 3.0)
+  expect tab.bounding_box(css(".name-tag")) != tag
+  tab.point_at(css(".ledger"), 10.0, 10.0)
+  tab.pointer_up()
+
+  expect settings(tab) == ["11", "133000"]
+  expect stops_of(tab) == [
+    "0:00", "0:00, before Pan was added", "0:00, before Pan had its mass set",
+    "0:00, before Pan was moved", "Now",
+  ]
+
+  restored: List<List<Text>> = [["11", "132000"], ["6", "132000"], []]
+  for expected in restored {
+    tab.click("Undo")
+    expect settings(tab) == expected
+  }
+
+  expect tab.is_disabled("Undo")
+}
+
+test "of nine changes, the latest eight can be undone" {
+  set_time_limit(8m)
+  tab = open_show()
+  for button in ["Pause", "Small moon"] { tab.click(button) }
+  drag_mass(tab, 1)
+  for _ in 0..7 {
+    wait(1s)
+    tab.press_in("Mass", "right")
+  }
+
+  for stop in reverse 6..14 {
+    tab.click("Undo")
+    expect settings(tab) == ["{stop}", "132000"]
+  }
+
+  expect tab.is_disabled("Undo")
+}
+
+test "a second hand's undo ends a drag, and a moon's drag is undone in one go" {
+  set_time_limit(8m)
+  tab = open_show()
+  for button in ["Pause", "Small moon", "Medium moon"] { tab.click(button) }
+  pick_up(tab, "Large moon")
+  point_at(tab, 0.0, 2.0)
+  tab.press_in("Undo", "enter")
+  point_at(tab, 0.0, 2.5)
+  tab.pointer_up()
+  expect tab.texts(css(".name-tag")) == ["Pan"]
+
+  tag = tab.bounding_box(css(".name-tag"))
+  tab.point_at(css("#rings"), tag.x + tag.width / 2.0, tag.y - 10.0)
+  tab.pointer_down()
+  point_at(tab, 0.0, 3.0)
+  tab.press_in("1×", "enter")
+  wait(1s)
+  point_at(tab, 0.0, 1.5)
+  tab.pointer_up()
+  expect settings(tab) != ["6", "132000"] and clock_of(tab) == "0:01"
+  tab.click("Undo")
+  expect settings(tab) == ["6", "132000"] and tab.bounding_box(css(".name-tag")) == tag
+  tab.click("Undo")
+  expect settings(tab).is_empty() and tab.is_disabled("Undo")
 }
