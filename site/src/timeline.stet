@@ -1,4 +1,6 @@
 // One disk's present, the moments that are kept of its past, and which of those is shown.
+import ./finding { Finding }
+import ./rules/credit
 import ./rules/census { Census }
 import ./rules/history { History }
 import ./rules/moments { Change, Deed, Kept }
@@ -21,6 +23,19 @@ pub type Timeline {
   last_slide: Slide? = none,
 }
   claim if @looking_at is some(at) { at < @moments.size }
+  claim moments.is_tidy(@moments, @present.time)
+  claim every kept in @moments {
+    kept.time == kept.state.world.time and @present.has_issued(kept.state.stamp)
+  }
+  // No two moments could take the same count.
+  claim every later in 0..@moments.size {
+    every earlier in 0..later { @moments[earlier].state.stamp != @moments[later].state.stamp }
+  }
+  claim if @before_drag is some(before) {
+    before.world.time <= @present.time
+      and @present.has_issued(before.stamp)
+      and every kept in @moments { kept.state.stamp != before.stamp }
+  }
 
 pub fn Timeline.new(take disk: World) -> Timeline {
   var timeline = Timeline { present: disk }
@@ -40,8 +55,28 @@ pub fn Timeline.figures(self) -> read Census? {
   @shown().census
 }
 
+pub fn Timeline.touch(self, km: Int, slack: Int) -> Finding? {
+  claim (result is none) == (@figures() is none)
+  claim if result is some(:gap(gap, verdict)) {
+    credit.is_fair(verdict, gap, @shown().orbiting_moons())
+  }
+
+  // A moon from another time is never blamed.
+  claim if result is some(:gap(_, some(found))) { @shown().has(found.moon) }
+
+  Finding.at(km, slack, (try @figures()).densities(), @shown().orbiting_moons())
+}
+
 // The slider's stops are the moments and then the present.
 pub fn Timeline.look_at(edit self, stop: Int) {
+  claim identical(@moments, old @moments) and identical(@history, old @history)
+  claim world.is_same_scene(@present, old @present) and @present.census == old @present.census
+  claim if 0 <= stop < @moments.size {
+    identical(@shown(), @moments[stop].state.world)
+  } else {
+    identical(@shown(), @present)
+  }
+
   if 0 <= stop < @moments.size {
     @looking_at = stop
     @call_off_drags()
@@ -55,17 +90,50 @@ fn Timeline.call_off_drags(edit self) {
   (@before_drag, @last_slide) = (none, none)
 }
 
-pub fn Timeline.go_on(edit self) { @go_back_to(@looking_at else return) }
+pub fn Timeline.go_on(edit self) {
+  claim if old @looking_at is some(at) {
+    went_back(old self, self, at)
+  } else {
+    identical(self, old self)
+  }
+
+  @go_back_to(@looking_at else return)
+}
 
 pub fn Timeline.can_undo(self) -> Bool {
   @looking_at is none and moments.latest_change(@moments) is not none
 }
 
 pub fn Timeline.undo(edit self) {
+  claim if not (old self).can_undo() { identical(self, old self) }
+  claim if (old self).can_undo() {
+    moments.latest_change(old @moments) is some(at) and went_back(old self, self, at)
+  }
+
   if @looking_at is none { @go_back_to(moments.latest_change(@moments) else return) }
 }
 
+spec fn is_among(kept: Kept<Snapshot>, others: [Kept<Snapshot>]) -> Bool {
+  any other in others { identical(kept, other) }
+}
+
+// That moment is the present, and nothing later is left, among the moments or on the strip.
+spec fn went_back(before: Timeline, after: Timeline, at: Int) -> Bool {
+  then = before.moments[at].state.world
+  after.looking_at is none
+    and world.is_same_scene(after.present, then)
+    and after.present.census == then.census
+    and after.present.has_disowned_every_count()
+    and (every row in after.history.rows { row.time < then.time })
+    and (every kept in after.moments { is_among(kept, before.moments[..=at]) })
+    and after.abandoned is some(left)
+    and world.is_same_scene(left.world, before.present)
+}
+
 fn Timeline.go_back_to(edit self, at: Size) {
+  require at < @moments.size
+  claim went_back(old self, self, at)
+
   @looking_at = none
   @call_off_drags()
   @abandoned = @present.snapshot()
@@ -76,10 +144,20 @@ fn Timeline.go_back_to(edit self, at: Size) {
 
 // The ice stops at each regular moment on its way, so that it's kept at exactly that time.
 pub fn Timeline.pass(edit self, elapsed: Duration) {
+  claim if old @looking_at is not none { identical(self, old self) }
+  claim every kept in @moments {
+    kept.time > old @present.time or is_among(kept, old @moments)
+  }
+
   if @looking_at is not none { return }
 
   end = @present.time + elapsed
   while @present.time < end {
+    invariant @looking_at is none and @present.time >= old @present.time
+    invariant every kept in @moments {
+      kept.time > old @present.time or is_among(kept, old @moments)
+    }
+
     due = moments.next_regular_after(@present.time)
     @present.advance(min(due, end) - @present.time)
     if due <= end { @keep_regular() }
@@ -87,18 +165,38 @@ pub fn Timeline.pass(edit self, elapsed: Duration) {
 }
 
 fn Timeline.keep_regular(edit self) {
+  require @looking_at is none
+  claim @looking_at is none and @present.time == old @present.time
+  claim every kept in @moments { kept.time == @present.time or is_among(kept, old @moments) }
+
   snapshot = @present.snapshot()
   moments.keep_regular(edit @moments, @present.time, snapshot)
 }
 
 // The ice feels a drag from its start, but it isn't a change unless the moon is put down.
 pub fn Timeline.lift(edit self, name: MoonName?) {
+  claim if old @looking_at is not none { identical(self, old self) }
+  claim identical(@moments, old @moments)
+
   if @looking_at is not none or name == @present.lifted { return }
   @before_drag = if name is none { none } else { @present.snapshot() }
   @present.lifted = name
 }
 
+// The newest moment is a change's, and is the present as it was. The others are untouched.
+spec fn kept_a_change(before: Timeline, after: Timeline) -> Bool {
+  after.moments.last() is some(newest)
+    and newest.change is not none
+    and world.is_same_scene(newest.state.world, before.present)
+    and every at in 0..after.moments.size - 1 { is_among(after.moments[at], before.moments) }
+}
+
 pub fn Timeline.put(edit self, moon: Moon) {
+  claim if old @looking_at is not none { identical(self, old self) }
+  claim if old @looking_at is none and old @present.lifted != moon.name {
+    kept_a_change(old self, self)
+  }
+
   if @looking_at is not none { return }
   if @present.lifted != moon.name { @before_drag = none }
   @keep_change(moon.name, if @present.has(moon.name) { :moved } else { :added })
@@ -108,6 +206,9 @@ pub fn Timeline.put(edit self, moon: Moon) {
 // A slider's step joins the change before it in the middle of a drag, or within a second of the
 // last.
 pub fn Timeline.slide(edit self, moon: Moon, deed: Deed, at: MonotonicTime, is_mid_drag: Bool) {
+  claim if old @looking_at is not none { identical(self, old self) }
+  claim identical(@moments, old @moments) or kept_a_change(old self, self)
+
   if @looking_at is not none { return }
   is_soon =
     @last_slide is some(last) and last.moon == moon.name and last.deed == deed and at - last.at < 1s
@@ -118,6 +219,9 @@ pub fn Timeline.slide(edit self, moon: Moon, deed: Deed, at: MonotonicTime, is_m
 }
 
 pub fn Timeline.shatter(edit self, name: MoonName) {
+  claim if old @looking_at is not none { identical(self, old self) }
+  claim if old @looking_at is none and (old @present).has(name) { kept_a_change(old self, self) }
+
   if @looking_at is not none or not @present.has(name) { return }
   @before_drag = none
   @keep_change(name, :shattered)
@@ -126,6 +230,8 @@ pub fn Timeline.shatter(edit self, name: MoonName) {
 
 // Any other change discards `before_drag` first, or undoing the drag would take that back too.
 fn Timeline.keep_change(edit self, moon: MoonName, deed: Deed) {
+  require @looking_at is none
+
   before = @before_drag.take() else @present.snapshot()
   change = Change { moon, deed, ended: @present.time }
   moments.keep_change(edit @moments, before.world.time, change, before)
@@ -133,7 +239,12 @@ fn Timeline.keep_change(edit self, moon: MoonName, deed: Deed) {
 }
 
 // This counts the present, even while a moment is shown.
-pub fn Timeline.begin_count(edit self) -> Count { @present.begin_count() }
+pub fn Timeline.begin_count(edit self) -> Count {
+  claim identical(@moments, old @moments)
+    and every kept in @moments { not result.is_for(kept.state) }
+
+  @present.begin_count()
+}
 
 // The first snapshot whose own count isn't back.
 pub fn Timeline.uncounted(self) -> read Snapshot? {
@@ -146,6 +257,15 @@ pub fn Timeline.uncounted(self) -> read Snapshot? {
 
 // Each part takes a count only if the stamp shows that it's its own.
 pub fn Timeline.finish_count(edit self, counted: Counted) {
+  claim @moments.size == old @moments.size and every at, kept in @moments {
+    world.takes_only_its_own((old @moments)[at].state, kept.state, counted)
+  }
+
+  claim world.is_same_scene(@present, old @present) and @looking_at == old @looking_at
+  claim if not (old @present).is_own(counted) {
+    @present.census == old @present.census and identical(@history, old @history)
+  }
+
   for edit kept in @moments { kept.state.finish_count(counted) }
   if edit @abandoned is some(snapshot) { snapshot.finish_count(counted) }
   if @present.is_own(counted) { @history.add(counted.time, counted.census.densities()) }

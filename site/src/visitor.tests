@@ -105,7 +105,10 @@ pub fn look_back_to(tab: BrowserTab, reading: Str) {
 pub fn sight_of(tab: BrowserTab) -> (List<Text>, List<BoundingBox>, List<TestColor>) {
   look(tab)
   words = tab.texts(css("[role=timer], .verdict, .editor b, .ledger dd"))
-  rings = List.filled_by(24, k => color_at(tab, F64(k).cos() * (1.2 + 0.1 * F64(k)), F64(k).sin() * (1.2 + 0.1 * F64(k))))
+  rings = List.filled_by(
+    24,
+    k => color_at(tab, F64(k).cos() * (1.2 + 0.1 * F64(k)), F64(k).sin() * (1.2 + 0.1 * F64(k))),
+  )
   graph = List.filled_by(12, k => strip_color(tab, 78_000 + 12_000 * k, 0.33))
   (words, tab.bounding_boxes(css(".name-tag")), rings + graph)
 }

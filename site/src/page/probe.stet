@@ -25,8 +25,8 @@ pub live culprit: Moon? = if @found is some(:gap(_, some(credit))) {
 
 fn look_again() -> Finding? {
   Touch { km, slack, disk } = try @last_touch
-  if disk != show.disks_started or survey.census is none { return none }
-  Finding.at(km, slack, survey.densities, show.orbiting_moons)
+  if disk != show.disks_started { return none }
+  (try show.timeline).touch(km, slack)
 }
 
 pub fn touch(km: Int, km_per_pixel: F64, event: PointerEvent) {

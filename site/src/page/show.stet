@@ -58,7 +58,8 @@ pub live hint: Text = match @news {
   :moon_added => "Kicked ice glows gold until collisions calm it. Give it a few laps."
   :shattered(name) => "{name.title} is gone, and any ice that it had gathered is back in the rings."
   :ice_lost => "The browser reset its graphics, so the ice has started over."
-  :went_back(earlier) => "You went back to {clock.reading(earlier)}. Change something, and let time run again."
+  :went_back(earlier) =>
+    "You went back to {clock.reading(earlier)}. Change something, and let time run again."
 }
 
 // A browser may take its GPU away, as after a long sleep, and then have none for a while.

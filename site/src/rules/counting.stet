@@ -30,11 +30,14 @@ pub fn Counting.is_of_this_try(self, stamp: Stamp) -> Bool {
   stamp.disk == @disk and @first_of_try <= stamp.number < @begun
 }
 
-// No stamp is issued twice, and a count that has gone stale is never fresh again.
+// No stamp is issued twice, a count that has gone stale is never fresh again, and one from an
+// abandoned try never passes for this try's.
 pub spec fn goes_on(before: Counting, after: Counting) -> Bool {
   after.disk == before.disk and every stamp: Stamp {
     if before.has_issued(stamp) {
-      after.has_issued(stamp) and (before.awaits(stamp) or not after.awaits(stamp))
+      after.has_issued(stamp)
+        and (before.awaits(stamp) or not after.awaits(stamp))
+        and (before.is_of_this_try(stamp) or not after.is_of_this_try(stamp))
     }
   }
 }

@@ -13,7 +13,11 @@ pub type History { pub readonly rows: List<Row> }
 
 pub fn History.new() -> History { History { rows: [] } }
 
-pub fn History.drop_from(edit self, time: Duration) { @rows.retain(row => row.time < time) }
+pub fn History.drop_from(edit self, time: Duration) {
+  claim @rows == (old @rows).filter(row => row.time < time)
+
+  @rows.retain(row => row.time < time)
+}
 
 // While time stands still, a count replaces the newest row. One that's older than that is too late.
 pub fn History.add(edit self, time: Duration, take densities: List<Int>) {

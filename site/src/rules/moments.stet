@@ -17,6 +17,14 @@ pub data Change { moon: MoonName, deed: Deed, ended: Duration }
 // A moment is regular if it has no `change`, and otherwise it's from just before that.
 pub data Kept<T> { time: Duration, change: Change?, state: T }
 
+pub spec fn is_tidy<T>(moments: [Kept<T>], now: Duration) -> Bool {
+  moments.count(kept => kept.change is not none) <= 8
+    and (every kept in moments { kept.time <= now })
+    and every later in 0..moments.size {
+      every earlier in 0..later { moments[earlier].time <= moments[later].time }
+    }
+}
+
 fn spacing_at(time: Duration) -> Duration { clock.spacing(time, 15s, 16) }
 
 pub fn next_regular_after(time: Duration) -> Duration {
@@ -24,12 +32,18 @@ pub fn next_regular_after(time: Duration) -> Duration {
 }
 
 pub fn keep_regular<T>(edit moments: List<Kept<T>>, now: Duration, take state: T) {
+  claim if is_tidy(old moments, now) { is_tidy(moments, now) }
+
   spacing = spacing_at(now)
   moments.retain(kept => kept.change is not none or kept.time == kept.time.round_down(spacing))
   moments.push(Kept { time: now, change: none, state })
 }
 
 pub fn keep_change<T>(edit moments: List<Kept<T>>, time: Duration, change: Change, take state: T) {
+  claim if is_tidy(old moments, change.ended) and time <= change.ended {
+    is_tidy(moments, change.ended)
+  }
+
   if moments.count(kept => kept.change is not none) >= most_changes {
     if moments.find_where(kept => kept.change is not none) is some(oldest) {
       _ = moments.remove(oldest)
@@ -47,6 +61,9 @@ pub fn latest_change<T>(moments: [Kept<T>]) -> Int? {
 // Drops all that came after one moment, and that moment too if it's a change's.
 pub fn go_back_to<T>(edit moments: List<Kept<T>>, at: Int) {
   require 0 <= at < moments.size
+  claim every now: Duration {
+    if is_tidy(old moments, now) { is_tidy(moments, (old moments)[at].time) }
+  }
 
   if moments[at].change is not none { return moments.truncate(at) }
 
