@@ -1,7 +1,7 @@
 // One disk's present, the moments that are kept of its past, and which of those is shown.
 import ./finding { Finding }
-import ./rules/credit
 import ./rules/census { Census }
+import ./rules/credit
 import ./rules/history { History }
 import ./rules/moments { Change, Deed, Kept }
 import ./rules/moon { Moon }

@@ -191,3 +191,99 @@ test "a drag that's called off is no change, and one that's interrupted is undon
   timeline.put(Moon { ..pan, orbit: 90_000, mass: 5 })
   expect timeline.undo_all() == [(300ms, [(120_000, 5)]), (200ms, [(120_000, 1000)])]
 }
+
+// With only two names, steps often meet the same moon.
+type Few = MoonName where it is :pan | :tethys
+
+type Step =
+  | put(Few)
+  | shatter(Few)
+  | pass_time
+  | count_the_present
+  | count_a_moment
+  | finish_count(which: u8)
+  | look_at(stop: u8)
+  | go_on
+  | undo
+
+type Steps = List<Step> where it.size <= 20
+
+// A slow, plain timeline, for a run that's too short for a second regular moment. `past_counts` has
+// every count that the present could truthfully show, and each moment has those that it had then.
+data Plain { world: World, past_counts: List<Census> }
+data Model { present: Plain, moments: List<Plain>, looking_at: Int? = none }
+
+fn Model.keep_change(edit self) {
+  @moments.push(@present)
+  if @moments.size > 9 { _ = @moments.remove(1) }
+}
+
+fn Model.go_back_to(edit self, at: Int) {
+  (@present, @looking_at) = (copy @moments[at], none)
+  @moments.truncate(max(at, 1))
+}
+
+fn Model.follow(edit self, step: Step) {
+  is_now = @looking_at is none
+  match step {
+    :put(name) if is_now => {
+      @keep_change()
+      @present.world.put(Moon { ..pan, name, angle: F64(Int(name)) })
+    }
+    :shatter(name) if is_now and @present.world.has(name) => {
+      @keep_change()
+      @present.world.shatter(name)
+      @present.past_counts = @present.past_counts.map(census => census.after_spill(name))
+    }
+    :pass_time if is_now => @present.world.advance(40ms)
+    :look_at(stop) => @looking_at = if stop % 4 < @moments.size { Int(stop % 4) } else { none }
+    :go_on => if @looking_at is some(at) { @go_back_to(at) }
+    :undo if is_now and @moments.size > 1 => @go_back_to(@moments.size - 1)
+    else => {}
+  }
+
+  @present.past_counts.push(count_of(@present.world))
+}
+
+test "each time shows only its own ice and figures, however late the counts come" (steps: Steps) {
+  set_time_limit(8m)
+  var timeline = start([]), begun = List<Counted>()
+  first = Plain {
+    world: timeline.present,
+    past_counts: [timeline.present.census, count_of(timeline.present)],
+  }
+
+  var model = Model { present: first, moments: [first] }
+  with_ice: List<Step> = [:put(:pan), :pass_time, :count_the_present, :put(:tethys), :pass_time]
+  for step in with_ice + steps {
+    model.follow(step)
+    match step {
+      :put(name) => timeline.put(Moon { ..pan, name, angle: F64(Int(name)) })
+      :shatter(name) => timeline.shatter(name)
+      :pass_time => timeline.pass(40ms)
+      :count_the_present => begun.push(await timeline.begin_count().read())
+      :count_a_moment => if timeline.uncounted()?.begin_count() is some(count) {
+        begun.push(await count.read())
+      }
+      :finish_count(which) => timeline.finish_count(begun[Int(which) % begun.size])
+      :look_at(stop) => timeline.look_at(stop % 4)
+      :go_on => timeline.go_on()
+      :undo => timeline.undo()
+    }
+
+    expect timeline.looking_at == model.looking_at and timeline.moments.size == model.moments.size
+    expect are_alike(timeline.present, model.present.world)
+    expect model.present.past_counts.has(timeline.present.census)
+    for row in timeline.history.rows {
+      expect row.time <= model.present.world.time
+      expect model.present.past_counts.any(census => census.densities() == row.densities)
+    }
+  }
+
+  timeline.count_everything()
+  for at, moment in model.moments {
+    timeline.look_at(at)
+    expect are_alike(timeline.shown(), moment.world)
+      and timeline.figures() == count_of(moment.world)
+  }
+}

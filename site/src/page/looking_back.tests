@@ -40,7 +40,7 @@ test "a run has the same stops at any speed, and a touch is answered for the one
   tab.click("Herd a band")
   tab.click(speed)
   wait(time)
-  expect clock_of(tab) == "1:40"
+  expect clock_of(tab) == "1:40" and tab.value("Look back") == "7"
   expect stops_of(tab) == ["0:00", "0:15", "0:30", "0:45", "1:00", "1:15", "1:30", "Now"]
   expect tab.is_disabled("Undo")
 

@@ -59,7 +59,7 @@ pub live hint: Text = match @news {
   :shattered(name) => "{name.title} is gone, and any ice that it had gathered is back in the rings."
   :ice_lost => "The browser reset its graphics, so the ice has started over."
   :went_back(earlier) =>
-    "You went back to {clock.reading(earlier)}. Change something, and let time run again."
+    "You went back to {clock.reading(earlier)}. The graph's dashed line is from the try that you left."
 }
 
 // A browser may take its GPU away, as after a long sleep, and then have none for a while.

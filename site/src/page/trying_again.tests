@@ -109,7 +109,8 @@ test "undoing a shattering brings the moon back in its place, with just the ice 
 
   for button in ["Back to now", "1×"] { tab.click(button) }
   tab.press_in("Undo", "enter")
-  expect tab.is_focused("Look back") and not tab.has_text(css("header"), "Tethys is gone")
+  expect tab.is_focused("Look back") and tab.value("Look back") == "2"
+  expect tab.texts(css("header p"))[0].starts_with("You went back to 0:20.")
   wait(1s)
   expect speed_of(tab) == "Pause" and clock_of(tab) == "0:20" and sight_of(tab) == before
   expect stops_of(tab) == ["0:00", "0:15", "Now"] and tab.is_disabled("Undo")
