@@ -18,15 +18,20 @@ pub type Record { seconds: gpu.Buffer<F32>, rows: gpu.Buffer<F32> }
 // It's none until there's been a count.
 pub fn Record.of(past: History) -> Record? {
   if past.rows.is_empty() { return none }
+
+  var rows = List<F32>.filled(past.rows.size * lanes_shown, 0)
+  for at, row in past.rows { write_row(edit rows, at, row.densities) }
   Record {
     seconds: gpu.Buffer.of(past.rows.map(row => F32(row.time.float_seconds()))),
-    rows: gpu.Buffer.of(past.rows.flat_map(row => row_of(row.densities))),
+    rows: gpu.Buffer.of(rows),
   }
 }
 
 // On the GPU, the starting disk's density is 1.
-fn row_of(percentages: [Int]) -> List<F32> {
-  List.filled_by(lanes_shown, lane => F32(percentages[lane]) / 100)
+fn write_row(edit rows: List<F32>, row: Int, percentages: [Int]) {
+  for lane in 0..lanes_shown {
+    rows[row * lanes_shown + lane] = F32(percentages[lane]) / 100
+  }
 }
 
 // The graph is left empty if there are no `percentages`.
@@ -43,7 +48,9 @@ pub fn draw(canvas: HTMLCanvasElement, percentages: [Int], record: Record?, now:
     }
 
     if percentages.is_empty() { return }
-    graph = gpu.Buffer.of(row_of(percentages))
+    var row = List<F32>.filled(lanes_shown, 0)
+    write_row(edit row, 0, percentages)
+    graph = gpu.Buffer.of(row)
     pass.fill_with_alpha(:premultiplied, pixel => {
       height = 1 - pixel.uv.y / graph_height
       if height <= 0 { return transparent }
