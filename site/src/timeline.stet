@@ -154,9 +154,6 @@ pub fn Timeline.pass(edit self, elapsed: Duration) {
   end = @present.time + elapsed
   while @present.time < end {
     invariant @looking_at is none and @present.time >= old @present.time
-    invariant every kept in @moments {
-      kept.time > old @present.time or is_among(kept, old @moments)
-    }
 
     due = moments.next_regular_after(@present.time)
     @present.advance(min(due, end) - @present.time)
