@@ -41,14 +41,14 @@ These settle what the brief left open:
 - The clock is the rings' own, from 0:00 for each disk. It goes with the ice, so it's sixteen times as fast at 16×, stands still in a hidden tab, and runs slow below 20 frames a second.
 - Regular moments are kept at 0:00 and every 15 seconds. The spacing doubles at 4:00, 8:00, 16:00 and so on, and those off the new spacing are dropped. It follows the clock back, but a dropped moment doesn't return.
 - A moment is also kept from just before each of the latest eight changes: adding, moving or shattering a moon, or setting its mass. Only these moments name a change. Starting over or losing the GPU forgets every moment.
-- One drag of a moon or a slider is one change, even if it ends where it began. So are one slider's steps that are under a second apart by the wall's clock, with no other change, look back or undo between them. A moon's drag that's called off is none.
+- One drag of a moon or a slider is one change, even if it ends where it began. So are one slider's steps that are under a second apart by the wall's clock, if no other change is between them. Looking back or undoing ends either kind. A moon's drag that's called off is none.
 - A drag's moment is from when it began, unless a second hand makes another change meanwhile. Then it's from when the moon is let go. Any moment that's kept during a drag has the moon in its old orbit, and going on from it calls that drag off.
 - Each moment's own ice is counted once. Until that count is back, which is usually at once, the moment shows no figures.
 - While she looks back, time stands still, and neither moons nor speed can be changed. Her touch stays at its distance. The strip still runs to the present, and a line marks the moment.
 - "Go on from here" and "Undo" make a moment the present, paused. They drop all that's later, and use up a change's moment. A count from the abandoned try is never shown, even on the strip.
 - The dashed line is a count of the abandoned present's own ice. It stays until the next such return or a new disk, and is never touched or credited.
 - **A second try needn't repeat the first exactly.** The ice moves in steps that follow the frames and the speed, and small differences grow. So a narrow gap can come and go between tries by chance.
-- The strip is drawn to an even scale of time, from up to four counts for each second of the wall's clock, and blends from one to the next. It keeps fewer as the run grows, so it's coarse after going far back in a long run.
+- The strip is drawn to an even scale of time, from about four counts for each second of the wall's clock, and blends from one to the next. It keeps fewer as the run grows, so it's coarse after going far back in a long run.
 
 ## What's proved
 
@@ -57,8 +57,16 @@ These settle what the brief left open:
 **The moons.** These hold after any order of putting, lifting, shattering, reusing a name, counting and starting over:
 - All ice that's counted as on moons is on a moon that exists, and the moons' own counts add up to that figure. For a fresh count from the GPU, this rests on the check below.
 - Shattering removes just that moon, and moves just its count to the rings. Putting a moon down changes no count. Neither changes any other moon, and a new disk has just the moons that it was given, if their names differ.
-- However many counts are under way, each is taken when it comes back, unless a moon has since been shattered, the disk replaced, or that count or a later one taken. Then it's dropped, and changes no figure. Time alone changes no count.
+- However many counts are under way, each is taken when it comes back, unless a moon has since been shattered, the disk replaced, the visitor has gone back, or that count or a later one taken. Then it's dropped, and changes no figure. Time alone changes no count.
 - There are at most eight, each with its own name, and there's a spare one until there are eight. Time changes no moon's orbit or mass.
+
+**Looking back,** on one disk:
+- The moments are in order, none is later than the present, and at most eight are from changes. In each one, as in the present, the four figures total 100,000, and none of the ice is counted on a moon that isn't there.
+- Choosing a stop shows that moment, or the present. It changes no moment, nor the strip, nor the present's ice, moons, time or figures. While a moment is shown, time, dragging, adding, sliding, shattering and undoing all do nothing.
+- Time, a slider, a shattering or a moon that's added without a drag may drop a moment, but never alters one. A count changes only a moment's figures, only once, and only if it has that moment's stamp. No two moments share a stamp, and no new count of the present has one of theirs.
+- Shattering a moon, or adding one without a drag, keeps a moment of the present just as it was. A drag keeps none before the moon is put down.
+- "Go on from here" and "Undo" give the present that moment's ice, moons, time and figures. They leave no later moment or row of the strip. No count that was begun before then ever reaches the present's figures or the strip.
+- A touch blames only a moon of the time shown.
 
 **A touch,** given the densities and the moons:
 - From 60,000 to 420,000 km, it finds a gap exactly when there's one in reach, faint-sided or not, and then the nearest. Otherwise it finds the density of the lane that was touched.
@@ -79,10 +87,12 @@ A count from the GPU that has ice on a moon that doesn't exist is never shown. I
 - Just where a chunk lands, falls or escapes, and that it reports this, or else its right lane. Wherever it can stay, it's counted and can collide.
 - That the chunks themselves are only ever on moons that exist, and that a shattered moon gives back just its own. This is tried on generated orders of the visitor's steps, with several counts under way that come back late and in any order.
 - The sentence for each ratio and each moon's name, and that an unexplained gap is only said to have no small ratio.
-- The strip: that its rows stay in order as they wrap, and that a gap reaches each label when it's that old, even with slow frames or late counts.
-- The page, in a browser with a software GPU: its figures and sentences, the place and the moons that it asks about, its controls, by pointer and by keyboard, two people using them at once, its layout at many widths, a lost GPU, and pixels of the planet, ice, moons, guides and strip.
+- Which moments are kept and dropped, against a plain model: the spacing, the latest eight changes, and the earlier ones that outlast going back. What counts as one change, and the moment that's kept for a drag.
+- That a moment's chunks and figures are really its own, on generated orders of steps with late counts, and that the dashed line is of the abandoned present.
+- The strip: that it covers the whole time, and that a gap is beside each label if it was there at that time, even with slow frames or late counts.
+- The page, in a browser with a software GPU: its figures and sentences, the place and the moons that it asks about, its controls, by pointer and by keyboard, two people using them at once, its layout at many widths, its clock, looking back and trying again, a lost GPU, and pixels of the planet, ice, moons, guides and strip.
 
-The test's GPU answers at once, so no test gives the page itself a late count, and the frame rate hasn't been measured on a real GPU.
+The test's GPU answers at once, so no test gives the page itself a late count, and the frame rate hasn't been measured on a real GPU. With all 24 moments that it can keep, the page holds about 85 MB, most of it on the GPU.
 
 ## How true to life it is
 
@@ -94,12 +104,13 @@ It's written in Stet, in site/src.
 
 | | |
 |-|-|
-| rules/ | The census, which counts are fresh, the gaps and the credit, in whole numbers, with their claims |
+| rules/ | The census, which counts are fresh, the gaps, the credit, the clock, which moments are kept and the strip's rows, in whole numbers, with their claims |
 | motion/ | Gravity and collisions, on the GPU |
 | world.stet, scenes.stet, finding.stet | The world and its latest count, the experiments, and the answer to a touch, with the claims about moons and touches |
+| timeline.stet | The present, its moments, looking back and going back, with their claims |
 | picture/ | The shaders |
 | page/, app.stet | The page's state and views |
 
 Check it with `stet prove --thorough` and `stet test --thorough --scripts`. The tests need Chromium, and take ten to fifteen minutes.
 
-Of Stet's parts, the page uses the look and extra/gestures. It leaves extra/zoomable, which enlarges a finished picture, since the rings are drawn afresh at each scale. It leaves extra/data_table too, since the ledger is five fixed figures with nothing to sort or search.
+Of Stet's parts, the page uses the look and extra/gestures. It leaves extra/zoomable, which enlarges a finished picture, since the rings are drawn afresh at each scale. It leaves extra/data_table too, since the ledger is five fixed figures with nothing to sort or search, and extra/undo, since its steps can't be looked at, or put in order among the regular moments.
