@@ -156,9 +156,7 @@ button[aria-pressed="true"] { background: #34508f; color: white; }
 .key span { display: flex; align-items: center; gap: 0.3em; }
 .key b { font-weight: normal; color: var(--ink); }
 .swatch { width: 0.8em; height: 0.8em; background: currentColor; outline: 1px solid #ffffff40; }
-.abandoned, .dashes { color: #ff9ec4; }
-.dashes { width: 1.5em; border-top: 2px dashed; }
-.abandoned { width: 100%; height: 36%; }
+.abandoned { width: 100%; height: 36%; color: #ff9ec4; }
 .abandoned svg { display: block; width: 100%; height: 100%; overflow: visible; }
 .abandoned polyline { fill: none; stroke: currentColor; stroke-width: 1.5; stroke-dasharray: 4 3; vector-effect: non-scaling-stroke; }
 .record .abandoned span { left: 0.3rem; bottom: 3px; line-height: 1.2; color: inherit; }

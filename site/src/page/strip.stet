@@ -77,7 +77,6 @@ view Key() {
     <p>
       <span><i class="dot"></i>"A moon"</span>
       <span><b>"2:1"</b>"Ice goes round twice to that moon's once"</span>
-      if survey.abandoned is not none { <span><i class="dashes"></i>"The try that you left"</span> }
     </p>
   </div>
 }

@@ -27,7 +27,7 @@ test "a second try without Pandora opens the gap that she was blamed for" {
   for button in ["Go on from here", "Pandora", "Shatter"] { tab.click(button) }
   wait(1s)
   expect speed_of(tab) == "Pause" and clock_of(tab) == "0:00"
-  expect tab.texts(css(".abandoned span")) == ["1:40"] and tab.is_visible("The try that you left")
+  expect tab.texts(css(".abandoned span")) == ["1:40"]
   expect dashed_height_at(tab, 149_000) < 0.1 and dashed_height_at(tab, 133_000) > 0.7
   expect answer_at(tab, 149_000).starts_with("No gap here.") and tab.is_disabled("Next gap")
   look(tab)
