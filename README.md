@@ -65,7 +65,7 @@ These settle what the brief left open:
 - Choosing a stop shows that moment, or the present. It changes no moment, nor the strip, nor the present's ice, moons, time or figures. While a moment is shown, time, dragging, adding, sliding, shattering and undoing all do nothing.
 - Time, a slider, a shattering or a moon that's added without a drag may drop a moment, but never alters one. A count changes only a moment's figures, only once, and only if it has that moment's stamp. No two moments share a stamp, and no new count of the present has one of theirs.
 - Shattering a moon, or adding one without a drag, keeps a moment of the present just as it was. A drag keeps none before the moon is put down.
-- "Go on from here" and "Undo" give the present that moment's ice, moons, time and figures. They leave no later moment or row of the strip. No count that was begun before then ever reaches the present's figures or the strip.
+- "Go on from here" and "Undo" give the present that moment's ice, moons, time and figures. They leave no later moment or row of the strip. No count that's still under way then ever reaches the present's figures or the strip.
 - A touch blames only a moon of the time shown.
 
 **A touch,** given the densities and the moons:
