@@ -58,8 +58,7 @@ pub live hint: Text = match @news {
   :moon_added => "Kicked ice glows gold until collisions calm it. Give it a few laps."
   :shattered(name) => "{name.title} is gone, and any ice that it had gathered is back in the rings."
   :ice_lost => "The browser reset its graphics, so the ice has started over."
-  :went_back(earlier) =>
-    "You went back to {clock.reading(earlier)}. The graph's dashed line is from the try that you left."
+  :went_back(earlier) => "You went back to {clock.reading(earlier)}. The graph's dashed line is from the try that you left."
 }
 
 // A browser may take its GPU away, as after a long sleep, and then have none for a while.
