@@ -9,6 +9,7 @@ A hundred thousand chunks of ice circle a planet. Drop small moons among them, a
 - **Look back** at an earlier moment with the slider, and **go on from there** to try something else. **Undo** takes back the latest change to a moon. A dashed line on the graph then shows how the abandoned try ended.
 - **Ride along** with a moon to hold it still while the ice streams past. Drag the sky to pan, and scroll or pinch to zoom.
 - **Shatter** a moon, and the ice that it gathered spreads into a new ring of its color.
+- **Merge** a moon with its nearest neighbor, to see what one moon of their joint mass would do.
 - **Speed up time,** or start over with one of five experiments.
 - **With a keyboard,** Enter adds a moon from the tray. In the picture, the arrows pan, and + and − zoom. On the strip, the arrows ask about each orbit in turn. On "Look back", they go from moment to moment.
 
@@ -19,6 +20,8 @@ A hundred thousand chunks of ice circle a planet. Drop small moons among them, a
 **A gap is credited to a moon only if it contains that moon's orbit, or an orbit whose period is in a small whole-number ratio to the moon's.** Otherwise it's unexplained. The moons are those of the time shown.
 
 **A moment is always shown just as it was,** with its own ice, moons and figures. Looking back changes neither it nor the present.
+
+**A merge leaves one moon fewer, keeps the moons' total mass exactly, and changes no third moon's orbit or mass.** The merged moon's orbit is never outside the two that it came from.
 
 These settle what the brief left open:
 - A gap is a run of 500 km lanes that have under half of the starting density, with denser ice on both sides. A chunk's lane goes by the size of its orbit, which decides its period.
@@ -31,16 +34,26 @@ These settle what the brief left open:
 - From the strongest, the ratios of the ice's laps to the moon's are 1:1, 2:1, 1:2, 3:2, 2:3, 4:3, 3:4, 5:4, 4:5, 5:3, 3:5, 3:1 and 1:3. So those whose numbers differ by one come first, from the simplest, and then those that differ by two, from the nearest to the moon. This order is a convention, and isn't worked out from the moon's pull.
 - Ice has escaped once it's seven planet radii out, at 420,000 km. Lanes and collisions reach that far, but the strip stops at 228,000 km, so a gap can run off its end. If it's touched, an arrow there says so.
 - A shattered moon's ice counts as in the rings at once, and the next moon of its name starts with none.
-- A count that was begun before a moon was shattered is never taken, so the figures and the gaps wait for the next. The strip still records its densities, at the time when it was begun.
+- A count that was begun before a moon was shattered or merged is never taken, so the figures and the gaps wait for the next. The strip still records its densities, at the time when it was begun.
 - Shattering a moon while it's being dragged ends the drag, and so do starting over, looking back and undoing.
 - A ride follows its moon to a new orbit, or into a new experiment that has a moon of its name. It waits while she looks back at a time without that moon.
 - If the browser takes the GPU away, the ice starts over when it's back, and the page says so. The present's moons and speed are kept.
 - A reload or starting over discards the moons without asking.
 
+### Merging
+- The button names the selected moon's nearest neighbor by orbit. Of two that are equally near, that's the inner one, and of two in the same orbit, the first listed. It's disabled with just one moon, if the sum would be over 1% of the planet, and while she looks back.
+- The heavier keeps its name, color, direction from the planet and place in the list. If their masses are equal, the selected one does. The other's name is free for a new moon, which starts with no ice.
+- The mass is the exact sum, until she moves its slider. From between two stops, one step goes to the next stop on that side.
+- The orbit is the average of the two, weighted by mass, to the nearest 100 km, and a half goes outward. The page only makes orbits of whole hundreds. Given others, the rounding would stop at the two orbits.
+- **The merged moon holds the ice that both had gathered,** so a merge changes none of the four figures. The ticket left this open.
+- The merged moon is selected, and a ride with either goes on with it. The clock and the speed go on as they were. The page says that a moon has merged until there's other news, or its name is back in orbit.
+- A drag of either moon is called off first, so it counts as in the orbit that it came from. A slider's drag ends where it has got to. A third moon's drag goes on, as does one from the tray.
+- The keyboard stays on the button, or goes to the merged moon in the list if the button is now disabled.
+
 ### Time, and going back
 - The clock is the rings' own, from 0:00 for each disk. It goes with the ice, so it's sixteen times as fast at 16×, stands still in a hidden tab, and runs slow below 20 frames a second.
 - Regular moments are kept at 0:00 and every 15 seconds. The spacing doubles at 4:00, 8:00, 16:00 and so on, and those off the new spacing are dropped. It follows the clock back, but a dropped moment doesn't return.
-- A moment is also kept from just before each of the latest eight changes: adding, moving or shattering a moon, or setting its mass. Only these moments name a change. Starting over or losing the GPU forgets every moment.
+- A moment is also kept from just before each of the latest eight changes: adding, moving or shattering a moon, setting its mass, or merging two. Only these moments name a change. Starting over or losing the GPU forgets every moment.
 - One drag of a moon or a slider is one change, even if it ends where it began. So are one slider's steps that are under a second apart by the wall's clock, if no other change is between them. Looking back or undoing ends either kind. A moon's drag that's called off is none.
 - A drag's moment is from when it began, unless a second hand makes another change meanwhile. Then it's from when the moon is let go. Any moment that's kept during a drag has the moon in its old orbit, and going on from it calls that drag off.
 - Each moment's own ice is counted once. Until that count is back, which is usually at once, the moment shows no figures.
