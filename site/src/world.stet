@@ -6,6 +6,7 @@ import ./motion/ice { Ice }
 import ./motion/orbits
 import ./rules/census { Census, Code }
 import ./rules/counting { Counting, Stamp }
+import ./rules/merger { Merger }
 import ./rules/moon { Mass, Moon, Orbit }
 import ./rules/names { MoonName }
 
@@ -181,6 +182,50 @@ pub fn World.shatter(edit self, name: MoonName) {
   @counting.drop_all()
 }
 
+// What this moon and its nearest neighbor would become, if they can merge.
+pub fn World.merger_for(self, name: MoonName) -> Merger? {
+  selected = try @moons.first_where(moon => moon.name == name)
+  Merger.of(selected, try merger.neighbor_of(selected, @moons))
+}
+
+// Makes a moon and its nearest neighbor one, which holds the ice of both and is in nobody's hand.
+pub fn World.merge(edit self, name: MoonName) {
+  spec planned = (old self).merger_for(name)
+  claim if planned is none { identical(self, old self) }
+  claim if planned is some(done) { has_merged(old self, self, done) }
+  claim @time == old @time and counting.goes_on(old @counting, @counting)
+  claim every stamp: Stamp {
+    @counting.awaits(stamp) == ((old @counting).awaits(stamp) and planned is none)
+  }
+
+  plan = @merger_for(name) else return
+  if plan.involves(@lifted) { @lifted = none }
+  @put(plan.merged)
+  @moons.retain(moon => moon.name != plan.gone)
+  @ice.hand_over(plan.gone, plan.merged.name)
+  @census = @census.after_hand_over(plan.gone, plan.merged.name)
+  @counting.drop_all()
+}
+
+pub spec fn has_merged(before: World, after: World, done: Merger) -> Bool {
+  (was, now) = (before.census, after.census)
+  after.moons.size == before.moons.size - 1
+    and after.moons.sum(moon => Int(moon.mass)) == before.moons.sum(moon => Int(moon.mass))
+    and not after.has(done.gone)
+    and (any moon in after.moons { identical(moon, done.merged) })
+    and (every moon in before.moons {
+      done.involves(moon.name)
+        or (now.on_moon(moon.name) == was.on_moon(moon.name)
+          and any kept in after.moons { identical(kept, moon) })
+    })
+    and now.on_moon(done.merged.name) == was.on_moon(done.merged.name) + was.on_moon(done.gone)
+    and now.in_rings() == was.in_rings()
+    and now.on_moons() == was.on_moons()
+    and now.fallen == was.fallen
+    and now.escaped == was.escaped
+    and after.lifted == if done.involves(before.lifted) { none } else { before.lifted }
+}
+
 // The GPU takes a while to answer, so a count is begun, read and then finished. Its stamp is
 // private and goes with it, so other modules can't put a fresh stamp on stale figures.
 pub type Count { stamp: Stamp, time: Duration, codes: gpu.Buffer<Code> }
@@ -202,8 +247,8 @@ pub fn Count.read(self) -> Counted {
   Counted { stamp: @stamp, time: @time, census: Census.of(await @codes.read()) }
 }
 
-// A count is dropped if it was begun on another disk, before a moon was shattered, or before one
-// that has been taken.
+// A count is dropped if it was begun on another disk, before a moon was shattered or merged, or
+// before one that has been taken.
 pub fn World.finish_count(edit self, counted: Counted) {
   spec is_fresh = (old @counting).awaits(counted.stamp)
   claim @census == if is_fresh { counted.census } else { old @census }

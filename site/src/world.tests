@@ -43,6 +43,25 @@ test "a shattered moon gives back its own ice, and no other moon's" {
   expect after.on_moons() == before.on_moon(:atlas)
 }
 
+test "a merged moon holds the ice of both, and a count from before the merge is dropped" {
+  atlas = Moon { name: :atlas, orbit: 100_000, mass: 3000, angle: 3.0 }
+  mimas = Moon { name: :mimas, orbit: 160_000, mass: 1000, angle: 5.0 }
+  var world = World([pan, mimas, atlas])
+  world.advance(800ms)
+  world.finish_count(await world.begin_count().read())
+  (before, moons, late) = (copy world.census, copy world.moons, await world.begin_count().read())
+  expect moons.all(moon => before.on_moon(moon.name) > 100)
+
+  world.merge(:pan)
+  world.finish_count(late)
+  expect world.moons == [moons[1], Moon { ..moons[2], orbit: 105_000, mass: 4000 }]
+  expect world.census == count(world) and world.census.on_moon(:pan) == 0
+  expect world.census.on_moon(:atlas) == before.on_moon(:atlas) + before.on_moon(:pan)
+
+  world.shatter(:atlas)
+  expect count(world).on_moons() == before.on_moon(:mimas)
+}
+
 test "a giant sends ice every way, and what has left the rings stays out" {
   set_time_limit(2m)
   var world = World([Moon { ..pan, orbit: 150_000, mass: 10_000 }]), last = count(world)
@@ -112,6 +131,7 @@ type Step =
   | put(Few, Orbit)
   | lift(Few?)
   | shatter(Few)
+  | merge(Few)
   | pass_time
   | begin_count
   | finish_count(which: u8)
@@ -142,6 +162,18 @@ fn follow(steps: [Step]) {
         world.shatter(name)
         _ = shown.swap_remove(name)
         if held.swap_remove(name) is not none { to_show = Map() }
+      }
+      :merge(name) => {
+        other: MoonName = if name is :pan { :tethys } else { :pan }
+        mass_of = Map.of(world.moons, moon => (moon.name, Int(moon.mass)))
+        world.merge(name)
+        if mass_of.size == 2 and mass_of.values().sum() <= 10_000 {
+          is_lighter = (mass_of.get(name) else 0) < (mass_of.get(other) else 0)
+          kept: MoonName = if is_lighter { other } else { name }
+          held = Map.of([kept], only => (only, held.values().sum()))
+          shown = Map.of([kept], only => (only, shown.values().sum()))
+          to_show = Map()
+        }
       }
       :pass_time => {
         world.advance(40ms)
@@ -199,6 +231,8 @@ test "two counts come back in either order, whatever was done between their begi
     [],
     [:shatter(:pan)],
     [:shatter(:pan), :put(:pan, 150_000)],
+    [:put(:tethys, 150_000), :merge(:tethys)],
+    [:put(:tethys, 150_000), :merge(:tethys), :put(:pan, 100_000)],
     [:start_over(none)],
     [:start_over(:pan)],
   )

@@ -3,6 +3,7 @@ import gpu
 import shading { random }
 import ../rules/census { Code }
 import ../rules/lanes { ice_count }
+import ../rules/names { MoonName }
 import ./body { Body }
 import ./chunk { Chunk }
 import ./collisions { Crowd }
@@ -46,6 +47,12 @@ fn Ice.gather_crowds(edit self) {
 pub fn Ice.spill(edit self, moon: Body) {
   @chunks.each((number, edit chunk) => {
     if chunk.fate == :on_moon(moon.name) { chunk = Chunk.spilled_from(moon, number) }
+  })
+}
+
+pub fn Ice.hand_over(edit self, from: MoonName, to: MoonName) {
+  @chunks.each((_, edit chunk) => {
+    if chunk.fate == :on_moon(from) { chunk.fate = :on_moon(to) }
   })
 }
 

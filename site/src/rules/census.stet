@@ -110,6 +110,22 @@ pub fn Census.after_spill(self, name: MoonName) -> Census {
   Census { ..copy self, astray: @astray + @on_moon(name), by_moon }
 }
 
+// Moves one moon's ice to another.
+pub fn Census.after_hand_over(self, from: MoonName, to: MoonName) -> Census {
+  require from != to
+  claim result.in_rings() == @in_rings() and result.on_moons() == @on_moons()
+  claim result.fallen == @fallen and result.escaped == @escaped and result.by_lane == @by_lane
+  claim result.on_moon(from) == 0 and result.on_moon(to) == @on_moon(to) + @on_moon(from)
+  claim every other: MoonName {
+    other == from or other == to or result.on_moon(other) == @on_moon(other)
+  }
+
+  var by_moon = copy @by_moon
+  by_moon[Int(from)] = 0
+  by_moon[Int(to)] += @on_moon(from)
+  Census { ..copy self, by_moon }
+}
+
 pub fn Census.in_rings(self) -> Int {
   claim never panics
 
