@@ -225,6 +225,22 @@ pub fn Timeline.shatter(edit self, name: MoonName) {
   @present.shatter(name)
 }
 
+pub fn Timeline.merge(edit self, name: MoonName) {
+  spec planned = if old @looking_at is none { (old @present).merger_for(name) } else { none }
+  claim if planned is none { identical(self, old self) }
+  claim if planned is some(done) {
+    kept_a_change(old self, self) and world.has_merged(old @present, @present, done)
+  }
+
+  claim @present.time == old @present.time
+
+  if @looking_at is not none { return }
+  plan = @present.merger_for(name) else return
+  @before_drag = none
+  @keep_change(plan.gone, :merged(plan.merged.name))
+  @present.merge(name)
+}
+
 // Any other change discards `before_drag` first, or undoing the drag would take that back too.
 fn Timeline.keep_change(edit self, moon: MoonName, deed: Deed) {
   require @looking_at is none

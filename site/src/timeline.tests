@@ -119,6 +119,41 @@ test "undoing a shattering gives the moon back just the ice that it had" {
   expect timeline.stops() == [0s, 1s] and not timeline.can_undo()
 }
 
+test "a merge is one change, and undoing it gives each moon back its own ice" {
+  var timeline = start([pan, Moon { name: :atlas, orbit: 100_000, mass: 3000, angle: 3.0 }])
+  timeline.pass(1s)
+  before = copy timeline.present
+  timeline.merge(:pan)
+  timeline.pass(1s)
+  timeline.count_everything()
+  expect timeline.stops() == [0s, 1s, 2s] and timeline.present.moons.size == 1
+
+  timeline.look_at(1)
+  expect timeline.next_change() == Change { moon: :pan, deed: :merged(:atlas), ended: 1s }
+  timeline.merge(:pan)
+  timeline.look_at(2)
+  timeline.undo()
+  expect are_alike(timeline.present, before) and timeline.figures() == count_of(before)
+  expect timeline.present.census.on_moon(:pan) > 100 and not timeline.can_undo()
+}
+
+test "a merge calls off a drag of either moon, but not of a third" {
+  lifted: MoonName = each(:pan, :atlas, :mimas)
+  mimas = Moon { name: :mimas, orbit: 200_000, mass: 5 }
+  var timeline = start([pan, Moon { ..pan, name: :atlas, orbit: 100_000 }, mimas])
+  timeline.lift(lifted)
+  timeline.pass(100ms)
+  timeline.merge(:pan)
+  expect timeline.present.lifted == if lifted is :mimas { lifted } else { none }
+
+  timeline.pass(100ms)
+  timeline.put(Moon { ..mimas, orbit: 90_000 })
+  expect timeline.undo_all() == [
+    (200ms, [(110_000, 2000), (200_000, 5)]),
+    (100ms, [(120_000, 1000), (100_000, 1000), (200_000, 5)]),
+  ]
+}
+
 test "one slider's steps are one change if they're under a second apart, or in one drag" {
   var timeline = start([pan]), moon = pan
   began = Clock.monotonic()
@@ -198,6 +233,7 @@ type Few = MoonName where it is :pan | :tethys
 type Step =
   | put(Few)
   | shatter(Few)
+  | merge(Few)
   | pass_time
   | count_the_present
   | count_a_moment
@@ -235,6 +271,12 @@ fn Model.follow(edit self, step: Step) {
       @present.world.shatter(name)
       @present.past_counts = @present.past_counts.map(census => census.after_spill(name))
     }
+    :merge(name) if is_now and @present.world.merger_for(name) is some(plan) => {
+      @keep_change()
+      @present.world.merge(name)
+      @present.past_counts =
+        @present.past_counts.map(census => census.after_hand_over(plan.gone, plan.merged.name))
+    }
     :pass_time if is_now => @present.world.advance(40ms)
     :look_at(stop) => @looking_at = if stop % 4 < @moments.size { Int(stop % 4) } else { none }
     :go_on => if @looking_at is some(at) { @go_back_to(at) }
@@ -260,6 +302,7 @@ test "each time shows only its own ice and figures, however late the counts come
     match step {
       :put(name) => timeline.put(Moon { ..pan, name, angle: F64(Int(name)) })
       :shatter(name) => timeline.shatter(name)
+      :merge(name) => timeline.merge(name)
       :pass_time => timeline.pass(40ms)
       :count_the_present => begun.push(await timeline.begin_count().read())
       :count_a_moment => if timeline.uncounted()?.begin_count() is some(count) {

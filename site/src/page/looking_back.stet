@@ -19,7 +19,7 @@ fn undo() {
   if not show.can_undo { Window.focus("look-back") }
 }
 
-fn words_for(change: Change) -> Text { "{change.moon.title} {change.deed.words}" }
+fn words_for(change: Change) -> Text { "{change.moon.title} {change.deed.words()}" }
 
 fn stop_name() -> Text {
   if not show.is_looking_back { return "Now" }

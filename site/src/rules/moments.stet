@@ -4,11 +4,16 @@ import ./names { MoonName }
 
 const most_changes = 8
 
-pub table Deed | words: Str {
-  added        | "was added"
-  moved        | "was moved"
-  shattered    | "was shattered"
-  given_mass   | "had its mass set"
+pub type Deed = added | moved | shattered | given_mass | merged(into: MoonName)
+
+pub fn Deed.words(self) -> Text {
+  match self {
+    :added => "was added"
+    :moved => "was moved"
+    :shattered => "was shattered"
+    :given_mass => "had its mass set"
+    :merged(into) => "was merged into {into.title}"
+  }
 }
 
 // A moon's drag has `ended` later than its moment, which is from when it began.
