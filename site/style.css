@@ -105,6 +105,9 @@ h2 {
 .actions { display: flex; gap: 0.3rem; margin-top: 0.6rem; }
 .actions button { flex: 1; }
 
+/* There's room for two lines, so that no button moves under her finger when the words change. */
+.editor .actions button { min-width: 0; height: auto; min-height: 2.2rem; padding: 0 0.3rem; line-height: 1.15; white-space: normal; }
+
 .segmented { display: flex; width: 100%; }
 .segmented button { flex: 1; }
 button[aria-pressed="true"] { background: #34508f; color: white; }

@@ -3,6 +3,7 @@ import ./finding { Finding }
 import ./rules/census { Census }
 import ./rules/credit
 import ./rules/history { History }
+import ./rules/merger { Merger }
 import ./rules/moments { Change, Deed, Kept }
 import ./rules/moon { Moon }
 import ./rules/names { MoonName }
@@ -225,20 +226,22 @@ pub fn Timeline.shatter(edit self, name: MoonName) {
   @present.shatter(name)
 }
 
-pub fn Timeline.merge(edit self, name: MoonName) {
-  spec planned = if old @looking_at is none { (old @present).merger_for(name) } else { none }
-  claim if planned is none { identical(self, old self) }
-  claim if planned is some(done) {
+pub fn Timeline.merge(edit self, name: MoonName) -> Merger? {
+  claim if old @looking_at is not none { result is none }
+  claim if old @looking_at is none { identical(result, (old @present).merger_for(name)) }
+  claim if result is none { identical(self, old self) }
+  claim if result is some(done) {
     kept_a_change(old self, self) and world.has_merged(old @present, @present, done)
   }
 
   claim @present.time == old @present.time
 
-  if @looking_at is not none { return }
-  plan = @present.merger_for(name) else return
+  if @looking_at is not none { return none }
+  plan = try @present.merger_for(name)
   @before_drag = none
   @keep_change(plan.gone, :merged(plan.merged.name))
   @present.merge(name)
+  plan
 }
 
 // Any other change discards `before_drag` first, or undoing the drag would take that back too.

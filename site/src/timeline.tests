@@ -123,14 +123,14 @@ test "a merge is one change, and undoing it gives each moon back its own ice" {
   var timeline = start([pan, Moon { name: :atlas, orbit: 100_000, mass: 3000, angle: 3.0 }])
   timeline.pass(1s)
   before = copy timeline.present
-  timeline.merge(:pan)
+  expect timeline.merge(:pan) is not none
   timeline.pass(1s)
   timeline.count_everything()
   expect timeline.stops() == [0s, 1s, 2s] and timeline.present.moons.size == 1
 
   timeline.look_at(1)
   expect timeline.next_change() == Change { moon: :pan, deed: :merged(:atlas), ended: 1s }
-  timeline.merge(:pan)
+  expect timeline.merge(:pan) is none
   timeline.look_at(2)
   timeline.undo()
   expect are_alike(timeline.present, before) and timeline.figures() == count_of(before)
@@ -143,7 +143,7 @@ test "a merge calls off a drag of either moon, but not of a third" {
   var timeline = start([pan, Moon { ..pan, name: :atlas, orbit: 100_000 }, mimas])
   timeline.lift(lifted)
   timeline.pass(100ms)
-  timeline.merge(:pan)
+  expect timeline.merge(:pan) is not none
   expect timeline.present.lifted == if lifted is :mimas { lifted } else { none }
 
   timeline.pass(100ms)
@@ -302,7 +302,7 @@ test "each time shows only its own ice and figures, however late the counts come
     match step {
       :put(name) => timeline.put(Moon { ..pan, name, angle: F64(Int(name)) })
       :shatter(name) => timeline.shatter(name)
-      :merge(name) => timeline.merge(name)
+      :merge(name) => _ = timeline.merge(name)
       :pass_time => timeline.pass(40ms)
       :count_the_present => begun.push(await timeline.begin_count().read())
       :count_a_moment => if timeline.uncounted()?.begin_count() is some(count) {

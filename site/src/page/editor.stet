@@ -1,4 +1,5 @@
 // The list of moons, and the controls for the one that's selected.
+import ../rules/merger { Merger }
 import ../rules/moon { Mass, Moon, Orbit, farthest_orbit_km, nearest_orbit_km }
 import ../rules/names { MoonName }
 import ./show
@@ -87,7 +88,25 @@ view Settings(moon: Moon) {
     <button class="small" disabled={show.is_looking_back} on.click={show.shatter(moon.name)}>
       "Shatter"
     </button>
+    <MergeButton moon={moon}/>
   </div>
+}
+
+view MergeButton(moon: Moon) {
+  neighbor = merger.neighbor_of(moon, show.moons)
+  can_merge = neighbor is some(other) and Merger.of(moon, other) is not none
+
+  <button
+    class="small"
+    disabled={not can_merge or show.is_looking_back}
+    on.click={_ = show.merge(moon.name)}
+  >
+    match neighbor {
+      none => "Merge"
+      some(other) if can_merge => "Merge with {other.name.title}"
+      some(_) => "Too heavy to merge"
+    }
+  </button>
 }
 
 data Step { setting: Int, is_mid_drag: Bool }

@@ -1,6 +1,7 @@
 // The state of the show: the timeline, and the clock that runs it.
 import gpu
 import ../rules/clock
+import ../rules/merger { Merger }
 import ../rules/moments { Change, Deed }
 import ../rules/moon { Mass, Moon }
 import ../rules/names { MoonName, max_moons }
@@ -49,7 +50,13 @@ var selected_name: MoonName? = none
 pub live selected: Moon? = @moons.get(@moons.find_where(moon => moon.name == @selected_name) else 0)
 
 // The latest thing that's worth telling the visitor about.
-type News = started(Scene) | moon_added | shattered(MoonName) | ice_lost | went_back(Duration)
+type News =
+  | started(Scene)
+  | moon_added
+  | shattered(MoonName)
+  | merged(gone: MoonName, into: MoonName)
+  | ice_lost
+  | went_back(Duration)
 
 var news = News.started(:smooth)
 
@@ -57,6 +64,7 @@ pub live hint: Text = match @news {
   :started(scene) => scenes.hint(scene)
   :moon_added => "Kicked ice glows gold until collisions calm it. Give it a few laps."
   :shattered(name) => "{name.title} is gone, and any ice that it had gathered is back in the rings."
+  :merged(gone, into) => "{gone.title} has merged into {into.title}."
   :ice_lost => "The browser reset its graphics, so the ice has started over."
   :went_back(earlier) => "You went back to {clock.reading(earlier)}. The graph's dashed line is from the try that you left."
 }
@@ -134,7 +142,8 @@ pub fn finish_count(counted: Counted) {
 pub fn spare_moon(mass: Mass) -> Moon? { (try @timeline).present.spare_moon(mass) }
 
 pub fn put(moon: Moon) {
-  if @moons.is_empty() or @news == :shattered(moon.name) { @news = :moon_added }
+  is_back = @news is :shattered(gone) | :merged(gone, _) and gone == moon.name
+  if @moons.is_empty() or is_back { @news = :moon_added }
   if edit @timeline is some(timeline) { timeline.put(moon) }
   select(moon.name)
 }
@@ -153,4 +162,12 @@ pub fn select(name: MoonName) { @selected_name = name }
 pub fn shatter(name: MoonName) {
   if edit @timeline is some(timeline) { timeline.shatter(name) }
   @news = :shattered(name)
+}
+
+// Merges a moon with its nearest neighbor, if they can be.
+pub fn merge(name: MoonName) -> Merger? {
+  done = try if edit @timeline is some(timeline) { timeline.merge(name) } else { none }
+  @news = :merged(done.gone, done.merged.name)
+  select(done.merged.name)
+  done
 }

@@ -1,0 +1,162 @@
+import test_tabs { BrowserTab, css, wait }
+import ../visitor {
+  answer_at, clock_of, ledger_of, look_back_to, open_show, run_for, speed_of, stops_of,
+}
+
+with test_tabs
+
+const merge_button = css(".editor .actions button:last-child")
+
+fn open_at_the_start(experiment: Str) -> BrowserTab {
+  tab = open_show()
+  tab.click(experiment)
+  look_back_to(tab, "0:00")
+  tab.click("Go on from here")
+  tab
+}
+
+fn open_with_small_moons(count: Int) -> BrowserTab {
+  tab = open_show()
+  tab.click("Pause")
+  for _ in 0..count { tab.click("Small moon") }
+  tab
+}
+
+fn select(tab: BrowserTab, name: Str) { tab.click(css(".moon-list button", text: name)) }
+fn listed(tab: BrowserTab) -> List<Text> { tab.texts(css(".moon-list button")) }
+fn news(tab: BrowserTab) -> Text { tab.texts(css("header p"))[0] }
+
+// The selected moon's name, mass and orbit.
+fn selected(tab: BrowserTab) -> Text {
+  tab.texts(css(".moon-list [aria-pressed=true], .editor label b")).join(", ")
+}
+
+// Selects each moon in turn.
+fn every_moon(tab: BrowserTab) -> List<Text> {
+  listed(tab).map(name => {
+    select(tab, name)
+    selected(tab)
+  })
+}
+
+test "two shepherds become one, which clears a gap where their band was" {
+  set_time_limit(32m)
+  tab = open_at_the_start("Herd a band")
+  select(tab, "Pandora")
+  tab.click("Merge with Prometheus")
+  expect every_moon(tab) == ["Pandora, 0.014% of the planet, 134,000 km"]
+
+  tab.click("Undo")
+  select(tab, "Prometheus")
+  tab.click("Merge with Pandora")
+  wait(1s)
+  expect every_moon(tab) == ["Prometheus, 0.014% of the planet, 134,000 km"]
+  expect news(tab) == "Pandora has merged into Prometheus."
+  expect speed_of(tab) == "Pause" and clock_of(tab) == "0:00" and tab.is_disabled("Merge")
+
+  run_for(tab, 1m)
+  expect clock_of(tab) == "1:00" and answer_at(tab, 134_000).starts_with("Probably Prometheus.")
+  expect selected(tab) == "Prometheus, 0.014% of the planet, 134,000 km"
+}
+
+test "each of the family is offered its nearest neighbor, and a merge leaves the others alone" {
+  set_time_limit(8m)
+  tab = open_at_the_start("A family")
+  for (name, neighbor) in [
+    ("Daphnis", "Pan"), ("Atlas", "Pandora"), ("Pandora", "Atlas"), ("Mimas", "Pandora"),
+    ("Pan", "Daphnis"),
+  ] {
+    select(tab, name)
+    expect tab.texts(merge_button) == ["Merge with {neighbor}"]
+  }
+
+  tab.click(merge_button)
+  expect selected(tab) == "Daphnis, 0.0011% of the planet, 108,100 km"
+  expect every_moon(tab)[1..] == [
+    "Atlas, 0.002% of the planet, 139,000 km",
+    "Pandora, 0.0005% of the planet, 164,000 km",
+    "Mimas, 0.02% of the planet, 212,000 km",
+  ]
+
+  expect news(tab) == "Pan has merged into Daphnis."
+  tab.click("Small moon")
+  expect listed(tab) == ["Daphnis", "Atlas", "Pandora", "Mimas", "Pan"]
+  expect news(tab).starts_with("Kicked ice glows gold")
+}
+
+test "a merge has a moment of its own, and one undo takes it back" {
+  set_time_limit(8m)
+  tab = open_at_the_start("A family")
+  tab.click("Merge with Daphnis")
+  expect stops_of(tab) == ["0:00", "0:00, before Pan was merged into Daphnis", "Now"]
+  tab.press("left")
+  expect tab.texts(css(".past p"))
+    == ["This is the past, at 0:00. Next, Pan was merged into Daphnis."]
+  expect listed(tab).size == 5 and tab.is_disabled("Merge with Pan")
+
+  for button in ["Back to now", "Undo"] { tab.click(button) }
+  expect every_moon(tab)[..2]
+    == ["Pan, 0.0003% of the planet, 95,000 km", "Daphnis, 0.0008% of the planet, 113,000 km"]
+  expect tab.is_disabled("Undo")
+}
+
+test "a tie goes to the inner moon or the first listed, and half of 100 km goes outward" {
+  set_time_limit(8m)
+  tab = open_with_small_moons(3)
+  for (daphnis, pan) in [("102000", "117,000"), ("102100", "117,100"), ("162000", "147,000")] {
+    select(tab, "Daphnis")
+    tab.type("Orbit", daphnis)
+    select(tab, "Pan")
+    tab.click("Merge with Daphnis")
+    expect every_moon(tab)
+      == ["Pan, 0.004% of the planet, {pan} km", "Prometheus, 0.002% of the planet, 162,000 km"]
+    tab.click("Undo")
+  }
+}
+
+test "two moons are too heavy to merge only if their sum is over 1% of the planet" {
+  set_time_limit(8m)
+  tab = open_at_the_start("A giant")
+  tab.click("Small moon")
+  for name in ["Pan", "Tethys"] {
+    select(tab, name)
+    expect tab.is_disabled("Too heavy to merge")
+  }
+
+  tab.type("Mass", "21")
+  select(tab, "Pan")
+  tab.type("Mass", "19")
+  tab.click("Merge with Tethys")
+  expect every_moon(tab) == ["Tethys, 1% of the planet, 148,800 km"]
+}
+
+test "the merged moon has the ice of both at once, and the show goes on at its speed" {
+  set_time_limit(8m)
+  tab = open_show()
+  for button in ["Large moon", "Large moon", "4×"] { tab.click(button) }
+  wait(500ms)
+  before = ledger_of(tab)
+  expect tab.texts(css(".editor b"))[2] != "{before[1].with_commas()} chunks"
+
+  tab.click("Merge with Pan")
+  expect ledger_of(tab) == before and speed_of(tab) == "4×" and clock_of(tab) == "0:02"
+  expect tab.texts(css(".editor b"))[2] == "{before[1].with_commas()} chunks"
+  wait(500ms)
+  expect clock_of(tab) == "0:04" and ledger_of(tab)[1] > before[1]
+}
+
+test "the button fits beside Shatter with the longest name, and neither moves when it's pressed" {
+  set_time_limit(8m)
+  tab = open_show(each(320, 1000), 700)
+  for button in ["Herd a band", "Pause", "Pandora"] { tab.click(button) }
+  expect tab.texts(merge_button) == ["Merge with Prometheus"]
+  expect not tab.overflows_horizontally(css("html, aside, .actions, button"))
+
+  // On a phone, this scrolls to it.
+  tab.focus(merge_button)
+  (shatter, merge) = (tab.bounding_box("Shatter"), tab.bounding_box(merge_button))
+  expect merge.y == shatter.y and merge.x > shatter.x + shatter.width
+
+  tab.click(merge_button)
+  expect (tab.bounding_box("Shatter"), tab.bounding_box("Merge")) == (shatter, merge)
+}
