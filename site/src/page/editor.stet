@@ -2,6 +2,7 @@
 import ../rules/merger { Merger }
 import ../rules/moon { Mass, Moon, Orbit, farthest_orbit_km, nearest_orbit_km }
 import ../rules/names { MoonName }
+import ./hand
 import ./show
 import ./survey
 import ./viewpoint
@@ -11,6 +12,16 @@ const masses: [Mass; _] = [
   1, 2, 3, 5, 8, 12, 20, 30, 40, 70, 100, 150, 200, 300, 500, 700, 1000, 1500, 2000, 3000, 5000,
   7000, 10_000,
 ]
+
+// Each merge gets new sliders, which ends a drag of one.
+var merges = 0
+
+fn merge(name: MoonName) {
+  done = show.merge(name) else return
+  hand.let_go_of_either(done)
+  viewpoint.ride_on_after(done)
+  @merges += 1
+}
 
 pub view Editor() {
   if show.moons.is_empty() { return }
@@ -28,7 +39,7 @@ pub view Editor() {
         </button>
       }
     </div>
-    if show.selected is some(moon) { <Settings moon={moon} key={moon.name}/> }
+    if show.selected is some(moon) { <Settings moon={moon} key={(moon.name, @merges)}/> }
   </section>
 }
 
@@ -99,7 +110,7 @@ view MergeButton(moon: Moon) {
   <button
     class="small"
     disabled={not can_merge or show.is_looking_back}
-    on.click={_ = show.merge(moon.name)}
+    on.click={merge(moon.name)}
   >
     match neighbor {
       none => "Merge"

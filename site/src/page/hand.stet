@@ -1,6 +1,7 @@
 // The moon that the visitor is dragging, from the tray or from its orbit.
 import shading { Vec2 }
 import ../motion/orbits
+import ../rules/merger { Merger }
 import ../rules/moon { Moon, farthest_orbit_km, nearest_orbit_km }
 import ./show
 import ./viewpoint
@@ -89,6 +90,10 @@ pub fn release(event: PointerEvent) {
 
 pub fn cancel(event: PointerEvent) {
   if is_gripping(event) { open_hand() }
+}
+
+pub fn let_go_of_either(merger: Merger) {
+  if merger.involves(@grip?.moon.name) { open_hand() }
 }
 
 fn open_hand() {

@@ -1,6 +1,7 @@
 import test_tabs { BrowserTab, css, wait }
 import ../visitor {
-  answer_at, clock_of, ledger_of, look_back_to, open_show, run_for, speed_of, stops_of,
+  answer_at, clock_of, ledger_of, look_back_to, open_show, pick_up, point_at, run_for, speed_of,
+  stops_of,
 }
 
 with test_tabs
@@ -25,6 +26,8 @@ fn open_with_small_moons(count: Int) -> BrowserTab {
 fn select(tab: BrowserTab, name: Str) { tab.click(css(".moon-list button", text: name)) }
 fn listed(tab: BrowserTab) -> List<Text> { tab.texts(css(".moon-list button")) }
 fn news(tab: BrowserTab) -> Text { tab.texts(css("header p"))[0] }
+
+fn is_ridden(tab: BrowserTab) -> Bool { tab.attribute("Ride along", "aria-pressed") == "true" }
 
 // The selected moon's name, mass and orbit.
 fn selected(tab: BrowserTab) -> Text {
@@ -70,8 +73,9 @@ test "each of the family is offered its nearest neighbor, and a merge leaves the
     expect tab.texts(merge_button) == ["Merge with {neighbor}"]
   }
 
-  tab.click(merge_button)
+  for button in ["Ride along", merge_button] { tab.click(button) }
   expect selected(tab) == "Daphnis, 0.0011% of the planet, 108,100 km"
+  expect is_ridden(tab)
   expect every_moon(tab)[1..] == [
     "Atlas, 0.002% of the planet, 139,000 km",
     "Pandora, 0.0005% of the planet, 164,000 km",
@@ -159,4 +163,82 @@ test "the button fits beside Shatter with the longest name, and neither moves wh
 
   tab.click(merge_button)
   expect (tab.bounding_box("Shatter"), tab.bounding_box("Merge")) == (shatter, merge)
+}
+
+test "a ride with either moon goes on with the merged one, and a third moon's isn't taken over" {
+  set_time_limit(8m)
+  tab = open_with_small_moons(3)
+  for (ridden, afterward) in [("Pan", "Pan"), ("Prometheus", "Prometheus"), ("Daphnis", "Pan")] {
+    select(tab, ridden)
+    tab.click("Ride along")
+    select(tab, "Pan")
+    tab.click("Merge with Daphnis")
+    wait(1500ms)
+    select(tab, afterward)
+    (rings, tag) =
+      (tab.bounding_box(css("#rings")), tab.bounding_box(css(".name-tag", text: afterward)))
+    expect is_ridden(tab) and (tag.x + tag.width / 2.0).is_near(rings.width / 2.0, 1.0)
+    expect 0.35 < tag.y / rings.height < 0.41
+    for button in ["Ride along", "Undo"] { tab.click(button) }
+  }
+}
+
+// Carries a moon to 3.4 radii, or 204,000 km.
+fn carry(tab: BrowserTab, name: Str) {
+  tag = tab.bounding_box(css(".name-tag", text: name))
+  tab.point_at(css("#rings"), tag.x + tag.width / 2.0, tag.y - 10.0)
+  tab.pointer_down()
+  point_at(tab, 0.0, -3.4)
+  expect tab.bounding_box(css(".name-tag", text: name)) != tag
+}
+
+test "a second hand's merge calls off a drag of either moon" {
+  set_time_limit(8m)
+  tab = open_with_small_moons(8)
+  expect tab.is_disabled("Small moon")
+  carry(tab, each("Pandora", "Pan"))
+  tab.press_in(css(".moon-list button", text: "Pan"), "enter")
+  tab.press_in("Merge with Pandora", "enter")
+  point_at(tab, 0.0, -3.0)
+  tab.pointer_up()
+  expect selected(tab) == "Pan, 0.004% of the planet, 124,500 km"
+  expect listed(tab) == ["Pan", "Daphnis", "Prometheus", "Atlas", "Janus", "Mimas", "Tethys"]
+  expect tab.texts(css(".name-tag")) == listed(tab)
+  expect stops_of(tab).reversed()[..2] == ["Now", "0:00, before Pandora was merged into Pan"]
+
+  tab.click("Small moon")
+  expect listed(tab)[7..] == ["Pandora"]
+}
+
+test "a drag of a third moon, or from the tray, goes on through a merge and is undone by itself" {
+  set_time_limit(8m)
+  tab = open_with_small_moons(3)
+  carried = each("Prometheus", "Pandora")
+  if carried == "Pandora" { pick_up(tab, "Small moon") } else { carry(tab, carried) }
+  point_at(tab, 0.0, -3.4)
+  tab.press_in(css(".moon-list button", text: "Pan"), "enter")
+  tab.press_in("Merge with Daphnis", "enter")
+  tab.pointer_up()
+  expect selected(tab).starts_with(carried)
+  expect tab.value("Orbit").to_int() is some(km) and (km - 204_000).abs() <= 900
+
+  tab.click("Undo")
+  expect every_moon(tab)
+    == ["Pan, 0.004% of the planet, 117,000 km", "Prometheus, 0.002% of the planet, 162,000 km"]
+}
+
+test "a second hand's merge ends a slider's drag" {
+  set_time_limit(8m)
+  tab = open_with_small_moons(2)
+  box = tab.bounding_box("Mass")
+  tab.point_at("Mass", 8.0 + (box.width - 16.0) * 9.0 / 22.0, box.height / 2.0)
+  tab.pointer_down()
+  tab.press_in("Merge with Pan", "enter")
+  tab.point_at("Mass", box.width - 8.0, box.height / 2.0)
+  tab.pointer_up()
+  expect every_moon(tab) == ["Daphnis, 0.009% of the planet, 108,700 km"]
+
+  tab.click("Undo")
+  expect every_moon(tab)
+    == ["Pan, 0.002% of the planet, 132,000 km", "Daphnis, 0.007% of the planet, 102,000 km"]
 }

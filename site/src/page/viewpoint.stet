@@ -5,6 +5,7 @@ import shading { Vec2, mix, vec2 }
 import extra/gestures { Motion, Placement }
 import ../motion/orbits
 import ../picture/camera { Camera }
+import ../rules/merger { Merger }
 import ../rules/moon { Moon }
 import ../rules/names { MoonName }
 import ./show
@@ -59,6 +60,10 @@ fn middle_for(moon: Moon) -> Vec2 { vec2(0, riding_height - orbits.radii(moon.or
 pub fn ride_with(moon: Moon) {
   @ridden_name = moon.name
   @goal = Framing { middle: middle_for(moon), zoom: riding_zoom }
+}
+
+pub fn ride_on_after(merger: Merger) {
+  if merger.involves(@ridden_name) { @ridden_name = merger.merged.name }
 }
 
 task follow_to_new_orbit {
