@@ -13,7 +13,7 @@ const masses: [Mass; _] = [
   7000, 10_000,
 ]
 
-// Each merge gets new sliders, which ends a drag of one.
+// Each merge gets new controls, which ends a slider's drag.
 var merges = 0
 
 fn merge(name: MoonName) {
@@ -21,6 +21,10 @@ fn merge(name: MoonName) {
   hand.let_go_of_either(done)
   viewpoint.ride_on_after(done)
   @merges += 1
+
+  // The keyboard carries on from the new button, or from the moon if that's disabled.
+  can_go_on = show.timeline?.present.merger_for(done.merged.name) is not none
+  Window.focus(if can_go_on { "merge" } else { "moon-{done.merged.name.name}" })
 }
 
 pub view Editor() {
@@ -30,6 +34,7 @@ pub view Editor() {
     <div class="moon-list">
       for moon in show.moons {
         <button
+          id="moon-{moon.name.name}"
           class="small"
           aria-pressed={moon.name == show.selected?.name}
           on.click={show.select(moon.name)}
@@ -108,6 +113,7 @@ view MergeButton(moon: Moon) {
   can_merge = neighbor is some(other) and Merger.of(moon, other) is not none
 
   <button
+    id="merge"
     class="small"
     disabled={not can_merge or show.is_looking_back}
     on.click={merge(moon.name)}

@@ -66,3 +66,17 @@ test "the keyboard runs a whole experiment, and asks about its gap and its ice" 
   expect tab.has_text(css(".verdict"), "In the gap from")
   expect tab.attribute("Ride along", "aria-pressed") == "true"
 }
+
+test "the keyboard merges moon after moon, and is never left nowhere" {
+  set_time_limit(8m)
+  tab = open_show()
+  for button in ["Pause", "Medium moon", "Large moon", "Small moon"] {
+    press_on(tab, button, "enter")
+  }
+
+  press_on(tab, "Merge with Pan", "enter")
+  expect tab.is_focused("Merge with Daphnis")
+  tab.press("space")
+  expect tab.texts(css(".editor b"))[0] == "0.167% of the planet"
+  expect tab.is_disabled("Merge") and tab.is_focused(css(".moon-list button", text: "Daphnis"))
+}
