@@ -66,14 +66,17 @@ view Settings(moon: Moon) {
   mass = "{as_percentage(moon.mass)} of the planet"
   orbit = "{moon.orbit.with_commas()} km"
 
+  // A merged mass has a stop for as long as it lasts, so that a step from it skips none.
+  stops = masses.filter(stop => stop < moon.mass) + [moon.mass] + masses.filter(stop => stop > moon.mass)
+
   <Slider
     title="Mass"
     words={mass}
     setting={masses.count(stop => stop < moon.mass)}
     min="0"
-    max={masses.size - 1}
+    max={stops.size - 1}
     on.step={
-      if masses.get(value.setting) is some(chosen) {
+      if stops.get(value.setting) is some(chosen) {
         show.slide(Moon { ..moon, mass: chosen }, :given_mass, value.is_mid_drag)
       }
     }

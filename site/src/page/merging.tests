@@ -242,3 +242,19 @@ test "a second hand's merge ends a slider's drag" {
   expect every_moon(tab)
     == ["Pan, 0.002% of the planet, 132,000 km", "Daphnis, 0.007% of the planet, 102,000 km"]
 }
+
+test "a merged mass stays until its slider moves, and then goes to the next stop on that side" {
+  set_time_limit(8m)
+  tab = open_show()
+  for button in ["Herd a band", "Pause", "Merge with Pandora"] { tab.click(button) }
+  tab.press_in("Orbit", "right")
+  expect selected(tab) == "Prometheus, 0.014% of the planet, 134,100 km"
+  for (key, first, second) in [("right", "0.015%", "0.02%"), ("left", "0.01%", "0.007%")] {
+    for mass in [first, second] {
+      tab.press_in("Mass", key)
+      expect selected(tab) == "Prometheus, {mass} of the planet, 134,100 km"
+    }
+
+    tab.click("Undo")
+  }
+}
