@@ -67,7 +67,8 @@ view Settings(moon: Moon) {
   orbit = "{moon.orbit.with_commas()} km"
 
   // A merged mass has a stop for as long as it lasts, so that a step from it skips none.
-  stops = masses.filter(stop => stop < moon.mass) + [moon.mass] + masses.filter(stop => stop > moon.mass)
+  stops =
+    masses.filter(stop => stop < moon.mass) + [moon.mass] + masses.filter(stop => stop > moon.mass)
 
   <Slider
     title="Mass"
