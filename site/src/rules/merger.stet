@@ -5,7 +5,12 @@ import ./names { MoonName }
 // The `merged` moon has the name of one of the two, and the other is `gone`.
 pub data Merger { gone: MoonName, merged: Moon }
 
-pub fn Merger.involves(self, name: MoonName?) -> Bool { name == @gone or name == @merged.name }
+pub fn Merger.involves(self, name: MoonName?) -> Bool {
+  // The claims about every other moon rest on this.
+  claim result == any one in [@gone, @merged.name] { name == one }
+
+  name == @gone or name == @merged.name
+}
 
 spec fn comes_before(a: Moon, b: Moon, km: Int) -> Bool {
   (to_a, to_b) = ((a.orbit - km).abs(), (b.orbit - km).abs())
