@@ -106,7 +106,7 @@ h2 {
 .actions button { flex: 1; }
 
 /* There's room for two lines, so that no button moves under her finger when the words change. */
-.editor .actions button { min-width: 0; height: auto; min-height: 2.2rem; padding: 0 0.3rem; line-height: 1.15; white-space: normal; }
+.editor .actions button { min-width: 0; height: auto; min-height: 2.25rem; padding: 0 0.3rem; line-height: 1.15; white-space: normal; }
 
 .segmented { display: flex; width: 100%; }
 .segmented button { flex: 1; }
