@@ -67,17 +67,23 @@ These settle what the brief left open:
 
 **The count.** There are always exactly 100,000 chunks, and the four figures add up to that. In each count, those figures, each moon's own and each lane's density are just what the chunks reported. A new disk has all of its ice in the rings.
 
-**The moons.** These hold after any order of putting, lifting, shattering, reusing a name, counting and starting over:
+**The moons.** These hold after any order of putting, lifting, shattering, merging, reusing a name, counting and starting over:
 - All ice that's counted as on moons is on a moon that exists, and the moons' own counts add up to that figure. For a fresh count from the GPU, this rests on the check below.
 - Shattering removes just that moon, and moves just its count to the rings. Putting a moon down changes no count. Neither changes any other moon, and a new disk has just the moons that it was given, if their names differ.
-- However many counts are under way, each is taken when it comes back, unless a moon has since been shattered, the disk replaced, the visitor has gone back, or that count or a later one taken. Then it's dropped, and changes no figure. Time alone changes no count.
+- However many counts are under way, each is taken when it comes back, unless a moon has since been shattered or merged, the disk replaced, the visitor has gone back, or that count or a later one taken. Then it's dropped, and changes no figure. Time alone changes no count.
 - There are at most eight, each with its own name, and there's a spare one until there are eight. Time changes no moon's orbit or mass.
+
+**A merge,** given the moon that's selected:
+- It's with the nearest neighbor, with ties settled as above. In the present, it's refused only if the moon is alone or the sum is over 1%, and then nothing changes.
+- It leaves one moon fewer and the same total mass. Every other moon is just as it was, with its own count of ice.
+- The merged moon has the exact sum, and the name and direction of the heavier, or of the selected one if they're equal. Its orbit is never outside the two. If those are whole hundreds, it's their weighted average to the nearest 100 km, with a half going outward.
+- It's counted as having the ice of both. The four figures and the clock don't change, and neither moon is left lifted.
 
 **Looking back,** on one disk:
 - The moments are in order, none is later than the present, and at most eight are from changes. In each one, as in the present, the four figures total 100,000, and none of the ice is counted on a moon that isn't there.
-- Choosing a stop shows that moment, or the present. It changes no moment, nor the strip, nor the present's ice, moons, time or figures. While a moment is shown, time, dragging, adding, sliding, shattering and undoing all do nothing.
-- Time, a slider, a shattering or a moon that's added without a drag may drop a moment, but never alters one. A count changes only a moment's figures, only once, and only if it has that moment's stamp. No two moments share a stamp, and no new count of the present has one of theirs.
-- Shattering a moon, or adding one without a drag, keeps a moment of the present just as it was. A drag keeps none before the moon is put down.
+- Choosing a stop shows that moment, or the present. It changes no moment, nor the strip, nor the present's ice, moons, time or figures. While a moment is shown, time, dragging, adding, sliding, shattering, merging and undoing all do nothing.
+- Time, a slider, a shattering, a merge or a moon that's added without a drag may drop a moment, but never alters one. A count changes only a moment's figures, only once, and only if it has that moment's stamp. No two moments share a stamp, and no new count of the present has one of theirs.
+- Shattering a moon, merging two, or adding one without a drag, keeps a moment of the present just as it was. A drag keeps none before the moon is put down.
 - "Go on from here" and "Undo" give the present that moment's ice, moons, time and figures. They leave no later moment or row of the strip. No count that's still under way then ever reaches the present's figures or the strip.
 - A touch blames only a moon of the time shown.
 
@@ -98,10 +104,11 @@ A count from the GPU that has ice on a moon that doesn't exist is never shown. I
 
 - All of the motion: that orbits are stable, moons kick ice aside, collisions calm it, a moon clears a gap, shepherds herd a band, a resonance opens a gap, and the family and the giant carve theirs. The giant's is found even while the ring beyond it is faint.
 - Just where a chunk lands, falls or escapes, and that it reports this, or else its right lane. Wherever it can stay, it's counted and can collide.
-- That the chunks themselves are only ever on moons that exist, and that a shattered moon gives back just its own. This is tried on generated orders of the visitor's steps, with several counts under way that come back late and in any order.
+- That the chunks themselves are only ever on moons that exist, that a shattered moon gives back just its own, and that a merged moon holds those of both. This is tried on generated orders of the visitor's steps, with several counts under way that come back late and in any order.
 - The sentence for each ratio and each moon's name, and that an unexplained gap is only said to have no small ratio.
 - Which moments are kept and dropped, against a plain model: the spacing, the latest eight changes, and the earlier ones that outlast going back. What counts as one change, and the moment that's kept for a drag.
 - That a moment's chunks and figures are really its own, on generated orders of steps with late counts, and that the dashed line is of the abandoned present.
+- The rest of a merge: the button's words, the sentences, the list's order, the selection, the ride, the speed, the keyboard's place, and which drags end.
 - The strip: that it covers the whole time, and that a gap is beside each label if it was there at that time, even with slow frames or late counts.
 - The page, in a browser with a software GPU: its figures and sentences, the place and the moons that it asks about, its controls, by pointer and by keyboard, two people using them at once, its layout at many widths, its clock, looking back and trying again, a lost GPU, and pixels of the planet, ice, moons, guides and strip.
 
@@ -117,7 +124,7 @@ It's written in Stet, in site/src.
 
 | | |
 |-|-|
-| rules/ | The census, which counts are fresh, the gaps, the credit, the clock, which moments are kept and the strip's rows, in whole numbers, with their claims |
+| rules/ | The census, which counts are fresh, the gaps, the credit, mergers, the clock, which moments are kept and the strip's rows, in whole numbers, with their claims |
 | motion/ | Gravity and collisions, on the GPU |
 | world.stet, scenes.stet, finding.stet | The world and its latest count, the experiments, and the answer to a touch, with the claims about moons and touches |
 | timeline.stet | The present, its moments, looking back and going back, with their claims |
