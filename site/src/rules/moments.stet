@@ -76,4 +76,8 @@ pub fn go_back_to<T>(edit moments: List<Kept<T>>, at: Int) {
   time = moments[at].time
   moments.truncate(at + 1)
   moments.retain(kept => kept.change is none or kept.change is some(change) and change.ended < time)
+
+  // Without this step, the proof takes a long search.
+  prove moments.count(kept => kept.change is not none)
+    <= (old moments).count(kept => kept.change is not none)
 }
