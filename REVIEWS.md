@@ -1,0 +1,32 @@
+# Reviews
+
+## 2027-01-08, of 42387f4
+
+One small bug, which takes two hands. Nothing broke the count of the ice, the credit for a gap, or a merge.
+
+### The bug
+
+**A slider's drag is undone as part of another change, if a second hand changes the same moon meanwhile.**
+- Input: pause a smooth disk, and tap "Small". With one finger, drag Mass from 0.002% to 0.007%, and keep it down. With a second, drag Pan in the picture from 132,000 to 180,000 km, and let go. Drag the first finger on to 1%, and let go. Press "Undo" once.
+- Right answer: just one of the two is taken back. README.md says that one drag of a slider is one change, and that "Undo" takes back the latest. If the drag goes on past the move, what follows the move should at least be a change of its own, which would give 0.007% at 180,000 km.
+- What it did: Pan had 0.007% at 132,000 km, so one press took back both the move and the rest of the slider's drag. The last moment was "0:00, before Pan was moved", and none named the change to 1%. The same happens if the second hand presses an arrow key on Orbit. A second "Undo" gives 0.002%, as it should.
+
+### For the owner to decide
+
+I saw each of these, and none breaks a rule.
+- **One tap on an experiment discards every moon and moment,** without asking, and "Undo" is then disabled. On a phone, those buttons are just above the list of moons.
+- **On a phone, a swipe to scroll that starts on Mass or Orbit also sets it.** One took a merged 0.014% to 0.3%. "Undo" brings it back. This may be how Chromium treats any slider, but these are as wide as the screen.
+- **On a phone, "Pandora has merged into Prometheus." is out of sight.** At 390 by 844, it was about 400 pixels above the screen after a tap on the button.
+- **A new moon takes the credit for an old gap.** In "Keep time" at 1:16, the gap at 118,000 km is "Probably Janus." Put a small moon at 115,000 km while paused, and it's "Probably Pan."
+- **A lone moon's gap can be unexplained, or missed.** At that same time, the gap from 123,000 to 128,500 km is "Unexplained." In "A giant", a touch on Tethys's orbit says "Probably Tethys." at 0:04 and 0:12, but "No gap here." at 0:08, where the ice is at 25%.
+- **A gap is unexplained while its moon is carried,** even just seven pixels from where it was.
+- **A moment that's kept during a drag of the Orbit slider has the orbit reached so far,** and going on from it keeps that. README.md says that a moment during "a drag" has the old orbit, which holds only for a drag in the picture.
+
+### What I tried
+- 450 random steps through the page, against a model of my own: adding, both sliders, merging, shattering, running, riding, looking back and undoing. The moons matched after each, as did the figures after each merge and undo, and the ice always added up.
+- A merged mass by mouse and by key, double clicks, two hands on the sliders and the picture, fingers on a phone, and the layout at 320 pixels.
+- The served page in real time, with each answer from the GPU held back by up to four seconds, which no test does. I merged, shattered, reused a name and undid with counts under way, and then crashed the GPU's process. The figures always added up, and the moons came back. Thirty rounds of starting over and undoing left no GPU buffers behind.
+- On the CPU: a smooth disk for 16:00, four experiments for 5:00 each, eight moons of 1% that were then all shattered, and "Clear a gap" at 20, 60 and 240 steps a second, which gave the same gap.
+- Six slips, planted together in a copy, left all 153 claims proved: the present ignores its counts, shattering and the sliders leave the moon alone, a count misreports one moon, a moment shows the present's figures, and "Undo" goes to the oldest change. I didn't run the tests against them.
+
+I had no real GPU, and no browser but Chromium.
