@@ -65,36 +65,43 @@ These settle what the brief left open:
 
 ## What's proved
 
-**The count.** There are always exactly 100,000 chunks, and the four figures add up to that. In each count, those figures, each moon's own and each lane's density are just what the chunks reported. A new disk has all of its ice in the rings.
+A few times a second, the page *counts* the ice: each chunk reports where it is, and the GPU's answer comes back a little later. The *four figures* are the ice in the rings, on moons, fallen and escaped. A *disk* lasts until the ice starts over.
 
-**The moons.** These hold after any order of putting, lifting, shattering, merging, reusing a name, counting and starting over:
-- All ice that's counted as on moons is on a moon that exists, and the moons' own counts add up to that figure. For a fresh count from the GPU, this rests on the check below.
-- Shattering removes just that moon, and moves just its count to the rings. Putting a moon down changes no count. Neither changes any other moon, and a new disk has just the moons that it was given, if their names differ.
-- However many counts are under way, each is taken when it comes back, unless a moon has since been shattered or merged, the disk replaced, the visitor has gone back, or that count or a later one taken. Then it's dropped, and changes no figure. Time alone changes no count.
-- There are at most eight, each with its own name, and there's a spare one until there are eight. Time changes no moon's orbit or mass.
+**The count.** There are always exactly 100,000 chunks, and the four figures add up to that. Adding up the chunks' reports gives the right four figures, ice on each moon and density of each lane. A new disk's figures have all of its ice in the rings.
+
+**The moons.** These hold after any order of picking up, putting down, shattering, merging, reusing a name, counting and starting over:
+- All ice that's counted as on moons is on a moon that exists, and the moons' own figures add up to it. For a fresh count from the GPU, this rests on the check below.
+- Shattering removes just that moon, and counts just its ice as back in the rings. Putting a moon down changes no figure. Neither changes any other moon, and a new disk has just the moons that it was given, if their names differ.
+- A stale count changes none of the present's figures. A count is stale if it or a later one has been taken, or if it was begun before a shattering, a merge, a new disk or going back. Any other is taken, however many are under way. Time alone changes no figure.
+- There are at most eight, each with its own name, and another can be added until there are eight. Time changes no moon's orbit or mass.
 
 **A merge,** given the moon that's selected:
 - It's with the nearest neighbor, with ties settled as above. In the present, it's refused only if the moon is alone or the sum is over 1%, and then nothing changes.
-- It leaves one moon fewer and the same total mass. Every other moon is just as it was, with its own count of ice.
+- It leaves one moon fewer and the same total mass. Every other moon is just as it was, with its own figure for ice.
 - The merged moon has the exact sum, and the name and direction of the heavier, or of the selected one if they're equal. Its orbit is never outside the two. If those are whole hundreds, it's their weighted average to the nearest 100 km, with a half going outward.
-- It's counted as having the ice of both. The four figures and the clock don't change, and neither moon is left lifted.
+- It's counted as having the ice of both. The four figures and the clock don't change, and neither moon is left in the visitor's hand.
 
 **Looking back,** on one disk:
 - The moments are in order, none is later than the present, and at most eight are from changes. In each one, as in the present, the four figures total 100,000, and none of the ice is counted on a moon that isn't there.
-- Choosing a stop shows that moment, or the present. It changes no moment, nor the strip, nor the present's ice, moons, time or figures. While a moment is shown, time, dragging, adding, sliding, shattering, merging and undoing all do nothing.
-- Time, a slider, a shattering, a merge or a moon that's added without a drag may drop a moment, but never alters one. A count changes only a moment's figures, only once, and only if it has that moment's stamp. No two moments share a stamp, and no new count of the present has one of theirs.
-- Shattering a moon, merging two, or adding one without a drag, keeps a moment of the present just as it was. A drag keeps none before the moon is put down.
-- "Go on from here" and "Undo" give the present that moment's ice, moons, time and figures. They leave no later moment or row of the strip. No count that's still under way then ever reaches the present's figures or the strip.
+- Choosing a stop on the slider shows that moment, or the present. It changes no moment, nor the strip, nor the present's ice, moons, time or figures. While a moment is shown, time, dragging, adding, sliding, shattering, merging and undoing all do nothing.
+- Shattering a moon, merging two, or adding one without a drag, first keeps a moment with the present's ice, moons and time. Picking a moon up keeps none.
+- Those changes, the sliders and the passing of time may drop an older moment, but never alter one. That isn't proved for putting down a dragged moon.
+- A count can change nothing of a moment but its figures, and those only once. A count that was begun for the present or for another moment never does.
+- "Go on from here" gives the present the ice, moons, time and figures of the moment that's shown, and leaves nothing later among the moments or on the strip. No count that's still under way then ever reaches the present's figures or the strip.
+- "Undo" goes back to a moment in the same way. That it's offered when it should be, and picks the latest change, is only tested.
 - A touch blames only a moon of the time shown.
 
-**A touch,** given the densities and the moons:
+**A touch,** given the densities and the moons, apart from one that's being carried:
 - From 60,000 to 420,000 km, it finds a gap exactly when there's one in reach, faint-sided or not, and then the nearest. Otherwise it finds the density of the lane that was touched.
 - That gap is credited exactly when, by Kepler's third law, it holds an orbit in a small ratio to one of the moons. At 1:1, that's the moon's own orbit.
 - The credited ratio is small, and is the strongest that the credited moon has in that gap.
 - If there are moons inside the gap, the heaviest of them is credited. Otherwise no moon that qualifies has a greater weight, or the same weight and a stronger ratio. So none of them is over ten times as heavy.
 - No two gaps overlap. Every lane of a gap is under 50%, and the lanes on both sides of it have 20% or more.
 
-The proofs trust the GPU and the browser, and cover calls that return. They begin at the number that each chunk reports, since the prover doesn't follow a GPU's loops over floats. They end at the figures and the finding, before the page puts those into words. Disks are told apart by their numbers, and that the page never begins that numbering again isn't proved.
+**Where the proofs stop.** They trust the GPU and the browser, and say nothing of a step that panics or never ends. They begin at what each chunk reports, and end before the page puts a figure or an answer into words. They assume that the page never gives two disks the same number. These links between the proved parts are only tested:
+- That adding, moving, setting a mass or shattering is really done to the present's moons. For a merge, only the button itself is left to the tests.
+- That a count is made from the chunks' reports, and reaches the present's figures when it comes back.
+- That the figures on show, and the densities that a touch goes by, are those of the time shown.
 
 ## What's checked as it runs
 
@@ -108,7 +115,7 @@ A count from the GPU that has ice on a moon that doesn't exist is never shown. I
 - The sentence for each ratio and each moon's name, and that an unexplained gap is only said to have no small ratio.
 - Which moments are kept and dropped, against a plain model: the spacing, the latest eight changes, and the earlier ones that outlast going back. What counts as one change, and the moment that's kept for a drag.
 - That a moment's chunks and figures are really its own, on generated orders of steps with late counts, and that the dashed line is of the abandoned present.
-- The rest of a merge: the button's words, the sentences, the list's order, the selection, the ride, the speed, the keyboard's place, and which drags end.
+- The rest of a merge: the button's words and when it's disabled, the sentences, the list's order, the selection, the ride, the speed, the keyboard's place, and which drags end.
 - The strip: that it covers the whole time, and that a gap is beside each label if it was there at that time, even with slow frames or late counts.
 - The page, in a browser with a software GPU: its figures and sentences, the place and the moons that it asks about, its controls, by pointer and by keyboard, two people using them at once, its layout at many widths, its clock, looking back and trying again, a lost GPU, and pixels of the planet, ice, moons, guides and strip.
 
