@@ -30,3 +30,33 @@ I saw each of these, and none breaks a rule.
 - Six slips, planted together in a copy, left all 153 claims proved: the present ignores its counts, shattering and the sliders leave the moon alone, a count misreports one moon, a moment shows the present's figures, and "Undo" goes to the oldest change. I didn't run the tests against them.
 
 I had no real GPU, and no browser but Chromium.
+
+## 2027-01-08, a second review, of 92896f2
+
+One more small bug, which also takes two hands. Nothing broke the count of the ice, the credit for a gap, or a merge. The code is as it was at the review above.
+
+### The bug
+
+**A slider's drag goes on through "Undo" or starting over, and then breaks up into several changes.**
+- Input: start "Clear a gap", and pause. With a finger, drag Mass from 0.004% to 0.02%, and keep it down. With the mouse, press "Undo", which gives 0.004%. Drag the same finger on to 0.05%, 0.1% and 0.2%, resting a second and a half before each, and let go.
+- Right answer: README.md says that undoing ends a drag, and that one drag of a slider is one change. So Pan stays at 0.004%, or at the least, the rest of the drag is one change. Without the "Undo", the same drag is one.
+- What it did: Pan had 0.2%, and three moments were called "0:00, before Pan had its mass set". The next "Undo" gave 0.1%, which the finger had only passed through. With "A family" pressed in place of "Undo", the old drag took the new experiment's Pan from 0.0003% to 0.2%, again as three changes.
+
+### For the owner to decide
+
+I saw each of these, and none plainly breaks a rule. The phone was 390 pixels wide.
+- **A pinch moves a moon if a finger lands near one.** In "A family" at 0:00, a pinch that began 15 pixels from Pan didn't zoom. It panned, and took Pan from 95,000 to 204,400 km. A tap beside Pan that slipped six pixels took it to 112,200 km. "Undo" is the way back.
+- **A tap on the tray does nothing if the finger slips six pixels.** The browser still calls it a click, and "4×" took a tap that slipped fourteen.
+- **A touch in a gap, close to its moon, leaves the last answer on show.** In "Herd a band" at 1:00, touch Prometheus's gap, and then Pandora's, 17 pixels from Pandora. That selects Pandora, and the page still says "Probably Prometheus."
+- **"Undo" after a mistaken "Go on from here" loses more.** The button is next to "Back to now", and can't be taken back. I went on from 1:00 of a run of 1:16, and "Undo" then gave 0:00 with no moons, and replaced the dashed line of 1:16.
+- **After a right click on the sky, the picture can stick to the mouse** until the next click. It does if the page never gets the button's release, as can happen when a browser opens its menu. I left the release out by hand, since I had no window to open a real menu in.
+- **On a phone that's held sideways, the tray and the rings hardly fit together.** At 844 by 390, with the tray in sight, only the rim of the disk is.
+- **Some things are lost on visitors who use assistive settings.** The news, such as "Pandora has merged into Prometheus.", isn't marked for a screen reader to announce. In forced colors, the five swatches of the strip's key are all white, and the moons' dots above the strip are gone.
+
+### What I tried
+- 4,590 random steps on the built page in real time, with up to three fingers down while buttons were pressed, and with touches that the browser cancels. The ice added up after each. After each round of 45, the moons' own ice added up, the picture had the list's moons, and the tray worked. Nothing panicked.
+- The browser's own doings: a hidden tab, a frozen one, leaving and coming back by "Back", no WebGPU, and windows from 1 to 17,000 pixels wide. Memory stayed level in the hidden tab, over a run to 12:29, and over 300 jumps of "Look back".
+- The mouse and keys: a slider that's let go far away, two buttons at once, Enter held on "Merge", a double click on "Shatter", and "Look back" held at its end while new moments come.
+- On the CPU: a smooth disk for two hours, which never had a gap, and each of the five experiments for 40:00. I also ran a lone moon for 3:00 at each of five masses and eight orbits, from the least to the greatest. Whenever there was a gap at its orbit, it was credited.
+
+I had no real GPU, phone or screen reader, and no browser but Chromium. As the issue asked, I didn't go over what README.md calls proved.
