@@ -2,14 +2,30 @@
 import test_tabs { BoundingBox, BrowserTab, TestColor, css, open_blank_tab, wait }
 
 // The test's GPU draws slowly, so the tab draws only while `look` asks it to.
-pub fn open_show(width: Int = 1000, height: Int = 700, frame_rate: Int = 20) -> BrowserTab {
+pub fn open_show(width: Int = 1000, height: Int = 700, frame_rate: Int = 20, has_touch_screen: Bool = false) -> BrowserTab {
   tab = open_blank_tab()
+  if has_touch_screen { tab.add_touch_screen() }
   tab.add_gpu()
   tab.resize(width, height)
   tab.set_frame_rate(frame_rate)
   tab.visit("/")
   tab.set_gpu_drawing(false)
   wait(2s / frame_rate)
+  tab
+}
+
+pub fn open_phone() -> BrowserTab { open_show(390, 844, has_touch_screen: true) }
+
+// Leaves an experiment paused at 0:00, with nothing to undo.
+pub fn set_up(tab: BrowserTab, experiment: Str) {
+  tab.click(experiment)
+  look_back_to(tab, "0:00")
+  tab.click("Go on from here")
+}
+
+pub fn open_at_the_start(experiment: Str, is_on_phone: Bool = false) -> BrowserTab {
+  tab = if is_on_phone { open_phone() } else { open_show() }
+  set_up(tab, experiment)
   tab
 }
 
@@ -57,6 +73,22 @@ pub fn pick_up(tab: BrowserTab, button: Str) {
 
 pub fn clock_of(tab: BrowserTab) -> Text { tab.texts(css("[role=timer]")).join("") }
 pub fn speed_of(tab: BrowserTab) -> Text { tab.texts(css(".segmented [aria-pressed=true]"))[0] }
+
+pub fn select(tab: BrowserTab, name: Str) { tab.click(css(".moon-list button", text: name)) }
+pub fn listed(tab: BrowserTab) -> List<Text> { tab.texts(css(".moon-list button")) }
+
+// The selected moon's name, mass and orbit.
+pub fn selected(tab: BrowserTab) -> Text {
+  tab.texts(css(".moon-list [aria-pressed=true], .editor label b")).join(", ")
+}
+
+// Selects each moon in turn.
+pub fn every_moon(tab: BrowserTab) -> List<Text> {
+  listed(tab).map(name => {
+    select(tab, name)
+    selected(tab)
+  })
+}
 
 // In the rings, on moons, fallen, escaped and in all.
 pub fn ledger_of(tab: BrowserTab) -> List<Int> {

@@ -1,20 +1,12 @@
 import test_tabs { BrowserTab, css, wait }
 import ../visitor {
-  answer_at, clock_of, ledger_of, look_back_to, open_show, pick_up, point_at, run_for, speed_of,
-  stops_of,
+  answer_at, clock_of, every_moon, ledger_of, listed, open_at_the_start, open_show, pick_up,
+  point_at, run_for, select, selected, speed_of, stops_of,
 }
 
 with test_tabs
 
 const merge_button = css(".editor .actions button:last-child")
-
-fn open_at_the_start(experiment: Str) -> BrowserTab {
-  tab = open_show()
-  tab.click(experiment)
-  look_back_to(tab, "0:00")
-  tab.click("Go on from here")
-  tab
-}
 
 fn open_with_small_moons(count: Int) -> BrowserTab {
   tab = open_show()
@@ -23,24 +15,9 @@ fn open_with_small_moons(count: Int) -> BrowserTab {
   tab
 }
 
-fn select(tab: BrowserTab, name: Str) { tab.click(css(".moon-list button", text: name)) }
-fn listed(tab: BrowserTab) -> List<Text> { tab.texts(css(".moon-list button")) }
 fn news(tab: BrowserTab) -> Text { tab.texts(css("header p"))[0] }
 
 fn is_ridden(tab: BrowserTab) -> Bool { tab.attribute("Ride along", "aria-pressed") == "true" }
-
-// The selected moon's name, mass and orbit.
-fn selected(tab: BrowserTab) -> Text {
-  tab.texts(css(".moon-list [aria-pressed=true], .editor label b")).join(", ")
-}
-
-// Selects each moon in turn.
-fn every_moon(tab: BrowserTab) -> List<Text> {
-  listed(tab).map(name => {
-    select(tab, name)
-    selected(tab)
-  })
-}
 
 test "two shepherds become one, which clears a gap where their band was" {
   set_time_limit(32m)
