@@ -1,0 +1,91 @@
+import test_tabs { BrowserTab, css }
+import ../scenes { Scene }
+import ../visitor {
+  clock_of, look_back_to, open_at_the_start, open_phone, pixel_of, run_for, select, selected,
+}
+
+with test_tabs
+
+const rings = css("#rings")
+
+// Where a moon's center is in the picture, this long after the start.
+fn center_of(tab: BrowserTab, moon: Moon, time: Duration = 0s) -> (F64, F64) {
+  radii = F64(moon.orbit) / 60_000.0
+  angle = moon.angle + 2.5 * time.float_seconds() / (radii * radii.sqrt())
+  pixel_of(tab, radii * angle.cos(), radii * angle.sin())
+}
+
+fn tap_at(tab: BrowserTab, at: (F64, F64)) {
+  tab.finger_down(rings, at.0, at.1)
+  tab.finger_up()
+}
+
+fn click_at(tab: BrowserTab, at: (F64, F64)) {
+  tab.point_at(rings, at.0, at.1)
+  tab.pointer_down()
+  tab.pointer_up()
+}
+
+// A finger lands, goes this far to the right, and lifts.
+fn slip(tab: BrowserTab, at: (F64, F64), pixels: F64) {
+  tab.finger_down(rings, at.0, at.1)
+  tab.finger_move(rings, at.0 + pixels, at.1)
+  tab.finger_up()
+}
+
+// The answer's headline, and the moon that's selected.
+fn told(tab: BrowserTab) -> List<Text> {
+  tab.texts(css(".verdict strong, .moon-list [aria-pressed=true]"))
+}
+
+test "a tap or a click on or near a moon selects it and is answered, in the past too" {
+  set_time_limit(32m)
+  tab = open_at_the_start("Herd a band", is_on_phone: true)
+  run_for(tab, 1m)
+  expect clock_of(tab) == "1:00"
+  (prometheus, pandora) = (Scene.shepherds.moons()[0], Scene.shepherds.moons()[1])
+  far_from_both = center_of(tab, Moon { ..prometheus, angle: prometheus.angle + 1.5 }, 1m)
+
+  // Along Pandora's orbit, 17 pixels are 0.13 radians.
+  beside = center_of(tab, Moon { ..pandora, angle: pandora.angle + 0.13 }, 1m)
+  on_it = center_of(tab, pandora, 1m)
+  for (at, is_finger) in [(beside, true), (on_it, true), (on_it, false)] {
+    select(tab, "Prometheus")
+    tap_at(tab, far_from_both)
+    expect told(tab) == ["Probably Prometheus.", "Prometheus"]
+    if is_finger { tap_at(tab, at) } else { click_at(tab, at) }
+    expect told(tab) == ["Probably Pandora.", "Pandora"]
+  }
+
+  look_back_to(tab, "0:00")
+  tap_at(tab, center_of(tab, prometheus))
+  expect told(tab) == ["No gap here.", "Prometheus"] and tab.has_text(css(".verdict"), "100%")
+}
+
+test "a finger that slips six pixels beside a moon is a tap, and one that goes twenty is a drag" {
+  set_time_limit(8m)
+  tab = open_at_the_start("A family", is_on_phone: true)
+  select(tab, "Mimas")
+  (x, y) = center_of(tab, Scene.family.moons()[0])
+  slip(tab, (x - 10.0, y), -6.0)
+  expect selected(tab) == "Pan, 0.0003% of the planet, 95,000 km"
+  expect told(tab) == ["No gap here.", "Pan"] and tab.is_disabled("Undo")
+
+  // That's 30 pixels from where it was, or 127,600 km from the planet's center.
+  select(tab, "Mimas")
+  slip(tab, (x - 10.0, y), -20.0)
+  expect told(tab)[1] == "Pan"
+  expect tab.value("Orbit").to_int() is some(km) and (km - 127_600).abs() <= 300
+  tab.click("Undo")
+  expect tab.value("Orbit") == "95000" and tab.is_disabled("Undo")
+}
+
+test "a finger that slips ten pixels on the tray still adds a moon" {
+  set_time_limit(8m)
+  tab = open_phone()
+  tab.click("Pause")
+  tab.finger_down("Small moon", 30.0, 20.0)
+  tab.finger_move("Small moon", 40.0, 20.0)
+  tab.finger_up()
+  expect selected(tab) == "Pan, 0.002% of the planet, 132,000 km"
+}
