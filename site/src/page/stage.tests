@@ -1,3 +1,5 @@
+import math { tau }
+import random { Rng }
 import test_tabs { BrowserTab, css }
 import ../scenes { Scene }
 import ../visitor {
@@ -88,4 +90,70 @@ test "a finger that slips ten pixels on the tray still adds a moon" {
   tab.finger_move("Small moon", 40.0, 20.0)
   tab.finger_up()
   expect selected(tab) == "Pan, 0.002% of the planet, 132,000 km"
+}
+
+// Half of these places are within 16 pixels of a moon's center, and a quarter at the picture's
+// edge.
+fn any_place(tab: BrowserTab, edit luck: Rng) -> ((F64, F64), Moon?) {
+  moons = Scene.family.moons()
+  if luck.chance(0.5) {
+    moon = moons[luck.below(moons.size)]
+    ((x, y), angle, away) = (center_of(tab, moon), tau * luck.float(), 16.0 * luck.float())
+    return (((x + away * angle.cos()).round(), (y + away * angle.sin()).round()), moon)
+  }
+
+  // No moon is near this strip of the picture, from the planet to the right edge.
+  ((if luck.chance(0.5) { 388.0 } else { F64(luck.between(260, 380)) }, 195.0), none)
+}
+
+// Where the top middle of each moon's name is in the picture, however far the page has scrolled.
+fn name_tags(tab: BrowserTab) -> List<(F64, F64)> {
+  box = tab.bounding_box(rings)
+  tab.bounding_boxes(css(".name-tag")).map(tag => (tag.x + tag.width / 2.0 - box.x, tag.y - box.y))
+}
+
+// The distance that was last asked about. Any that's inside the planet reads as 60,250 km.
+fn asked_km(tab: BrowserTab) -> F64 {
+  words = tab.attribute("Distance to ask about", "aria-valuetext") else ""
+  words.replace(",", "").replace(" km", "").to_float() else panic("no distance is given")
+}
+
+test "any tap is answered for its place, selects any moon that's near, and moves nothing" {
+  set_time_limit(16m)
+  tab = open_at_the_start("A family", is_on_phone: true)
+  (tags, (middle_x, middle_y)) = (name_tags(tab), pixel_of(tab, 0.0, 0.0))
+  km_per_pixel = 60_000.0 / (pixel_of(tab, 1.0, 0.0).0 - middle_x)
+  var luck = random.new(1), chosen = "Pan"
+  for round in 0..30 {
+    if round == 20 { look_back_to(tab, "0:00") }
+    ((x, y), near) = any_place(tab, edit luck)
+    (is_finger, has_company) = (luck.chance(0.6), luck.chance(0.3))
+
+    // A mouse may slip five pixels by a moon, and four anywhere else.
+    allowance = if is_finger { 10.0 } else if near is none { 4.0 } else { 5.0 }
+    slipped = if luck.chance(0.5) { allowance } else { (allowance * luck.float()).floor() }
+    (across, down) = [(1.0, 0.0), (1.0, 0.0), (-1.0, 0.0), (0.0, 1.0), (0.0, -1.0)][luck.below(5)]
+    (end_x, end_y) = (x + slipped * across, y + slipped * down)
+
+    // The company is a mouse or a finger that rests on the planet meanwhile.
+    if is_finger {
+      tab.point_at(rings, middle_x, middle_y)
+      if has_company { tab.pointer_down() }
+      tab.finger_down(rings, x, y)
+      tab.finger_move(rings, end_x, end_y)
+      tab.finger_up()
+    } else {
+      if has_company { tab.finger_down(rings, middle_x, middle_y) }
+      tab.point_at(rings, x, y)
+      tab.pointer_down()
+      tab.point_at(rings, end_x, end_y)
+      tab.pointer_up()
+    }
+
+    km = (end_x - middle_x).hypot(end_y - middle_y) * km_per_pixel
+    chosen = near?.name.title else chosen
+    expect asked_km(tab).is_near(max(km, 60_250.0), 100.0) and told(tab) == ["No gap here.", chosen]
+    expect name_tags(tab) == tags and tab.is_disabled("Undo")
+    if has_company and is_finger { tab.pointer_up() } else if has_company { tab.finger_up() }
+  }
 }
