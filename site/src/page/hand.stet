@@ -6,10 +6,13 @@ import ../rules/moon { Moon, farthest_orbit_km, nearest_orbit_km }
 import ./show
 import ./viewpoint
 
-// A press that moves fewer pixels than this is a tap.
-const slack = 5.0
+// A press is a tap until it has strayed from where it landed. A finger is less steady than a mouse.
+pub fn has_strayed(landing: PointerEvent, event: PointerEvent) -> Bool {
+  slack = if event.touch { 10.0 } else { 5.0 }
+  (event.client_x - landing.client_x).hypot(event.client_y - landing.client_y) > slack
+}
 
-data Grip { moon: Moon, is_from_tray: Bool, jumps: Int, pointer: Int, start_x: F64, start_y: F64 }
+data Grip { moon: Moon, is_from_tray: Bool, jumps: Int, landing: PointerEvent }
 
 var grip: Grip? = none
 
@@ -48,7 +51,7 @@ task lose_grip {
   open_hand()
 }
 
-fn is_gripping(event: PointerEvent) -> Bool { @grip?.pointer == event.id }
+pub fn is_gripping(event: PointerEvent) -> Bool { @grip?.landing.id == event.id }
 
 // A second finger can't take a moon while the first has one.
 pub fn grab(moon: Moon, event: PointerEvent) {
@@ -57,9 +60,7 @@ pub fn grab(moon: Moon, event: PointerEvent) {
     moon,
     is_from_tray: show.moons.all(other => other.name != moon.name),
     jumps: show.jumps,
-    pointer: event.id,
-    start_x: event.client_x,
-    start_y: event.client_y,
+    landing: event,
   }
 
   @has_dragged = false
@@ -67,11 +68,8 @@ pub fn grab(moon: Moon, event: PointerEvent) {
 
 pub fn move(event: PointerEvent) {
   held = @grip else return
-  if held.pointer != event.id { return }
-  if (event.client_x - held.start_x).hypot(event.client_y - held.start_y) > slack {
-    @has_dragged = true
-  }
-
+  if not is_gripping(event) { return }
+  if has_strayed(held.landing, event) { @has_dragged = true }
   if not @has_dragged { return }
   show.lift(held.moon.name)
   @pixel = viewpoint.pixel_under(event)

@@ -1,7 +1,7 @@
 // The canvas that shows the planet and its rings.
 import browser
 import graphics
-import shading { Vec2 }
+import shading { Vec2, vec2 }
 import extra/gestures
 import ../motion/body { Body }
 import ../motion/orbits
@@ -10,6 +10,7 @@ import ../picture/moons
 import ../picture/picture
 import ../rules/lanes { planet_km }
 import ../rules/moon { Moon }
+import ../rules/names { MoonName }
 import ./hand
 import ./probe
 import ./show
@@ -20,8 +21,16 @@ const grab_reach: F32 = 16
 
 var screen: HTMLCanvasElement? = none
 
-// The pointers that are down on the canvas, apart from one that holds a moon.
-var pointers = gestures.Pointers.new()
+// The pointers that are down on the canvas, apart from one that has begun to drag a moon. The mouse
+// is kept apart, so that it and a finger don't spoil each other's taps.
+var fingers = gestures.Pointers.new()
+var mice = gestures.Pointers.new()
+
+// A press that landed on or near a moon.
+data Aim { moon: MoonName, landing: PointerEvent, has_strayed: Bool = false }
+
+// These are by the pointer's id. They don't steer the view.
+var aims = Map<Int, Aim>()
 
 live bodies = hand.visible_moons.map(moon => Body.of(moon))
 
@@ -61,26 +70,48 @@ fn pixels_from(moon: Moon, at: Vec2) -> F32 {
 
 fn press(event: PointerEvent) {
   at = viewpoint.place_under(event) else return
+  forget(event)
   nearest = show.orbiting_moons.min_by(moon => pixels_from(moon, at))
   if nearest is some(moon) and pixels_from(moon, at) < grab_reach {
     show.select(moon.name)
+    @aims[event.id] = Aim { moon: moon.name, landing: event }
     hand.grab(moon, event)
-  } else {
-    @pointers.press(event)
   }
+
+  edit pointers = if event.touch { @fingers } else { @mice }
+  pointers.press(event)
 }
 
 fn move(event: PointerEvent) {
   hand.move(event)
-  if @pointers.move(event) is some(motion) { viewpoint.follow(motion) }
+  if edit @aims.get(event.id) is some(aim) and not aim.has_strayed {
+    if not hand.has_strayed(aim.landing, event) { return }
+    aim.has_strayed = true
+    if hand.is_gripping(event) { return forget(event) }
+  }
+
+  edit pointers = if event.touch { @fingers } else { @mice }
+  motion = pointers.move(event) else return
+  if not @aims.has(event.id) { viewpoint.follow(motion) }
 }
 
 fn release(event: PointerEvent) {
   hand.release(event)
-  if @pointers.lift(event) and viewpoint.place_under(event) is some(at) {
-    km_per_pixel = F64(planet_km) / viewpoint.camera.scale
-    probe.touch(orbits.kilometers(at.length()), km_per_pixel, event)
-  }
+  edit pointers = if event.touch { @fingers } else { @mice }
+  if pointers.lift(event) { answer(event) }
+  forget(event)
+}
+
+// A tap may have slipped just off the canvas.
+fn answer(tap: PointerEvent) {
+  at = viewpoint.camera.place_of(vec2(F32(tap.x), F32(tap.y)))
+  probe.touch(orbits.kilometers(at.length()), F64(planet_km) / viewpoint.camera.scale, tap)
+}
+
+fn forget(event: PointerEvent) {
+  edit pointers = if event.touch { @fingers } else { @mice }
+  pointers.cancel(event)
+  _ = @aims.swap_remove(event.id)
 }
 
 fn steer(event: KeyEvent) {
@@ -103,7 +134,7 @@ pub view Stage() {
       on.pointerup={release(event)}
       on.pointercancel={
         hand.cancel(event)
-        @pointers.cancel(event)
+        forget(event)
       }
       on.wheel.prevent={viewpoint.follow(gestures.wheel(event, always_zooms: true))}
       on.keydown={steer(event)}

@@ -61,7 +61,7 @@ test "a tap or a click on or near a moon selects it and is answered, in the past
 
   look_back_to(tab, "0:00")
   tap_at(tab, center_of(tab, prometheus))
-  expect told(tab) == ["No gap here.", "Prometheus"] and tab.has_text(css(".verdict"), "100%")
+  expect told(tab) == ["No gap here.", "Prometheus"] and asked_km(tab).is_near(119_000.0, 100.0)
 }
 
 test "a finger that slips six pixels beside a moon is a tap, and one that goes twenty is a drag" {
@@ -102,8 +102,8 @@ fn any_place(tab: BrowserTab, edit luck: Rng) -> ((F64, F64), Moon?) {
     return (((x + away * angle.cos()).round(), (y + away * angle.sin()).round()), moon)
   }
 
-  // No moon is near this strip of the picture, from the planet to the right edge.
-  ((if luck.chance(0.5) { 388.0 } else { F64(luck.between(260, 380)) }, 195.0), none)
+  // No moon is near this line, from beside the planet to the bottom edge.
+  ((260.0, if luck.chance(0.5) { 388.0 } else { F64(luck.between(200, 380)) }), none)
 }
 
 // Where the top middle of each moon's name is in the picture, however far the page has scrolled.
@@ -132,7 +132,7 @@ test "any tap is answered for its place, selects any moon that's near, and moves
     // A mouse may slip five pixels by a moon, and four anywhere else.
     allowance = if is_finger { 10.0 } else if near is none { 4.0 } else { 5.0 }
     slipped = if luck.chance(0.5) { allowance } else { (allowance * luck.float()).floor() }
-    (across, down) = [(1.0, 0.0), (1.0, 0.0), (-1.0, 0.0), (0.0, 1.0), (0.0, -1.0)][luck.below(5)]
+    (across, down) = [(0.0, 1.0), (0.0, 1.0), (0.0, -1.0), (1.0, 0.0), (-1.0, 0.0)][luck.below(5)]
     (end_x, end_y) = (x + slipped * across, y + slipped * down)
 
     // The company is a mouse or a finger that rests on the planet meanwhile.
