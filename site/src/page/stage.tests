@@ -3,7 +3,8 @@ import random { Rng }
 import test_tabs { BrowserTab, css }
 import ../scenes { Scene }
 import ../visitor {
-  clock_of, look_back_to, open_at_the_start, open_phone, pixel_of, run_for, select, selected,
+  clock_of, every_moon, look_back_to, open_at_the_start, open_phone, pixel_of, run_for, select,
+  selected,
 }
 
 with test_tabs
@@ -156,4 +157,43 @@ test "any tap is answered for its place, selects any moon that's near, and moves
     expect name_tags(tab) == tags and tab.is_disabled("Undo")
     if has_company and is_finger { tab.pointer_up() } else if has_company { tab.finger_up() }
   }
+}
+
+// How far Daphnis is to the right of Pan in the picture, which grows with the zoom.
+fn breadth(tab: BrowserTab) -> F64 {
+  tags = name_tags(tab)
+  tags[1].0 - tags[0].0
+}
+
+test "a pinch that starts beside a moon only zooms, whichever finger lands first" {
+  set_time_limit(8m)
+  tab = open_at_the_start("A family", is_on_phone: true)
+  (moons, before) = (every_moon(tab), breadth(tab))
+  (x, y) = center_of(tab, Scene.family.moons()[0])
+  for finger in each([1, 2], [2, 1]) {
+    tab.finger_down(rings, if finger == 1 { x - 15.0 } else { x + 65.0 }, y, finger: finger)
+  }
+
+  tab.finger_move(rings, x - 55.0, y, finger: 1)
+  tab.finger_move(rings, x + 105.0, y, finger: 2)
+  for finger in [1, 2] { tab.finger_up(finger: finger) }
+  expect told(tab) == ["", "Mimas"] and tab.is_disabled("Undo")
+  expect breadth(tab).is_near(2.0 * before, 0.5) and every_moon(tab) == moons
+}
+
+test "once a moon is being dragged, another finger asks or pans, even from beside another moon" {
+  set_time_limit(8m)
+  tab = open_at_the_start("A family", is_on_phone: true)
+  (pan, atlas) = (center_of(tab, Scene.family.moons()[0]), center_of(tab, Scene.family.moons()[2]))
+  tab.finger_down(rings, pan.0, pan.1, finger: 2)
+  tab.finger_move(rings, 45.0, 195.0, finger: 2)
+  tap_at(tab, atlas)
+  expect told(tab) == ["No gap here.", "Atlas"] and asked_km(tab).is_near(139_000.0, 100.0)
+
+  // The planet is then 170 pixels from Pan, which is 193,500 km.
+  slip(tab, atlas, 20.0)
+  tab.finger_up(finger: 2)
+  expect selected(tab) == "Pan, 0.0003% of the planet, 193,500 km"
+  tab.click("Undo")
+  expect tab.value("Orbit") == "95000" and tab.is_disabled("Undo")
 }
