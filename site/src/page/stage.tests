@@ -197,3 +197,44 @@ test "once a moon is being dragged, another finger asks or pans, even from besid
   tab.click("Undo")
   expect tab.value("Orbit") == "95000" and tab.is_disabled("Undo")
 }
+
+// A place that's 30 pixels farther from `other`, or as far as the picture goes.
+fn away_from(other: (F64, F64), at: (F64, F64)) -> (F64, F64) {
+  share = 30.0 / distance(at, other)
+  further = [at.0 + share * (at.0 - other.0), at.1 + share * (at.1 - other.1)]
+  (further[0].round().clamp(2.0, 388.0), further[1].round().clamp(2.0, 388.0))
+}
+
+fn distance(a: (F64, F64), b: (F64, F64)) -> F64 { (a.0 - b.0).hypot(a.1 - b.1) }
+
+test "two fingers zoom wherever they land, and neither moves a moon or is a tap" {
+  set_time_limit(16m)
+  tab = open_at_the_start("A family", is_on_phone: true)
+  var luck = random.new(2)
+  for round in 0..12 {
+    if round == 9 { look_back_to(tab, "0:00") }
+    (first, near) = any_place(tab, edit luck)
+    var second = first
+    while distance(first, second) < 40.0 { second = any_place(tab, edit luck).0 }
+
+    // The first finger wanders while it's alone, as far as it can without dragging a moon.
+    wander = if near is none or round >= 9 { 25.0 } else { 10.0 }
+    tab.finger_down(rings, first.0, first.1)
+    if luck.chance(0.5) {
+      for up in [wander, 0.0] { tab.finger_move(rings, first.0, first.1 - up) }
+    }
+
+    // They spread and come back, unless they lift without moving.
+    tab.finger_down(rings, second.0, second.1, finger: 2)
+    before = breadth(tab)
+    moves = [(away_from(second, first), away_from(first, second)), (first, second)]
+    for (a, b) in moves[..if luck.chance(0.75) { 2 } else { 0 }] {
+      tab.finger_move(rings, a.0, a.1)
+      tab.finger_move(rings, b.0, b.1, finger: 2)
+      expect breadth(tab).is_near(before * distance(a, b) / distance(first, second), 0.5)
+    }
+
+    for finger in luck.sample([1, 2], 2) { tab.finger_up(finger: finger) }
+    expect told(tab) == ["", "Pan"] and tab.is_disabled("Undo")
+  }
+}
