@@ -2,7 +2,12 @@
 import test_tabs { BoundingBox, BrowserTab, TestColor, css, open_blank_tab, wait }
 
 // The test's GPU draws slowly, so the tab draws only while `look` asks it to.
-pub fn open_show(width: Int = 1000, height: Int = 700, frame_rate: Int = 20, has_touch_screen: Bool = false) -> BrowserTab {
+pub fn open_show(
+  width: Int = 1000,
+  height: Int = 700,
+  frame_rate: Int = 20,
+  has_touch_screen: Bool = false,
+) -> BrowserTab {
   tab = open_blank_tab()
   if has_touch_screen { tab.add_touch_screen() }
   tab.add_gpu()

@@ -72,8 +72,11 @@ fn press(event: PointerEvent) {
   at = viewpoint.place_under(event) else return
   forget(event)
   nearest = show.orbiting_moons.min_by(moon => pixels_from(moon, at))
-  if nearest is some(moon) and pixels_from(moon, at) < grab_reach {
-    show.select(moon.name)
+  if event.touch and @fingers.count() > 0 {
+    begin_pinch()
+  } else if nearest is some(moon) and pixels_from(moon, at) < grab_reach {
+    // A finger may yet be part of a pinch, so it selects only once it drags or lifts.
+    if not event.touch { show.select(moon.name) }
     @aims[event.id] = Aim { moon: moon.name, landing: event }
     hand.grab(moon, event)
   }
@@ -82,12 +85,32 @@ fn press(event: PointerEvent) {
   pointers.press(event)
 }
 
+// The first finger may have landed near a moon, but it hasn't begun to drag it.
+fn begin_pinch() {
+  for _, aim in @aims {
+    if aim.landing.touch { hand.cancel(aim.landing) }
+  }
+
+  @aims.retain((_, aim) => not aim.landing.touch)
+}
+
+fn select_aimed_at(event: PointerEvent) {
+  aim = @aims.get(event.id) else return
+  if show.moons.any(moon => moon.name == aim.moon) { show.select(aim.moon) }
+}
+
 fn move(event: PointerEvent) {
   hand.move(event)
   if edit @aims.get(event.id) is some(aim) and not aim.has_strayed {
     if not hand.has_strayed(aim.landing, event) { return }
     aim.has_strayed = true
-    if hand.is_gripping(event) { return forget(event) }
+    if hand.is_gripping(event) {
+      select_aimed_at(event)
+      return forget(event)
+    }
+
+    // While another pointer has a moon, this one pans.
+    if hand.is_busy { _ = @aims.swap_remove(event.id) }
   }
 
   edit pointers = if event.touch { @fingers } else { @mice }
@@ -97,6 +120,7 @@ fn move(event: PointerEvent) {
 
 fn release(event: PointerEvent) {
   hand.release(event)
+  select_aimed_at(event)
   edit pointers = if event.touch { @fingers } else { @mice }
   if pointers.lift(event) { answer(event) }
   forget(event)

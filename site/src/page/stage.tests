@@ -104,7 +104,7 @@ fn any_place(tab: BrowserTab, edit luck: Rng) -> ((F64, F64), Moon?) {
   }
 
   // No moon is near this line, from beside the planet to the bottom edge.
-  ((260.0, if luck.chance(0.5) { 388.0 } else { F64(luck.between(200, 380)) }), none)
+  ((150.0, if luck.chance(0.5) { 388.0 } else { F64(luck.between(200, 380)) }), none)
 }
 
 // Where the top middle of each moon's name is in the picture, however far the page has scrolled.
