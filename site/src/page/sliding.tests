@@ -1,0 +1,61 @@
+import test_tabs { BrowserTab, css }
+import ../visitor { clock_of, open_at_the_start, run_for, selected }
+
+with test_tabs
+
+// Leaves the page this many pixels short of its foot.
+fn scroll_to_foot(tab: BrowserTab, short: F64) {
+  for down in [2000.0, -short] { tab.scroll_by(css(".editor h2"), 0.0, down) }
+}
+
+// What a scroll mustn't change: the time shown, the moon, and where each slider is.
+fn state_of(tab: BrowserTab) -> List<Text> {
+  tab.texts(css("[role=timer], .past p, .editor label b"))
+    + ["Mass", "Orbit", "Look back"].map(slider => tab.value(slider))
+}
+
+// Starts `along` a slider, from 0 to 1, and expects the page to scroll and nothing else to happen.
+fn expect_only_to_scroll(tab: BrowserTab, slider: Str, along: F64, across: F64, down: F64) {
+  (before, box) = (state_of(tab), tab.bounding_box(slider))
+  tab.finger_down(slider, box.width * along, box.height / 2.0)
+  top = tab.bounding_box(slider).y
+  expect state_of(tab) == before
+  tab.finger_move(slider, box.width * along + across, box.height / 2.0 + down)
+  expect state_of(tab) == before
+  tab.finger_up()
+  expect state_of(tab) == before and (tab.bounding_box(slider).y - top) / down > 0.5
+}
+
+test "a swipe that starts on Mass or Orbit only scrolls, and a tap there sets it" {
+  set_time_limit(8m)
+  tab = open_at_the_start("Herd a band", is_on_phone: true)
+  for slider in ["Mass", "Orbit"] {
+    scroll_to_foot(tab, 150.0)
+    expect_only_to_scroll(tab, slider, 0.8, 0.0, -150.0)
+    expect selected(tab) == "Prometheus, 0.007% of the planet, 119,000 km"
+    expect tab.is_disabled("Undo")
+  }
+
+  box = tab.bounding_box("Mass")
+  tab.finger_down("Mass", box.width * 0.8, box.height / 2.0)
+  tab.finger_up()
+  expect selected(tab) == "Prometheus, 0.2% of the planet, 119,000 km" and tab.value("Mass") == "18"
+  tab.click("Undo")
+  expect selected(tab) == "Prometheus, 0.007% of the planet, 119,000 km" and tab.is_disabled("Undo")
+}
+
+test "a swipe that starts on Look back only scrolls, and a drag along it looks back" {
+  set_time_limit(16m)
+  tab = open_at_the_start("Clear a gap", is_on_phone: true)
+  run_for(tab, 16s)
+  scroll_to_foot(tab, 150.0)
+  expect_only_to_scroll(tab, "Look back", 0.05, 0.0, 100.0)
+  expect clock_of(tab) == "0:16" and tab.attribute("Look back", "aria-valuetext") == "Now"
+
+  box = tab.bounding_box("Look back")
+  tab.finger_down("Look back", box.width - 8.0, box.height / 2.0)
+  tab.finger_move("Look back", 4.0, box.height / 2.0)
+  expect tab.is_visible("This is the past, at 0:00.")
+  tab.finger_up()
+  expect clock_of(tab) == "0:00" and tab.value("Look back") == "0"
+}
