@@ -1,3 +1,4 @@
+import random
 import test_tabs { BrowserTab, css }
 import ../visitor { clock_of, open_at_the_start, run_for, selected }
 
@@ -15,10 +16,22 @@ fn state_of(tab: BrowserTab) -> List<Text> {
 }
 
 // Starts `along` a slider, from 0 to 1, and expects the page to scroll and nothing else to happen.
-fn expect_only_to_scroll(tab: BrowserTab, slider: Str, along: F64, across: F64, down: F64) {
+// The finger may `waver` sideways before it sets off.
+fn expect_only_to_scroll(
+  tab: BrowserTab,
+  slider: Str,
+  along: F64,
+  across: F64,
+  down: F64,
+  waver: F64 = 0.0,
+) {
   (before, box) = (state_of(tab), tab.bounding_box(slider))
   tab.finger_down(slider, box.width * along, box.height / 2.0)
   top = tab.bounding_box(slider).y
+  if waver != 0.0 {
+    tab.finger_move(slider, box.width * along + waver, box.height / 2.0)
+  }
+
   expect state_of(tab) == before
   tab.finger_move(slider, box.width * along + across, box.height / 2.0 + down)
   expect state_of(tab) == before
@@ -58,4 +71,39 @@ test "a swipe that starts on Look back only scrolls, and a drag along it looks b
   expect tab.is_visible("This is the past, at 0:00.")
   tab.finger_up()
   expect clock_of(tab) == "0:00" and tab.value("Look back") == "0"
+}
+
+test "no scroll or pinch sets a slider, wherever it starts and however it slants" {
+  set_time_limit(16m)
+  tab = open_at_the_start("Herd a band", is_on_phone: true)
+  tab.type("Mass", "12")
+  scroll_to_foot(tab, 100.0)
+
+  // The strip's own slider is for the keyboard, and takes no finger. A new one belongs here too.
+  sliders = ["Mass", "Orbit", "Look back"]
+  expect tab.count(css("input[type=range]")) == sliders.size + 1
+  var luck = random.new(1)
+  for slider in sliders {
+    for down in [-80.0, 80.0] {
+      (along, across) = (0.25 + 0.5 * luck.float(), F64(luck.between(-40, 40)))
+      expect_only_to_scroll(tab, slider, along, across, down)
+    }
+
+    for waver in [-11.0, 11.0] {
+      expect_only_to_scroll(tab, slider, 0.1 + 0.8 * luck.float(), waver, 9.0 * waver, waver: waver)
+    }
+
+    // One finger of this pinch stays where it landed.
+    (before, still) = (state_of(tab), luck.between(1, 2))
+    for finger in [1, 2] {
+      tab.finger_down(slider, 30.0 + 40.0 * F64(finger), 10.0, finger: finger)
+    }
+
+    tab.finger_move(slider, if still == 1 { 160.0 } else { 20.0 }, 10.0, finger: 3 - still)
+    for finger in luck.sample([1, 2], 2) { tab.finger_up(finger: finger) }
+    expect state_of(tab) == before
+  }
+
+  tab.click("Undo")
+  expect selected(tab) == "Prometheus, 0.007% of the planet, 119,000 km" and tab.is_disabled("Undo")
 }
