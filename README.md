@@ -30,6 +30,7 @@ These settle what the brief left open:
 - A finger that stays within ten pixels of where it landed is a tap, and never a drag, in the picture or on the tray. A mouse may slip five pixels on a moon or the tray, and four on the sky.
 - Every tap or click on the picture is answered, for the place where it's lifted. One on or near a moon also selects that moon, in the past too.
 - If a second finger lands on the picture while the first is down there and hasn't begun to drag a moon, the two are a pinch, wherever they landed. Neither then moves or selects a moon, or is a tap. **This can't tell a pinch from two visitors who reach in together.** Once a moon is being dragged, another finger can pan or ask, even from beside another moon.
+- A swipe that starts on a slider and scrolls the page only scrolls. So a finger or a pen sets nothing when it lands on one. It's a tap, which sets the slider, if it lifts within 15 pixels, and a drag if it goes farther than that and mostly along the slider. Two fingers that land on one slider set nothing.
 - A mouse may miss a gap by three pixels, and a finger by nine. "Next gap" goes outward from the touched gap, and otherwise starts at the innermost.
 - A ratio is small if neither number is over five and they differ by at most two. So 4:1 and 5:2 don't count, and nor does a near miss. Even with one moon, many narrow gaps are unexplained, and some become so as they drift off their ratio.
 - If several moons qualify, one inside the gap comes first, the heaviest if there are several. Otherwise the greatest weight wins. A moon's weight is ten times its mass if it has a ratio there whose numbers differ by one, and otherwise just its mass. The stronger ratio settles equal weights, and a moon that has several is credited by its strongest.

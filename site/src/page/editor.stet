@@ -4,6 +4,7 @@ import ../rules/moon { Mass, Moon, Orbit, farthest_orbit_km, nearest_orbit_km }
 import ../rules/names { MoonName }
 import ./hand
 import ./show
+import ./slider { Slider }
 import ./survey
 import ./viewpoint
 
@@ -70,7 +71,7 @@ view Settings(moon: Moon) {
   stops =
     masses.filter(stop => stop < moon.mass) + [moon.mass] + masses.filter(stop => stop > moon.mass)
 
-  <Slider
+  <MoonSlider
     title="Mass"
     words={mass}
     setting={masses.count(stop => stop < moon.mass)}
@@ -82,7 +83,7 @@ view Settings(moon: Moon) {
       }
     }
   />
-  <Slider
+  <MoonSlider
     title="Orbit"
     words={orbit}
     setting={moon.orbit}
@@ -135,27 +136,25 @@ data Step { setting: Int, is_mid_drag: Bool }
 // A grip lasts only until the show's next jump.
 type Grip = loose | pressed(jumps: Int) | dragged(jumps: Int)
 
-view Slider(title: Str, words: Str, setting: Int, on.step: Step, ...input) {
+view MoonSlider(title: Str, words: Str, setting: Int, on.step: Step, ...input) {
   var grip = Grip.loose
 
-  fn step_to(chosen: Int) {
-    on.step(Step { setting: chosen, is_mid_drag: @grip == :dragged(show.jumps) })
+  fn step_to(step: slider.Step) {
+    if step.pointer is none { @grip = :loose }
+    on.step(Step { setting: step.setting, is_mid_drag: @grip == :dragged(show.jumps) })
     if @grip == :pressed(show.jumps) { @grip = :dragged(show.jumps) }
   }
 
   <label>
     <span>{title} <b>{words}</b></span>
-    <input
-      type="range"
+    <Slider
       aria-label={title}
       aria-valuetext={words}
       disabled={show.is_looking_back}
       ...
-      value={setting}
-      on.input={step_to(value)}
-      on.pointerdown={if event.button == 0 { @grip = :pressed(show.jumps) }}
-      on.pointerup={@grip = :loose}
-      on.pointercancel={@grip = :loose}
+      setting={setting}
+      on.press={@grip = :pressed(show.jumps)}
+      on.step={step_to(value)}
     />
   </label>
 }

@@ -2,6 +2,7 @@
 import ../rules/clock
 import ../rules/moments { Change }
 import ./show
+import ./slider { Slider }
 
 // These buttons go when they're pressed, so the keyboard carries on from the slider.
 fn back_to_now() {
@@ -32,15 +33,14 @@ pub view LookingBack() {
     <span role="timer" aria-label="The rings' clock">{clock.reading(show.time)}</span>
     <label>
       <span>"Look back"</span>
-      <input
+      <Slider
         id="look-back"
-        type="range"
         aria-valuetext={stop_name()}
         disabled={show.moment_count == 0}
         min="0"
         max={show.moment_count}
-        value={show.stop_shown}
-        on.input={show.look_at(value)}
+        setting={show.stop_shown}
+        on.step={show.look_at(value.setting)}
       />
     </label>
     <button class="small" disabled={not show.can_undo} on.click={undo()}>"Undo"</button>

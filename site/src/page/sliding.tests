@@ -77,13 +77,13 @@ test "no scroll or pinch sets a slider, wherever it starts and however it slants
   set_time_limit(16m)
   tab = open_at_the_start("Herd a band", is_on_phone: true)
   tab.type("Mass", "12")
-  scroll_to_foot(tab, 100.0)
 
   // The strip's own slider is for the keyboard, and takes no finger. A new one belongs here too.
   sliders = ["Mass", "Orbit", "Look back"]
   expect tab.count(css("input[type=range]")) == sliders.size + 1
   var luck = random.new(1)
   for slider in sliders {
+    scroll_to_foot(tab, if slider == "Look back" { 300.0 } else { 100.0 })
     for down in [-80.0, 80.0] {
       (along, across) = (0.25 + 0.5 * luck.float(), F64(luck.between(-40, 40)))
       expect_only_to_scroll(tab, slider, along, across, down)
