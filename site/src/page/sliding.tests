@@ -1,6 +1,8 @@
 import random
-import test_tabs { BrowserTab, css }
-import ../visitor { clock_of, open_at_the_start, run_for, selected }
+import test_tabs { BrowserTab, css, wait }
+import ../visitor {
+  clock_of, look_back_to, open_at_the_start, open_show, point_at, run_for, selected,
+}
 
 with test_tabs
 
@@ -106,4 +108,87 @@ test "no scroll or pinch sets a slider, wherever it starts and however it slants
 
   tab.click("Undo")
   expect selected(tab) == "Prometheus, 0.007% of the planet, 119,000 km" and tab.is_disabled("Undo")
+}
+
+// Where a stop is along Mass. They run from 0 to 22, with 0.002% at 6, 0.004% at 8 and 0.02% at 12.
+fn mass_stop(tab: BrowserTab, stop: Int) -> F64 {
+  8.0 + (tab.bounding_box("Mass").width - 16.0) * F64(stop) / 22.0
+}
+
+// The finger stays down.
+fn drag_mass(tab: BrowserTab, from: Int, to: Int) {
+  tab.finger_down("Mass", mass_stop(tab, from), 10.0)
+  tab.finger_move("Mass", mass_stop(tab, to), 10.0)
+}
+
+test "a drag of Mass ends at an undo or a new experiment, and a new drag then works" {
+  set_time_limit(16m)
+  (button, stop, afterward) = each(
+    ("Undo", 8, "Pan, 0.004% of the planet, 133,500 km"),
+    ("A family", 2, "Pan, 0.0003% of the planet, 95,000 km"),
+  )
+
+  tab = open_at_the_start("Clear a gap")
+  drag_mass(tab, 8, 12)
+  expect selected(tab) == "Pan, 0.02% of the planet, 133,500 km"
+  for pressed in [button, "Pause"] { tab.click(pressed) }
+  for further in [14, 16, 18] {
+    wait(1500ms)
+    tab.finger_move("Mass", mass_stop(tab, further), 10.0)
+    expect selected(tab) == afterward and tab.value("Mass") == "{stop}"
+  }
+
+  tab.finger_up()
+  expect selected(tab) == afterward and tab.value("Mass") == "{stop}" and tab.is_disabled("Undo")
+
+  drag_mass(tab, stop, 14)
+  wait(1500ms)
+  tab.finger_move("Mass", mass_stop(tab, 18), 10.0)
+  tab.finger_up()
+  expect selected(tab).starts_with("Pan, 0.2% of the planet")
+  tab.click("Undo")
+  expect selected(tab) == afterward and tab.is_disabled("Undo")
+}
+
+test "a drag of Mass ends when the other hand moves the moon, and each is undone by itself" {
+  set_time_limit(8m)
+  tab = open_show()
+  for button in ["Pause", "Small moon"] { tab.click(button) }
+  drag_mass(tab, 6, 9)
+  is_by_key = each(false, true)
+  if is_by_key {
+    tab.press_in("Orbit", "right")
+  } else {
+    point_at(tab, -2.06, -0.77)
+    tab.pointer_down()
+    point_at(tab, 0.0, 3.0)
+    tab.pointer_up()
+  }
+
+  // A pixel of the picture is nearly 1,000 km.
+  km = tab.value("Orbit").to_int() else panic("there's no orbit")
+  expect if is_by_key { km == 132_100 } else { (km - 180_000).abs() <= 200 }
+  tab.finger_move("Mass", mass_stop(tab, 22), 10.0)
+  tab.finger_up()
+  expect selected(tab) == "Pan, 0.007% of the planet, {km.with_commas()} km"
+  for mass in ["0.007%", "0.002%"] {
+    tab.click("Undo")
+    expect selected(tab) == "Pan, {mass} of the planet, 132,000 km"
+  }
+}
+
+test "a moment that's kept during a slider's drag has the value reached so far" {
+  set_time_limit(16m)
+  tab = open_at_the_start("Clear a gap")
+  run_for(tab, 14400ms)
+  drag_mass(tab, 8, 12)
+  run_for(tab, 1600ms)
+  tab.finger_move("Mass", mass_stop(tab, 18), 10.0)
+  tab.finger_up()
+  look_back_to(tab, "0:15")
+  expect selected(tab) == "Pan, 0.02% of the planet, 133,500 km"
+  tab.click("Back to now")
+  expect selected(tab) == "Pan, 0.2% of the planet, 133,500 km"
+  tab.click("Undo")
+  expect selected(tab) == "Pan, 0.004% of the planet, 133,500 km" and tab.is_disabled("Undo")
 }
