@@ -207,6 +207,9 @@ pub fn Timeline.slide(edit self, moon: Moon, deed: Deed, at: MonotonicTime, is_m
   claim if old @looking_at is not none { identical(self, old self) }
   claim identical(@moments, old @moments) or kept_a_change(old self, self)
 
+  // A step is never undone as part of some other change.
+  claim if not identical(@present, old @present) { moments.ends_with(@moments, moon.name, deed) }
+
   if @looking_at is not none { return }
   is_soon =
     @last_slide is some(last) and last.moon == moon.name and last.deed == deed and at - last.at < 1s

@@ -192,3 +192,88 @@ test "a moment that's kept during a slider's drag has the value reached so far" 
   tab.click("Undo")
   expect selected(tab) == "Pan, 0.004% of the planet, 133,500 km" and tab.is_disabled("Undo")
 }
+
+fn press_on(tab: BrowserTab, is_finger: Bool, target: Str, x: F64, y: F64 = 10.0) {
+  if is_finger { return tab.finger_down(target, x, y) }
+  tab.point_at(target, x, y)
+  tab.pointer_down()
+}
+
+fn go_to(tab: BrowserTab, is_finger: Bool, target: Str, x: F64, y: F64 = 10.0) {
+  if is_finger { tab.finger_move(target, x, y) } else { tab.point_at(target, x, y) }
+}
+
+fn let_go(tab: BrowserTab, is_finger: Bool) {
+  if is_finger { tab.finger_up() } else { tab.pointer_up() }
+}
+
+// What the other hand can do while a slider is held. The first three aren't changes.
+type Interruption =
+  | undo
+  | look_back
+  | start_over
+  | add
+  | shatter
+  | merge
+  | carry
+  | key(slider: Text)
+  | drag(slider: Text)
+
+fn interrupt(tab: BrowserTab, is_finger: Bool, interruption: Interruption) {
+  match interruption {
+    :undo => tab.press_in("Undo", "enter")
+    :look_back => for key in ["left", "end"] { tab.press_in("Look back", key) }
+    :start_over => for button in ["Herd a band", "Pause"] { tab.press_in(button, "enter") }
+    :add => tab.press_in("Small moon", "enter")
+    :shatter => tab.press_in("Shatter", "enter")
+    :merge => tab.press_in(css("#merge"), "enter")
+    :key(slider) => tab.press_in(slider, "right")
+    :carry => {
+      tag = tab.bounding_box(css(".name-tag", text: "Prometheus"))
+      press_on(tab, is_finger, css("#rings"), tag.x + tag.width / 2.0, tag.y - 10.0)
+      go_to(tab, is_finger, css("#rings"), 500.0, 300.0)
+      let_go(tab, is_finger)
+    }
+    :drag(slider) => {
+      press_on(tab, is_finger, slider, 20.0)
+      go_to(tab, is_finger, slider, 50.0)
+      let_go(tab, is_finger)
+    }
+  }
+}
+
+// Each moment is a stop on "Look back", so this has how many there are.
+fn state_and_moons(tab: BrowserTab) -> List<Text> { state_of(tab) + tab.texts(css(".name-tag")) }
+
+test "whatever interrupts a slider's drag ends it, and one undo takes back just that" {
+  set_time_limit(32m)
+  (held, other, is_finger) = each(("Mass", "Orbit", true), ("Orbit", "Mass", false))
+  interruptions: List<Interruption> = [
+    :undo, :look_back, :start_over, :add, :shatter, :merge, :carry, :key(held), :key(other),
+    :drag(held), :drag(other),
+  ]
+
+  tab = open_show()
+  var luck = random.new(if is_finger { 1 } else { 2 })
+  for interruption in interruptions {
+    for button in ["Herd a band", "Pause", "Prometheus"] { tab.click(button) }
+    tab.type(other, tab.attribute(other, "min") else "")
+
+    // The press may not have gone anywhere yet.
+    press_on(tab, is_finger, held, F64(luck.between(80, 120)))
+    if luck.chance(0.7) { go_to(tab, is_finger, held, F64(luck.between(150, 190))) }
+    wait(1s)
+    before = (tab.texts(css(".editor label b, .name-tag")), tab.value("Look back"))
+    interrupt(tab, not is_finger, interruption)
+    after = state_and_moons(tab)
+
+    go_to(tab, is_finger, held, 250.0)
+    expect state_and_moons(tab) == after
+    let_go(tab, is_finger)
+    expect state_and_moons(tab) == after
+
+    if interruption is :undo | :look_back | :start_over { continue }
+    for button in ["Undo", "Prometheus"] { tab.click(button) }
+    expect (tab.texts(css(".editor label b, .name-tag")), tab.value("Look back")) == before
+  }
+}

@@ -63,6 +63,16 @@ pub fn latest_change<T>(moments: [Kept<T>]) -> Int? {
   moments.find_last_where(kept => kept.change is not none)
 }
 
+// The latest change, which is the one that would be undone, did this to that moon.
+pub spec fn ends_with<T>(moments: [Kept<T>], moon: MoonName, deed: Deed) -> Bool {
+  any at, kept in moments {
+    kept.change is some(change)
+      and change.moon == moon
+      and change.deed == deed
+      and every later in at + 1..moments.size { moments[later].change is none }
+  }
+}
+
 // Drops all that came after one moment, and that moment too if it's a change's.
 pub fn go_back_to<T>(edit moments: List<Kept<T>>, at: Int) {
   require 0 <= at < moments.size
