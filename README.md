@@ -59,7 +59,9 @@ These settle what the brief left open:
 - Regular moments are kept at 0:00 and every 15 seconds. The spacing doubles at 4:00, 8:00, 16:00 and so on, and those off the new spacing are dropped. It follows the clock back, but a dropped moment doesn't return.
 - A moment is also kept from just before each of the latest eight changes: adding, moving or shattering a moon, setting its mass, or merging two. Only these moments name a change. Starting over or losing the GPU forgets every moment.
 - One drag of a moon or a slider is one change, even if it ends where it began. So are one slider's steps that are under a second apart by the wall's clock, if no other change is between them. Looking back or undoing ends either kind. A moon's drag that's called off is none.
-- A drag's moment is from when it began, unless a second hand makes another change meanwhile. Then it's from when the moon is let go. Any moment that's kept during a drag has the moon in its old orbit, and going on from it calls that drag off.
+- A drag of Mass or Orbit ends where it has got to when any other change is made, or when she undoes, looks back or starts over. So does a press that hasn't set anything yet. That finger or mouse then sets nothing until it's lifted and pressed again, and the slider shows the moon's real value. A key or another pointer that sets the same slider meanwhile makes a change of its own, however soon.
+- A moment that's kept during a drag of Mass or Orbit has the value reached so far.
+- For a moon that's dragged in the picture, the change's moment is from when the drag began, unless a second hand makes another change meanwhile. Then it's from when the moon is let go. Any moment that's kept during such a drag has the moon in its old orbit, and going on from it calls that drag off.
 - Each moment's own ice is counted once. Until that count is back, which is usually at once, the moment shows no figures.
 - While she looks back, time stands still, and neither moons nor speed can be changed. Her touch stays at its distance. The strip still runs to the present, and a line marks the moment.
 - "Go on from here" and "Undo" make a moment the present, paused. They drop all that's later, and use up a change's moment. A count from the abandoned try is never shown, even on the strip.

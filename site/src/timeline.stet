@@ -13,7 +13,8 @@ import ./world { Count, Counted, Snapshot, World }
 data Slide { moon: MoonName, deed: Deed, at: MonotonicTime }
 
 // `looking_at` is the place in `moments` of the one that's shown, or none at the present.
-// `abandoned` is the present that the visitor last went back from.
+// `abandoned` is the present that the visitor last went back from. `grips` has the pointers whose
+// press on a moon's slider nothing has ended, and says whether each has made a step.
 pub type Timeline {
   pub readonly present: World,
   pub readonly moments: List<Kept<Snapshot>> = [],
@@ -22,6 +23,7 @@ pub type Timeline {
   pub readonly abandoned: Snapshot? = none,
   before_drag: Snapshot? = none,
   last_slide: Slide? = none,
+  grips: Map<Int, Bool> = Map(),
 }
   claim if @looking_at is some(at) { at < @moments.size }
   claim moments.is_tidy(@moments, @present.time)
@@ -37,8 +39,12 @@ pub type Timeline {
       and @present.has_issued(before.stamp)
       and every kept in @moments { kept.state.stamp != before.stamp }
   }
+  claim if @last_slide is some(last) { moments.ends_with(@moments, last.moon, last.deed) }
+  claim if @looking_at is not none { @grips.is_empty() }
 
 pub fn Timeline.new(take disk: World) -> Timeline {
+  claim result.grips.is_empty()
+
   var timeline = Timeline { present: disk }
   timeline.keep_regular()
   timeline
@@ -79,8 +85,8 @@ pub fn Timeline.look_at(edit self, stop: Int) {
   }
 
   if 0 <= stop < @moments.size {
-    @looking_at = stop
     @call_off_drags()
+    @looking_at = stop
   } else {
     @looking_at = none
   }
@@ -89,6 +95,7 @@ pub fn Timeline.look_at(edit self, stop: Int) {
 fn Timeline.call_off_drags(edit self) {
   @present.lifted = none
   (@before_drag, @last_slide) = (none, none)
+  @grips.clear()
 }
 
 pub fn Timeline.go_on(edit self) {
@@ -125,6 +132,7 @@ spec fn went_back(before: Timeline, after: Timeline, at: Int) -> Bool {
     and world.is_same_scene(after.present, then)
     and after.present.census == then.census
     and after.present.has_disowned_every_count()
+    and after.grips.is_empty()
     and (every row in after.history.rows { row.time < then.time })
     and (every kept in after.moments { is_among(kept, before.moments[..=at]) })
     and after.abandoned is some(left)
@@ -195,33 +203,64 @@ pub fn Timeline.put(edit self, moon: Moon) {
     kept_a_change(old self, self)
   }
 
+  claim @grips.is_empty()
+
   if @looking_at is not none { return }
   if @present.lifted != moon.name { @before_drag = none }
   @keep_change(moon.name, if @present.has(moon.name) { :moved } else { :added })
   @present.put(moon)
 }
 
-// A slider's step joins the change before it in the middle of a drag, or within a second of the
-// last.
-pub fn Timeline.slide(edit self, moon: Moon, deed: Deed, at: MonotonicTime, is_mid_drag: Bool) {
-  claim if old @looking_at is not none { identical(self, old self) }
+// A pointer has been pressed on one of a moon's sliders.
+pub fn Timeline.grip(edit self, pointer: Int) {
+  claim identical(self, Timeline { ..old self, grips: @grips })
+  claim @grips.has(pointer) == (@looking_at is none)
+
+  if @looking_at is none { @grips[pointer] = false }
+}
+
+pub fn Timeline.let_go(edit self, pointer: Int) {
+  claim identical(self, Timeline { ..old self, grips: @grips })
+
+  _ = @grips.swap_remove(pointer)
+}
+
+// A slider's step joins its last one in the middle of a drag, or else within a second, unless it
+// cuts in on someone's drag. A key's step has no `pointer`.
+pub fn Timeline.slide(edit self, moon: Moon, deed: Deed, at: MonotonicTime, pointer: Int?) {
+  spec is_ended = pointer is some(id) and not (old @grips).has(id)
+  claim if old @looking_at is not none or is_ended { identical(self, old self) }
   claim identical(@moments, old @moments) or kept_a_change(old self, self)
 
   // A step is never undone as part of some other change.
   claim if not identical(@present, old @present) { moments.ends_with(@moments, moon.name, deed) }
 
+  // Any other step is taken, and ends every drag but its own.
+  claim if old @looking_at is none and not is_ended {
+    (any placed in @present.moons { identical(placed, moon) })
+      and every id: Int { @grips.has(id) == (pointer == id) }
+  }
+
   if @looking_at is not none { return }
-  is_soon =
-    @last_slide is some(last) and last.moon == moon.name and last.deed == deed and at - last.at < 1s
+  is_mid_drag = if pointer is some(id) { @grips.get(id) else return } else { false }
+  cuts_in = @grips.any((_, has_stepped) => has_stepped)
+  joins = @last_slide is some(last)
+    and last.moon == moon.name
+    and last.deed == deed
+    and (is_mid_drag or (at - last.at < 1s and not cuts_in))
   @before_drag = none
-  if not (is_mid_drag or is_soon) { @keep_change(moon.name, deed) }
+  if not joins { @keep_change(moon.name, deed) }
   @last_slide = Slide { moon: moon.name, deed, at }
+  @grips.clear()
+  if pointer is some(id) { @grips[id] = true }
   @present.put(moon)
 }
 
 pub fn Timeline.shatter(edit self, name: MoonName) {
   claim if old @looking_at is not none { identical(self, old self) }
-  claim if old @looking_at is none and (old @present).has(name) { kept_a_change(old self, self) }
+  claim if old @looking_at is none and (old @present).has(name) {
+    kept_a_change(old self, self) and @grips.is_empty()
+  }
 
   if @looking_at is not none or not @present.has(name) { return }
   @before_drag = none
@@ -234,7 +273,9 @@ pub fn Timeline.merge(edit self, name: MoonName) -> Merger? {
   claim if old @looking_at is none { identical(result, (old @present).merger_for(name)) }
   claim if result is none { identical(self, old self) }
   claim if result is some(done) {
-    kept_a_change(old self, self) and world.has_merged(old @present, @present, done)
+    kept_a_change(old self, self)
+      and world.has_merged(old @present, @present, done)
+      and @grips.is_empty()
   }
 
   claim @present.time == old @present.time
@@ -255,6 +296,7 @@ fn Timeline.keep_change(edit self, moon: MoonName, deed: Deed) {
   change = Change { moon, deed, ended: @present.time }
   moments.keep_change(edit @moments, before.world.time, change, before)
   @last_slide = none
+  @grips.clear()
 }
 
 // This counts the present, even while a moment is shown.

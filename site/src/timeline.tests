@@ -157,34 +157,61 @@ test "a merge calls off a drag of either moon, but not of a third" {
 test "one slider's steps are one change if they're under a second apart, or in one drag" {
   var timeline = start([pan]), moon = pan
   began = Clock.monotonic()
-  steps: List<(Deed, Duration, Bool)> = [
-    (:given_mass, 0s, false),
-    (:given_mass, 999ms, false),
-    (:given_mass, 1998ms, false),
-    (:given_mass, 2998ms, false),
-    (:moved, 3s, false),
-    (:given_mass, 9s, true),
-    (:moved, 20s, true),
+  steps: List<(Deed, Duration, Int?)> = [
+    (:given_mass, 0s, none),
+    (:given_mass, 999ms, none),
+    (:given_mass, 1998ms, none),
+    (:given_mass, 2998ms, none),
+    (:moved, 3s, 1),
+    (:moved, 9s, 1),
+    (:moved, 20s, 1),
   ]
 
-  for (deed, after, is_mid_drag) in steps {
+  for (deed, after, pointer) in steps {
+    if after == 3s { timeline.grip(1) }
     if deed is :moved { moon.orbit += 100 } else { moon.mass += 1 }
-    timeline.slide(moon, deed, began + after, is_mid_drag)
+    timeline.slide(moon, deed, began + after, pointer)
   }
 
+  expect timeline.present.moons == [moon]
   expect timeline.undo_all()
     == [(0s, [(120_000, 1004)]), (0s, [(120_000, 1003)]), (0s, [(120_000, 1000)])]
+}
+
+test "a drag sets nothing after another change, until it's pressed again as a change of its own" {
+  var timeline = start([pan])
+  began = Clock.monotonic()
+  timeline.grip(1)
+  timeline.slide(Moon { ..pan, mass: 1 }, :given_mass, began, 1)
+  timeline.slide(Moon { ..pan, mass: 1, orbit: 90_000 }, :moved, began + 2s, none)
+  for mass in [2, 3, 4] {
+    if mass > 2 { timeline.grip(1) }
+    timeline.slide(Moon { ..pan, mass, orbit: 90_000 }, :given_mass, began + 2s * mass, 1)
+  }
+
+  expect timeline.undo_all().map(seen => seen.1[0])
+    == [(90_000, 3), (90_000, 1), (120_000, 1), (120_000, 1000)]
+}
+
+test "a quick step joins a drag that has been let go, but not one that it cuts in on" {
+  var timeline = start([pan])
+  is_let_go = each(true, false)
+  timeline.grip(1)
+  timeline.slide(Moon { ..pan, mass: 1 }, :given_mass, Clock.monotonic(), 1)
+  if is_let_go { timeline.let_go(1) }
+  timeline.slide(Moon { ..pan, mass: 2 }, :given_mass, Clock.monotonic(), none)
+  expect timeline.undo_all().size == if is_let_go { 1 } else { 2 }
 }
 
 test "a slider's step just after an undo, or another moon's step, is a change of its own" {
   atlas = Moon { ..pan, name: :atlas }
   var timeline = start([pan, atlas])
   for moon in [pan, atlas] {
-    timeline.slide(Moon { ..moon, mass: 1 }, :given_mass, Clock.monotonic(), false)
+    timeline.slide(Moon { ..moon, mass: 1 }, :given_mass, Clock.monotonic(), none)
   }
 
   timeline.undo()
-  timeline.slide(Moon { ..atlas, mass: 2 }, :given_mass, Clock.monotonic(), false)
+  timeline.slide(Moon { ..atlas, mass: 2 }, :given_mass, Clock.monotonic(), none)
   expect timeline.undo_all().size == 2
 }
 
@@ -221,7 +248,7 @@ test "a drag that's called off is no change, and one that's interrupted is undon
 
   timeline.lift(:pan)
   timeline.pass(100ms)
-  timeline.slide(Moon { ..pan, mass: 5 }, :given_mass, Clock.monotonic(), false)
+  timeline.slide(Moon { ..pan, mass: 5 }, :given_mass, Clock.monotonic(), none)
   timeline.pass(100ms)
   timeline.put(Moon { ..pan, orbit: 90_000, mass: 5 })
   expect timeline.undo_all() == [(300ms, [(120_000, 5)]), (200ms, [(120_000, 1000)])]

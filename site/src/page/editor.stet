@@ -4,7 +4,7 @@ import ../rules/moon { Mass, Moon, Orbit, farthest_orbit_km, nearest_orbit_km }
 import ../rules/names { MoonName }
 import ./hand
 import ./show
-import ./slider { Slider }
+import ./slider { Slider, Step }
 import ./survey
 import ./viewpoint
 
@@ -79,7 +79,7 @@ view Settings(moon: Moon) {
     max={stops.size - 1}
     on.step={
       if stops.get(value.setting) is some(chosen) {
-        show.slide(Moon { ..moon, mass: chosen }, :given_mass, value.is_mid_drag)
+        show.slide(Moon { ..moon, mass: chosen }, :given_mass, value.pointer)
       }
     }
   />
@@ -92,7 +92,7 @@ view Settings(moon: Moon) {
     step="100"
     on.step={
       if Orbit.of(value.setting) is some(chosen) {
-        show.slide(Moon { ..moon, orbit: chosen }, :moved, value.is_mid_drag)
+        show.slide(Moon { ..moon, orbit: chosen }, :moved, value.pointer)
       }
     }
   />
@@ -131,20 +131,7 @@ view MergeButton(moon: Moon) {
   </button>
 }
 
-data Step { setting: Int, is_mid_drag: Bool }
-
-// A grip lasts only until the show's next jump.
-type Grip = loose | pressed(jumps: Int) | dragged(jumps: Int)
-
 view MoonSlider(title: Str, words: Str, setting: Int, on.step: Step, ...input) {
-  var grip = Grip.loose
-
-  fn step_to(step: slider.Step) {
-    if step.pointer is none { @grip = :loose }
-    on.step(Step { setting: step.setting, is_mid_drag: @grip == :dragged(show.jumps) })
-    if @grip == :pressed(show.jumps) { @grip = :dragged(show.jumps) }
-  }
-
   <label>
     <span>{title} <b>{words}</b></span>
     <Slider
@@ -153,8 +140,9 @@ view MoonSlider(title: Str, words: Str, setting: Int, on.step: Step, ...input) {
       disabled={show.is_looking_back}
       ...
       setting={setting}
-      on.press={@grip = :pressed(show.jumps)}
-      on.step={step_to(value)}
+      on.press={show.grip(value)}
+      on.step={on.step(value)}
+      on.release={show.let_go(value)}
     />
   </label>
 }

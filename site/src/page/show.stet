@@ -24,7 +24,7 @@ pub var has_gpu: Bool? = none
 // The ice lives on the GPU, so there's a timeline only while there's one of those.
 pub var timeline: Timeline? = none
 
-// How often the show has gone to another disk or another time. Each of those ends any drag.
+// How often the show has gone to another disk or another time. Each of those ends a moon's drag.
 pub var jumps = 0
 
 pub live disks_started = @disks.started
@@ -148,8 +148,16 @@ pub fn put(moon: Moon) {
   select(moon.name)
 }
 
-pub fn slide(moon: Moon, deed: Deed, is_mid_drag: Bool) {
-  if edit @timeline is some(timeline) { timeline.slide(moon, deed, Clock.monotonic(), is_mid_drag) }
+pub fn grip(pointer: Int) {
+  if edit @timeline is some(timeline) { timeline.grip(pointer) }
+}
+
+pub fn let_go(pointer: Int) {
+  if edit @timeline is some(timeline) { timeline.let_go(pointer) }
+}
+
+pub fn slide(moon: Moon, deed: Deed, pointer: Int?) {
+  if edit @timeline is some(timeline) { timeline.slide(moon, deed, Clock.monotonic(), pointer) }
   select(moon.name)
 }
 

@@ -12,7 +12,7 @@ pub data Step { setting: Int, pointer: Int? }
 // What a finger has `landed` on is set only if it lifts without going anywhere.
 type Press = landed(PointerEvent, on: Int?) | sliding | ignored
 
-pub view Slider(setting: Int, on.press: Int, on.step: Step, ...input) {
+pub view Slider(setting: Int, on.press: Int, on.step: Step, on.release: Int, ...input) {
   var field: HTMLInputElement? = none
   var presses = Map<Int, Press>()
   var inputs = 0
@@ -71,6 +71,7 @@ pub view Slider(setting: Int, on.press: Int, on.step: Step, ...input) {
   fn forget(event: PointerEvent) {
     _ = @presses.swap_remove(event.id)
     if @mover == event.id { @mover = none }
+    on.release(event.id)
   }
 
   <input

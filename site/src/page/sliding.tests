@@ -258,11 +258,11 @@ test "whatever interrupts a slider's drag ends it, and one undo takes back just 
   for interruption in interruptions {
     for button in ["Herd a band", "Pause", "Prometheus"] { tab.click(button) }
     tab.type(other, tab.attribute(other, "min") else "")
+    wait(1s)
 
     // The press may not have gone anywhere yet.
     press_on(tab, is_finger, held, F64(luck.between(80, 120)))
     if luck.chance(0.7) { go_to(tab, is_finger, held, F64(luck.between(150, 190))) }
-    wait(1s)
     before = (tab.texts(css(".editor label b, .name-tag")), tab.value("Look back"))
     interrupt(tab, not is_finger, interruption)
     after = state_and_moons(tab)
