@@ -277,3 +277,22 @@ test "whatever interrupts a slider's drag ends it, and one undo takes back just 
     expect (tab.texts(css(".editor label b, .name-tag")), tab.value("Look back")) == before
   }
 }
+
+test "a slider that's let go while she looks back works as usual when she's back" {
+  set_time_limit(16m)
+  tab = open_show()
+  for button in ["Pause", "Small moon"] { tab.click(button) }
+  for is_finger in [true, false] {
+    press_on(tab, is_finger, "Mass", mass_stop(tab, 9))
+    tab.press_in("Look back", "left")
+    let_go(tab, is_finger)
+    tab.press_in("Look back", "end")
+
+    // A screen reader sets it like this, with no key or pointer.
+    tab.type("Mass", "12")
+    expect selected(tab) == "Pan, 0.02% of the planet, 132,000 km"
+    press_on(tab, true, "Mass", mass_stop(tab, 18))
+    let_go(tab, true)
+    expect selected(tab) == "Pan, 0.2% of the planet, 132,000 km"
+  }
+}
