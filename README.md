@@ -23,14 +23,18 @@ A hundred thousand chunks of ice circle a planet. Drop small moons among them, a
 
 **A merge leaves one moon fewer, keeps the moons' total mass exactly, and changes no third moon's orbit or mass.** The merged moon's orbit is never outside the two that it came from.
 
+**A tap on the picture, a pinch or a scroll of the page never changes a moon,** and every tap on the picture is answered for the place that was tapped.
+
+**One drag of a slider is at most one change,** and one "Undo" takes back just one change.
+
 These settle what the brief left open:
 - A gap is a run of 500 km lanes that have under half of the starting density, with denser ice on both sides. A chunk's lane goes by the size of its orbit, which decides its period.
 - A faint ring can close a gap too. Go outward from the outermost lane of 50% or more, to the first lane under 10%. Take the densest lane beyond that, the nearest of equals. If it has 20% or more, the lanes between it and that outermost lane are one gap. The same holds going inward from the innermost lane of 50% or more. A shallower dip or a fainter ring doesn't count, and with no lane of 50% there's no gap.
 - A touch goes by the sizes of orbits, even where they're oval, as in "Keep time" and "A giant". There, bright ice can cross a gap's circular outline, and a touch on dark space can get a neighbor's answer.
 - A finger that stays within ten pixels of where it landed is a tap, and never a drag, in the picture or on the tray. A mouse may slip five pixels on a moon or the tray, and four on the sky.
-- Every tap or click on the picture is answered, for the place where it's lifted. One on or near a moon also selects that moon, in the past too.
+- A tap or a click that slips is answered for where it's lifted. One that lands on or near a moon also selects that moon, in the past too.
 - If a second finger lands on the picture while the first is down there and hasn't begun to drag a moon, the two are a pinch, wherever they landed. Neither then moves or selects a moon, or is a tap. **This can't tell a pinch from two visitors who reach in together.** Once a moon is being dragged, another finger can pan or ask, even from beside another moon.
-- A swipe that starts on a slider and scrolls the page only scrolls. So a finger or a pen sets nothing when it lands on one. It's a tap, which sets the slider, if it lifts within 15 pixels, and a drag if it goes farther than that and mostly along the slider. Two fingers that land on one slider set nothing.
+- A swipe that starts on a slider and scrolls the page only scrolls. So a finger or a pen sets nothing when it lands on one. It's a tap, which sets the slider, if it lifts within 15 pixels, and a drag if it goes farther than that and mostly along the slider. Two fingers that land on one slider set nothing. The strip is no slider, and answers a finger as it lands, even one that goes on to scroll.
 - A mouse may miss a gap by three pixels, and a finger by nine. "Next gap" goes outward from the touched gap, and otherwise starts at the innermost.
 - A ratio is small if neither number is over five and they differ by at most two. So 4:1 and 5:2 don't count, and nor does a near miss. Even with one moon, many narrow gaps are unexplained, and some become so as they drift off their ratio.
 - If several moons qualify, one inside the gap comes first, the heaviest if there are several. Otherwise the greatest weight wins. A moon's weight is ten times its mass if it has a ratio there whose numbers differ by one, and otherwise just its mass. The stronger ratio settles equal weights, and a moon that has several is credited by its strongest.
@@ -58,7 +62,7 @@ These settle what the brief left open:
 - The clock is the rings' own, from 0:00 for each disk. It goes with the ice, so it's sixteen times as fast at 16×, stands still in a hidden tab, and runs slow below 20 frames a second.
 - Regular moments are kept at 0:00 and every 15 seconds. The spacing doubles at 4:00, 8:00, 16:00 and so on, and those off the new spacing are dropped. It follows the clock back, but a dropped moment doesn't return.
 - A moment is also kept from just before each of the latest eight changes: adding, moving or shattering a moon, setting its mass, or merging two. Only these moments name a change. Starting over or losing the GPU forgets every moment.
-- One drag of a moon or a slider is one change, even if it ends where it began. So are one slider's steps that are under a second apart by the wall's clock, if no other change is between them. Looking back or undoing ends either kind. A moon's drag that's called off is none.
+- One drag of a moon or a slider is one change, even if it ends where it began. So are one slider's steps that are under a second apart by the wall's clock, if no other change is between them and they don't cut in on a drag. Looking back or undoing ends either kind. A moon's drag that's called off is none.
 - A drag of Mass or Orbit ends where it has got to when any other change is made, or when she undoes, looks back or starts over. So does a press that hasn't set anything yet. That finger or mouse then sets nothing until it's lifted and pressed again, and the slider shows the moon's real value. A key or another pointer that sets the same slider meanwhile makes a change of its own, however soon.
 - A moment that's kept during a drag of Mass or Orbit has the value reached so far.
 - For a moon that's dragged in the picture, the change's moment is from when the drag began, unless a second hand makes another change meanwhile. Then it's from when the moon is let go. Any moment that's kept during such a drag has the moon in its old orbit, and going on from it calls that drag off.
@@ -97,6 +101,11 @@ A few times a second, the page *counts* the ice: each chunk reports where it is,
 - "Undo" goes back to a moment in the same way. That it's offered when it should be, and picks the latest change, is only tested.
 - A touch blames only a moon of the time shown.
 
+**Mass and Orbit,** given which pointer made each step:
+- After a step has changed a moon, the latest change is a change by that slider to that moon. So a step is never undone as part of another slider's change, or of adding, shattering or merging. A moon's drag in the picture and its Orbit both count as moving it, so keeping those two apart is only tested.
+- Putting a moon down, shattering, merging, looking back at a moment and going back each end every press on these sliders, and a new disk has none. A step ends every press but its own.
+- A step from a press that has ended changes nothing. In the present, any other step is done to the moon.
+
 **A touch,** given the densities and the moons, apart from one that's being carried:
 - From 60,000 to 420,000 km, it finds a gap exactly when there's one in reach, faint-sided or not, and then the nearest. Otherwise it finds the density of the lane that was touched.
 - That gap is credited exactly when, by Kepler's third law, it holds an orbit in a small ratio to one of the moons. At 1:1, that's the moon's own orbit.
@@ -105,7 +114,7 @@ A few times a second, the page *counts* the ice: each chunk reports where it is,
 - No two gaps overlap. Every lane of a gap is under 50%, and the lanes on both sides of it have 20% or more.
 
 **Where the proofs stop.** They trust the GPU and the browser, and say nothing of a step that panics or never ends. They begin at what each chunk reports, and end before the page puts a figure or an answer into words. They assume that the page never gives two disks the same number. These links between the proved parts are only tested:
-- That adding, moving, setting a mass or shattering is really done to the present's moons. For a merge, only the button itself is left to the tests.
+- That adding, dragging or shattering is really done to the present's moons. For a merge or a slider, only the control itself is left to the tests.
 - That a count is made from the chunks' reports, and reaches the present's figures when it comes back.
 - That the figures on show, and the densities that a touch goes by, are those of the time shown.
 
@@ -121,11 +130,12 @@ A count from the GPU that has ice on a moon that doesn't exist is never shown. I
 - The sentence for each ratio and each moon's name, and that an unexplained gap is only said to have no small ratio.
 - Which moments are kept and dropped, against a plain model: the spacing, the latest eight changes, and the earlier ones that outlast going back. What counts as one change, and the moment that's kept for a drag.
 - That a moment's chunks and figures are really its own, on generated orders of steps with late counts, and that the dashed line is of the abandoned present.
+- Telling taps, drags, pinches and scrolls apart, on drawn places, slips and slants. That a slider knows which pointer made a step, that one drag of it is at most one change, and that it shows the real value once its drag has ended.
 - The rest of a merge: the button's words and when it's disabled, the sentences, the list's order, the selection, the ride, the speed, the keyboard's place, and which drags end.
 - The strip: that it covers the whole time, and that a gap is beside each label if it was there at that time, even with slow frames or late counts.
 - The page, in a browser with a software GPU: its figures and sentences, the place and the moons that it asks about, its controls, by pointer and by keyboard, two people using them at once, its layout at many widths, its clock, looking back and trying again, a lost GPU, and pixels of the planet, ice, moons, guides and strip.
 
-The test's GPU answers at once, so no test gives the page itself a late count, and the frame rate hasn't been measured on a real GPU. With all 24 moments that it can keep, the page holds about 85 MB, most of it on the GPU.
+The tests' fingers are Chromium's simulated ones, and no real phone, pen or other browser has been tried. The test's GPU answers at once, so no test gives the page itself a late count, and the frame rate hasn't been measured on a real GPU. With all 24 moments that it can keep, the page holds about 85 MB, most of it on the GPU.
 
 ## How true to life it is
 

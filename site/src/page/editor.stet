@@ -14,7 +14,7 @@ const masses: [Mass; _] = [
   7000, 10_000,
 ]
 
-// Each merge gets new controls, which ends a slider's drag.
+// Each merge gets new controls, so that a double click doesn't merge twice.
 var merges = 0
 
 fn merge(name: MoonName) {

@@ -20,7 +20,7 @@ pub view Slider(setting: Int, on.press: Int, on.step: Step, on.release: Int, ...
   // An input event doesn't say who made it, but it comes straight after that pointer's or key's.
   var mover: Int? = none
 
-  // Stet leaves the thumb alone while it's held, even where a step wasn't taken.
+  // Stet leaves a thumb alone while it's held, so this puts it back when a step isn't taken.
   task show_setting {
     restart on setting, @inputs
 
