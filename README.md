@@ -154,6 +154,6 @@ It's written in Stet, in site/src.
 | picture/ | The shaders |
 | page/, app.stet | The page's state and views |
 
-Check it with `stet prove --thorough` and `stet test --thorough --scripts`. The tests need Chromium, and take ten to twenty-five minutes.
+Check it with `stet prove --thorough` and `stet test --thorough --scripts`. The tests need Chromium, and take fifteen to thirty-five minutes.
 
 Of Stet's parts, the page uses the look and extra/gestures. It leaves extra/zoomable, which enlarges a finished picture, since the rings are drawn afresh at each scale. It leaves extra/data_table too, since the ledger is five fixed figures with nothing to sort or search, and extra/undo, since its steps can't be looked at, or put in order among the regular moments.
