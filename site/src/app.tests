@@ -1,12 +1,12 @@
 import test_tabs { BrowserTab, css, open_tab, wait }
-import ./visitor { color_at, is_dark, is_golden, is_icy, look, open_show }
+import ./visitor { color_at, is_dark, is_golden, is_icy, let_gpu_draw, open_show }
 
 with test_tabs
 
 test "the first screen has a planet in a disk of ice, lit from the top left" {
   set_time_limit(8m)
   tab = open_show()
-  look(tab)
+  let_gpu_draw(tab)
   expect is_golden(color_at(tab, -0.6, -0.3))
   expect color_at(tab, 0.6, 0.4).r < 70
 
@@ -29,7 +29,7 @@ test "the rings come back after the GPU is lost" {
   tab = open_show()
   tab.lose_gpu(1s)
   wait(2500ms)
-  look(tab)
+  let_gpu_draw(tab)
   expect is_icy(color_at(tab, -2.0, 0.0))
 }
 

@@ -1,7 +1,7 @@
 // What a visitor does and sees, for the page's tests. Places are in planet radii from its center.
 import test_tabs { BoundingBox, BrowserTab, TestColor, css, open_blank_tab, wait }
 
-// The test's GPU draws slowly, so the tab draws only while `look` asks it to.
+// The test's GPU draws slowly, so the tab draws only during `let_gpu_draw`.
 pub fn open_show(
   width: Int = 1000,
   height: Int = 700,
@@ -34,7 +34,7 @@ pub fn open_at_the_start(experiment: Str, is_on_phone: Bool = false) -> BrowserT
   tab
 }
 
-pub fn look(tab: BrowserTab, frame_rate: Int = 20) {
+pub fn let_gpu_draw(tab: BrowserTab, frame_rate: Int = 20) {
   tab.set_gpu_drawing(true)
   wait(2s / frame_rate)
   tab.set_gpu_drawing(false)
@@ -140,7 +140,7 @@ pub fn look_back_to(tab: BrowserTab, reading: Str) {
 
 // The figures, the moons' places, and pixels from all over the rings and the graph.
 pub fn sight_of(tab: BrowserTab) -> (List<Text>, List<BoundingBox>, List<TestColor>) {
-  look(tab)
+  let_gpu_draw(tab)
   words = tab.texts(css("[role=timer], .verdict, .editor b, .ledger dd"))
   rings = List.filled_by(
     24,

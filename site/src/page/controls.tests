@@ -1,5 +1,5 @@
 import test_tabs { css, wait }
-import ../visitor { color_at, is_golden, is_icy, look, open_show, pixel_of }
+import ../visitor { color_at, is_golden, is_icy, let_gpu_draw, open_show, pixel_of }
 
 with test_tabs
 
@@ -9,7 +9,7 @@ test "an experiment's moon is drawn and named where it is, and kicked ice glows"
   tab.click("A giant")
   tab.click("Pause")
   wait(1s)
-  look(tab)
+  let_gpu_draw(tab)
   expect tab.texts(css(".name-tag")) == ["Tethys"]
   expect tab.has_text(css("header"), "Tethys swallows ice")
 
@@ -23,12 +23,12 @@ test "an experiment's moon is drawn and named where it is, and kicked ice glows"
   tab.click("16×")
   wait(300ms)
   tab.click("Pause")
-  look(tab)
+  let_gpu_draw(tab)
   around = List.filled_by(12, k => color_at(tab, F64(k).cos() * 1.7, F64(k).sin() * 1.7))
   expect around.count(is_golden) >= 3
 
   tab.click("Smooth disk")
-  look(tab)
+  let_gpu_draw(tab)
   expect tab.count(css(".name-tag")) == 0 and is_icy(color_at(tab, -2.48, -0.95))
 }
 

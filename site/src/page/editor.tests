@@ -2,7 +2,7 @@ import random
 import test_tabs { css, wait }
 import ../rules/names { MoonName }
 import ../scenes { Scene }
-import ../visitor { color_at, is_dark, is_golden, look, open_show, point_at }
+import ../visitor { color_at, is_dark, is_golden, let_gpu_draw, open_show, point_at }
 
 with test_tabs
 
@@ -33,7 +33,7 @@ test "the sliders set the selected moon's mass and orbit" {
   tab.type("Mass", "22")
   tab.type("Orbit", "210000")
   expect tab.texts(css(".editor b"))[..2] == ["1% of the planet", "210,000 km"]
-  look(tab)
+  let_gpu_draw(tab)
   expect is_golden(color_at(tab, -3.38, -1.29)) and is_dark(color_at(tab, -3.75, -1.4))
 
   tab.click(css(".moon-list button", text: "Daphnis"))
@@ -54,7 +54,7 @@ test "shattering a moon returns its ice to the rings, in its own color" {
   tab.type("Orbit", "220000")
   tab.click("Shatter")
   wait(300ms)
-  look(tab)
+  let_gpu_draw(tab)
   expect tab.texts(css(".ledger dd")) == ["100,000", "0", "0", "0", "100,000"]
   expect tab.count(css(".name-tag")) == 0 and tab.count(css(".editor")) == 0
   spilled = color_at(tab, -2.11, -3.0)

@@ -1,6 +1,7 @@
 import test_tabs { BoundingBox, BrowserTab, css, wait }
 import ../visitor {
-  color_at, is_dark, is_golden, is_icy, look, open_show, pick_up, pixel_of, point_at, strip_pixel,
+  color_at, is_dark, is_golden, is_icy, let_gpu_draw, open_show, pick_up, pixel_of, point_at,
+  strip_pixel,
 }
 
 with test_tabs
@@ -11,7 +12,7 @@ test "a moon is dragged from the tray into orbit, and then to another" {
   tab.click("Pause")
   pick_up(tab, "Large moon")
   point_at(tab, 0.0, -3.4)
-  look(tab)
+  let_gpu_draw(tab)
 
   // Pan is golden, and so is the circle that shows where it would go.
   expect is_golden(color_at(tab, -0.05, -3.44)) and is_golden(color_at(tab, -3.4, 0.0))
@@ -21,7 +22,7 @@ test "a moon is dragged from the tray into orbit, and then to another" {
   tab.pointer_down()
   point_at(tab, -2.0, 1.0)
   tab.pointer_up()
-  look(tab)
+  let_gpu_draw(tab)
   expect tab.texts(css(".name-tag")) == ["Pan"]
   expect is_golden(color_at(tab, -2.05, 0.96)) and is_icy(color_at(tab, -2.0, -1.0))
   expect is_dark(color_at(tab, -0.05, -3.44)) and is_dark(color_at(tab, -3.4, 0.0))
@@ -66,7 +67,7 @@ test "a carried moon shows where the ice would keep time with it" {
   tab = open_show()
   pick_up(tab, "Small moon")
   point_at(tab, 0.0, 2.1)
-  look(tab)
+  let_gpu_draw(tab)
   expect tab.texts(css(".ratio-mark")) == ["2:1", "1:2", "3:2", "2:3"]
 
   // The 1:2 orbit is 3.33 radii or 200,000 km out. Its circle is dashed.

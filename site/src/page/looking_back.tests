@@ -1,6 +1,6 @@
 import test_tabs { BrowserTab, css, wait }
 import ../visitor {
-  answer_at, clock_of, color_at, is_dark, ledger_of, look, look_back_to, open_show, pick_up,
+  answer_at, clock_of, color_at, is_dark, ledger_of, let_gpu_draw, look_back_to, open_show, pick_up,
   point_at, run_for, sight_of, speed_of, stops_of, strip_color,
 }
 
@@ -46,7 +46,7 @@ test "a run has the same stops at any speed, and a touch is answered for the one
 
   // Both gaps darken steadily, from 0:00 at the bottom of the strip to about 1:00.
   look_back_to(tab, "0:30")
-  look(tab)
+  let_gpu_draw(tab)
   for km in [119_000, 149_000] {
     blues = [0.995, 0.9, 0.8, 0.6].map(down => strip_color(tab, km, down).b)
     for at in 1..4 { expect blues[at] < blues[at - 1] - 10 }
@@ -63,7 +63,7 @@ test "a run has the same stops at any speed, and a touch is answered for the one
   expect tab.texts(css(".verdict strong")) == ["No gap here."] and tab.is_disabled("Next gap")
   expect ledger_of(tab) == [100_000, 0, 0, 0, 100_000]
   expect tab.texts(css(".editor b")) == ["0.007% of the planet", "119,000 km", "0 chunks"]
-  look(tab)
+  let_gpu_draw(tab)
   expect not is_dark(strip_color(tab, 119_000, 0.25))
 }
 

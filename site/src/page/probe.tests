@@ -1,5 +1,7 @@
 import test_tabs { BrowserTab, css, wait }
-import ../visitor { color_at, is_golden, is_icy, look, open_show, pixel_of, point_at, strip_pixel }
+import ../visitor {
+  color_at, is_golden, is_icy, let_gpu_draw, open_show, pixel_of, point_at, strip_pixel,
+}
 
 with test_tabs
 
@@ -21,7 +23,7 @@ test "touching a gap names its moon, until the moon is gone" {
   wait(3s)
   tab.click("Pause")
   wait(300ms)
-  look(tab)
+  let_gpu_draw(tab)
   expect not is_icy(color_at(tab, -2.2, 0.0)) and is_icy(color_at(tab, -2.9, 0.0))
   point_at(tab, -2.9, 0.0)
   expect verdict_after_tap(tab) == "No gap here."
@@ -37,11 +39,11 @@ test "touching a gap names its moon, until the moon is gone" {
   expect tab.count(css(".runs-off")) == 0
   tab.point_at(css("#record"), 10.0, y)
   expect verdict_after_tap(tab) == "No gap here."
-  look(tab)
+  let_gpu_draw(tab)
   unmarked = color_at(tab, -2.3, 0.0)
   tab.point_at(css("#record"), x, y)
   expect verdict_after_tap(tab) == "Probably Pan."
-  look(tab)
+  let_gpu_draw(tab)
   expect color_at(tab, -2.3, 0.0).r > unmarked.r + 10
 
   // A moon that's lifted out of its orbit explains nothing. It's just above its name.
@@ -53,7 +55,7 @@ test "touching a gap names its moon, until the moon is gone" {
 
   // Out here it keeps time with the gap, and a dashed circle points it out.
   tab.pointer_up()
-  look(tab)
+  let_gpu_draw(tab)
   expect tab.has_text(css(".verdict"), "ice goes round twice while Pan goes round once.")
   circle = List.filled_by(16, k => color_at(tab, F64(k).cos() * 3.5, F64(k).sin() * 3.5))
   expect 3 <= circle.count(is_golden) <= 12

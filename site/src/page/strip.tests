@@ -1,12 +1,12 @@
 import test_tabs { BrowserTab, css, wait }
-import ../visitor { is_dark, look, open_show, strip_color, strip_pixel }
+import ../visitor { is_dark, let_gpu_draw, open_show, strip_color, strip_pixel }
 
 with test_tabs
 
 test "the strip shows the density now, and remembers how it was" {
   set_time_limit(8m)
   tab = open_show()
-  look(tab)
+  let_gpu_draw(tab)
   (high_on_graph, low_on_graph, just_now, at_the_start) = (0.1, 0.25, 0.375, 0.999)
   expect not is_dark(strip_color(tab, 86_000, low_on_graph))
   expect is_dark(strip_color(tab, 86_000, high_on_graph))
@@ -28,7 +28,7 @@ test "the strip shows the density now, and remembers how it was" {
   tab.show()
   tab.click("Pause")
   wait(5s)
-  look(tab)
+  let_gpu_draw(tab)
   expect is_dark(strip_color(tab, 160_000, low_on_graph))
   expect is_dark(strip_color(tab, 160_000, just_now))
   expect strip_color(tab, 160_000, at_the_start).b > 130
@@ -38,7 +38,7 @@ test "the strip shows the density now, and remembers how it was" {
 fn gap_at_labels(tab: BrowserTab, frame_rate: Int) -> List<(Text, Bool)> {
   tab.click("Pause")
   wait(300ms)
-  look(tab, frame_rate)
+  let_gpu_draw(tab, frame_rate)
   strip = tab.bounding_box(css("#record"))
   tab.texts(css(".times span")).map(reading => {
     label = tab.bounding_box(css(".times span", text: reading))
@@ -70,7 +70,7 @@ test "a gap is beside each of the strip's labels if it was there at that time, a
 test "the key has the strip's own colors, and says what a ratio means" {
   set_time_limit(8m)
   tab = open_show(320, 640)
-  look(tab)
+  let_gpu_draw(tab)
   expect tab.texts(css(".key span")) == [
     "No ice",
     "Half",

@@ -1,6 +1,6 @@
 import test_tabs { BrowserTab, css, wait }
 import ../visitor {
-  answer_at, clock_of, is_dark, ledger_of, look, look_back_to, open_show, pick_up, point_at,
+  answer_at, clock_of, is_dark, ledger_of, let_gpu_draw, look_back_to, open_show, pick_up, point_at,
   run_for, sight_of, speed_of, stops_of, strip_color,
 }
 
@@ -30,7 +30,7 @@ test "a second try without Pandora opens the gap that she was blamed for" {
   expect tab.texts(css(".abandoned span")) == ["1:40"]
   expect dashed_height_at(tab, 149_000) < 0.1 and dashed_height_at(tab, 133_000) > 0.7
   expect answer_at(tab, 149_000).starts_with("No gap here.") and tab.is_disabled("Next gap")
-  look(tab)
+  let_gpu_draw(tab)
   expect [0.25, 0.38, 0.7, 0.99].all(down => not is_dark(strip_color(tab, 149_000, down)))
 
   run_for(tab, 100s)

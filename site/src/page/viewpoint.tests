@@ -1,5 +1,7 @@
 import test_tabs { BrowserTab, css, wait }
-import ../visitor { color_at, is_dark, is_golden, is_icy, look, open_show, pixel_of, point_at }
+import ../visitor {
+  color_at, is_dark, is_golden, is_icy, let_gpu_draw, open_show, pixel_of, point_at,
+}
 
 with test_tabs
 
@@ -10,13 +12,13 @@ test "dragging the sky pans the view, and a button brings it back" {
   tab.pointer_down()
   point_at(tab, 0.0, 0.0)
   tab.pointer_up()
-  look(tab)
+  let_gpu_draw(tab)
   expect is_golden(color_at(tab, 1.4, -0.3)) and is_dark(color_at(tab, -2.0, 0.0))
   expect tab.texts(css(".verdict")) == ["There are no gaps yet."]
 
   tab.click("Show everything")
   wait(1s)
-  look(tab)
+  let_gpu_draw(tab)
   expect is_icy(color_at(tab, -2.0, 0.0)) and not tab.is_visible("Show everything")
 }
 
@@ -26,7 +28,7 @@ test "a moon that's ridden holds still, and can be picked up where it's seen" {
   tab.click("A giant")
   tab.click("Ride along")
   wait(4s)
-  look(tab)
+  let_gpu_draw(tab)
   box = tab.bounding_box(css("#rings"))
   (x, y) = (box.width * 0.5, box.height * 0.35)
   pink = tab.color_at(css("#rings"), x - 12.0, y - 8.0)
@@ -59,7 +61,7 @@ test "the ice turns with the view, as the moons do" {
   tab.type("Orbit", "216000")
   tab.click("Shatter")
   wait(2s)
-  look(tab)
+  let_gpu_draw(tab)
   spilled = color_at(tab, 0.0, -3.6)
   expect spilled.r > 200 and spilled.b > spilled.g
 }
@@ -69,7 +71,7 @@ test "the wheel zooms in on what's under the pointer" {
   tab = open_show()
   point_at(tab, 0.0, 0.0)
   for _ in 0..30 { tab.scroll_by(css("#rings"), 0.0, -100.0) }
-  look(tab)
+  let_gpu_draw(tab)
   expect is_golden(color_at(tab, -3.0, -1.0)) and tab.is_visible("Show everything")
 }
 
