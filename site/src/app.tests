@@ -1,5 +1,5 @@
 import test_tabs { BrowserTab, css, open_tab, wait }
-import ./visitor { color_at, is_dark, is_golden, is_icy, let_gpu_draw, open_show }
+import ./visitor { color_at, is_dark, is_golden, is_icy, let_gpu_draw, open_show, rings }
 
 with test_tabs
 
@@ -39,8 +39,8 @@ test "the page fits a phone, with the tray in reach of the rings" {
   tab.click("Pause")
   tab.click("A family")
   expect not tab.overflows_horizontally(css("html"))
-  (rings, moons) = (tab.bounding_box(css("#rings")), tab.bounding_box(css(".tray")))
-  expect rings.height > 350.0 and moons.y + moons.height - rings.y < 750.0
+  (picture, moons) = (tab.bounding_box(rings), tab.bounding_box(css(".tray")))
+  expect picture.height > 350.0 and moons.y + moons.height - picture.y < 750.0
 }
 
 test "the visitor's moon comes back after the GPU is lost" {

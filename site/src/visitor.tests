@@ -1,5 +1,10 @@
-// What a visitor does and sees, for the page's tests. Places are in planet radii from its center.
+// What a visitor does and sees, for the page's tests. An `x` and a `y` are in planet radii from its
+// center, and a Pixel is measured from an element's top left corner.
 import test_tabs { BoundingBox, BrowserTab, TestColor, css, open_blank_tab, wait }
+
+pub const rings = css("#rings")
+
+pub type Pixel = (F64, F64)
 
 // The test's GPU draws slowly, so the tab draws only during `let_gpu_draw`.
 pub fn open_show(
@@ -40,15 +45,15 @@ pub fn let_gpu_draw(tab: BrowserTab, frame_rate: Int = 20) {
   tab.set_gpu_drawing(false)
 }
 
-pub fn pixel_of(tab: BrowserTab, x: F64, y: F64) -> (F64, F64) {
-  box = tab.bounding_box(css("#rings"))
+pub fn pixel_of(tab: BrowserTab, x: F64, y: F64) -> Pixel {
+  box = tab.bounding_box(rings)
   scale = min(box.width, box.height) / 7.4
   (box.width / 2.0 + x * scale, box.height / 2.0 + y * scale)
 }
 
 pub fn color_at(tab: BrowserTab, x: F64, y: F64) -> TestColor {
   (left, top) = pixel_of(tab, x, y)
-  tab.color_at(css("#rings"), left, top)
+  tab.color_at(rings, left, top)
 }
 
 pub fn is_dark(color: TestColor) -> Bool { max(color.r, max(color.g, color.b)) < 60 }
@@ -56,7 +61,7 @@ pub fn is_icy(color: TestColor) -> Bool { color.b > 110 and color.b > color.r }
 pub fn is_golden(color: TestColor) -> Bool { color.r > 140 and color.r > color.b + 30 }
 
 // `down` runs from 0 at the top of the strip to 1 at its bottom.
-pub fn strip_pixel(tab: BrowserTab, km: Int, down: F64) -> (F64, F64) {
+pub fn strip_pixel(tab: BrowserTab, km: Int, down: F64) -> Pixel {
   box = tab.bounding_box(css("#record"))
   (box.width * F64(km - 60_000) / 168_000.0, box.height * down)
 }
@@ -66,14 +71,61 @@ pub fn strip_color(tab: BrowserTab, km: Int, down: F64) -> TestColor {
   tab.color_at(css("#record"), left, top)
 }
 
-pub fn point_at(tab: BrowserTab, x: F64, y: F64) {
-  (left, top) = pixel_of(tab, x, y)
-  tab.point_at(css("#rings"), left, top)
+// The first moon that a tap on the tray adds is Pan, 2.2 radii out and at an angle of 3.5.
+pub fn pixel_of_new_pan(tab: BrowserTab) -> Pixel { pixel_of(tab, -2.06, -0.77) }
+
+// A moon is just above its name.
+pub fn pixel_of_moon(tab: BrowserTab, name: Str) -> Pixel {
+  (box, tag) = (tab.bounding_box(rings), tab.bounding_box(css(".name-tag", text: name)))
+  (tag.x + tag.width / 2.0 - box.x, tag.y - 10.0 - box.y)
 }
 
-pub fn pick_up(tab: BrowserTab, button: Str) {
-  tab.point_at(button, 30.0, 30.0)
+// The stops on Mass run from 0 to 22, with 0.002% at 6, 0.004% at 8 and 0.02% at 12.
+pub fn mass_stop(tab: BrowserTab, stop: Int) -> Pixel {
+  box = tab.bounding_box("Mass")
+  (8.0 + (box.width - 16.0) * F64(stop) / 22.0, box.height / 2.0)
+}
+
+pub type Pointer = mouse | finger
+
+pub fn press_on(tab: BrowserTab, pointer: Pointer, target: Str, at: Pixel) {
+  if pointer is :finger { return tab.finger_down(target, at.0, at.1) }
+  tab.point_at(target, at.0, at.1)
   tab.pointer_down()
+}
+
+pub fn go_to(tab: BrowserTab, pointer: Pointer, target: Str, at: Pixel) {
+  match pointer {
+    :finger => tab.finger_move(target, at.0, at.1)
+    :mouse => tab.point_at(target, at.0, at.1)
+  }
+}
+
+pub fn let_go(tab: BrowserTab, pointer: Pointer) {
+  if pointer is :finger { tab.finger_up() } else { tab.pointer_up() }
+}
+
+pub fn tap_on(tab: BrowserTab, pointer: Pointer, target: Str, at: Pixel) {
+  press_on(tab, pointer, target, at)
+  let_go(tab, pointer)
+}
+
+pub fn drag_on(tab: BrowserTab, pointer: Pointer, target: Str, from: Pixel, to: Pixel) {
+  press_on(tab, pointer, target, from)
+  go_to(tab, pointer, target, to)
+  let_go(tab, pointer)
+}
+
+// These two are the mouse's.
+pub fn point_at(tab: BrowserTab, x: F64, y: F64) { go_to(tab, :mouse, rings, pixel_of(tab, x, y)) }
+pub fn pick_up(tab: BrowserTab, button: Str) { press_on(tab, :mouse, button, (30.0, 30.0)) }
+
+// The first sentence of the answer to a touch, which is empty if there's no answer.
+pub fn headline(tab: BrowserTab) -> Text { only_text(tab, ".verdict strong") }
+
+fn only_text(tab: BrowserTab, selector: Str) -> Text {
+  [text] = tab.texts(css(selector)) else panic("there isn't just one {selector}")
+  text
 }
 
 pub fn clock_of(tab: BrowserTab) -> Text { tab.texts(css("[role=timer]")).join("") }
@@ -142,10 +194,10 @@ pub fn look_back_to(tab: BrowserTab, reading: Str) {
 pub fn sight_of(tab: BrowserTab) -> (List<Text>, List<BoundingBox>, List<TestColor>) {
   let_gpu_draw(tab)
   words = tab.texts(css("[role=timer], .verdict, .editor b, .ledger dd"))
-  rings = List.filled_by(
+  ice = List.filled_by(
     24,
     k => color_at(tab, F64(k).cos() * (1.2 + 0.1 * F64(k)), F64(k).sin() * (1.2 + 0.1 * F64(k))),
   )
   graph = List.filled_by(12, k => strip_color(tab, 78_000 + 12_000 * k, 0.33))
-  (words, tab.bounding_boxes(css(".name-tag")), rings + graph)
+  (words, tab.bounding_boxes(css(".name-tag")), ice + graph)
 }

@@ -2,7 +2,9 @@ import random
 import test_tabs { css, wait }
 import ../rules/names { MoonName }
 import ../scenes { Scene }
-import ../visitor { color_at, is_dark, is_golden, let_gpu_draw, open_show, point_at }
+import ../visitor {
+  color_at, is_dark, is_golden, let_gpu_draw, open_show, pixel_of_new_pan, rings, tap_on,
+}
 
 with test_tabs
 
@@ -24,10 +26,8 @@ test "the sliders set the selected moon's mass and orbit" {
   tab.click("Medium moon")
   expect tab.texts(css(".editor b")) == ["0.015% of the planet", "102,000 km", "0 chunks"]
 
-  // Pan is 2.2 radii out, at an angle of 3.5. Touching it selects it.
-  point_at(tab, -2.06, -0.77)
-  tab.pointer_down()
-  tab.pointer_up()
+  // Touching Pan selects it.
+  tap_on(tab, :mouse, rings, pixel_of_new_pan(tab))
   expect tab.texts(css(".editor b")) == ["0.002% of the planet", "132,000 km", "0 chunks"]
 
   tab.type("Mass", "22")

@@ -1,7 +1,7 @@
 import test_tabs { BoundingBox, BrowserTab, css, wait }
 import ../visitor {
-  color_at, is_dark, is_golden, is_icy, let_gpu_draw, open_show, pick_up, pixel_of, point_at,
-  strip_pixel,
+  Pixel, color_at, drag_on, go_to, headline, is_dark, is_golden, is_icy, let_go, let_gpu_draw,
+  open_show, pick_up, pixel_of, pixel_of_new_pan, point_at, press_on, rings, strip_pixel, tap_on,
 }
 
 with test_tabs
@@ -50,9 +50,9 @@ test "a second visitor's finger or key doesn't disturb a drag" {
   tab = open_show()
   pick_up(tab, "Large moon")
   point_at(tab, 0.0, 2.0)
-  tab.finger_down("Small moon", 20.0, 20.0)
-  tab.finger_move(css("#rings"), 20.0, 300.0)
-  tab.finger_up()
+  press_on(tab, :finger, "Small moon", (20.0, 20.0))
+  go_to(tab, :finger, rings, (20.0, 300.0))
+  let_go(tab, :finger)
   tab.press_in("Small moon", "enter")
   expect tab.count(css(".editor")) == 0
 
@@ -77,13 +77,12 @@ test "a carried moon shows where the ice would keep time with it" {
   expect 3 <= circle.count(is_golden) <= 12
 }
 
-// Pan is put 2.2 radii out, at an angle of 3.5, and then carried to 3.4 radii.
+// Pan is added, and then carried to 3.4 radii.
 fn open_carrying_pan() -> BrowserTab {
   tab = open_show()
   tab.click("Pause")
   tab.click("Small moon")
-  point_at(tab, -2.06, -0.77)
-  tab.pointer_down()
+  press_on(tab, :mouse, rings, pixel_of_new_pan(tab))
   point_at(tab, 0.0, -3.4)
   expect tab.texts(css(".ratio-mark")) == ["2:1", "3:2"]
   tab
@@ -128,7 +127,7 @@ test "a moon that's held still during a ride stays in the hand" {
   tab.click("Small moon")
   tab.click("Ride along")
   pick_up(tab, "Small moon")
-  tab.point_at(css("#rings"), 300.0, 300.0)
+  tab.point_at(rings, 300.0, 300.0)
   wait(500ms)
   tag = tab.bounding_box(css(".name-tag", text: "Daphnis"))
   expect (tag.x + tag.width / 2.0).is_near(300.0, 1.0) and 300.0 < tag.y < 330.0
@@ -141,12 +140,8 @@ fn meddle(tab: BrowserTab, meddling: Meddling) {
   match meddling {
     :ride => tab.press_in("Ride along", "enter")
     :run => tab.press_in("1×", "enter")
-    :zoom => tab.scroll_by(css("#rings"), 0.0, -100.0)
-    :pan => {
-      tab.finger_down(css("#rings"), 600.0, 100.0)
-      tab.finger_move(css("#rings"), 580.0, 110.0)
-      tab.finger_up()
-    }
+    :zoom => tab.scroll_by(rings, 0.0, -100.0)
+    :pan => drag_on(tab, :finger, rings, (600.0, 100.0), (580.0, 110.0))
     :show_everything => tab.press_in("Show everything", "enter")
     :set_mass => tab.type("Mass", "22")
   }
@@ -159,7 +154,7 @@ test "whatever else happens, a carried moon is under the pointer, and lands as i
 
   tab = open_carrying_pan()
   (x, y) = pixel_of(tab, 0.0, -2.2)
-  tab.point_at(css("#rings"), x, y)
+  tab.point_at(rings, x, y)
   for step in steps {
     meddle(tab, step)
     wait(200ms)
@@ -175,21 +170,15 @@ test "whatever else happens, a carried moon is under the pointer, and lands as i
 test "a touch is answered where a carried moon used to be" {
   set_time_limit(8m)
   tab = open_carrying_pan()
-  (x, y) = pixel_of(tab, -2.06, -0.77)
-  tab.finger_down(css("#rings"), x, y)
-  tab.finger_up()
-  expect tab.texts(css(".verdict strong")) == ["No gap here."]
+  tap_on(tab, :finger, rings, pixel_of_new_pan(tab))
+  expect headline(tab) == "No gap here."
 }
 
 // What a second visitor is told when she touches this place, and what she sees after dragging it.
-fn answer_at(tab: BrowserTab, x: F64, y: F64) -> (List<Text>, List<BoundingBox>) {
-  (left, top) = pixel_of(tab, x, y)
-  tab.finger_down(css("#rings"), left, top)
-  tab.finger_up()
-  tab.finger_down(css("#rings"), left, top)
-  tab.finger_move(css("#rings"), left + 30.0, top)
-  tab.finger_up()
-  (tab.texts(css(".verdict strong")), tab.bounding_boxes(css(".name-tag, .record > div")))
+fn touch_and_drag(tab: BrowserTab, at: Pixel) -> (Text, List<BoundingBox>) {
+  tap_on(tab, :finger, rings, at)
+  drag_on(tab, :finger, rings, at, (at.0 + 30.0, at.1))
+  (headline(tab), tab.bounding_boxes(css(".name-tag, .record > div")))
 }
 
 test "a moon that's lifted from an orbit leaves no more behind than one from the tray" {
@@ -198,22 +187,22 @@ test "a moon that's lifted from an orbit leaves no more behind than one from the
   answers = [true, false].map(is_from_tray => {
     tab = open_show()
     tab.click("Pause")
-    (x, y) = (F64(orbit) / 60_000.0 * (3.5).cos(), F64(orbit) / 60_000.0 * (3.5).sin())
+    radii = F64(orbit) / 60_000.0
+    at = pixel_of(tab, radii * (3.5).cos(), radii * (3.5).sin())
     if is_from_tray {
       pick_up(tab, "Small moon")
     } else {
       tab.click("Small moon")
       tab.type("Orbit", "{orbit}")
-      point_at(tab, x, y)
-      tab.pointer_down()
+      press_on(tab, :mouse, rings, at)
     }
 
     point_at(tab, 0.0, 2.5)
-    answer = answer_at(tab, x, y)
+    answer = touch_and_drag(tab, at)
     tab.close()
     answer
   })
 
   expect answers[0].1 == answers[1].1
-  expect answers[0].0 == ["No gap here."] and answers[1].0 == ["No gap here."]
+  expect answers[0].0 == "No gap here." and answers[1].0 == "No gap here."
 }

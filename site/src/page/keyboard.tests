@@ -1,11 +1,11 @@
 // A visitor who has only a keyboard can do, and find out, all that a pointer can.
 import test_tabs { BrowserTab, css, wait }
-import ../visitor { open_show, strip_pixel }
+import ../visitor { open_show, rings, strip_pixel }
 
 with test_tabs
 
 // Goes to a control by the Tab key, and presses a key there.
-fn press_on(tab: BrowserTab, control: Str, key: Str) {
+fn tab_to_and_press(tab: BrowserTab, control: Str, key: Str) {
   for _ in 0..40 {
     if not tab.is_focused(control) { tab.press("tab") }
   }
@@ -17,28 +17,28 @@ fn press_on(tab: BrowserTab, control: Str, key: Str) {
 test "the keyboard zooms in on the rings" {
   set_time_limit(8m)
   tab = open_show()
-  press_on(tab, css("#rings"), "+")
+  tab_to_and_press(tab, rings, "+")
   expect tab.is_visible("Show everything")
 }
 
 test "the keyboard pans each way, zooms out, and shows everything again" {
   set_time_limit(8m)
   tab = open_show()
-  for button in ["Pause", "Small moon"] { press_on(tab, button, "enter") }
-  (rings, start) = (tab.bounding_box(css("#rings")), tab.bounding_box(css(".name-tag")))
+  for button in ["Pause", "Small moon"] { tab_to_and_press(tab, button, "enter") }
+  (box, start) = (tab.bounding_box(rings), tab.bounding_box(css(".name-tag")))
   for (key, across, down) in [
     ("left", 0.1, 0.0), ("up", 0.1, 0.1), ("right", 0.0, 0.1), ("down", 0.0, 0.0),
   ] {
-    press_on(tab, css("#rings"), key)
+    tab_to_and_press(tab, rings, key)
     tag = tab.bounding_box(css(".name-tag"))
-    expect tag.x.is_near(start.x + across * rings.width, 1.0)
-    expect tag.y.is_near(start.y + down * rings.height, 1.0)
+    expect tag.x.is_near(start.x + across * box.width, 1.0)
+    expect tag.y.is_near(start.y + down * box.height, 1.0)
   }
 
   // Pan is to the left of the planet.
   tab.press("-")
   expect tab.bounding_box(css(".name-tag")).x > start.x + 10.0
-  press_on(tab, "Show everything", "enter")
+  tab_to_and_press(tab, "Show everything", "enter")
   wait(1s)
   expect tab.bounding_box(css(".name-tag")).x.is_near(start.x, 1.0)
 }
@@ -46,12 +46,15 @@ test "the keyboard pans each way, zooms out, and shows everything again" {
 test "the keyboard runs a whole experiment, and asks about its gap and its ice" {
   set_time_limit(8m)
   tab = open_show()
-  for button in ["Clear a gap", "Pause", "Shatter", "Large moon"] { press_on(tab, button, "enter") }
-  press_on(tab, "Mass", "right")
-  press_on(tab, "Orbit", "left")
+  for button in ["Clear a gap", "Pause", "Shatter", "Large moon"] {
+    tab_to_and_press(tab, button, "enter")
+  }
+
+  tab_to_and_press(tab, "Mass", "right")
+  tab_to_and_press(tab, "Orbit", "left")
   expect tab.texts(css(".editor b"))[..2] == ["0.2% of the planet", "131,900 km"]
 
-  press_on(tab, "Distance to ask about", "right")
+  tab_to_and_press(tab, "Distance to ask about", "right")
   expect tab.texts(css(".verdict"))
     == ["No gap here. This ice is 100% as dense as the starting disk."]
   expect tab.is_visible("132,750 km")
@@ -59,10 +62,10 @@ test "the keyboard runs a whole experiment, and asks about its gap and its ice" 
   tab.press("end")
   expect tab.is_visible("419,750 km") and tab.has_text(css(".verdict"), "ice on both sides")
 
-  for button in ["Ride along", "16×"] { press_on(tab, button, "enter") }
+  for button in ["Ride along", "16×"] { tab_to_and_press(tab, button, "enter") }
   expect not tab.is_visible("419,750 km")
   wait(1s)
-  press_on(tab, "Next gap", "enter")
+  tab_to_and_press(tab, "Next gap", "enter")
   expect tab.has_text(css(".verdict"), "In the gap from")
   expect tab.attribute("Ride along", "aria-pressed") == "true"
 }
@@ -71,10 +74,10 @@ test "the keyboard merges moon after moon, and is never left nowhere" {
   set_time_limit(8m)
   tab = open_show()
   for button in ["Pause", "Medium moon", "Large moon", "Small moon"] {
-    press_on(tab, button, "enter")
+    tab_to_and_press(tab, button, "enter")
   }
 
-  press_on(tab, "Merge with Pan", "enter")
+  tab_to_and_press(tab, "Merge with Pan", "enter")
   expect tab.is_focused("Merge with Daphnis")
   tab.press("space")
   expect tab.texts(css(".editor b"))[0] == "0.167% of the planet"

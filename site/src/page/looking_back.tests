@@ -1,7 +1,7 @@
 import test_tabs { BrowserTab, css, wait }
 import ../visitor {
-  answer_at, clock_of, color_at, is_dark, ledger_of, let_gpu_draw, look_back_to, open_show, pick_up,
-  point_at, run_for, sight_of, speed_of, stops_of, strip_color,
+  answer_at, clock_of, headline, is_dark, ledger_of, let_gpu_draw, look_back_to, open_show, pick_up,
+  pixel_of_moon, point_at, press_on, rings, run_for, sight_of, speed_of, stops_of, strip_color,
 }
 
 with test_tabs
@@ -60,7 +60,7 @@ test "a run has the same stops at any speed, and a touch is answered for the one
   expect tab.is_enabled("Next gap") and tab.is_visible("This is the past, at 0:30.")
 
   look_back_to(tab, "0:00")
-  expect tab.texts(css(".verdict strong")) == ["No gap here."] and tab.is_disabled("Next gap")
+  expect headline(tab) == "No gap here." and tab.is_disabled("Next gap")
   expect ledger_of(tab) == [100_000, 0, 0, 0, 100_000]
   expect tab.texts(css(".editor b")) == ["0.007% of the planet", "119,000 km", "0 chunks"]
   let_gpu_draw(tab)
@@ -80,7 +80,7 @@ test "looking back changes neither a moment nor the present" {
   look_back_to(tab, "0:30")
   first_visit = sight_of(tab)
   expect ledger_of(tab)[1] > on_moons_earlier > 0 and first_visit.2 != left.2
-  expect tab.texts(css(".verdict strong")) == ["Probably Tethys."]
+  expect headline(tab) == "Probably Tethys."
   expect tab.is_visible(css(".runs-off"))
 
   for control in ["Small moon", "Pause", "1×", "4×", "16×", "Mass", "Orbit", "Shatter", "Undo"] {
@@ -89,12 +89,8 @@ test "looking back changes neither a moment nor the present" {
 
   // Nor can a moon be dragged, from the tray or from its orbit.
   tag = tab.bounding_box(css(".name-tag"))
-  for (target, x, y) in [
-    (css(".tray"), 30.0, 30.0),
-    (css("#rings"), tag.x + tag.width / 2.0, tag.y - 12.0),
-  ] {
-    tab.point_at(target, x, y)
-    tab.pointer_down()
+  for (target, at) in [(css(".tray"), (30.0, 30.0)), (rings, pixel_of_moon(tab, "Tethys"))] {
+    press_on(tab, :mouse, target, at)
     point_at(tab, 0.0, 2.0)
     expect tab.bounding_boxes(css(".name-tag")) == [tag]
     tab.pointer_up()
@@ -150,8 +146,8 @@ test "she can select, ride and zoom in the past, where a ridden moon is held sti
   for button in ["Pandora", "Ride along"] { tab.click(button) }
   wait(2s)
   tag = tab.bounding_box(css(".name-tag", text: "Pandora"))
-  expect (tag.x + tag.width / 2.0).is_near(tab.bounding_box(css("#rings")).width / 2.0, 1.0)
-  tab.press_in(css("#rings"), "+")
+  expect (tag.x + tag.width / 2.0).is_near(tab.bounding_box(rings).width / 2.0, 1.0)
+  tab.press_in(rings, "+")
   expect tab.bounding_box(css(".name-tag", text: "Pandora")).y < tag.y - 5.0
 }
 
@@ -166,8 +162,8 @@ test "on a phone, the rings stay in sight and the slider stays put while she sli
   expect tab.is_visible("This is the past, at 0:00.") and tab.bounding_box("Look back") == slider
   tab.finger_up()
 
-  (rings, past) = (tab.bounding_box(css("#rings")), tab.bounding_box(css(".past")))
-  expect 0.0 <= rings.y and rings.y + rings.height <= slider.y and slider.width > 150.0
+  (picture, past) = (tab.bounding_box(rings), tab.bounding_box(css(".past")))
+  expect 0.0 <= picture.y and picture.y + picture.height <= slider.y and slider.width > 150.0
   expect slider.y + slider.height <= past.y and past.y + past.height <= 568.0
   expect not tab.overflows_horizontally(css("html, .look-back, .past, button"))
 }

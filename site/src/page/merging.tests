@@ -1,7 +1,8 @@
 import test_tabs { BrowserTab, css, wait }
 import ../visitor {
-  answer_at, clock_of, every_moon, ledger_of, listed, open_at_the_start, open_show, pick_up,
-  point_at, run_for, select, selected, speed_of, stops_of,
+  answer_at, clock_of, every_moon, go_to, ledger_of, listed, mass_stop, open_at_the_start,
+  open_show, pick_up, pixel_of_moon, point_at, press_on, rings, run_for, select, selected, speed_of,
+  stops_of,
 }
 
 with test_tabs
@@ -152,10 +153,9 @@ test "a ride with either moon goes on with the merged one, and a third moon's is
     tab.click("Merge with Daphnis")
     wait(1500ms)
     select(tab, afterward)
-    (rings, tag) =
-      (tab.bounding_box(css("#rings")), tab.bounding_box(css(".name-tag", text: afterward)))
-    expect is_ridden(tab) and (tag.x + tag.width / 2.0).is_near(rings.width / 2.0, 1.0)
-    expect 0.35 < tag.y / rings.height < 0.41
+    (box, tag) = (tab.bounding_box(rings), tab.bounding_box(css(".name-tag", text: afterward)))
+    expect is_ridden(tab) and (tag.x + tag.width / 2.0).is_near(box.width / 2.0, 1.0)
+    expect 0.35 < tag.y / box.height < 0.41
     for button in ["Ride along", "Undo"] { tab.click(button) }
   }
 }
@@ -163,8 +163,7 @@ test "a ride with either moon goes on with the merged one, and a third moon's is
 // Carries a moon to 3.4 radii, or 204,000 km.
 fn carry(tab: BrowserTab, name: Str) {
   tag = tab.bounding_box(css(".name-tag", text: name))
-  tab.point_at(css("#rings"), tag.x + tag.width / 2.0, tag.y - 10.0)
-  tab.pointer_down()
+  press_on(tab, :mouse, rings, pixel_of_moon(tab, name))
   point_at(tab, 0.0, -3.4)
   expect tab.bounding_box(css(".name-tag", text: name)) != tag
 }
@@ -207,11 +206,9 @@ test "a drag of a third moon, or from the tray, goes on through a merge and is u
 test "a second hand's merge ends a slider's drag" {
   set_time_limit(8m)
   tab = open_with_small_moons(2)
-  box = tab.bounding_box("Mass")
-  tab.point_at("Mass", 8.0 + (box.width - 16.0) * 9.0 / 22.0, box.height / 2.0)
-  tab.pointer_down()
+  press_on(tab, :mouse, "Mass", mass_stop(tab, 9))
   tab.press_in("Merge with Pan", "enter")
-  tab.point_at("Mass", box.width - 8.0, box.height / 2.0)
+  go_to(tab, :mouse, "Mass", mass_stop(tab, 22))
   tab.pointer_up()
   expect every_moon(tab) == ["Daphnis, 0.009% of the planet, 108,700 km"]
 

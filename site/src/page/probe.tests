@@ -1,23 +1,20 @@
 import test_tabs { BrowserTab, css, wait }
 import ../visitor {
-  color_at, is_golden, is_icy, let_gpu_draw, open_show, pixel_of, point_at, strip_pixel,
+  color_at, headline, is_golden, is_icy, let_gpu_draw, open_show, pixel_of, pixel_of_moon, point_at,
+  press_on, rings, strip_pixel, tap_on,
 }
 
 with test_tabs
 
-fn verdict_after_tap(tab: BrowserTab) -> Text {
-  tab.pointer_down()
-  tab.pointer_up()
-  tab.texts(css(".verdict strong")).join("")
-}
+const strip = css("#record")
 
 test "touching a gap names its moon, until the moon is gone" {
   set_time_limit(32m)
   tab = open_show()
   expect tab.is_disabled("Next gap")
   tab.click("Medium moon")
-  point_at(tab, 0.0, 2.2)
-  expect verdict_after_tap(tab) == "No gap here."
+  tap_on(tab, :mouse, rings, pixel_of(tab, 0.0, 2.2))
+  expect headline(tab) == "No gap here."
 
   tab.click("16×")
   wait(3s)
@@ -25,10 +22,10 @@ test "touching a gap names its moon, until the moon is gone" {
   wait(300ms)
   let_gpu_draw(tab)
   expect not is_icy(color_at(tab, -2.2, 0.0)) and is_icy(color_at(tab, -2.9, 0.0))
-  point_at(tab, -2.9, 0.0)
-  expect verdict_after_tap(tab) == "No gap here."
-  point_at(tab, -2.3, 0.0)
-  expect verdict_after_tap(tab) == "Probably Pan."
+  tap_on(tab, :mouse, rings, pixel_of(tab, -2.9, 0.0))
+  expect headline(tab) == "No gap here."
+  tap_on(tab, :mouse, rings, pixel_of(tab, -2.3, 0.0))
+  expect headline(tab) == "Probably Pan."
 
   // The strip marks the gap and the moon, and can be touched too.
   (x, y) = strip_pixel(tab, 132_000, 0.5)
@@ -37,21 +34,19 @@ test "touching a gap names its moon, until the moon is gone" {
     and x + 20.0 < outline.x + outline.width < x + 80.0
     and moon.x.is_near(x, 1.0)
   expect tab.count(css(".runs-off")) == 0
-  tab.point_at(css("#record"), 10.0, y)
-  expect verdict_after_tap(tab) == "No gap here."
+  tap_on(tab, :mouse, strip, (10.0, y))
+  expect headline(tab) == "No gap here."
   let_gpu_draw(tab)
   unmarked = color_at(tab, -2.3, 0.0)
-  tab.point_at(css("#record"), x, y)
-  expect verdict_after_tap(tab) == "Probably Pan."
+  tap_on(tab, :mouse, strip, (x, y))
+  expect headline(tab) == "Probably Pan."
   let_gpu_draw(tab)
   expect color_at(tab, -2.3, 0.0).r > unmarked.r + 10
 
-  // A moon that's lifted out of its orbit explains nothing. It's just above its name.
-  tag = tab.bounding_box(css(".name-tag"))
-  tab.point_at(css("#rings"), tag.x + tag.width / 2.0, tag.y - 12.0)
-  tab.pointer_down()
+  // A moon that's lifted out of its orbit explains nothing.
+  press_on(tab, :mouse, rings, pixel_of_moon(tab, "Pan"))
   point_at(tab, 3.5, 0.0)
-  expect tab.texts(css(".verdict strong")) == ["Unexplained."]
+  expect headline(tab) == "Unexplained."
 
   // Out here it keeps time with the gap, and a dashed circle points it out.
   tab.pointer_up()
@@ -61,7 +56,7 @@ test "touching a gap names its moon, until the moon is gone" {
   expect 3 <= circle.count(is_golden) <= 12
 
   tab.click("Shatter")
-  expect tab.texts(css(".verdict strong")) == ["Unexplained."]
+  expect headline(tab) == "Unexplained."
   tab.click("Next gap")
   expect tab.bounding_box(css(".touched-gap")).x != outline.x
 
@@ -79,27 +74,27 @@ test "the giant's gap can be touched and visited while the ring beyond it is fai
   // These look 30, 34 and 38 seconds in.
   for time in [30s, 4s, 4s] {
     wait(time)
-    tab.point_at(css("#record"), x, y)
-    expect verdict_after_tap(tab) == "Probably Tethys."
+    tap_on(tab, :mouse, strip, (x, y))
+    expect headline(tab) == "Probably Tethys."
     expect tab.has_text(css(".verdict"), "Tethys orbits inside the gap from")
     expect tab.is_enabled("Next gap")
   }
 
   tab.click("Pause")
   wait(300ms)
-  tab.point_at(css("#record"), x, y)
-  expect verdict_after_tap(tab) == "Probably Tethys."
+  tap_on(tab, :mouse, strip, (x, y))
+  expect headline(tab) == "Probably Tethys."
   answer = tab.texts(css(".verdict"))
   outline = tab.bounding_box(css(".touched-gap"))
   expect outline.x < x < outline.x + outline.width
 
   // It runs off the strip's end, where there's an arrow.
-  (arrow, strip) = (tab.bounding_box(css(".runs-off")), tab.bounding_box(css("#record")))
-  expect outline.x + outline.width > strip.width and arrow.x + arrow.width == strip.width
+  (arrow, width) = (tab.bounding_box(css(".runs-off")), tab.bounding_box(strip).width)
+  expect outline.x + outline.width > width and arrow.x + arrow.width == width
 
   // "Next gap" goes all the way round to it.
-  tab.point_at(css("#record"), 1.0, y)
-  expect verdict_after_tap(tab) == "No gap here." and tab.count(css(".runs-off")) == 0
+  tap_on(tab, :mouse, strip, (1.0, y))
+  expect headline(tab) == "No gap here." and tab.count(css(".runs-off")) == 0
   tab.click("Next gap")
   for _ in 0..20 {
     if tab.texts(css(".verdict")) != answer { tab.click("Next gap") }
@@ -125,9 +120,8 @@ fn open_with_gap() -> BrowserTab {
 fn open_with_long_answer(is_explained: Bool) -> BrowserTab {
   tab = open_with_gap()
   if is_explained { tab.type("Orbit", "220000") } else { tab.click("Shatter") }
-  point_at(tab, 0.0, 2.2)
-  expect verdict_after_tap(tab)
-    == if is_explained { "Probably Prometheus." } else { "Unexplained." }
+  tap_on(tab, :mouse, rings, pixel_of(tab, 0.0, 2.2))
+  expect headline(tab) == if is_explained { "Probably Prometheus." } else { "Unexplained." }
   words = if is_explained { "while Prometheus goes round" } else { "such as 2:1 or 5:3." }
   expect tab.has_text(css(".verdict"), words)
   tab
@@ -138,7 +132,7 @@ test "a long answer isn't cut off by the strip on a phone" {
   tab = open_with_long_answer(each(true, false))
   tab.resize(320, 640)
   answer = tab.bounding_box(css(".verdict"))
-  expect answer.y + answer.height <= tab.bounding_box(css("#record")).y
+  expect answer.y + answer.height <= tab.bounding_box(strip).y
   expect not tab.overflows_horizontally(css("html, .verdict"))
 }
 
@@ -165,22 +159,20 @@ test "words stay inside their part of the page, at any width" {
 test "a mouse may miss a gap by three pixels, and a finger by nine" {
   set_time_limit(8m)
   tab = open_with_gap()
-  point_at(tab, 0.0, 2.2)
-  expect verdict_after_tap(tab) == "Probably Prometheus."
+  tap_on(tab, :mouse, rings, pixel_of(tab, 0.0, 2.2))
+  expect headline(tab) == "Probably Prometheus."
   answer = tab.texts(css(".verdict"))
   edge = answer[0].words().list()[10].replace(",", "").to_int() else panic("no distance is given")
 
   // That's the gap's outer edge, which has unbroken ice to its right on both canvases.
   for (canvas, (x, y)) in [
-    (css("#rings"), pixel_of(tab, F64(edge) / 60_000.0, 0.0)),
-    (css("#record"), strip_pixel(tab, edge, 0.5)),
+    (rings, pixel_of(tab, F64(edge) / 60_000.0, 0.0)),
+    (strip, strip_pixel(tab, edge, 0.5)),
   ] {
     for miss in [2.0, 4.0, 8.0, 10.0] {
-      tab.point_at(canvas, x + miss, y)
-      _ = verdict_after_tap(tab)
+      tap_on(tab, :mouse, canvas, (x + miss, y))
       expect (tab.texts(css(".verdict")) == answer) == (miss < 3.0)
-      tab.finger_down(canvas, x + miss, y)
-      tab.finger_up()
+      tap_on(tab, :finger, canvas, (x + miss, y))
       expect (tab.texts(css(".verdict")) == answer) == (miss < 9.0)
     }
   }
@@ -189,9 +181,9 @@ test "a mouse may miss a gap by three pixels, and a finger by nine" {
 test "nothing is said about a touch while the rings are gone with the GPU" {
   set_time_limit(8m)
   tab = open_show()
-  point_at(tab, 0.0, 2.2)
-  expect verdict_after_tap(tab) == "No gap here."
+  tap_on(tab, :mouse, rings, pixel_of(tab, 0.0, 2.2))
+  expect headline(tab) == "No gap here."
   tab.lose_gpu()
   wait(100ms)
-  expect tab.texts(css(".verdict strong")) == [""]
+  expect headline(tab) == ""
 }

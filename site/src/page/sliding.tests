@@ -1,7 +1,8 @@
 import random
 import test_tabs { BrowserTab, css, wait }
 import ../visitor {
-  clock_of, look_back_to, open_at_the_start, open_show, point_at, run_for, selected,
+  Pointer, clock_of, drag_on, go_to, let_go, look_back_to, mass_stop, open_at_the_start, open_show,
+  pixel_of, pixel_of_moon, pixel_of_new_pan, press_on, rings, run_for, selected, tap_on,
 }
 
 with test_tabs
@@ -52,8 +53,7 @@ test "a swipe that starts on Mass or Orbit only scrolls, and a tap there sets it
   }
 
   box = tab.bounding_box("Mass")
-  tab.finger_down("Mass", box.width * 0.8, box.height / 2.0)
-  tab.finger_up()
+  tap_on(tab, :finger, "Mass", (box.width * 0.8, box.height / 2.0))
   expect selected(tab) == "Prometheus, 0.2% of the planet, 119,000 km" and tab.value("Mass") == "18"
   tab.click("Undo")
   expect selected(tab) == "Prometheus, 0.007% of the planet, 119,000 km" and tab.is_disabled("Undo")
@@ -110,15 +110,10 @@ test "no scroll or pinch sets a slider, wherever it starts and however it slants
   expect selected(tab) == "Prometheus, 0.007% of the planet, 119,000 km" and tab.is_disabled("Undo")
 }
 
-// Where a stop is along Mass. They run from 0 to 22, with 0.002% at 6, 0.004% at 8 and 0.02% at 12.
-fn mass_stop(tab: BrowserTab, stop: Int) -> F64 {
-  8.0 + (tab.bounding_box("Mass").width - 16.0) * F64(stop) / 22.0
-}
-
 // The finger stays down.
-fn drag_mass(tab: BrowserTab, from: Int, to: Int) {
-  tab.finger_down("Mass", mass_stop(tab, from), 10.0)
-  tab.finger_move("Mass", mass_stop(tab, to), 10.0)
+fn start_dragging_mass(tab: BrowserTab, from: Int, to: Int) {
+  press_on(tab, :finger, "Mass", mass_stop(tab, from))
+  go_to(tab, :finger, "Mass", mass_stop(tab, to))
 }
 
 test "a drag of Mass ends at an undo or a new experiment, and a new drag then works" {
@@ -129,21 +124,21 @@ test "a drag of Mass ends at an undo or a new experiment, and a new drag then wo
   )
 
   tab = open_at_the_start("Clear a gap")
-  drag_mass(tab, 8, 12)
+  start_dragging_mass(tab, 8, 12)
   expect selected(tab) == "Pan, 0.02% of the planet, 133,500 km"
   for pressed in [button, "Pause"] { tab.click(pressed) }
   for further in [14, 16, 18] {
     wait(1500ms)
-    tab.finger_move("Mass", mass_stop(tab, further), 10.0)
+    go_to(tab, :finger, "Mass", mass_stop(tab, further))
     expect selected(tab) == afterward and tab.value("Mass") == "{stop}"
   }
 
   tab.finger_up()
   expect selected(tab) == afterward and tab.value("Mass") == "{stop}" and tab.is_disabled("Undo")
 
-  drag_mass(tab, stop, 14)
+  start_dragging_mass(tab, stop, 14)
   wait(1500ms)
-  tab.finger_move("Mass", mass_stop(tab, 18), 10.0)
+  go_to(tab, :finger, "Mass", mass_stop(tab, 18))
   tab.finger_up()
   expect selected(tab).starts_with("Pan, 0.2% of the planet")
   tab.click("Undo")
@@ -154,21 +149,18 @@ test "a drag of Mass ends when the other hand moves the moon, and each is undone
   set_time_limit(8m)
   tab = open_show()
   for button in ["Pause", "Small moon"] { tab.click(button) }
-  drag_mass(tab, 6, 9)
+  start_dragging_mass(tab, 6, 9)
   is_by_key = each(false, true)
   if is_by_key {
     tab.press_in("Orbit", "right")
   } else {
-    point_at(tab, -2.06, -0.77)
-    tab.pointer_down()
-    point_at(tab, 0.0, 3.0)
-    tab.pointer_up()
+    drag_on(tab, :mouse, rings, pixel_of_new_pan(tab), pixel_of(tab, 0.0, 3.0))
   }
 
   // A pixel of the picture is nearly 1,000 km.
   km = tab.value("Orbit").to_int() else panic("there's no orbit")
   expect if is_by_key { km == 132_100 } else { (km - 180_000).abs() <= 200 }
-  tab.finger_move("Mass", mass_stop(tab, 22), 10.0)
+  go_to(tab, :finger, "Mass", mass_stop(tab, 22))
   tab.finger_up()
   expect selected(tab) == "Pan, 0.007% of the planet, {km.with_commas()} km"
   for mass in ["0.007%", "0.002%"] {
@@ -181,9 +173,9 @@ test "a moment that's kept during a slider's drag has the value reached so far" 
   set_time_limit(16m)
   tab = open_at_the_start("Clear a gap")
   run_for(tab, 14400ms)
-  drag_mass(tab, 8, 12)
+  start_dragging_mass(tab, 8, 12)
   run_for(tab, 1600ms)
-  tab.finger_move("Mass", mass_stop(tab, 18), 10.0)
+  go_to(tab, :finger, "Mass", mass_stop(tab, 18))
   tab.finger_up()
   look_back_to(tab, "0:15")
   expect selected(tab) == "Pan, 0.02% of the planet, 133,500 km"
@@ -191,20 +183,6 @@ test "a moment that's kept during a slider's drag has the value reached so far" 
   expect selected(tab) == "Pan, 0.2% of the planet, 133,500 km"
   tab.click("Undo")
   expect selected(tab) == "Pan, 0.004% of the planet, 133,500 km" and tab.is_disabled("Undo")
-}
-
-fn press_on(tab: BrowserTab, is_finger: Bool, target: Str, x: F64, y: F64 = 10.0) {
-  if is_finger { return tab.finger_down(target, x, y) }
-  tab.point_at(target, x, y)
-  tab.pointer_down()
-}
-
-fn go_to(tab: BrowserTab, is_finger: Bool, target: Str, x: F64, y: F64 = 10.0) {
-  if is_finger { tab.finger_move(target, x, y) } else { tab.point_at(target, x, y) }
-}
-
-fn let_go(tab: BrowserTab, is_finger: Bool) {
-  if is_finger { tab.finger_up() } else { tab.pointer_up() }
 }
 
 // What the other hand can do while a slider is held. The first three aren't changes.
@@ -219,7 +197,7 @@ type Interruption =
   | key(slider: Text)
   | drag(slider: Text)
 
-fn interrupt(tab: BrowserTab, is_finger: Bool, interruption: Interruption) {
+fn interrupt(tab: BrowserTab, pointer: Pointer, interruption: Interruption) {
   match interruption {
     :undo => tab.press_in("Undo", "enter")
     :look_back => for key in ["left", "end"] { tab.press_in("Look back", key) }
@@ -228,17 +206,8 @@ fn interrupt(tab: BrowserTab, is_finger: Bool, interruption: Interruption) {
     :shatter => tab.press_in("Shatter", "enter")
     :merge => tab.press_in(css("#merge"), "enter")
     :key(slider) => tab.press_in(slider, "right")
-    :carry => {
-      tag = tab.bounding_box(css(".name-tag", text: "Prometheus"))
-      press_on(tab, is_finger, css("#rings"), tag.x + tag.width / 2.0, tag.y - 10.0)
-      go_to(tab, is_finger, css("#rings"), 500.0, 300.0)
-      let_go(tab, is_finger)
-    }
-    :drag(slider) => {
-      press_on(tab, is_finger, slider, 20.0)
-      go_to(tab, is_finger, slider, 50.0)
-      let_go(tab, is_finger)
-    }
+    :carry => drag_on(tab, pointer, rings, pixel_of_moon(tab, "Prometheus"), (500.0, 300.0))
+    :drag(slider) => drag_on(tab, pointer, slider, (20.0, 10.0), (50.0, 10.0))
   }
 }
 
@@ -247,29 +216,36 @@ fn state_and_moons(tab: BrowserTab) -> List<Text> { state_of(tab) + tab.texts(cs
 
 test "whatever interrupts a slider's drag ends it, and one undo takes back just that" {
   set_time_limit(32m)
-  (held, other, is_finger) = each(("Mass", "Orbit", true), ("Orbit", "Mass", false))
+  (held, other, pointer, other_pointer) = each(
+    ("Mass", "Orbit", Pointer.finger, Pointer.mouse),
+    ("Orbit", "Mass", Pointer.mouse, Pointer.finger),
+  )
+
   interruptions: List<Interruption> = [
     :undo, :look_back, :start_over, :add, :shatter, :merge, :carry, :key(held), :key(other),
     :drag(held), :drag(other),
   ]
 
   tab = open_show()
-  var luck = random.new(if is_finger { 1 } else { 2 })
+  var luck = random.new(if pointer is :finger { 1 } else { 2 })
   for interruption in interruptions {
     for button in ["Herd a band", "Pause", "Prometheus"] { tab.click(button) }
     tab.type(other, tab.attribute(other, "min") else "")
     wait(1s)
 
     // The press may not have gone anywhere yet.
-    press_on(tab, is_finger, held, F64(luck.between(80, 120)))
-    if luck.chance(0.7) { go_to(tab, is_finger, held, F64(luck.between(150, 190))) }
+    press_on(tab, pointer, held, (F64(luck.between(80, 120)), 10.0))
+    if luck.chance(0.7) {
+      go_to(tab, pointer, held, (F64(luck.between(150, 190)), 10.0))
+    }
+
     before = (tab.texts(css(".editor label b, .name-tag")), tab.value("Look back"))
-    interrupt(tab, not is_finger, interruption)
+    interrupt(tab, other_pointer, interruption)
     after = state_and_moons(tab)
 
-    go_to(tab, is_finger, held, 250.0)
+    go_to(tab, pointer, held, (250.0, 10.0))
     expect state_and_moons(tab) == after
-    let_go(tab, is_finger)
+    let_go(tab, pointer)
     expect state_and_moons(tab) == after
 
     if interruption is :undo | :look_back | :start_over { continue }
@@ -282,17 +258,16 @@ test "a slider that's let go while she looks back works as usual when she's back
   set_time_limit(16m)
   tab = open_show()
   for button in ["Pause", "Small moon"] { tab.click(button) }
-  for is_finger in [true, false] {
-    press_on(tab, is_finger, "Mass", mass_stop(tab, 9))
+  for pointer in [Pointer.finger, :mouse] {
+    press_on(tab, pointer, "Mass", mass_stop(tab, 9))
     tab.press_in("Look back", "left")
-    let_go(tab, is_finger)
+    let_go(tab, pointer)
     tab.press_in("Look back", "end")
 
     // A screen reader sets it like this, with no key or pointer.
     tab.type("Mass", "12")
     expect selected(tab) == "Pan, 0.02% of the planet, 132,000 km"
-    press_on(tab, true, "Mass", mass_stop(tab, 18))
-    let_go(tab, true)
+    tap_on(tab, :finger, "Mass", mass_stop(tab, 18))
     expect selected(tab) == "Pan, 0.2% of the planet, 132,000 km"
   }
 }

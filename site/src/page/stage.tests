@@ -3,37 +3,17 @@ import random { Rng }
 import test_tabs { BrowserTab, css }
 import ../scenes { Scene }
 import ../visitor {
-  clock_of, every_moon, look_back_to, open_at_the_start, open_phone, pixel_of, run_for, select,
-  selected,
+  Pixel, Pointer, clock_of, drag_on, every_moon, let_go, look_back_to, open_at_the_start,
+  open_phone, pixel_of, point_at, press_on, rings, run_for, select, selected, tap_on,
 }
 
 with test_tabs
 
-const rings = css("#rings")
-
 // Where a moon's center is in the picture, this long after the start.
-fn center_of(tab: BrowserTab, moon: Moon, time: Duration = 0s) -> (F64, F64) {
+fn center_of(tab: BrowserTab, moon: Moon, time: Duration = 0s) -> Pixel {
   radii = F64(moon.orbit) / 60_000.0
   angle = moon.angle + 2.5 * time.float_seconds() / (radii * radii.sqrt())
   pixel_of(tab, radii * angle.cos(), radii * angle.sin())
-}
-
-fn tap_at(tab: BrowserTab, at: (F64, F64)) {
-  tab.finger_down(rings, at.0, at.1)
-  tab.finger_up()
-}
-
-fn click_at(tab: BrowserTab, at: (F64, F64)) {
-  tab.point_at(rings, at.0, at.1)
-  tab.pointer_down()
-  tab.pointer_up()
-}
-
-// A finger lands, goes this far to the right, and lifts.
-fn slip(tab: BrowserTab, at: (F64, F64), pixels: F64) {
-  tab.finger_down(rings, at.0, at.1)
-  tab.finger_move(rings, at.0 + pixels, at.1)
-  tab.finger_up()
 }
 
 // The answer's headline, and the moon that's selected.
@@ -52,16 +32,16 @@ test "a tap or a click on or near a moon selects it and is answered, in the past
   // Along Pandora's orbit, 17 pixels are 0.13 radians.
   beside = center_of(tab, Moon { ..pandora, angle: pandora.angle + 0.13 }, 1m)
   on_it = center_of(tab, pandora, 1m)
-  for (at, is_finger) in [(beside, true), (on_it, true), (on_it, false)] {
+  for (at, pointer) in [(beside, Pointer.finger), (on_it, Pointer.finger), (on_it, Pointer.mouse)] {
     select(tab, "Prometheus")
-    tap_at(tab, far_from_both)
+    tap_on(tab, :finger, rings, far_from_both)
     expect told(tab) == ["Probably Prometheus.", "Prometheus"]
-    if is_finger { tap_at(tab, at) } else { click_at(tab, at) }
+    tap_on(tab, pointer, rings, at)
     expect told(tab) == ["Probably Pandora.", "Pandora"]
   }
 
   look_back_to(tab, "0:00")
-  tap_at(tab, center_of(tab, prometheus))
+  tap_on(tab, :finger, rings, center_of(tab, prometheus))
   expect told(tab) == ["No gap here.", "Prometheus"] and asked_km(tab).is_near(119_000.0, 100.0)
 }
 
@@ -70,13 +50,13 @@ test "a finger that slips six pixels beside a moon is a tap, and one that goes t
   tab = open_at_the_start("A family", is_on_phone: true)
   select(tab, "Mimas")
   (x, y) = center_of(tab, Scene.family.moons()[0])
-  slip(tab, (x - 10.0, y), -6.0)
+  drag_on(tab, :finger, rings, (x - 10.0, y), (x - 16.0, y))
   expect selected(tab) == "Pan, 0.0003% of the planet, 95,000 km"
   expect told(tab) == ["No gap here.", "Pan"] and tab.is_disabled("Undo")
 
   // That's 30 pixels from where it was, or 127,600 km from the planet's center.
   select(tab, "Mimas")
-  slip(tab, (x - 10.0, y), -20.0)
+  drag_on(tab, :finger, rings, (x - 10.0, y), (x - 30.0, y))
   expect told(tab)[1] == "Pan"
   expect tab.value("Orbit").to_int() is some(km) and (km - 127_600).abs() <= 300
   tab.click("Undo")
@@ -87,15 +67,13 @@ test "a finger that slips ten pixels on the tray still adds a moon" {
   set_time_limit(8m)
   tab = open_phone()
   tab.click("Pause")
-  tab.finger_down("Small moon", 30.0, 20.0)
-  tab.finger_move("Small moon", 40.0, 20.0)
-  tab.finger_up()
+  drag_on(tab, :finger, "Small moon", (30.0, 20.0), (40.0, 20.0))
   expect selected(tab) == "Pan, 0.002% of the planet, 132,000 km"
 }
 
 // Half of these places are within 16 pixels of a moon's center, and a quarter at the picture's
 // edge.
-fn any_place(tab: BrowserTab, edit luck: Rng) -> ((F64, F64), Moon?) {
+fn any_place(tab: BrowserTab, edit luck: Rng) -> (Pixel, Moon?) {
   moons = Scene.family.moons()
   if luck.chance(0.5) {
     moon = moons[luck.below(moons.size)]
@@ -108,7 +86,7 @@ fn any_place(tab: BrowserTab, edit luck: Rng) -> ((F64, F64), Moon?) {
 }
 
 // Where the top middle of each moon's name is in the picture, however far the page has scrolled.
-fn name_tags(tab: BrowserTab) -> List<(F64, F64)> {
+fn name_tags(tab: BrowserTab) -> List<Pixel> {
   box = tab.bounding_box(rings)
   tab.bounding_boxes(css(".name-tag")).map(tag => (tag.x + tag.width / 2.0 - box.x, tag.y - box.y))
 }
@@ -137,25 +115,21 @@ test "any tap is answered for its place, selects any moon that's near, and moves
     (end_x, end_y) = (x + slipped * across, y + slipped * down)
 
     // The company is a mouse or a finger that rests on the planet meanwhile.
-    if is_finger {
-      tab.point_at(rings, middle_x, middle_y)
-      if has_company { tab.pointer_down() }
-      tab.finger_down(rings, x, y)
-      tab.finger_move(rings, end_x, end_y)
-      tab.finger_up()
+    (pointer, company): (Pointer, Pointer) = if is_finger {
+      (:finger, :mouse)
     } else {
-      if has_company { tab.finger_down(rings, middle_x, middle_y) }
-      tab.point_at(rings, x, y)
-      tab.pointer_down()
-      tab.point_at(rings, end_x, end_y)
-      tab.pointer_up()
+      (:mouse, :finger)
     }
+
+    if is_finger { point_at(tab, 0.0, 0.0) }
+    if has_company { press_on(tab, company, rings, (middle_x, middle_y)) }
+    drag_on(tab, pointer, rings, (x, y), (end_x, end_y))
 
     km = (end_x - middle_x).hypot(end_y - middle_y) * km_per_pixel
     chosen = near?.name.title else chosen
     expect asked_km(tab).is_near(max(km, 60_250.0), 100.0) and told(tab) == ["No gap here.", chosen]
     expect name_tags(tab) == tags and tab.is_disabled("Undo")
-    if has_company and is_finger { tab.pointer_up() } else if has_company { tab.finger_up() }
+    if has_company { let_go(tab, company) }
   }
 }
 
@@ -187,11 +161,11 @@ test "once a moon is being dragged, another finger asks or pans, even from besid
   (pan, atlas) = (center_of(tab, Scene.family.moons()[0]), center_of(tab, Scene.family.moons()[2]))
   tab.finger_down(rings, pan.0, pan.1, finger: 2)
   tab.finger_move(rings, 45.0, 195.0, finger: 2)
-  tap_at(tab, atlas)
+  tap_on(tab, :finger, rings, atlas)
   expect told(tab) == ["No gap here.", "Atlas"] and asked_km(tab).is_near(139_000.0, 100.0)
 
   // The planet is then 170 pixels from Pan, which is 193,500 km.
-  slip(tab, atlas, 20.0)
+  drag_on(tab, :finger, rings, atlas, (atlas.0 + 20.0, atlas.1))
   tab.finger_up(finger: 2)
   expect selected(tab) == "Pan, 0.0003% of the planet, 193,500 km"
   tab.click("Undo")
@@ -199,13 +173,13 @@ test "once a moon is being dragged, another finger asks or pans, even from besid
 }
 
 // A place that's 30 pixels farther from `other`, or as far as the picture goes.
-fn away_from(other: (F64, F64), at: (F64, F64)) -> (F64, F64) {
+fn away_from(other: Pixel, at: Pixel) -> Pixel {
   share = 30.0 / distance(at, other)
   further = [at.0 + share * (at.0 - other.0), at.1 + share * (at.1 - other.1)]
   (further[0].round().clamp(2.0, 388.0), further[1].round().clamp(2.0, 388.0))
 }
 
-fn distance(a: (F64, F64), b: (F64, F64)) -> F64 { (a.0 - b.0).hypot(a.1 - b.1) }
+fn distance(a: Pixel, b: Pixel) -> F64 { (a.0 - b.0).hypot(a.1 - b.1) }
 
 test "two fingers zoom wherever they land, and neither moves a moon or is a tap" {
   set_time_limit(16m)

@@ -1,7 +1,8 @@
 import test_tabs { BrowserTab, css, wait }
 import ../visitor {
-  answer_at, clock_of, is_dark, ledger_of, let_gpu_draw, look_back_to, open_show, pick_up, point_at,
-  run_for, sight_of, speed_of, stops_of, strip_color,
+  answer_at, clock_of, is_dark, ledger_of, let_gpu_draw, look_back_to, mass_stop, open_show,
+  pick_up, pixel_of_moon, point_at, press_on, rings, run_for, sight_of, speed_of, stops_of,
+  strip_color,
 }
 
 with test_tabs
@@ -124,11 +125,11 @@ fn settings(tab: BrowserTab) -> List<Text> {
 }
 
 // Drags the mass slider up by this many stops, resting on each, and lets go away from the slider.
-fn drag_mass(tab: BrowserTab, stops: Int) {
-  (box, first) = (tab.bounding_box("Mass"), tab.value("Mass").to_float() else 0.0)
+fn drag_mass_slowly(tab: BrowserTab, stops: Int) {
+  first = tab.value("Mass").to_int() else panic("there's no mass")
   for stop in 0..=stops {
-    x = 8.0 + (box.width - 16.0) * (first + F64(stop)) / 22.0
-    tab.point_at("Mass", x, if stop < stops { box.height / 2.0 } else { -60.0 })
+    (x, y) = mass_stop(tab, first + stop)
+    tab.point_at("Mass", x, if stop < stops { y } else { -60.0 })
     if stop == 0 { tab.pointer_down() }
     wait(1100ms)
   }
@@ -140,17 +141,15 @@ test "a slider's drag is one change, as are its quick steps, and a drag that's c
   set_time_limit(8m)
   tab = open_show()
   for button in ["Pause", "Small moon"] { tab.click(button) }
-  drag_mass(tab, 5)
+  drag_mass_slowly(tab, 5)
   wait(2s)
   for _ in 0..10 {
     tab.press_in("Orbit", "right")
     wait(90ms)
   }
 
-  // Pan is 2.2 radii out, at an angle of about 3.5.
   tag = tab.bounding_box(css(".name-tag"))
-  tab.point_at(css("#rings"), tag.x + tag.width / 2.0, tag.y - 10.0)
-  tab.pointer_down()
+  press_on(tab, :mouse, rings, pixel_of_moon(tab, "Pan"))
   point_at(tab, 0.0, 3.0)
   expect tab.bounding_box(css(".name-tag")) != tag
   tab.point_at(css(".ledger"), 10.0, 10.0)
@@ -175,7 +174,7 @@ test "of nine changes, the latest eight can be undone" {
   set_time_limit(8m)
   tab = open_show()
   for button in ["Pause", "Small moon"] { tab.click(button) }
-  drag_mass(tab, 1)
+  drag_mass_slowly(tab, 1)
   for _ in 0..7 {
     wait(1s)
     tab.press_in("Mass", "right")
@@ -201,8 +200,7 @@ test "a second hand's undo ends a drag, and a moon's drag is undone in one go" {
   expect tab.texts(css(".name-tag")) == ["Pan"]
 
   tag = tab.bounding_box(css(".name-tag"))
-  tab.point_at(css("#rings"), tag.x + tag.width / 2.0, tag.y - 10.0)
-  tab.pointer_down()
+  press_on(tab, :mouse, rings, pixel_of_moon(tab, "Pan"))
   point_at(tab, 0.0, 3.0)
   tab.press_in("1×", "enter")
   wait(1s)

@@ -1,6 +1,7 @@
 import test_tabs { BrowserTab, css, wait }
 import ../visitor {
-  color_at, is_dark, is_golden, is_icy, let_gpu_draw, open_show, pixel_of, point_at,
+  color_at, drag_on, is_dark, is_golden, is_icy, let_gpu_draw, open_show, pixel_of,
+  pixel_of_new_pan, point_at, rings,
 }
 
 with test_tabs
@@ -8,10 +9,7 @@ with test_tabs
 test "dragging the sky pans the view, and a button brings it back" {
   set_time_limit(8m)
   tab = open_show()
-  point_at(tab, -2.0, 0.0)
-  tab.pointer_down()
-  point_at(tab, 0.0, 0.0)
-  tab.pointer_up()
+  drag_on(tab, :mouse, rings, pixel_of(tab, -2.0, 0.0), pixel_of(tab, 0.0, 0.0))
   let_gpu_draw(tab)
   expect is_golden(color_at(tab, 1.4, -0.3)) and is_dark(color_at(tab, -2.0, 0.0))
   expect tab.texts(css(".verdict")) == ["There are no gaps yet."]
@@ -29,18 +27,15 @@ test "a moon that's ridden holds still, and can be picked up where it's seen" {
   tab.click("Ride along")
   wait(4s)
   let_gpu_draw(tab)
-  box = tab.bounding_box(css("#rings"))
+  box = tab.bounding_box(rings)
   (x, y) = (box.width * 0.5, box.height * 0.35)
-  pink = tab.color_at(css("#rings"), x - 12.0, y - 8.0)
+  pink = tab.color_at(rings, x - 12.0, y - 8.0)
   expect pink.r > 170 and pink.b > 170 and pink.g < pink.r - 30
   tag = tab.bounding_box(css(".name-tag"))
   expect (tag.x + tag.width / 2.0).is_near(x, 1.0) and y < tag.y < y + 50.0
 
   // Half a planet's radius is 30,000 km.
-  tab.point_at(css("#rings"), x, y)
-  tab.pointer_down()
-  tab.point_at(css("#rings"), x, y + 0.5 * 2.6 * box.height / 7.4)
-  tab.pointer_up()
+  drag_on(tab, :mouse, rings, (x, y), (x, y + 0.5 * 2.6 * box.height / 7.4))
   expect tab.value("Orbit").to_int() is some(km) and (km - 126_000).abs() <= 400
 
   // A new moon that takes a shattered one's name isn't ridden.
@@ -70,7 +65,7 @@ test "the wheel zooms in on what's under the pointer" {
   set_time_limit(8m)
   tab = open_show()
   point_at(tab, 0.0, 0.0)
-  for _ in 0..30 { tab.scroll_by(css("#rings"), 0.0, -100.0) }
+  for _ in 0..30 { tab.scroll_by(rings, 0.0, -100.0) }
   let_gpu_draw(tab)
   expect is_golden(color_at(tab, -3.0, -1.0)) and tab.is_visible("Show everything")
 }
@@ -81,17 +76,17 @@ test "a pinch zooms as far as the fingers spread, and isn't a touch on the rings
   tab.click("Pause")
   tab.click("Small moon")
   (x, y) = pixel_of(tab, 0.0, 0.0)
-  tab.finger_down(css("#rings"), x, y - 80.0)
-  tab.finger_down(css("#rings"), x, y + 80.0, finger: 2)
-  tab.finger_move(css("#rings"), x, y - 120.0)
-  tab.finger_move(css("#rings"), x, y + 120.0, finger: 2)
+  tab.finger_down(rings, x, y - 80.0)
+  tab.finger_down(rings, x, y + 80.0, finger: 2)
+  tab.finger_move(rings, x, y - 120.0)
+  tab.finger_move(rings, x, y + 120.0, finger: 2)
   tab.finger_up()
   tab.finger_up(finger: 2)
   wait(100ms)
 
-  // Pan is 2.06 radii to the left of the planet.
+  // Pan is half as far again from the planet.
   tag = tab.bounding_box(css(".name-tag"))
-  expect (tag.x + tag.width / 2.0).is_near(pixel_of(tab, -2.06 * 1.5, 0.0).0, 1.0)
+  expect (tag.x + tag.width / 2.0).is_near(x + 1.5 * (pixel_of_new_pan(tab).0 - x), 1.0)
   expect tab.texts(css(".verdict")) == ["There are no gaps yet."]
 }
 
@@ -106,7 +101,7 @@ test "a ridden moon stays in the picture when its orbit is changed" {
 
 // The name tag of the only moon, from (0, 0) at the picture's top left to (1, 1).
 fn place_of_tag(tab: BrowserTab) -> (F64, F64) {
-  (box, tag) = (tab.bounding_box(css("#rings")), tab.bounding_box(css(".name-tag")))
+  (box, tag) = (tab.bounding_box(rings), tab.bounding_box(css(".name-tag")))
   ((tag.x + tag.width / 2.0 - box.x) / box.width, (tag.y - box.y) / box.height)
 }
 
@@ -130,13 +125,11 @@ test "what's been zoomed in on stays in the middle, whatever the window becomes"
   tab = open_show()
   for button in ["Pause", "Small moon"] { tab.click(button) }
 
-  // This brings Pan to the middle.
+  // This drag of the planet brings Pan to the middle.
+  ((x, y), pan) = (pixel_of(tab, 0.0, 0.0), pixel_of_new_pan(tab))
+  drag_on(tab, :mouse, rings, (x, y), (2.0 * x - pan.0, 2.0 * y - pan.1))
   point_at(tab, 0.0, 0.0)
-  tab.pointer_down()
-  point_at(tab, 2.06, 0.77)
-  tab.pointer_up()
-  point_at(tab, 0.0, 0.0)
-  for _ in 0..3 { tab.scroll_by(css("#rings"), 0.0, -100.0) }
+  for _ in 0..3 { tab.scroll_by(rings, 0.0, -100.0) }
   for (width, height) in [(1000, 700), (390, 844), (1600, 900), (700, 400)] {
     tab.resize(width, height)
     wait(100ms)
