@@ -1,5 +1,5 @@
 import test_tabs { BrowserTab, css, open_tab, wait }
-import ./visitor { color_at, is_dark, is_golden, is_icy, let_gpu_draw, open_show, rings }
+import ./visitor { color_at, is_dark, is_golden, is_icy, let_gpu_draw, open_show, rings, select }
 
 with test_tabs
 
@@ -57,7 +57,7 @@ fn arrangement(tab: BrowserTab) -> List<Text> {
   var seen = tab.texts(css("aside [aria-pressed=true]"))
   selected = tab.texts(css(".moon-list [aria-pressed=true]"))
   for name in tab.texts(css(".name-tag")) + selected {
-    tab.click(css(".moon-list button", text: name))
+    select(tab, name)
     tag = tab.bounding_box(css(".name-tag", text: name))
     seen.push("{name} at {tag.x}, {tag.y}: {tab.value("Mass")}, {tab.value("Orbit")}")
   }

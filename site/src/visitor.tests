@@ -147,10 +147,19 @@ pub fn every_moon(tab: BrowserTab) -> List<Text> {
   })
 }
 
+// The ice that the selected moon is said to have gathered.
+pub fn gathered(tab: BrowserTab) -> Text { only_text(tab, ".editor p b") }
+
 // In the rings, on moons, fallen, escaped and in all.
 pub fn ledger_of(tab: BrowserTab) -> List<Int> {
-  tab.texts(css(".ledger dd")).filter_map(text => text.replace(",", "").to_int())
+  tab.texts(css(".ledger dd")).map(text => {
+    chunks = text.replace(",", "").to_int() else panic("{text} isn't a number")
+    if text != chunks.with_commas() { panic("{text} isn't written with commas") }
+    chunks
+  })
 }
+
+pub fn on_moons(tab: BrowserTab) -> Int { ledger_of(tab)[1] }
 
 // Runs for this much of the rings' time, and then pauses.
 pub fn run_for(tab: BrowserTab, time: Duration) {

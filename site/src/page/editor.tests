@@ -3,7 +3,8 @@ import test_tabs { css, wait }
 import ../rules/names { MoonName }
 import ../scenes { Scene }
 import ../visitor {
-  color_at, is_dark, is_golden, let_gpu_draw, open_show, pixel_of_new_pan, rings, tap_on,
+  color_at, gathered, is_dark, is_golden, ledger_of, let_gpu_draw, on_moons, open_show,
+  pixel_of_new_pan, rings, select, selected, tap_on,
 }
 
 with test_tabs
@@ -24,20 +25,21 @@ test "the sliders set the selected moon's mass and orbit" {
   tab.click("Pause")
   tab.click("Small moon")
   tab.click("Medium moon")
-  expect tab.texts(css(".editor b")) == ["0.015% of the planet", "102,000 km", "0 chunks"]
+  expect selected(tab) == "Daphnis, 0.015% of the planet, 102,000 km"
+    and gathered(tab) == "0 chunks"
 
   // Touching Pan selects it.
   tap_on(tab, :mouse, rings, pixel_of_new_pan(tab))
-  expect tab.texts(css(".editor b")) == ["0.002% of the planet", "132,000 km", "0 chunks"]
+  expect selected(tab) == "Pan, 0.002% of the planet, 132,000 km" and gathered(tab) == "0 chunks"
 
   tab.type("Mass", "22")
   tab.type("Orbit", "210000")
-  expect tab.texts(css(".editor b"))[..2] == ["1% of the planet", "210,000 km"]
+  expect selected(tab) == "Pan, 1% of the planet, 210,000 km"
   let_gpu_draw(tab)
   expect is_golden(color_at(tab, -3.38, -1.29)) and is_dark(color_at(tab, -3.75, -1.4))
 
-  tab.click(css(".moon-list button", text: "Daphnis"))
-  expect tab.texts(css(".editor b"))[..2] == ["0.015% of the planet", "102,000 km"]
+  select(tab, "Daphnis")
+  expect selected(tab) == "Daphnis, 0.015% of the planet, 102,000 km"
 }
 
 test "shattering a moon returns its ice to the rings, in its own color" {
@@ -47,15 +49,14 @@ test "shattering a moon returns its ice to the rings, in its own color" {
   wait(1s)
   tab.click("Pause")
   wait(300ms)
-  on_moons = tab.texts(css(".ledger dd"))[1]
-  expect on_moons != "0" and tab.texts(css(".editor b"))[2] == "{on_moons} chunks"
+  expect on_moons(tab) > 0 and gathered(tab) == "{on_moons(tab).with_commas()} chunks"
 
   // Tethys has gone on to an angle of 4.1, and is moved clear of the rings.
   tab.type("Orbit", "220000")
   tab.click("Shatter")
   wait(300ms)
   let_gpu_draw(tab)
-  expect tab.texts(css(".ledger dd")) == ["100,000", "0", "0", "0", "100,000"]
+  expect ledger_of(tab) == [100_000, 0, 0, 0, 100_000]
   expect tab.count(css(".name-tag")) == 0 and tab.count(css(".editor")) == 0
   spilled = color_at(tab, -2.11, -3.0)
   expect spilled.r > 200 and spilled.b > spilled.g

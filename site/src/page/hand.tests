@@ -1,7 +1,8 @@
 import test_tabs { BoundingBox, BrowserTab, css, wait }
 import ../visitor {
   Pixel, color_at, drag_on, go_to, headline, is_dark, is_golden, is_icy, let_go, let_gpu_draw,
-  open_show, pick_up, pixel_of, pixel_of_new_pan, point_at, press_on, rings, strip_pixel, tap_on,
+  on_moons, open_show, pick_up, pixel_of, pixel_of_new_pan, point_at, press_on, rings, selected,
+  strip_pixel, tap_on,
 }
 
 with test_tabs
@@ -58,7 +59,7 @@ test "a second visitor's finger or key doesn't disturb a drag" {
 
   tab.pointer_up()
   expect tab.texts(css(".name-tag")) == ["Pan"]
-  expect tab.texts(css(".editor b"))[0] == "0.15% of the planet"
+  expect selected(tab).starts_with("Pan, 0.15% of the planet,")
   expect tab.value("Orbit").to_int() is some(km) and (km - 120_000).abs() <= 900
 }
 
@@ -100,7 +101,7 @@ test "a moon that's shattered while it's carried stays gone" {
   tab.click("Large moon")
   tab.click("1×")
   wait(400ms)
-  expect tab.texts(css(".name-tag")) == ["Pan"] and tab.texts(css(".ledger dd"))[1] != "0"
+  expect tab.texts(css(".name-tag")) == ["Pan"] and on_moons(tab) > 0
 }
 
 test "a carried moon doesn't replace its namesake in a new experiment" {
@@ -109,7 +110,7 @@ test "a carried moon doesn't replace its namesake in a new experiment" {
   tab.press_in("Clear a gap", "enter")
   point_at(tab, 0.0, -3.0)
   tab.pointer_up()
-  expect tab.texts(css(".editor b"))[..2] == ["0.004% of the planet", "133,500 km"]
+  expect selected(tab) == "Pan, 0.004% of the planet, 133,500 km"
 }
 
 test "a carried moon keeps a mass that's set on the way" {
@@ -117,7 +118,7 @@ test "a carried moon keeps a mass that's set on the way" {
   tab = open_carrying_pan()
   tab.type("Mass", "22")
   tab.pointer_up()
-  expect tab.texts(css(".editor b"))[0] == "1% of the planet"
+  expect selected(tab).starts_with("Pan, 1% of the planet,")
   expect tab.value("Orbit").to_int() is some(km) and (km - 204_000).abs() <= 900
 }
 

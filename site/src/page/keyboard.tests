@@ -1,6 +1,6 @@
 // A visitor who has only a keyboard can do, and find out, all that a pointer can.
 import test_tabs { BrowserTab, css, wait }
-import ../visitor { open_show, rings, strip_pixel }
+import ../visitor { open_show, rings, selected, strip_pixel }
 
 with test_tabs
 
@@ -52,7 +52,7 @@ test "the keyboard runs a whole experiment, and asks about its gap and its ice" 
 
   tab_to_and_press(tab, "Mass", "right")
   tab_to_and_press(tab, "Orbit", "left")
-  expect tab.texts(css(".editor b"))[..2] == ["0.2% of the planet", "131,900 km"]
+  expect selected(tab) == "Pan, 0.2% of the planet, 131,900 km"
 
   tab_to_and_press(tab, "Distance to ask about", "right")
   expect tab.texts(css(".verdict"))
@@ -80,6 +80,6 @@ test "the keyboard merges moon after moon, and is never left nowhere" {
   tab_to_and_press(tab, "Merge with Pan", "enter")
   expect tab.is_focused("Merge with Daphnis")
   tab.press("space")
-  expect tab.texts(css(".editor b"))[0] == "0.167% of the planet"
+  expect selected(tab).starts_with("Daphnis, 0.167% of the planet,")
   expect tab.is_disabled("Merge") and tab.is_focused(css(".moon-list button", text: "Daphnis"))
 }

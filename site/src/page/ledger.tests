@@ -1,30 +1,27 @@
 import test_tabs { BrowserTab, css, wait }
-import ../visitor { open_show }
+import ../visitor { gathered, ledger_of, on_moons, open_show }
 
 with test_tabs
+
+const untouched: List<Int> = [100_000, 0, 0, 0, 100_000]
 
 test "the ledger follows the ice, and its figures add up" {
   set_time_limit(8m)
   tab = open_show()
   expect tab.texts(css(".ledger dt")) == ["In the rings", "On moons", "Fallen", "Escaped", "In all"]
-  untouched: List<Text> = ["100,000", "0", "0", "0", "100,000"]
-  expect tab.texts(css(".ledger dd")) == untouched
+  expect ledger_of(tab) == untouched
 
   tab.click("A giant")
   tab.click("16×")
   wait(800ms)
-  figures = tab.texts(css(".ledger dd")).filter_map(text => text.replace(",", "").to_int())
-  [in_rings, on_moons, fallen, escaped, total] = figures else panic("a figure is missing")
-  expect in_rings > on_moons > fallen > escaped > 0
-  expect in_rings + on_moons + fallen + escaped == 100_000 and total == 100_000
+  [in_rings, captured, fallen, escaped, total] = ledger_of(tab) else panic("a figure is missing")
+  expect in_rings > captured > fallen > escaped > 0
+  expect in_rings + captured + fallen + escaped == 100_000 and total == 100_000
 
   tab.click("Smooth disk")
   wait(100ms)
-  expect tab.texts(css(".ledger dd")) == untouched
+  expect ledger_of(tab) == untouched
 }
-
-fn on_moons(tab: BrowserTab) -> Text { tab.texts(css(".ledger dd"))[1] }
-fn gathered(tab: BrowserTab) -> Text { tab.texts(css(".editor b"))[2] }
 
 // Pan has gathered some ice, and time is paused.
 fn open_with_icy_pan() -> BrowserTab {
@@ -33,7 +30,7 @@ fn open_with_icy_pan() -> BrowserTab {
   wait(200ms)
   tab.click("Pause")
   wait(300ms)
-  expect on_moons(tab) != "0" and gathered(tab) == "{on_moons(tab)} chunks"
+  expect on_moons(tab) > 0 and gathered(tab) == "{on_moons(tab).with_commas()} chunks"
   tab
 }
 
@@ -41,18 +38,18 @@ test "a shattered moon's ice is never shown on it, or on the next moon of its na
   set_time_limit(8m)
   tab = open_with_icy_pan()
   tab.click("Shatter")
-  expect tab.texts(css(".ledger dd")) == ["100,000", "0", "0", "0", "100,000"]
+  expect ledger_of(tab) == untouched
 
   tab.click("Small moon")
   expect tab.texts(css(".name-tag")) == ["Pan"]
-  always(() => on_moons(tab) == "0" and gathered(tab) == "0 chunks", () => wait(600ms))
+  always(() => on_moons(tab) == 0 and gathered(tab) == "0 chunks", () => wait(600ms))
 }
 
 test "one disk's figures never show for the next" {
   set_time_limit(8m)
   tab = open_with_icy_pan()
   always(
-    () => tab.count(css(".name-tag")) == 1 or on_moons(tab) == "0",
+    () => tab.count(css(".name-tag")) == 1 or on_moons(tab) == 0,
     () => {
       tab.click("Smooth disk")
       wait(300ms)
@@ -72,5 +69,5 @@ test "the figures go with the GPU, and start over when it's back" {
   wait(2s)
   expect tab.texts(css(".name-tag")) == ["Pan"] and gathered(tab) == "0 chunks"
   expect tab.has_text(css("header"), "the ice has started over")
-  expect tab.texts(css(".ledger dd")) == ["100,000", "0", "0", "0", "100,000"]
+  expect ledger_of(tab) == untouched
 }

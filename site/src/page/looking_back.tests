@@ -1,7 +1,8 @@
 import test_tabs { BrowserTab, css, wait }
 import ../visitor {
-  answer_at, clock_of, headline, is_dark, ledger_of, let_gpu_draw, look_back_to, open_show, pick_up,
-  pixel_of_moon, point_at, press_on, rings, run_for, sight_of, speed_of, stops_of, strip_color,
+  answer_at, clock_of, gathered, headline, is_dark, ledger_of, let_gpu_draw, look_back_to, on_moons,
+  open_show, pick_up, pixel_of_moon, point_at, press_on, rings, run_for, selected, sight_of,
+  speed_of, stops_of, strip_color,
 }
 
 with test_tabs
@@ -62,7 +63,8 @@ test "a run has the same stops at any speed, and a touch is answered for the one
   look_back_to(tab, "0:00")
   expect headline(tab) == "No gap here." and tab.is_disabled("Next gap")
   expect ledger_of(tab) == [100_000, 0, 0, 0, 100_000]
-  expect tab.texts(css(".editor b")) == ["0.007% of the planet", "119,000 km", "0 chunks"]
+  expect selected(tab) == "Prometheus, 0.007% of the planet, 119,000 km"
+  expect gathered(tab) == "0 chunks"
   let_gpu_draw(tab)
   expect not is_dark(strip_color(tab, 119_000, 0.25))
 }
@@ -76,10 +78,10 @@ test "looking back changes neither a moment nor the present" {
   left = sight_of(tab)
 
   look_back_to(tab, "0:15")
-  on_moons_earlier = ledger_of(tab)[1]
+  on_moons_earlier = on_moons(tab)
   look_back_to(tab, "0:30")
   first_visit = sight_of(tab)
-  expect ledger_of(tab)[1] > on_moons_earlier > 0 and first_visit.2 != left.2
+  expect on_moons(tab) > on_moons_earlier > 0 and first_visit.2 != left.2
   expect headline(tab) == "Probably Tethys."
   expect tab.is_visible(css(".runs-off"))
 

@@ -1,8 +1,8 @@
 import test_tabs { BrowserTab, css, wait }
 import ../visitor {
-  answer_at, clock_of, every_moon, go_to, ledger_of, listed, mass_stop, open_at_the_start,
-  open_show, pick_up, pixel_of_moon, point_at, press_on, rings, run_for, select, selected, speed_of,
-  stops_of,
+  answer_at, clock_of, every_moon, gathered, go_to, ledger_of, listed, mass_stop, on_moons,
+  open_at_the_start, open_show, pick_up, pixel_of_moon, point_at, press_on, rings, run_for, select,
+  selected, speed_of, stops_of,
 }
 
 with test_tabs
@@ -117,14 +117,14 @@ test "the merged moon has the ice of both at once, and the show goes on at its s
   tab = open_show()
   for button in ["Large moon", "Large moon", "4×"] { tab.click(button) }
   wait(500ms)
-  before = ledger_of(tab)
-  expect tab.texts(css(".editor b"))[2] != "{before[1].with_commas()} chunks"
+  (before, on_both) = (ledger_of(tab), on_moons(tab))
+  expect gathered(tab) != "{on_both.with_commas()} chunks"
 
   tab.click("Merge with Pan")
   expect ledger_of(tab) == before and speed_of(tab) == "4×" and clock_of(tab) == "0:02"
-  expect tab.texts(css(".editor b"))[2] == "{before[1].with_commas()} chunks"
+  expect gathered(tab) == "{on_both.with_commas()} chunks"
   wait(500ms)
-  expect clock_of(tab) == "0:04" and ledger_of(tab)[1] > before[1]
+  expect clock_of(tab) == "0:04" and on_moons(tab) > on_both
 }
 
 test "the button fits beside Shatter with the longest name, and neither moves when it's pressed" {

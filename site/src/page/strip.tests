@@ -1,5 +1,5 @@
 import test_tabs { BrowserTab, css, wait }
-import ../visitor { is_dark, let_gpu_draw, open_show, strip_color, strip_pixel }
+import ../visitor { is_dark, let_gpu_draw, open_show, select, strip_color, strip_pixel }
 
 with test_tabs
 
@@ -97,7 +97,7 @@ test "a ratio's mark never covers a moon's dot" {
 
   // Prometheus is put right on Pandora's 3:2.
   tab.type("Orbit", "113700")
-  tab.click(css(".moon-list button", text: "Pandora"))
+  select(tab, "Pandora")
   for width in [320, 700, 1500] {
     tab.resize(width, 640)
     dots = tab.bounding_boxes(css(".moon-mark .dot"))

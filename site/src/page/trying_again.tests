@@ -1,8 +1,8 @@
 import test_tabs { BrowserTab, css, wait }
 import ../visitor {
-  answer_at, clock_of, is_dark, ledger_of, let_gpu_draw, look_back_to, mass_stop, open_show,
-  pick_up, pixel_of_moon, point_at, press_on, rings, run_for, sight_of, speed_of, stops_of,
-  strip_color,
+  answer_at, clock_of, is_dark, ledger_of, let_gpu_draw, look_back_to, mass_stop, on_moons,
+  open_show, pick_up, pixel_of_moon, point_at, press_on, rings, run_for, select, selected, sight_of,
+  speed_of, stops_of, strip_color,
 }
 
 with test_tabs
@@ -83,8 +83,8 @@ test "so does losing the GPU, which keeps the present's moons and speed" {
   wait(2100ms)
   expect_no_past(tab)
   expect tab.texts(css(".name-tag")) == ["Janus", "Pan"] and speed_of(tab) == "4×"
-  tab.click(css(".moon-list button", text: "Janus"))
-  expect tab.texts(css(".editor b"))[0] == "1% of the planet"
+  select(tab, "Janus")
+  expect selected(tab) == "Janus, 1% of the planet, 75,000 km"
   wait(250ms)
   expect clock_of(tab) == "0:01"
 }
@@ -94,12 +94,12 @@ test "undoing a shattering brings the moon back in its place, with just the ice 
   tab = open_show()
   tab.click("A giant")
   run_for(tab, 20s)
-  expect answer_at(tab, 110_000) != "" and ledger_of(tab)[1] > 0
+  expect answer_at(tab, 110_000) != "" and on_moons(tab) > 0
   before = sight_of(tab)
   past = List.filled_by(8, k => strip_color(tab, 86_000 + 12_000 * k, 0.45))
 
   tab.click("Shatter")
-  expect ledger_of(tab)[1] == 0
+  expect on_moons(tab) == 0
   run_for(tab, 30s)
   expect stops_of(tab)
     == ["0:00", "0:15", "0:20, before Tethys was shattered", "0:30", "0:45", "Now"]
