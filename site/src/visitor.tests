@@ -80,6 +80,18 @@ pub fn pixel_of_moon(tab: BrowserTab, name: Str) -> Pixel {
   (tag.x + tag.width / 2.0 - box.x, tag.y - 10.0 - box.y)
 }
 
+// Where the top middle of each moon's name is in the picture, however far the page has scrolled.
+pub fn name_tags(tab: BrowserTab) -> List<Pixel> {
+  box = tab.bounding_box(rings)
+  tab.bounding_boxes(css(".name-tag")).map(tag => (tag.x + tag.width / 2.0 - box.x, tag.y - box.y))
+}
+
+// How far the second moon is to the right of the first in the picture, which grows with the zoom.
+pub fn breadth(tab: BrowserTab) -> F64 {
+  tags = name_tags(tab)
+  tags[1].0 - tags[0].0
+}
+
 // The stops on Mass run from 0 to 22, with 0.002% at 6, 0.004% at 8 and 0.02% at 12.
 pub fn mass_stop(tab: BrowserTab, stop: Int) -> Pixel {
   box = tab.bounding_box("Mass")
@@ -146,6 +158,8 @@ pub fn every_moon(tab: BrowserTab) -> List<Text> {
     selected(tab)
   })
 }
+
+pub fn is_ridden(tab: BrowserTab) -> Bool { tab.attribute("Ride along", "aria-pressed") == "true" }
 
 // The ice that the selected moon is said to have gathered.
 pub fn gathered(tab: BrowserTab) -> Text { only_text(tab, ".editor p b") }

@@ -1,5 +1,5 @@
 import test_tabs { css, wait }
-import ../visitor { color_at, is_golden, is_icy, let_gpu_draw, open_show, pixel_of }
+import ../visitor { color_at, is_golden, is_icy, let_gpu_draw, open_show, pixel_of, speed_of }
 
 with test_tabs
 
@@ -46,5 +46,17 @@ test "each speed moves a moon as many times as fast as its button says" {
     angle += 0.766 * 0.2 * factor
     tag = tab.bounding_box(css(".name-tag"))
     expect (tag.x + tag.width / 2.0).is_near(pixel_of(tab, 2.2 * angle.cos(), 0.0).0, 1.0)
+  }
+}
+
+test "each experiment starts at its own speed, even from a pause" {
+  set_time_limit(8m)
+  tab = open_show()
+  for (experiment, speed) in [
+    ("Smooth disk", "1×"), ("Clear a gap", "1×"), ("A giant", "1×"), ("Herd a band", "4×"),
+    ("Keep time", "4×"), ("A family", "4×"),
+  ] {
+    for button in ["Pause", experiment] { tab.click(button) }
+    expect speed_of(tab) == speed
   }
 }

@@ -1,8 +1,8 @@
 import test_tabs { BoundingBox, BrowserTab, css, wait }
 import ../visitor {
-  Pixel, color_at, drag_on, go_to, headline, is_dark, is_golden, is_icy, let_go, let_gpu_draw,
-  on_moons, open_show, pick_up, pixel_of, pixel_of_new_pan, point_at, press_on, rings, selected,
-  strip_pixel, tap_on,
+  Pixel, color_at, drag_on, every_moon, go_to, headline, is_dark, is_golden, is_icy, let_go,
+  let_gpu_draw, on_moons, open_show, pick_up, pixel_of, pixel_of_new_pan, point_at, press_on, rings,
+  selected, strip_pixel, tap_on,
 }
 
 with test_tabs
@@ -44,6 +44,20 @@ test "a moon that's let go outside the picture isn't added" {
   wait(100ms)
   expect tab.count(css(".name-tag")) == 8
   expect tab.is_disabled("Large moon") and tab.is_visible("All eight moons are in orbit")
+}
+
+test "a moon that's let go too near or too far gets the nearest or the farthest orbit" {
+  set_time_limit(8m)
+  tab = open_show()
+  tab.click("Pause")
+  for (x, y) in [(0.0, 0.0), (3.5, 3.0)] {
+    pick_up(tab, "Small moon")
+    point_at(tab, x, y)
+    tab.pointer_up()
+  }
+
+  expect every_moon(tab)
+    == ["Pan, 0.002% of the planet, 72,000 km", "Daphnis, 0.002% of the planet, 220,000 km"]
 }
 
 test "a second visitor's finger or key doesn't disturb a drag" {
@@ -111,6 +125,26 @@ test "a carried moon doesn't replace its namesake in a new experiment" {
   point_at(tab, 0.0, -3.0)
   tab.pointer_up()
   expect selected(tab) == "Pan, 0.004% of the planet, 133,500 km"
+}
+
+test "a lost GPU calls off a drag, though one from the tray only once the ice is back" {
+  set_time_limit(8m)
+  is_from_tray = each(false, true)
+  tab = open_carrying_pan()
+  if is_from_tray {
+    tab.point_at(css(".ledger"), 10.0, 10.0)
+    tab.pointer_up()
+    pick_up(tab, "Small moon")
+    point_at(tab, 0.0, 2.0)
+  }
+
+  tab.lose_gpu(1s)
+  wait(500ms)
+  expect tab.texts(css(".name-tag")).join("") == if is_from_tray { "Daphnis" } else { "" }
+  wait(2s)
+  point_at(tab, 0.0, -3.0)
+  tab.pointer_up()
+  expect every_moon(tab) == ["Pan, 0.002% of the planet, 132,000 km"]
 }
 
 test "a carried moon keeps a mass that's set on the way" {

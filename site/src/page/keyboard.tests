@@ -1,6 +1,6 @@
 // A visitor who has only a keyboard can do, and find out, all that a pointer can.
 import test_tabs { BrowserTab, css, wait }
-import ../visitor { open_show, rings, selected, strip_pixel }
+import ../visitor { is_ridden, open_show, rings, selected, strip_pixel }
 
 with test_tabs
 
@@ -67,7 +67,7 @@ test "the keyboard runs a whole experiment, and asks about its gap and its ice" 
   wait(1s)
   tab_to_and_press(tab, "Next gap", "enter")
   expect tab.has_text(css(".verdict"), "In the gap from")
-  expect tab.attribute("Ride along", "aria-pressed") == "true"
+  expect is_ridden(tab)
 }
 
 test "the keyboard merges moon after moon, and is never left nowhere" {

@@ -1,8 +1,8 @@
 import test_tabs { BrowserTab, css, wait }
 import ../visitor {
-  answer_at, clock_of, gathered, headline, is_dark, ledger_of, let_gpu_draw, look_back_to, on_moons,
-  open_show, pick_up, pixel_of_moon, point_at, press_on, rings, run_for, selected, sight_of,
-  speed_of, stops_of, strip_color,
+  answer_at, clock_of, gathered, headline, is_dark, is_ridden, ledger_of, let_gpu_draw,
+  look_back_to, on_moons, open_show, pick_up, pixel_of_moon, point_at, press_on, rings, run_for,
+  selected, sight_of, speed_of, stops_of, strip_color,
 }
 
 with test_tabs
@@ -136,7 +136,7 @@ test "looking back ends a drag, and a ride waits for its moon" {
   point_at(tab, 0.0, 2.5)
   tab.pointer_up()
   expect tab.texts(css(".name-tag")) == ["Pan"]
-  expect tab.attribute("Ride along", "aria-pressed") == "true"
+  expect is_ridden(tab)
 }
 
 test "she can select, ride and zoom in the past, where a ridden moon is held still" {

@@ -1,8 +1,8 @@
 import test_tabs { BrowserTab, css, wait }
 import ../visitor {
-  answer_at, clock_of, every_moon, gathered, go_to, ledger_of, listed, mass_stop, on_moons,
-  open_at_the_start, open_show, pick_up, pixel_of_moon, point_at, press_on, rings, run_for, select,
-  selected, speed_of, stops_of,
+  answer_at, clock_of, every_moon, gathered, go_to, is_ridden, ledger_of, listed, mass_stop,
+  on_moons, open_at_the_start, open_show, pick_up, pixel_of_moon, point_at, press_on, rings,
+  run_for, select, selected, speed_of, stops_of,
 }
 
 with test_tabs
@@ -17,8 +17,6 @@ fn open_with_small_moons(count: Int) -> BrowserTab {
 }
 
 fn news(tab: BrowserTab) -> Text { tab.texts(css("header p"))[0] }
-
-fn is_ridden(tab: BrowserTab) -> Bool { tab.attribute("Ride along", "aria-pressed") == "true" }
 
 test "two shepherds become one, which clears a gap where their band was" {
   set_time_limit(32m)
@@ -94,6 +92,15 @@ test "a tie goes to the inner moon or the first listed, and half of 100 km goes 
       == ["Pan, 0.004% of the planet, {pan} km", "Prometheus, 0.002% of the planet, 162,000 km"]
     tab.click("Undo")
   }
+}
+
+test "a double click merges just once" {
+  set_time_limit(8m)
+  tab = open_with_small_moons(3)
+  select(tab, "Pan")
+  tab.double_click("Merge with Daphnis")
+  expect every_moon(tab)
+    == ["Pan, 0.004% of the planet, 117,000 km", "Prometheus, 0.002% of the planet, 162,000 km"]
 }
 
 test "two moons are too heavy to merge only if their sum is over 1% of the planet" {

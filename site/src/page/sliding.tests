@@ -145,6 +145,16 @@ test "a drag of Mass ends at an undo or a new experiment, and a new drag then wo
   expect selected(tab) == afterward and tab.is_disabled("Undo")
 }
 
+test "a drag of Mass that the browser cancels stays where it had got to, as one change" {
+  set_time_limit(8m)
+  tab = open_at_the_start("Clear a gap", is_on_phone: true)
+  start_dragging_mass(tab, 8, 12)
+  tab.cancel_touch()
+  expect selected(tab) == "Pan, 0.02% of the planet, 133,500 km"
+  tab.click("Undo")
+  expect selected(tab) == "Pan, 0.004% of the planet, 133,500 km" and tab.is_disabled("Undo")
+}
+
 test "a drag of Mass ends when the other hand moves the moon, and each is undone by itself" {
   set_time_limit(8m)
   tab = open_show()

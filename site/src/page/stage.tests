@@ -3,8 +3,9 @@ import random { Rng }
 import test_tabs { BrowserTab, css }
 import ../scenes { Scene }
 import ../visitor {
-  Pixel, Pointer, clock_of, drag_on, every_moon, let_go, look_back_to, open_at_the_start,
-  open_phone, pixel_of, point_at, press_on, rings, run_for, select, selected, tap_on,
+  Pixel, Pointer, breadth, clock_of, drag_on, every_moon, go_to, headline, let_go, look_back_to,
+  name_tags, open_at_the_start, open_phone, pixel_of, pixel_of_moon, point_at, press_on, rings,
+  run_for, select, selected, tap_on,
 }
 
 with test_tabs
@@ -85,12 +86,6 @@ fn any_place(tab: BrowserTab, edit luck: Rng) -> (Pixel, Moon?) {
   ((150.0, if luck.chance(0.5) { 388.0 } else { F64(luck.between(200, 380)) }), none)
 }
 
-// Where the top middle of each moon's name is in the picture, however far the page has scrolled.
-fn name_tags(tab: BrowserTab) -> List<Pixel> {
-  box = tab.bounding_box(rings)
-  tab.bounding_boxes(css(".name-tag")).map(tag => (tag.x + tag.width / 2.0 - box.x, tag.y - box.y))
-}
-
 // The distance that was last asked about. Any that's inside the planet reads as 60,250 km.
 fn asked_km(tab: BrowserTab) -> F64 {
   words = tab.attribute("Distance to ask about", "aria-valuetext") else ""
@@ -131,12 +126,6 @@ test "any tap is answered for its place, selects any moon that's near, and moves
     expect name_tags(tab) == tags and tab.is_disabled("Undo")
     if has_company { let_go(tab, company) }
   }
-}
-
-// How far Daphnis is to the right of Pan in the picture, which grows with the zoom.
-fn breadth(tab: BrowserTab) -> F64 {
-  tags = name_tags(tab)
-  tags[1].0 - tags[0].0
 }
 
 test "a pinch that starts beside a moon only zooms, whichever finger lands first" {
@@ -210,5 +199,68 @@ test "two fingers zoom wherever they land, and neither moves a moon or is a tap"
 
     for finger in luck.sample([1, 2], 2) { tab.finger_up(finger: finger) }
     expect told(tab) == ["", "Pan"] and tab.is_disabled("Undo")
+  }
+}
+
+// Whether every moon is drawn this many pixels to the right of where it was.
+fn has_panned(tab: BrowserTab, before: [Pixel], pixels: F64) -> Bool {
+  now = name_tags(tab)
+  now.size == before.size
+    and List
+      .filled_by(now.size, at => distance(now[at], (before[at].0 + pixels, before[at].1)))
+      .all(miss => miss < 0.1)
+}
+
+test "a drag of a moon that the browser cancels changes nothing, and frees the hand" {
+  set_time_limit(8m)
+  tab = open_at_the_start("A family", is_on_phone: true)
+  (tags, (x, y)) = (name_tags(tab), center_of(tab, Scene.family.moons()[0]))
+  press_on(tab, :finger, rings, (x, y))
+  go_to(tab, :finger, rings, (x - 60.0, y))
+  expect name_tags(tab) != tags
+  tab.cancel_touch()
+  expect name_tags(tab) == tags and selected(tab) == "Pan, 0.0003% of the planet, 95,000 km"
+  expect headline(tab) == "" and tab.is_disabled("Undo")
+  tab.click("Small moon")
+  expect selected(tab) == "Prometheus, 0.002% of the planet, 132,000 km"
+}
+
+test "the finger that's left of a pinch pans, though it landed on a moon" {
+  set_time_limit(8m)
+  tab = open_at_the_start("A family", is_on_phone: true)
+  (tags, (x, y)) = (name_tags(tab), center_of(tab, Scene.family.moons()[0]))
+  press_on(tab, :finger, rings, (x, y))
+  tab.finger_down(rings, x + 65.0, y, finger: 2)
+  tab.finger_up(finger: 2)
+  go_to(tab, :finger, rings, (x - 40.0, y))
+  let_go(tab, :finger)
+  expect has_panned(tab, tags, -40.0) and selected(tab) == "Pan, 0.0003% of the planet, 95,000 km"
+  expect headline(tab) == "" and tab.is_disabled("Undo")
+}
+
+test "one pixel more than a tap may slip is a drag or a pan, and asks nothing" {
+  set_time_limit(8m)
+  tab = open_at_the_start("A family", is_on_phone: true)
+  (tags, (x, y)) = (name_tags(tab), center_of(tab, Scene.family.moons()[0]))
+  for (pointer, pixels, orbit) in [(Pointer.finger, 11.0, 106_800), (Pointer.mouse, 6.0, 101_400)] {
+    drag_on(tab, pointer, rings, (x, y), (x - pixels, y))
+    expect tab.value("Orbit").to_int() is some(km) and (km - orbit).abs() <= 200
+    expect told(tab) == ["", "Pan"]
+    tab.click("Undo")
+  }
+
+  drag_on(tab, :mouse, rings, (20.0, 20.0), (25.0, 20.0))
+  expect has_panned(tab, tags, 5.0) and headline(tab) == "" and tab.is_disabled("Undo")
+}
+
+test "a drag from a moon in the past only selects it" {
+  set_time_limit(8m)
+  tab = open_at_the_start("A family", is_on_phone: true)
+  look_back_to(tab, "0:00")
+  tags = name_tags(tab)
+  for (pointer, name) in [(Pointer.finger, "Atlas"), (Pointer.mouse, "Mimas")] {
+    (x, y) = pixel_of_moon(tab, name)
+    drag_on(tab, pointer, rings, (x, y), (x + 40.0, y))
+    expect told(tab) == ["", name] and name_tags(tab) == tags
   }
 }

@@ -1,7 +1,7 @@
 import test_tabs { BrowserTab, css, wait }
 import ../visitor {
-  color_at, drag_on, is_dark, is_golden, is_icy, let_gpu_draw, open_show, pixel_of,
-  pixel_of_new_pan, point_at, rings,
+  breadth, color_at, drag_on, is_dark, is_golden, is_icy, is_ridden, let_gpu_draw, name_tags,
+  open_at_the_start, open_show, pixel_of, pixel_of_new_pan, point_at, rings, selected,
 }
 
 with test_tabs
@@ -99,10 +99,10 @@ test "a ridden moon stays in the picture when its orbit is changed" {
   expect tab.bounding_box(css(".name-tag")).y > 0.0
 }
 
-// The name tag of the only moon, from (0, 0) at the picture's top left to (1, 1).
+// The name tag of the first moon, from (0, 0) at the picture's top left to (1, 1).
 fn place_of_tag(tab: BrowserTab) -> (F64, F64) {
-  (box, tag) = (tab.bounding_box(rings), tab.bounding_box(css(".name-tag")))
-  ((tag.x + tag.width / 2.0 - box.x) / box.width, (tag.y - box.y) / box.height)
+  (box, (x, y)) = (tab.bounding_box(rings), name_tags(tab)[0])
+  (x / box.width, y / box.height)
 }
 
 test "a ridden moon is held above the middle, whatever its orbit and the window become" {
@@ -117,6 +117,31 @@ test "a ridden moon is held above the middle, whatever its orbit and the window 
       (across, down) = place_of_tag(tab)
       expect across.is_near(0.5, 0.01) and 0.35 < down < 0.41
     }
+  }
+}
+
+test "a ride goes on into an experiment that has a moon of its name, and otherwise ends" {
+  set_time_limit(8m)
+  tab = open_show()
+  for button in ["Clear a gap", "Ride along", "A family", "Pause"] { tab.click(button) }
+  wait(1500ms)
+  (across, down) = place_of_tag(tab)
+  expect selected(tab) == "Pan, 0.0003% of the planet, 95,000 km" and is_ridden(tab)
+  expect across.is_near(0.5, 0.01) and 0.35 < down < 0.41 and tab.is_visible("Show everything")
+
+  tab.click("A giant")
+  expect not is_ridden(tab) and not tab.is_visible("Show everything")
+  tab.click("Clear a gap")
+  expect selected(tab).starts_with("Pan,") and not is_ridden(tab)
+}
+
+test "the picture zooms in to six times its first size, and out to half" {
+  set_time_limit(8m)
+  tab = open_at_the_start("A family")
+  first = breadth(tab)
+  for (key, zoom) in [("+", 6.0), ("-", 0.5)] {
+    for _ in 0..30 { tab.press_in(rings, key) }
+    expect breadth(tab).is_near(zoom * first, 0.5)
   }
 }
 
