@@ -24,13 +24,14 @@ test "a browser without WebGPU is told so" {
   expect tab.is_visible("This page needs a browser that has WebGPU.")
 }
 
-test "the rings come back after the GPU is lost" {
+test "the rings and their moon come back after the GPU is lost while time runs" {
   set_time_limit(8m)
   tab = open_show()
+  tab.click("Small moon")
   tab.lose_gpu(1s)
   wait(2500ms)
   let_gpu_draw(tab)
-  expect is_icy(color_at(tab, -2.0, 0.0))
+  expect is_icy(color_at(tab, -2.0, 0.0)) and tab.texts(css(".name-tag")) == ["Pan"]
 }
 
 test "the page fits a phone, with the tray in reach of the rings" {
@@ -41,15 +42,6 @@ test "the page fits a phone, with the tray in reach of the rings" {
   expect not tab.overflows_horizontally(css("html"))
   (picture, moons) = (tab.bounding_box(rings), tab.bounding_box(css(".tray")))
   expect picture.height > 350.0 and moons.y + moons.height - picture.y < 750.0
-}
-
-test "the visitor's moon comes back after the GPU is lost" {
-  set_time_limit(8m)
-  tab = open_show()
-  tab.click("Large moon")
-  tab.lose_gpu(1s)
-  wait(2500ms)
-  expect tab.texts(css(".name-tag")) == ["Pan"]
 }
 
 // The speed, the selected moon, and each moon's name, place, mass and orbit.

@@ -2,15 +2,26 @@ import ./rules/names
 
 const mimas = Moon { name: :mimas, orbit: 185_500, mass: 1000 }
 
-// The disk has a gap from 116,000 to 120,000 km.
-fn words_at(km: Int, moons: [Moon]) -> Text {
-  densities = List.filled_by(720, lane => if lane is 48..=111 | 120..=239 { 90 } else { 0 })
-  found = Finding.at(km, 1000, densities, moons)
+// Each band has its inner edge, its outer edge and its density, and covers those before it.
+fn rings_of(bands: [(Int, Int, Int)]) -> List<Int> {
+  List.filled_by(720, lane => {
+    band = bands.last_where(((inner, outer, _)) => inner <= 60_000 + lane * 500 < outer)
+    band.map(((_, _, density)) => density) else 0
+  })
+}
+
+fn answer(km: Int, densities: [Int], moons: [Moon], slack: Int = 0) -> Text {
+  found = Finding.at(km, slack, densities, moons)
   "{found.headline()} {found.reason()}"
 }
 
+// The disk has a gap from 116,000 to 120,000 km, and a touch may miss it by 1,000.
+fn answer_by_gap(km: Int, moons: [Moon]) -> Text {
+  answer(km, rings_of([(84_000, 116_000, 90), (120_000, 180_000, 90)]), moons, slack: 1000)
+}
+
 test "a gap is explained by its ratio" {
-  expect words_at(120_900, [mimas])
+  expect answer_by_gap(120_900, [mimas])
     == "Probably Mimas. In the gap from 116,000 to 120,000 km, ice goes round twice while Mimas goes round once."
 }
 
@@ -72,41 +83,29 @@ test "ice that keeps time with a moon is never said not to, unless the words lim
 
 test "the visitor is told the name of the moon that was credited" {
   for name in names.MoonName.all {
-    expect words_at(117_000, [Moon { name, orbit: 119_000, mass: 1 }]).lower_ascii()
+    expect answer_by_gap(117_000, [Moon { name, orbit: 119_000, mass: 1 }]).lower_ascii()
       == "probably {name.name}. {name.name} orbits inside the gap from 116,000 to 120,000 km."
   }
 }
 
 test "a gap is explained by the moon that's in it" {
-  expect words_at(117_000, [mimas, Moon { name: :pan, orbit: 119_000, mass: 1 }])
+  expect answer_by_gap(117_000, [mimas, Moon { name: :pan, orbit: 119_000, mass: 1 }])
     == "Probably Pan. Pan orbits inside the gap from 116,000 to 120,000 km."
 }
 
 test "a moon just outside a gap doesn't explain it" {
-  expect words_at(117_000, [Moon { ..mimas, orbit: 120_100 }])
+  expect answer_by_gap(117_000, [Moon { ..mimas, orbit: 120_100 }])
     == "Unexplained. In the gap from 116,000 to 120,000 km, no orbit keeps time with a moon's in a small ratio, such as 2:1 or 5:3."
 }
 
 test "ice isn't a gap, even where it keeps time with a moon" {
-  expect words_at(141_600, [mimas]) == "No gap here. This ice is 90% as dense as the starting disk."
+  expect answer_by_gap(141_600, [mimas])
+    == "No gap here. This ice is 90% as dense as the starting disk."
 }
 
 test "the planet and open space aren't gaps, even at a moon's orbit" {
   km = each(0, 60_000, 185_500, 228_000, 420_000, 900_000)
-  expect words_at(km, [mimas]) == "No gap here. A gap has ice on both sides."
-}
-
-// Each band has its inner edge, its outer edge and its density, and covers those before it.
-fn rings_of(bands: [(Int, Int, Int)]) -> List<Int> {
-  List.filled_by(720, lane => {
-    band = bands.last_where(((inner, outer, _)) => inner <= 60_000 + lane * 500 < outer)
-    band.map(((_, _, density)) => density) else 0
-  })
-}
-
-fn answer(km: Int, densities: [Int], moons: [Moon]) -> Text {
-  found = Finding.at(km, 0, densities, moons)
-  "{found.headline()} {found.reason()}"
+  expect answer_by_gap(km, [mimas]) == "No gap here. A gap has ice on both sides."
 }
 
 fn with_outer_ring(dip: Int, ring: Int) -> List<Int> {

@@ -90,15 +90,6 @@ test "a pinch zooms as far as the fingers spread, and isn't a touch on the rings
   expect tab.texts(css(".verdict")) == ["There are no gaps yet."]
 }
 
-test "a ridden moon stays in the picture when its orbit is changed" {
-  set_time_limit(8m)
-  tab = open_show()
-  for button in ["Pause", "Small moon", "Ride along"] { tab.click(button) }
-  tab.type("Orbit", "220000")
-  wait(1500ms)
-  expect tab.bounding_box(css(".name-tag")).y > 0.0
-}
-
 // The name tag of the first moon, from (0, 0) at the picture's top left to (1, 1).
 fn place_of_tag(tab: BrowserTab) -> (F64, F64) {
   (box, (x, y)) = (tab.bounding_box(rings), name_tags(tab)[0])

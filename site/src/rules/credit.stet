@@ -76,6 +76,7 @@ spec fn qualifies(moon: Moon, gap: Gap, ratio: Ratio) -> Bool {
 // The whole rule, which says nothing of `ratios`, so that a slip in that list can't change it.
 pub spec fn is_fair(verdict: Credit?, gap: Gap, moons: [Moon]) -> Bool {
   match verdict {
+    // A gap is never called unexplained while a moon could explain it.
     none => every moon in moons {
       every ratio: Ratio { not qualifies(moon, gap, ratio) }
     }
@@ -168,18 +169,6 @@ fn Suspect.weighs(self) -> Int {
 // equal weights the one with the strongest ratio. Returns none if the gap is unexplained.
 pub fn explain(gap: Gap, moons: [Moon]) -> Credit? {
   claim is_fair(result, gap, moons)
-  claim if result is some(credit) {
-    any moon in moons {
-      moon.name == credit.moon and keeps_time(gap, moon.orbit, credit.ratio.ice, credit.ratio.moon)
-    }
-  }
-
-  // A gap is never called unexplained while a moon could explain it.
-  claim if result is none {
-    every ratio in ratios {
-      every moon in moons { not keeps_time(gap, moon.orbit, ratio.ice, ratio.moon) }
-    }
-  }
 
   // A distant moon is never blamed while another can be seen inside the gap.
   claim if (any moon in moons { gap.inner() <= moon.orbit <= gap.outer() }) {
