@@ -1,4 +1,5 @@
-// One disk's present, the moments that are kept of its past, and which of those is shown.
+// One disk's present, the moments that are kept of its past, and which of those is shown. The drags
+// that are under way on it are in timeline/drags.stet.
 import ./finding { Finding }
 import ./rules/census { Census }
 import ./rules/credit
@@ -9,21 +10,23 @@ import ./rules/moon { Moon }
 import ./rules/names { MoonName }
 import ./world { Count, Counted, Snapshot, World }
 
-// One step of a moon's slider, by the wall's clock.
-data Slide { moon: MoonName, deed: Deed, at: MonotonicTime }
+part timeline/drags
 
 // `looking_at` is the place in `moments` of the one that's shown, or none at the present.
-// `abandoned` is the present that the visitor last went back from. `grips` has the pointers whose
-// press on a moon's slider nothing has ended, and says whether each has made a step.
+// `abandoned` is the present that the visitor last went back from.
 pub type Timeline {
   pub readonly present: World,
   pub readonly moments: List<Kept<Snapshot>> = [],
   pub readonly looking_at: Size? = none,
   pub readonly history: History = History(),
   pub readonly abandoned: Snapshot? = none,
+
+  // What an undo of the moon's drag would go back to, unless another change has come between.
   before_drag: Snapshot? = none,
+
+  // The presses on Mass and Orbit that nothing has ended, by the pointer's id.
+  slider_presses: Map<Int, SliderPress> = Map(),
   last_slide: Slide? = none,
-  grips: Map<Int, Bool> = Map(),
 }
   claim if @looking_at is some(at) { at < @moments.size }
   claim moments.is_tidy(@moments, @present.time)
@@ -40,10 +43,10 @@ pub type Timeline {
       and every kept in @moments { kept.state.stamp != before.stamp }
   }
   claim if @last_slide is some(last) { moments.ends_with(@moments, last.moon, last.deed) }
-  claim if @looking_at is not none { @grips.is_empty() }
+  claim if @looking_at is not none { @slider_presses.is_empty() }
 
 pub fn Timeline.new(take disk: World) -> Timeline {
-  claim result.grips.is_empty()
+  claim result.slider_presses.is_empty()
 
   var timeline = Timeline { present: disk }
   timeline.keep_regular()
@@ -85,17 +88,11 @@ pub fn Timeline.look_at(edit self, stop: Int) {
   }
 
   if 0 <= stop < @moments.size {
-    @call_off_drags()
+    @interrupt_drags(:another_time)
     @looking_at = stop
   } else {
     @looking_at = none
   }
-}
-
-fn Timeline.call_off_drags(edit self) {
-  @present.lifted = none
-  (@before_drag, @last_slide) = (none, none)
-  @grips.clear()
 }
 
 pub fn Timeline.go_on(edit self) {
@@ -132,7 +129,7 @@ spec fn went_back(before: Timeline, after: Timeline, at: Int) -> Bool {
     and world.is_same_scene(after.present, then)
     and after.present.census == then.census
     and after.present.has_disowned_every_count()
-    and after.grips.is_empty()
+    and after.slider_presses.is_empty()
     and (every row in after.history.rows { row.time < then.time })
     and (every kept in after.moments { is_among(kept, before.moments[..=at]) })
     and after.abandoned is some(left)
@@ -144,7 +141,7 @@ fn Timeline.go_back_to(edit self, at: Size) {
   claim went_back(old self, self, at)
 
   @looking_at = none
-  @call_off_drags()
+  @interrupt_drags(:another_time)
   @abandoned = @present.snapshot()
   @present.go_back_to(@moments[at].state)
   @history.drop_from(@present.time)
@@ -179,16 +176,6 @@ fn Timeline.keep_regular(edit self) {
   moments.keep_regular(edit @moments, @present.time, snapshot)
 }
 
-// The ice feels a drag from its start, but it isn't a change unless the moon is put down.
-pub fn Timeline.lift(edit self, name: MoonName?) {
-  claim if old @looking_at is not none { identical(self, old self) }
-  claim identical(@moments, old @moments)
-
-  if @looking_at is not none or name == @present.lifted { return }
-  @before_drag = if name is none { none } else { @present.snapshot() }
-  @present.lifted = name
-}
-
 // The newest moment is a change's, and is the present as it was. The others are untouched.
 spec fn kept_a_change(before: Timeline, after: Timeline) -> Bool {
   after.moments.last() is some(newest)
@@ -203,67 +190,21 @@ pub fn Timeline.put(edit self, moon: Moon) {
     kept_a_change(old self, self)
   }
 
-  claim @grips.is_empty()
+  claim @slider_presses.is_empty()
 
   if @looking_at is not none { return }
-  if @present.lifted != moon.name { @before_drag = none }
-  @keep_change(moon.name, if @present.has(moon.name) { :moved } else { :added })
-  @present.put(moon)
-}
-
-// A pointer has been pressed on one of a moon's sliders.
-pub fn Timeline.grip(edit self, pointer: Int) {
-  claim identical(self, Timeline { ..old self, grips: @grips })
-  claim @grips.has(pointer) == (@looking_at is none)
-
-  if @looking_at is none { @grips[pointer] = false }
-}
-
-pub fn Timeline.let_go(edit self, pointer: Int) {
-  claim identical(self, Timeline { ..old self, grips: @grips })
-
-  _ = @grips.swap_remove(pointer)
-}
-
-// A slider's step joins its last one in the middle of a drag, or else within a second, unless it
-// cuts in on someone's drag. A key's step has no `pointer`.
-pub fn Timeline.slide(edit self, moon: Moon, deed: Deed, at: MonotonicTime, pointer: Int?) {
-  spec is_ended = pointer is some(id) and not (old @grips).has(id)
-  claim if old @looking_at is not none or is_ended { identical(self, old self) }
-  claim identical(@moments, old @moments) or kept_a_change(old self, self)
-
-  // A step is never undone as part of some other change.
-  claim if not identical(@present, old @present) { moments.ends_with(@moments, moon.name, deed) }
-
-  // Any other step is taken, and ends every drag but its own.
-  claim if old @looking_at is none and not is_ended {
-    (any placed in @present.moons { identical(placed, moon) })
-      and every id: Int { @grips.has(id) == (pointer == id) }
-  }
-
-  if @looking_at is not none { return }
-  is_mid_drag = if pointer is some(id) { @grips.get(id) else return } else { false }
-  cuts_in = @grips.any((_, has_stepped) => has_stepped)
-  joins = @last_slide is some(last)
-    and last.moon == moon.name
-    and last.deed == deed
-    and (is_mid_drag or (at - last.at < 1s and not cuts_in))
-  @before_drag = none
-  if not joins { @keep_change(moon.name, deed) }
-  @last_slide = Slide { moon: moon.name, deed, at }
-  @grips.clear()
-  if pointer is some(id) { @grips[id] = true }
+  deed: Deed = if @present.has(moon.name) { :moved } else { :added }
+  @keep_change(moon.name, deed, was_dragged: @present.lifted == moon.name)
   @present.put(moon)
 }
 
 pub fn Timeline.shatter(edit self, name: MoonName) {
   claim if old @looking_at is not none { identical(self, old self) }
   claim if old @looking_at is none and (old @present).has(name) {
-    kept_a_change(old self, self) and @grips.is_empty()
+    kept_a_change(old self, self) and @slider_presses.is_empty()
   }
 
   if @looking_at is not none or not @present.has(name) { return }
-  @before_drag = none
   @keep_change(name, :shattered)
   @present.shatter(name)
 }
@@ -275,28 +216,27 @@ pub fn Timeline.merge(edit self, name: MoonName) -> Merger? {
   claim if result is some(done) {
     kept_a_change(old self, self)
       and world.has_merged(old @present, @present, done)
-      and @grips.is_empty()
+      and @slider_presses.is_empty()
   }
 
   claim @present.time == old @present.time
 
   if @looking_at is not none { return none }
   plan = try @present.merger_for(name)
-  @before_drag = none
   @keep_change(plan.gone, :merged(plan.merged.name))
   @present.merge(name)
   plan
 }
 
-// Any other change discards `before_drag` first, or undoing the drag would take that back too.
-fn Timeline.keep_change(edit self, moon: MoonName, deed: Deed) {
+// A change's moment is from just before it, or from when its moon was lifted if it `was_dragged`.
+fn Timeline.keep_change(edit self, moon: MoonName, deed: Deed, was_dragged: Bool = false) {
   require @looking_at is none
 
-  before = @before_drag.take() else @present.snapshot()
+  when_lifted = if was_dragged { @before_drag.take() } else { none }
+  @interrupt_drags(:change)
+  before = when_lifted else @present.snapshot()
   change = Change { moon, deed, ended: @present.time }
   moments.keep_change(edit @moments, before.world.time, change, before)
-  @last_slide = none
-  @grips.clear()
 }
 
 // This counts the present, even while a moment is shown.

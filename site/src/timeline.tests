@@ -168,7 +168,7 @@ test "one slider's steps are one change if they're under a second apart, or in o
   ]
 
   for (deed, after, pointer) in steps {
-    if after == 3s { timeline.grip(1) }
+    if after == 3s { timeline.press_slider(1) }
     if deed is :moved { moon.orbit += 100 } else { moon.mass += 1 }
     timeline.slide(moon, deed, began + after, pointer)
   }
@@ -181,11 +181,11 @@ test "one slider's steps are one change if they're under a second apart, or in o
 test "a drag sets nothing after another change, until it's pressed again as a change of its own" {
   var timeline = start([pan])
   began = Clock.monotonic()
-  timeline.grip(1)
+  timeline.press_slider(1)
   timeline.slide(Moon { ..pan, mass: 1 }, :given_mass, began, 1)
   timeline.slide(Moon { ..pan, mass: 1, orbit: 90_000 }, :moved, began + 2s, none)
   for mass in [2, 3, 4] {
-    if mass > 2 { timeline.grip(1) }
+    if mass > 2 { timeline.press_slider(1) }
     timeline.slide(Moon { ..pan, mass, orbit: 90_000 }, :given_mass, began + 2s * mass, 1)
   }
 
@@ -196,9 +196,9 @@ test "a drag sets nothing after another change, until it's pressed again as a ch
 test "a quick step joins a drag that has been let go, but not one that it cuts in on" {
   var timeline = start([pan])
   is_let_go = each(true, false)
-  timeline.grip(1)
+  timeline.press_slider(1)
   timeline.slide(Moon { ..pan, mass: 1 }, :given_mass, Clock.monotonic(), 1)
-  if is_let_go { timeline.let_go(1) }
+  if is_let_go { timeline.release_slider(1) }
   timeline.slide(Moon { ..pan, mass: 2 }, :given_mass, Clock.monotonic(), none)
   expect timeline.undo_all().size == if is_let_go { 1 } else { 2 }
 }

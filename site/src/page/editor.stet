@@ -140,9 +140,9 @@ view MoonSlider(title: Str, words: Str, setting: Int, on.step: Step, ...input) {
       disabled={show.is_looking_back}
       ...
       setting={setting}
-      on.press={show.grip(value)}
+      on.press={show.press_slider(value)}
       on.step={on.step(value)}
-      on.release={show.let_go(value)}
+      on.release={show.release_slider(value)}
     />
   </label>
 }

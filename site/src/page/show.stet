@@ -148,12 +148,12 @@ pub fn put(moon: Moon) {
   select(moon.name)
 }
 
-pub fn grip(pointer: Int) {
-  if edit @timeline is some(timeline) { timeline.grip(pointer) }
+pub fn press_slider(pointer: Int) {
+  if edit @timeline is some(timeline) { timeline.press_slider(pointer) }
 }
 
-pub fn let_go(pointer: Int) {
-  if edit @timeline is some(timeline) { timeline.let_go(pointer) }
+pub fn release_slider(pointer: Int) {
+  if edit @timeline is some(timeline) { timeline.release_slider(pointer) }
 }
 
 pub fn slide(moon: Moon, deed: Deed, pointer: Int?) {
