@@ -21,6 +21,9 @@ pub type Timeline {
   pub readonly history: History = History(),
   pub readonly abandoned: Snapshot? = none,
 
+  // The moon that's in the visitor's hand, from the tray or from its orbit, until that drag ends.
+  pub readonly held_moon: MoonName? = none,
+
   // What an undo of the moon's drag would go back to, unless another change has come between.
   before_drag: Snapshot? = none,
 
@@ -43,10 +46,10 @@ pub type Timeline {
       and every kept in @moments { kept.state.stamp != before.stamp }
   }
   claim if @last_slide is some(last) { moments.ends_with(@moments, last.moon, last.deed) }
-  claim if @looking_at is not none { @slider_presses.is_empty() }
+  claim if @looking_at is not none { @slider_presses.is_empty() and @held_moon is none }
 
 pub fn Timeline.new(take disk: World) -> Timeline {
-  claim result.slider_presses.is_empty()
+  claim result.slider_presses.is_empty() and result.held_moon is none
 
   var timeline = Timeline { present: disk }
   timeline.keep_regular()
@@ -91,6 +94,7 @@ pub fn Timeline.look_at(edit self, stop: Int) {
     @interrupt_drags(:another_time)
     @looking_at = stop
   } else {
+    @interrupt_drags(:choosing_now)
     @looking_at = none
   }
 }
@@ -130,6 +134,7 @@ spec fn went_back(before: Timeline, after: Timeline, at: Int) -> Bool {
     and after.present.census == then.census
     and after.present.has_disowned_every_count()
     and after.slider_presses.is_empty()
+    and after.held_moon is none
     and (every row in after.history.rows { row.time < then.time })
     and (every kept in after.moments { is_among(kept, before.moments[..=at]) })
     and after.abandoned is some(left)
@@ -201,7 +206,9 @@ pub fn Timeline.put(edit self, moon: Moon) {
 pub fn Timeline.shatter(edit self, name: MoonName) {
   claim if old @looking_at is not none { identical(self, old self) }
   claim if old @looking_at is none and (old @present).has(name) {
-    kept_a_change(old self, self) and @slider_presses.is_empty()
+    kept_a_change(old self, self)
+      and @slider_presses.is_empty()
+      and @held_moon == if old @held_moon == name { none } else { old @held_moon }
   }
 
   if @looking_at is not none or not @present.has(name) { return }
@@ -217,6 +224,7 @@ pub fn Timeline.merge(edit self, name: MoonName) -> Merger? {
     kept_a_change(old self, self)
       and world.has_merged(old @present, @present, done)
       and @slider_presses.is_empty()
+      and @held_moon == if done.involves(old @held_moon) { none } else { old @held_moon }
   }
 
   claim @present.time == old @present.time
@@ -233,7 +241,7 @@ fn Timeline.keep_change(edit self, moon: MoonName, deed: Deed, was_dragged: Bool
   require @looking_at is none
 
   when_lifted = if was_dragged { @before_drag.take() } else { none }
-  @interrupt_drags(:change)
+  @interrupt_drags(:change(moon, deed))
   before = when_lifted else @present.snapshot()
   change = Change { moon, deed, ended: @present.time }
   moments.keep_change(edit @moments, before.world.time, change, before)

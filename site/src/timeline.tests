@@ -12,6 +12,11 @@ fn Timeline.count_everything(edit self) {
   @finish_count(await @begin_count().read())
 }
 
+fn Timeline.pick_up(edit self, name: MoonName) {
+  @grab_moon(name)
+  @lift_moon()
+}
+
 fn Timeline.stops(self) -> List<Duration> { @moments.map(kept => kept.time) + [@present.time] }
 
 fn count_of(world: World) -> Census { Census.of(world.ice.roll_call().items()) }
@@ -40,7 +45,7 @@ test "a moment has its own ice, moons and figures, and looking back changes noth
     timeline.look_at(stop)
     if stop < 2 {
       timeline.pass(1s)
-      timeline.lift(:pan)
+      timeline.pick_up(:pan)
       timeline.put(Moon { ..pan, name: :atlas })
       timeline.shatter(:pan)
     }
@@ -141,10 +146,11 @@ test "a merge calls off a drag of either moon, but not of a third" {
   lifted: MoonName = each(:pan, :atlas, :mimas)
   mimas = Moon { name: :mimas, orbit: 200_000, mass: 5 }
   var timeline = start([pan, Moon { ..pan, name: :atlas, orbit: 100_000 }, mimas])
-  timeline.lift(lifted)
+  timeline.pick_up(lifted)
   timeline.pass(100ms)
   expect timeline.merge(:pan) is not none
   expect timeline.present.lifted == if lifted is :mimas { lifted } else { none }
+  expect timeline.held_moon == timeline.present.lifted
 
   timeline.pass(100ms)
   timeline.put(Moon { ..mimas, orbit: 90_000 })
@@ -221,12 +227,12 @@ test "a drag is undone to its start, and a moment in the middle of it has the mo
   timeline.pass(14s)
   before = copy timeline.present
   for _ in 0..2 {
-    timeline.lift(:pan)
+    timeline.pick_up(:pan)
     timeline.pass(1s)
   }
 
   timeline.put(Moon { ..pan, orbit: 90_000 })
-  timeline.lift(none)
+  timeline.release_moon()
   expect timeline.stops() == [0s, 14s, 15s, 16s]
 
   var other = copy timeline
@@ -241,12 +247,12 @@ test "a drag is undone to its start, and a moment in the middle of it has the mo
 
 test "a drag that's called off is no change, and one that's interrupted is undone by itself" {
   var timeline = start([pan])
-  timeline.lift(:pan)
+  timeline.pick_up(:pan)
   timeline.pass(100ms)
-  timeline.lift(none)
+  timeline.release_moon()
   expect not timeline.can_undo()
 
-  timeline.lift(:pan)
+  timeline.pick_up(:pan)
   timeline.pass(100ms)
   timeline.slide(Moon { ..pan, mass: 5 }, :given_mass, Clock.monotonic(), none)
   timeline.pass(100ms)

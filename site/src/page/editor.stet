@@ -2,7 +2,6 @@
 import ../rules/merger { Merger }
 import ../rules/moon { Mass, Moon, Orbit, farthest_orbit_km, nearest_orbit_km }
 import ../rules/names { MoonName }
-import ./hand
 import ./show
 import ./slider { Slider, Step }
 import ./survey
@@ -19,7 +18,6 @@ var merges = 0
 
 fn merge(name: MoonName) {
   done = show.merge(name) else return
-  hand.let_go_of_either(done)
   viewpoint.ride_on_after(done)
   @merges += 1
 

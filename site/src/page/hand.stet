@@ -1,7 +1,7 @@
-// The moon that the visitor is dragging, from the tray or from its orbit.
+// The moon that the visitor is dragging, from the tray or from its orbit. This follows her pointer,
+// and timeline/drags.stet decides what else ends the drag.
 import shading { Vec2 }
 import ../motion/orbits
-import ../rules/merger { Merger }
 import ../rules/moon { Moon, farthest_orbit_km, nearest_orbit_km }
 import ./show
 import ./viewpoint
@@ -12,9 +12,9 @@ pub fn has_strayed(landing: PointerEvent, event: PointerEvent) -> Bool {
   (event.client_x - landing.client_x).hypot(event.client_y - landing.client_y) > slack
 }
 
-data Grip { moon: Moon, is_from_tray: Bool, jumps: Int, landing: PointerEvent }
+data Held { moon: Moon, is_from_tray: Bool, landing: PointerEvent }
 
-var grip: Grip? = none
+var held: Held? = none
 
 // Whether the latest press became a drag.
 pub var has_dragged = false
@@ -23,7 +23,7 @@ pub var has_dragged = false
 var pixel: Vec2? = none
 
 // The moon as it would be if it were let go now. The view can move under a pointer that's still.
-pub live carried: Moon? = if @grip is some(held) and @pixel is some(pixel) {
+pub live carried: Moon? = if @held is some(held) and @pixel is some(pixel) {
   moon = Moon { ..held.moon, mass: @in_world?.mass else held.moon.mass }
   moved_to(moon, viewpoint.camera.place_of(pixel))
 } else {
@@ -37,41 +37,45 @@ pub live visible_moons: List<Moon> = if @carried is some(moon) {
   show.orbiting_moons
 }
 
-pub live is_busy = @grip is not none
+pub live is_busy = @held is not none
 
 // The held moon as the world has it, which a second finger or a key can still change.
-live in_world: Moon? = show.moons.first_where(moon => moon.name == @grip?.moon.name)
+live in_world: Moon? = show.moons.first_where(moon => moon.name == @held?.moon.name)
 
-// Otherwise letting go would bring back a moon that was shattered, or one from another disk or
-// time.
-task lose_grip {
-  run while @grip is some(held)
-    and (held.jumps != show.jumps or (not held.is_from_tray and @in_world is none))
+// While the GPU is gone there's no timeline, and so no moon but one from the tray.
+live is_called_off: Bool = if show.timeline is some(timeline) {
+  timeline.held_moon is none
+} else {
+  @held?.is_from_tray == false
+}
+
+task open_when_called_off {
+  run while @is_busy and @is_called_off
 
   open_hand()
 }
 
-pub fn is_gripping(event: PointerEvent) -> Bool { @grip?.landing.id == event.id }
+pub fn is_holding(event: PointerEvent) -> Bool { @held?.landing.id == event.id }
 
 // A second finger can't take a moon while the first has one.
 pub fn grab(moon: Moon, event: PointerEvent) {
-  if show.is_looking_back or event.button != 0 or (@is_busy and not is_gripping(event)) { return }
-  @grip = Grip {
+  if show.is_looking_back or event.button != 0 or (@is_busy and not is_holding(event)) { return }
+  @held = Held {
     moon,
     is_from_tray: show.moons.all(other => other.name != moon.name),
-    jumps: show.jumps,
     landing: event,
   }
 
   @has_dragged = false
+  show.grab_moon(moon.name)
 }
 
 pub fn move(event: PointerEvent) {
-  held = @grip else return
-  if not is_gripping(event) { return }
-  if has_strayed(held.landing, event) { @has_dragged = true }
+  landing = @held?.landing else return
+  if not is_holding(event) { return }
+  if has_strayed(landing, event) { @has_dragged = true }
   if not @has_dragged { return }
-  show.lift(held.moon.name)
+  show.lift_moon()
   @pixel = viewpoint.pixel_under(event)
 }
 
@@ -82,19 +86,15 @@ fn moved_to(moon: Moon, at: Vec2) -> Moon {
 
 // A moon that's let go outside the picture goes back to where it came from.
 pub fn release(event: PointerEvent) {
-  if is_gripping(event) and @carried is some(moon) { show.put(moon) }
+  if is_holding(event) and @carried is some(moon) { show.put(moon) }
   cancel(event)
 }
 
 pub fn cancel(event: PointerEvent) {
-  if is_gripping(event) { open_hand() }
-}
-
-pub fn let_go_of_either(merger: Merger) {
-  if merger.involves(@grip?.moon.name) { open_hand() }
+  if is_holding(event) { open_hand() }
 }
 
 fn open_hand() {
-  (@grip, @pixel) = (none, none)
-  show.lift(none)
+  (@held, @pixel) = (none, none)
+  show.release_moon()
 }

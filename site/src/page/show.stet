@@ -24,7 +24,8 @@ pub var has_gpu: Bool? = none
 // The ice lives on the GPU, so there's a timeline only while there's one of those.
 pub var timeline: Timeline? = none
 
-// How often the show has gone to another disk or another time. Each of those ends a moon's drag.
+// How often the show has gone to another disk or another time. The counting of the ice restarts at
+// each, so that the new time is counted at once.
 pub var jumps = 0
 
 pub live disks_started = @disks.started
@@ -141,6 +142,18 @@ pub fn finish_count(counted: Counted) {
 
 pub fn spare_moon(mass: Mass) -> Moon? { (try @timeline).present.spare_moon(mass) }
 
+pub fn grab_moon(name: MoonName) {
+  if edit @timeline is some(timeline) { timeline.grab_moon(name) }
+}
+
+pub fn lift_moon() {
+  if edit @timeline is some(timeline) { timeline.lift_moon() }
+}
+
+pub fn release_moon() {
+  if edit @timeline is some(timeline) { timeline.release_moon() }
+}
+
 pub fn put(moon: Moon) {
   is_back = @news is :shattered(gone) | :merged(gone, _) and gone == moon.name
   if @moons.is_empty() or is_back { @news = :moon_added }
@@ -159,10 +172,6 @@ pub fn release_slider(pointer: Int) {
 pub fn slide(moon: Moon, deed: Deed, pointer: Int?) {
   if edit @timeline is some(timeline) { timeline.slide(moon, deed, Clock.monotonic(), pointer) }
   select(moon.name)
-}
-
-pub fn lift(name: MoonName?) {
-  if edit @timeline is some(timeline) { timeline.lift(name) }
 }
 
 pub fn select(name: MoonName) { @selected_name = name }

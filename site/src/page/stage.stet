@@ -104,7 +104,7 @@ fn move(event: PointerEvent) {
   if edit @aims.get(event.id) is some(aim) and not aim.has_strayed {
     if not hand.has_strayed(aim.landing, event) { return }
     aim.has_strayed = true
-    if hand.is_gripping(event) {
+    if hand.is_holding(event) {
       select_aimed_at(event)
       return forget(event)
     }

@@ -1,27 +1,61 @@
-// The two kinds of drag, a moon's and a slider's, and what ends each.
+// The two kinds of drag, a moon's and a slider's, and all that ends each. Its own pointer ends one
+// by `release_moon` or `release_slider`, and anything else does by `interrupt_drags`. Starting over
+// or losing the GPU ends them all, since a new disk has a new Timeline.
 part of timeline
 
-type Interruption = change | another_time
+// `another_time` is looking back at a moment or going back to one, and `choosing_now` is the last
+// stop on "Look back".
+type Interruption = change(MoonName, Deed) | another_time | choosing_now
 
-// Starting over ends every drag too, since a new disk has a new Timeline.
 fn Timeline.interrupt_drags(edit self, by: Interruption) {
-  // A slider's drag always ends, where it has got to, and no later step joins it.
-  @slider_presses.clear()
-  @last_slide = none
+  // A slider's drag isn't called off. It ends where it has got to, and no later step joins it.
+  if by is not :choosing_now {
+    @slider_presses.clear()
+    @last_slide = none
+  }
 
-  // If a moon's drag goes on, undoing it mustn't take back what interrupted it too.
+  if by.calls_off_drag_of(@held_moon) { @held_moon = none }
+  if by.calls_off_drag_of(@present.lifted) { @present.lifted = none }
+
+  // If a moon's drag goes on, undoing it mustn't take back the interruption too.
   @before_drag = none
-  if by is :another_time { @present.lifted = none }
 }
 
-// The ice feels a drag from its start, but it isn't a change unless the moon is put down.
-pub fn Timeline.lift(edit self, name: MoonName?) {
+// Otherwise letting go would bring back a moon that's gone, or one from another time.
+fn Interruption.calls_off_drag_of(self, dragged: MoonName?) -> Bool {
+  match self {
+    :change(moon, :shattered) => dragged == moon
+    :change(moon, :merged(into)) => dragged == moon or dragged == into
+    :change(_, _) => false
+    :another_time | :choosing_now => true
+  }
+}
+
+pub fn Timeline.grab_moon(edit self, name: MoonName) {
+  claim identical(self, Timeline { ..old self, held_moon: @held_moon })
+  claim @held_moon == if @looking_at is none { name } else { none }
+
+  if @looking_at is none { @held_moon = name }
+}
+
+// The ice feels a drag from its start, but it isn't a change unless the moon is `put` down.
+pub fn Timeline.lift_moon(edit self) {
   claim if old @looking_at is not none { identical(self, old self) }
   claim identical(@moments, old @moments)
 
-  if @looking_at is not none or name == @present.lifted { return }
-  @before_drag = if name is none { none } else { @present.snapshot() }
-  @present.lifted = name
+  if @held_moon is none or @held_moon == @present.lifted { return }
+  @before_drag = @present.snapshot()
+  @present.lifted = @held_moon
+}
+
+// A moon that hasn't been `put` down goes back to where it came from.
+pub fn Timeline.release_moon(edit self) {
+  claim if old @looking_at is not none { identical(self, old self) }
+  claim identical(@moments, old @moments) and @held_moon is none
+
+  if @looking_at is not none { return }
+  (@held_moon, @before_drag) = (none, none)
+  @present.lifted = none
 }
 
 // A press on Mass or Orbit is a drag once it has made a step.
@@ -71,7 +105,7 @@ pub fn Timeline.slide(edit self, moon: Moon, deed: Deed, at: MonotonicTime, poin
     and last.moon == moon.name
     and last.deed == deed
     and (is_mid_drag or (at - last.at < 1s and not cuts_in))
-  if joins { @interrupt_drags(:change) } else { @keep_change(moon.name, deed) }
+  if joins { @interrupt_drags(:change(moon.name, deed)) } else { @keep_change(moon.name, deed) }
 
   // Of the sliders' drags, only this step's own goes on.
   @last_slide = Slide { moon: moon.name, deed, at }
