@@ -6,18 +6,12 @@ import ../rules/moon { Moon, farthest_orbit_km, nearest_orbit_km }
 import ./show
 import ./viewpoint
 
-// A press is a tap until it has strayed from where it landed. A finger is less steady than a mouse.
-pub fn has_strayed(landing: PointerEvent, event: PointerEvent) -> Bool {
-  slack = if event.touch { 10.0 } else { 5.0 }
-  (event.client_x - landing.client_x).hypot(event.client_y - landing.client_y) > slack
-}
-
-data Held { moon: Moon, is_from_tray: Bool, landing: PointerEvent }
+data Held { moon: Moon, is_from_tray: Bool, pointer: Int }
 
 var held: Held? = none
 
-// Whether the latest press became a drag.
-pub var has_dragged = false
+// Whether the latest moon to be grabbed was then lifted, even if that drag is over.
+pub var has_lifted = false
 
 // Where the drag has got to, while that's over the canvas.
 var pixel: Vec2? = none
@@ -55,7 +49,7 @@ task open_when_called_off {
   open_hand()
 }
 
-pub fn is_holding(event: PointerEvent) -> Bool { @held?.landing.id == event.id }
+pub fn is_holding(event: PointerEvent) -> Bool { @held?.pointer == event.id }
 
 // A second finger can't take a moon while the first has one.
 pub fn grab(moon: Moon, event: PointerEvent) {
@@ -63,20 +57,21 @@ pub fn grab(moon: Moon, event: PointerEvent) {
   @held = Held {
     moon,
     is_from_tray: show.moons.all(other => other.name != moon.name),
-    landing: event,
+    pointer: event.id,
   }
 
-  @has_dragged = false
+  @has_lifted = false
   show.grab_moon(moon.name)
 }
 
-pub fn move(event: PointerEvent) {
-  landing = @held?.landing else return
-  if not is_holding(event) { return }
-  if has_strayed(landing, event) { @has_dragged = true }
-  if not @has_dragged { return }
+// Whoever called `grab` calls this once that press is no longer a tap.
+pub fn lift() {
+  @has_lifted = true
   show.lift_moon()
-  @pixel = viewpoint.pixel_under(event)
+}
+
+pub fn follow(event: PointerEvent) {
+  if is_holding(event) and @has_lifted { @pixel = viewpoint.pixel_under(event) }
 }
 
 fn moved_to(moon: Moon, at: Vec2) -> Moon {

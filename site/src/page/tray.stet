@@ -1,6 +1,7 @@
 // The tray of new moons.
 import ../rules/moon { Mass }
 import ./hand
+import ./presses
 import ./show
 
 table Kind | title: Str | mass: Mass {
@@ -21,17 +22,30 @@ pub view Tray() {
 }
 
 view NewMoon(kind: Kind) {
+  var landing: PointerEvent? = none
+
+  fn land(event: PointerEvent) {
+    hand.grab(show.spare_moon(kind.mass) else return, event)
+    if hand.is_holding(event) { @landing = event }
+  }
+
+  fn move(event: PointerEvent) {
+    if not hand.is_holding(event) { return }
+    if @landing is some(landing) and presses.has_strayed(landing, event) { hand.lift() }
+    hand.follow(event)
+  }
+
   // A tap or a key adds the moon where there's room. A drag also ends in a click, which doesn't.
   fn add_unless_dragged(event: PointerEvent) {
-    if hand.is_busy or (hand.has_dragged and event.click_count > 0) { return }
+    if hand.is_busy or (hand.has_lifted and event.click_count > 0) { return }
     if show.spare_moon(kind.mass) is some(moon) { show.put(moon) }
   }
 
   <button
     aria-label="{kind.title} moon"
     disabled={show.is_full or show.is_looking_back}
-    on.pointerdown={if show.spare_moon(kind.mass) is some(moon) { hand.grab(moon, event) }}
-    on.pointermove={hand.move(event)}
+    on.pointerdown={land(event)}
+    on.pointermove={move(event)}
     on.pointerup={hand.release(event)}
     on.pointercancel={hand.cancel(event)}
     on.click={add_unless_dragged(event)}
