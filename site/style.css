@@ -134,6 +134,8 @@ button[aria-pressed="true"] { background: #34508f; color: white; }
 .strip { grid-area: strip; background: var(--panel); border-top: 1px solid var(--line); }
 .caption { display: flex; align-items: center; gap: 0 1.25rem; min-height: 2.9rem; padding: 0.15rem 1rem; }
 .caption h2 { flex: none; margin: 0; }
+
+/* The strip sets --graph-height from picture/record.stet, so that the marks fit what the GPU draws. */
 .record { position: relative; height: clamp(5.5rem, 15dvh, 11rem); margin-top: 0.65rem; overflow-x: clip; }
 .verdict { flex: 1; margin: 0; line-height: 1.25; color: #c2cde6; }
 .verdict strong { color: var(--gold); }
@@ -143,7 +145,7 @@ button[aria-pressed="true"] { background: #34508f; color: white; }
 .record input { position: absolute; opacity: 0; pointer-events: none; }
 .cursor { bottom: 0; border-left: 2px solid var(--gold); }
 .record .cursor span { top: 48%; padding: 0 0.4em; border-radius: 1em; color: var(--night); background: var(--gold); }
-.moon-mark, .ratio-mark { height: 36%; border-left: 1px solid #ffffff40; }
+.moon-mark, .ratio-mark { height: var(--graph-height); border-left: 1px solid #ffffff40; }
 
 /* The moons' dots are above the graph, out of the reach of the ratios. */
 .moon-mark .dot { position: absolute; bottom: 100%; translate: -55%; }
@@ -153,17 +155,17 @@ button[aria-pressed="true"] { background: #34508f; color: white; }
 .scale { position: relative; height: 1.35rem; }
 .record span, .scale span { position: absolute; font-size: 0.7rem; white-space: nowrap; color: var(--faint); pointer-events: none; }
 .scale span { translate: -50%; padding-top: 4px; background: linear-gradient(var(--faint) 0 0) no-repeat top / 1px 4px; }
-.record .runs-off { right: 0; top: 18%; padding: 0 0.2em; border-radius: 1em 0 0 1em; font-size: 0.85rem; line-height: 1; color: var(--night); background: var(--gold); }
+.record .runs-off { right: 0; top: calc(var(--graph-height) / 2); padding: 0 0.2em; border-radius: 1em 0 0 1em; font-size: 0.85rem; line-height: 1; color: var(--night); background: var(--gold); }
 .key { display: flex; flex-wrap: wrap; justify-content: space-between; gap: 0 1rem; padding: 0 1rem 0.3rem; font-size: 0.7rem; line-height: 1.3; color: var(--faint); }
 .key p { display: flex; flex-wrap: wrap; gap: 0 0.7em; margin: 0; }
 .key span { display: flex; align-items: center; gap: 0.3em; }
 .key b { font-weight: normal; color: var(--ink); }
 .swatch { width: 0.8em; height: 0.8em; background: currentColor; outline: 1px solid #ffffff40; }
-.abandoned { width: 100%; height: 36%; color: #ff9ec4; }
+.abandoned { width: 100%; height: var(--graph-height); color: #ff9ec4; }
 .abandoned svg { display: block; width: 100%; height: 100%; overflow: visible; }
 .abandoned polyline { fill: none; stroke: currentColor; stroke-width: 1.5; stroke-dasharray: 4 3; vector-effect: non-scaling-stroke; }
 .record .abandoned span { left: 0.3rem; bottom: 3px; line-height: 1.2; color: inherit; }
-.record > .times { inset: 36% 0 0; }
+.record > .times { inset: var(--graph-height) 0 0; }
 .times span { right: 0.3rem; padding: 0 0.3em; border-radius: 1em; line-height: 1.2; background: #04060eb0; }
 .moment-mark { position: absolute; inset-inline: 0; translate: 0 -100%; border-top: 2px solid var(--gold); box-shadow: 0 0 0 1px var(--night); }
 .halfway { translate: 0 -50%; }

@@ -2,6 +2,7 @@
 import ../rules/merger { Merger }
 import ../rules/moon { Mass, Moon, Orbit, farthest_orbit_km, nearest_orbit_km }
 import ../rules/names { MoonName }
+import ./dot { Dot }
 import ./show
 import ./slider { Slider, Step }
 import ./survey
@@ -45,12 +46,6 @@ pub view Editor() {
     </div>
     if show.selected is some(moon) { <Settings moon={moon} key={(moon.name, @merges)}/> }
   </section>
-}
-
-pub view Dot(name: MoonName) {
-  (red, green, blue) = (name.color >> 16, (name.color >> 8) & 255, name.color & 255)
-
-  <i class="dot" style.color="rgb({red} {green} {blue})"></i>
 }
 
 // A millionth is 0.0001%, so four decimals are always enough.

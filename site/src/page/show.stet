@@ -1,4 +1,5 @@
-// The state of the show: the timeline, and the clock that runs it.
+// The state of the show: the timeline and the speed that it runs at, the selected moon, the news,
+// and whether there's a GPU.
 import gpu
 import ../rules/clock
 import ../rules/merger { Merger }

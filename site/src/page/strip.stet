@@ -6,11 +6,11 @@ import ../rules/clock
 import ../rules/credit
 import ../rules/history { Row }
 import ../rules/lanes { farthest_km, lane_km, planet_km, strip_end_km }
-import ./editor { Dot }
+import ./dot { Dot }
+import ./hand
 import ./probe
 import ./show
 import ./survey
-import ./hand
 
 var screen: HTMLCanvasElement? = none
 
@@ -34,7 +34,7 @@ fn touch(event: PointerEvent) {
 pub view Strip() {
   <section class="strip">
     <Caption/>
-    <div class="record">
+    <div class="record" style.--graph-height="{record.graph_percent}%">
       <canvas
         id="record"
         role="img"

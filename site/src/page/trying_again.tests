@@ -76,7 +76,7 @@ test "starting over while she looks back forgets every moment" {
   expect clock_of(tab) == "0:01" and tab.texts(css(".name-tag")) == ["Pan"]
 }
 
-test "so does losing the GPU, which keeps the present's moons and speed" {
+test "losing the GPU in the past forgets every moment, but not the present's moons and speed" {
   set_time_limit(16m)
   tab = open_looking_back()
   tab.lose_gpu(1s)

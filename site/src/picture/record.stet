@@ -9,8 +9,9 @@ import ../rules/lanes { lane_km, planet_km, strip_end_km }
 
 pub const lanes_shown = (strip_end_km - planet_km) / lane_km
 
-// The share of the strip's height that the graph has.
-const graph_height: F32 = 0.36
+// The share of the strip's height that the graph has. The style sheet gets it as --graph-height.
+pub const graph_percent = 36
+const graph_height = F32(graph_percent) / 100
 
 // A History as the GPU reads it, with one row's lanes after another's.
 pub type Record { seconds: gpu.Buffer<F32>, rows: gpu.Buffer<F32> }

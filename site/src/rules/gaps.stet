@@ -2,7 +2,7 @@
 import ./lanes { Km, Lane, inner_edge, lane_count }
 
 // A lane is thin once it has less than this percentage of the starting disk's density.
-pub const thin_percent = 50
+const thin_percent = 50
 
 // A faint ring closes a gap if it has `faint_percent`, and lies beyond a lane under `dip_percent`.
 const faint_percent = 20

@@ -79,7 +79,8 @@ type Seconds = Int where 0 <= it <= 600
 type Step = wait(Seconds) | change | changes_at_once | undo | go_on(which: u8)
 type Steps = List<Step> where it.size <= 30
 
-// The ticket's words, a second at a time. Each moment is its second and its change's number, or 0.
+// README.md's rule for regular moments, a second at a time. Each moment is its second and its
+// change's number, or 0.
 fn tick(edit model: List<(Int, Int)>, second: Int) {
   var spacing = 15, doubles_at = 240
   while second >= doubles_at { (spacing, doubles_at) = (spacing * 2, doubles_at * 2) }
