@@ -1,6 +1,7 @@
-// The two kinds of drag, a moon's and a slider's, and all that ends each. Its own pointer ends one
-// by `release_moon` or `release_slider`, and anything else does by `interrupt_drags`. Starting over
-// or losing the GPU ends them all, since a new disk has a new Timeline.
+// The two kinds of drag, a moon's and a slider's, and all that ends each. A drag's own pointer ends
+// it by `release_moon` or `release_slider`, when it's lifted, canceled or taken into a pinch.
+// Anything else does so by `interrupt_drags`, apart from a new disk, whose new Timeline has no
+// drags.
 part of timeline
 
 // `another_time` is looking back at a moment or going back to one, and `choosing_now` is the last
@@ -87,7 +88,7 @@ pub fn Timeline.slide(edit self, moon: Moon, deed: Deed, at: MonotonicTime, poin
   // A step is never undone as part of some other change.
   claim if not identical(@present, old @present) { moments.ends_with(@moments, moon.name, deed) }
 
-  // Any other step is taken, and ends every drag but its own.
+  // Any other step is taken, and ends every slider's drag but its own.
   claim if old @looking_at is none and not is_ended {
     (any placed in @present.moons { identical(placed, moon) })
       and every id: Int { @slider_presses.has(id) == (pointer == id) }
