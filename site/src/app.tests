@@ -1,5 +1,8 @@
 import test_tabs { BrowserTab, css, open_tab, wait }
-import ./visitor { color_at, is_dark, is_golden, is_icy, let_gpu_draw, open_show, rings, select }
+import ./visitor {
+  clock_of, color_at, headline, is_dark, is_golden, is_icy, let_gpu_draw, open_show, pixel_of,
+  rings, select, selected, tap_on,
+}
 
 with test_tabs
 
@@ -17,6 +20,20 @@ test "the first screen has a planet in a disk of ice, lit from the top left" {
 
   // The planet's shadow falls across the far side.
   expect color_at(tab, 1.5, 1.0).b < color_at(tab, -1.5, -1.0).b - 50
+}
+
+test "the first experiment in README.md runs as it's told" {
+  set_time_limit(32m)
+  tab = open_show()
+  for button in ["Clear a gap", "4×"] { tab.click(button) }
+  wait(15s)
+  tab.click("Pause")
+  expect clock_of(tab) == "1:00" and selected(tab) == "Pan, 0.004% of the planet, 133,500 km"
+
+  tap_on(tab, :mouse, rings, pixel_of(tab, 0.0, 133_500.0 / 60_000.0))
+  expect tab.texts(css(".verdict"))[0].starts_with("Probably Pan. Pan orbits inside the gap from")
+  tab.click("Shatter")
+  expect headline(tab) == "Unexplained."
 }
 
 test "a browser without WebGPU is told so" {
